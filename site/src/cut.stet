@@ -1,6 +1,6 @@
 // A cut is any string of coupled cars: a whole train, a piece of one, or pieces of several.
-import ./line { Block, Cell, Direction, tunnel_post }
-import ./train { Car, Pace, Train }
+import ./line { Block, Cell, Direction, is_in_tunnel, tunnel_post }
+import ./train { Car, Pace, Train, delivered_train }
 
 // A move of one post that's under way.
 pub data Stride { direction: Direction, pace: Pace, ticks_done: Int = 0 }
@@ -50,6 +50,12 @@ pub fn Cut.is_backing(self, direction: Direction) -> Bool {
 }
 
 pub fn Cut.has_engine(self) -> Bool { @cars.any(car => car.is_engine()) }
+
+pub fn Cut.may_leave(self, end: Direction) -> Bool {
+  @is_leaving or delivered_train(@cars, end) is not none
+}
+
+pub fn Cut.is_gone(self) -> Bool { @is_leaving and @cells.all(cell => is_in_tunnel(cell.post)) }
 
 // Where the car at this index stands, or the cell that it's rolling out of.
 pub fn Cut.cell_of(self, index: Int) -> Cell {

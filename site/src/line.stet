@@ -83,6 +83,11 @@ pub fn Cell.block(self) -> Block {
 
 pub fn is_in_tunnel(post: Int) -> Bool { not (0 <= post < line_length) }
 
+// Whether the cell is in the tunnel at this end of the line.
+pub fn Cell.is_past_end(self, end: Direction) -> Bool {
+  if end == :north { @post < 0 } else { @post >= line_length }
+}
+
 // The first post inside the tunnel at this end of the line.
 pub fn tunnel_post(end: Direction) -> Int {
   if end == :north { -1 } else { line_length }

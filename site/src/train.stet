@@ -27,6 +27,8 @@ pub data Car { train: Train, place: Int }
 
 pub fn Car.is_engine(self) -> Bool { @place == 0 }
 
+pub fn Train.engine(self) -> Car { Car { train: self, place: 0 } }
+
 // The train's cars as it arrives. Like every list of cars, it runs from north to south.
 pub fn Train.cars(self) -> List<Car> {
   claim result.size == @length

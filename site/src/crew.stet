@@ -1,0 +1,74 @@
+// What a train's crew sees ahead: whether they may move, and how fast.
+import ./cut { Cut }
+import ./interlocking { Route, Signal, signal_ahead }
+import ./line { Block, Cell, Direction }
+import ./railroad { Railroad }
+import ./train { Pace, slow_pace }
+
+// No route is longer than this many posts.
+const sight = 20
+
+pub type Obstacle =
+  | signal(Signal)
+  | cars(Cell)
+  // The cut is on a switch, and the track beyond it has been given to another train.
+  | traffic(Block)
+  // Only a whole train goes into a tunnel without being told to.
+  | tunnel
+
+pub fn obstacle(railroad: Railroad, cut: Cut, direction: Direction) -> Obstacle? {
+  // Nothing passes a signal at stop.
+  claim if signal_ahead(cut.front(direction), direction) is some(signal) {
+    (railroad.interlocking.aspect(signal) == :stop) == (result == :signal(signal))
+  }
+
+  front = cut.front(direction)
+  next = railroad.interlocking.cell_after(front, direction)
+  if signal_ahead(front, direction) is some(signal) {
+    if railroad.interlocking.aspect(signal) == :stop { return :signal(signal) }
+  } else if next.block() != front.block() and is_given_away(railroad, next.block(), direction) {
+    return :traffic(next.block())
+  }
+
+  if railroad.cut_at(next) is not none { return :cars(next) }
+  if next.is_past_end(direction) and not cut.may_leave(direction) { return :tunnel }
+  none
+}
+
+fn is_given_away(railroad: Railroad, block: Block, direction: Direction) -> Bool {
+  railroad.interlocking.is_locked(block)
+    or railroad.cuts.any(cut => cut.stride?.direction == direction.opposite() and cut.is_in(block))
+}
+
+// Whether the cut is rolling on the route, or is about to come off a switch and onto it.
+pub fn is_moving_on(railroad: Railroad, cut: Cut, route: Route) -> Bool {
+  stride = cut.stride else return false
+  front = cut.front(stride.direction)
+  next = railroad.interlocking.cell_after(front, stride.direction)
+  cut.cells.any(cell => route.covers(cell.block()))
+    or (front.block() is :switch(_) and route.covers(next.block()))
+}
+
+pub fn pace(railroad: Railroad, cut: Cut, direction: Direction) -> Pace {
+  if cut.is_backing(direction) or sees_cars(railroad, cut.front(direction), direction) {
+    return slow_pace
+  }
+
+  cut.cars.map(car => car.train.kind.pace).max() else slow_pace
+}
+
+// Whether there are cars on the rails ahead, with nothing but slow signals before them.
+fn sees_cars(railroad: Railroad, from: Cell, direction: Direction) -> Bool {
+  var cell = from
+  for _ in 0..sight {
+    if signal_ahead(cell, direction) is some(signal)
+        and railroad.interlocking.aspect(signal) != :slow {
+      return false
+    }
+
+    cell = railroad.interlocking.cell_after(cell, direction)
+    if railroad.cut_at(cell) is not none { return true }
+  }
+
+  false
+}

@@ -1,0 +1,54 @@
+import ./interlocking { Signal }
+import ./line { Direction, Station, Track }
+import ./railroad { Railroad }
+import ./train { Train }
+
+pub const down_local = Train { number: 11, kind: :passenger, direction: :south, length: 3 }
+pub const up_local = Train { number: 12, kind: :passenger, direction: :north, length: 4 }
+pub const down_freight = Train { number: 41, kind: :freight, direction: :south, length: 9 }
+
+// Sets the switch for this track of the station, and clears the signal into it.
+pub fn let_in(
+  edit railroad: Railroad,
+  station: Station,
+  direction: Direction,
+  track: Track = :main,
+) {
+  switch = station.exit(direction.opposite())
+  if railroad.interlocking.lies[switch] != track { railroad.throw(switch) }
+  railroad.clear(Signal { switch, direction })
+}
+
+pub fn let_out(
+  edit railroad: Railroad,
+  station: Station,
+  direction: Direction,
+  track: Track = :main,
+) {
+  switch = station.exit(direction)
+  if railroad.interlocking.lies[switch] != track { railroad.throw(switch) }
+  railroad.clear(Signal { switch, direction, track })
+}
+
+pub fn run(edit railroad: Railroad, ticks: Int) {
+  for _ in 0..ticks { railroad.tick() }
+}
+
+// Runs until every train has stopped or gone.
+pub fn settle(edit railroad: Railroad) {
+  railroad.tick()
+  while railroad.cuts.any(cut => cut.is_rolling()) { railroad.tick() }
+}
+
+// A railroad on which these trains have come up to their first signals.
+pub fn railroad_with(trains: [Train]) -> Railroad {
+  var railroad = Railroad()
+  for train in trains { expect railroad.admit(train) }
+  settle(edit railroad)
+  railroad
+}
+
+// The first and last posts of each cut, from north to south.
+pub fn spans(railroad: Railroad) -> List<(Int, Int)> {
+  railroad.cuts.map(cut => (cut.front(:north).post, cut.front(:south).post)).sorted()
+}

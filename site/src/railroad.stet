@@ -1,0 +1,131 @@
+// The railroad at one moment, and everything that can change it. Other files can only read its
+// fields, so the functions here are all that have to keep its rules.
+import ./crew
+import ./cut { Cut }
+import ./interlocking { Interlocking, Route, Signal, signal_ahead }
+import ./line { Block, Cell, Switch, last_station }
+import ./train { Train }
+
+pub type Refusal = car_on_switch | train_across_signal | route_in_use
+
+pub type Railroad {
+  pub readonly interlocking: Interlocking = Interlocking(),
+  pub readonly cuts: List<Cut> = [],
+}
+  // Two cuts are never in the same place.
+  claim every i in 0..@cuts.size {
+    every j in 0..@cuts.size {
+      i == j or every cell in @cuts[i].cells { not @cuts[j].cells.has(cell) }
+    }
+  }
+  // For as long as a signal is green, there's no car anywhere on its route.
+  claim every route in @interlocking.routes { route.is_slow or is_free(@cuts, route) }
+
+fn is_free(cuts: [Cut], route: Route) -> Bool {
+  cuts.all(cut => cut.cells.all(cell => not route.covers(cell.block())))
+}
+
+pub fn Railroad.new() -> Railroad { Railroad {} }
+
+pub fn Railroad.is_occupied(self, block: Block) -> Bool { @cuts.any(cut => cut.is_in(block)) }
+
+pub fn Railroad.cut_at(self, cell: Cell) -> read Cut? {
+  @cuts.first_where(cut => cut.cells.has(cell))
+}
+
+// The cut that this train's engine is in.
+pub fn Railroad.cut_of(self, train: Train) -> read Cut? {
+  @cuts.first_where(cut => cut.cars.has(train.engine()))
+}
+
+pub fn Railroad.throw(edit self, switch: Switch) {
+  // A switch never moves under a car, and no other switch moves at all.
+  claim every other: Switch {
+    if other != switch or old @is_occupied(:switch(other)) {
+      @interlocking.lies[other] == old @interlocking.lies[other]
+    }
+  }
+
+  claim succeeds
+    == not (old @is_occupied(:switch(switch)) or old @interlocking.is_locked(:switch(switch)))
+  claim succeeds == (@interlocking.lies[switch] != old @interlocking.lies[switch])
+
+  if @is_occupied(:switch(switch)) { fail Refusal.car_on_switch }
+  @interlocking.throw(switch)
+}
+
+// Locks the signal's route. It shows green if the route is empty, and allows a slow move if there
+// are cars on it that are standing still.
+pub fn Railroad.clear(edit self, signal: Signal) {
+  claim @interlocking.lies == old @interlocking.lies
+
+  route = @interlocking.route_from(signal)
+  if @cut_at(signal.berth()) is some(cut) and cut.is_in(:switch(signal.switch)) {
+    fail Refusal.train_across_signal
+  }
+
+  if @cuts.any(cut => crew.is_moving_on(self, cut, route)) { fail Refusal.route_in_use }
+  @interlocking.lock(Route { ..route, is_slow: not is_free(@cuts, route) })
+}
+
+pub fn Railroad.cancel(edit self, signal: Signal) {
+  claim @interlocking.lies == old @interlocking.lies
+
+  @interlocking.release(signal)
+}
+
+// Lets the train out of its tunnel, unless that would put it in the way of one that's leaving.
+pub fn Railroad.admit(edit self, train: Train) -> Bool {
+  claim @interlocking.lies == old @interlocking.lies
+
+  arrival = Cut(train)
+  end = train.direction.opposite()
+  is_taken = arrival.cells.any(cell => {
+    @is_occupied(cell.block()) or @interlocking.is_locked(cell.block())
+  })
+
+  is_wanted = @cuts.any(cut => {
+    cut.cars.any(car => car.is_engine() and car.train.direction == end)
+      and cut.cells.any(cell => last_station(end).spans(cell.post))
+  })
+
+  if is_taken or is_wanted or @is_occupied(:switch(last_station(end).exit(end))) { return false }
+  @cuts.push(arrival)
+  true
+}
+
+pub fn Railroad.tick(edit self) {
+  claim @interlocking.lies == old @interlocking.lies
+
+  for index in 0..@cuts.size { @advance(index) }
+  @drop_departed()
+}
+
+fn Railroad.advance(edit self, index: Int) {
+  claim @interlocking.lies == old @interlocking.lies
+
+  @cuts[index].roll()
+  if not @cuts[index].is_rolling() { @set_off(index) }
+}
+
+// Starts the cut on its next post, if the way is open. A signal goes back to stop as it's passed.
+fn Railroad.set_off(edit self, index: Int) {
+  proved require 0 <= index < @cuts.size and not @cuts[index].is_rolling()
+  claim @interlocking.lies == old @interlocking.lies
+
+  cut = @cuts[index]
+  direction = cut.heading else return
+  if crew.obstacle(self, cut, direction) is not none { return }
+  next = @interlocking.cell_after(cut.front(direction), direction)
+  pace = crew.pace(self, cut, direction)
+  if signal_ahead(cut.front(direction), direction) is some(signal) { @cancel(signal) }
+  @cuts[index].begin_stride(direction, next, pace)
+  if next.is_past_end(direction) { @cuts[index].is_leaving = true }
+}
+
+fn Railroad.drop_departed(edit self) {
+  claim @interlocking.lies == old @interlocking.lies
+
+  index = @cuts.find_where(cut => cut.is_gone()) else return
+  _ = @cuts.remove(index)
+}

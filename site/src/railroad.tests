@@ -1,0 +1,89 @@
+import ./helpers {
+  down_freight, down_local, let_in, let_out, railroad_with, run, settle, spans, up_local,
+}
+
+const into_alder = Signal { switch: 0, direction: :south }
+
+test "a train waits at a signal until it clears, and puts it back to stop in passing" {
+  var railroad = railroad_with([down_local])
+  expect spans(railroad) == [(15, 17)]
+  railroad.clear(into_alder)
+  expect railroad.interlocking.aspect(into_alder) == :clear
+  railroad.tick()
+  expect railroad.interlocking.aspect(into_alder) == :stop
+  settle(edit railroad)
+  expect spans(railroad) == [(22, 24)]
+}
+
+test "a switch won't move from when the engine touches it until the last car has left it" {
+  var railroad = railroad_with([down_local])
+  railroad.clear(into_alder)
+
+  // Three cars take four strides of three ticks to cross.
+  for _ in 0..12 {
+    railroad.tick()
+    expect railroad.throw(0) fails Refusal.car_on_switch
+  }
+
+  railroad.tick()
+  railroad.throw(0)
+}
+
+test "an overlong train hangs out of the siding, and blocks the switch behind it" {
+  var railroad = railroad_with([down_freight])
+  let_in(edit railroad, :alder, :south, track: :siding)
+  settle(edit railroad)
+  expect spans(railroad) == [(16, 24)]
+  expect railroad.cuts[0].cells.count(cell => cell.track == :siding) == 6
+  expect railroad.throw(0) fails Refusal.car_on_switch
+  expect railroad.clear(into_alder) fails Refusal.train_across_signal
+}
+
+test "no signal leads onto the single line while a train is rolling on it or into it" {
+  var railroad = railroad_with([down_local])
+  let_in(edit railroad, :alder, :south)
+  settle(edit railroad)
+  let_out(edit railroad, :alder, :south)
+  run(edit railroad, each(1, 4, 30))
+  expect let_out(edit railroad, :birch, :north) fails Refusal.route_in_use
+}
+
+test "standing cars turn a signal yellow, and the train creeps past it" {
+  var railroad = railroad_with([down_local])
+  let_in(edit railroad, :alder, :south)
+  settle(edit railroad)
+  expect railroad.admit(down_freight)
+  settle(edit railroad)
+  railroad.clear(into_alder)
+  expect railroad.interlocking.aspect(into_alder) == :slow
+  railroad.tick()
+  expect railroad.cut_of(down_freight)?.stride?.pace == 8
+}
+
+test "two short trains pass at a siding, and both leave" {
+  var railroad = railroad_with([down_local, up_local])
+  let_in(edit railroad, :alder, :south)
+  let_out(edit railroad, :alder, :south)
+  let_in(edit railroad, :birch, :south, track: :siding)
+  let_in(edit railroad, :cedar, :north)
+  let_out(edit railroad, :cedar, :north)
+  let_in(edit railroad, :birch, :north)
+  settle(edit railroad)
+  expect spans(railroad) == [(45, 48), (48, 50)]
+  let_out(edit railroad, :birch, :south, track: :siding)
+  let_in(edit railroad, :cedar, :south)
+  let_out(edit railroad, :cedar, :south)
+  let_out(edit railroad, :birch, :north)
+  let_in(edit railroad, :alder, :north)
+  let_out(edit railroad, :alder, :north)
+  settle(edit railroad)
+  expect railroad.cuts.is_empty()
+}
+
+test "a train stays in its tunnel while the track outside is taken or promised" {
+  var taken = railroad_with([down_local])
+  expect not taken.admit(down_freight)
+  var promised = Railroad()
+  let_out(edit promised, :alder, :north)
+  expect not promised.admit(down_freight)
+}
