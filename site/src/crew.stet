@@ -35,6 +35,11 @@ pub fn obstacle(railroad: Railroad, cut: Cut, direction: Direction) -> Obstacle?
   none
 }
 
+// What's holding a cut that would otherwise be moving.
+pub fn waiting_for(railroad: Railroad, cut: Cut) -> Obstacle? {
+  if cut.is_rolling() { none } else { obstacle(railroad, cut, try cut.heading) }
+}
+
 fn is_given_away(railroad: Railroad, block: Block, direction: Direction) -> Bool {
   railroad.interlocking.is_locked(block)
     or railroad.cuts.any(cut => cut.stride?.direction == direction.opposite() and cut.is_in(block))

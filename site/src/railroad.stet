@@ -1,12 +1,19 @@
 // The railroad at one moment, and everything that can change it. Other files can only read its
 // fields, so the functions here are all that have to keep its rules.
 import ./crew
-import ./cut { Cut }
+import ./cut { Cut, join }
 import ./interlocking { Interlocking, Route, Signal, signal_ahead }
-import ./line { Block, Cell, Switch, last_station }
-import ./train { Train }
+import ./line { Block, Cell, Direction, Switch, is_in_tunnel, last_station }
+import ./train { Car, Train }
 
-pub type Refusal = car_on_switch | train_across_signal | route_in_use
+pub type Refusal =
+  | car_on_switch
+  | train_across_signal
+  | route_in_use
+  | still_rolling
+  | in_tunnel
+  | not_coupled
+  | not_at_tunnel
 
 pub type Railroad {
   pub readonly interlocking: Interlocking = Interlocking(),
@@ -23,6 +30,10 @@ pub type Railroad {
 
 fn is_free(cuts: [Cut], route: Route) -> Bool {
   cuts.all(cut => cut.cells.all(cell => not route.covers(cell.block())))
+}
+
+spec fn times_on_line(cuts: [Cut], car: Car) -> Int {
+  cuts.sum(cut => cut.cars.count(other => other == car))
 }
 
 pub fn Railroad.new() -> Railroad { Railroad {} }
@@ -57,6 +68,13 @@ pub fn Railroad.throw(edit self, switch: Switch) {
 // Locks the signal's route. It shows green if the route is empty, and allows a slow move if there
 // are cars on it that are standing still.
 pub fn Railroad.clear(edit self, signal: Signal) {
+  claim if succeeds { @interlocking.aspect(signal) != :stop } else { identical(self, old self) }
+  claim every route in @interlocking.routes {
+    (old @interlocking.routes).has(route) or every cut in @cuts {
+      not cut.is_rolling() or every cell in cut.cells { not route.covers(cell.block()) }
+    }
+  }
+
   claim @interlocking.lies == old @interlocking.lies
 
   route = @interlocking.route_from(signal)
@@ -94,10 +112,56 @@ pub fn Railroad.admit(edit self, train: Train) -> Bool {
   true
 }
 
+fn Railroad.index_of(self, car: Car) -> Int {
+  index = @cuts.find_where(cut => cut.cars.has(car)) else fail Refusal.in_tunnel
+  if @cuts[index].is_leaving { fail Refusal.in_tunnel }
+  index
+}
+
+// Tells the train's crew which way to go, or with no heading, to stop at the next post.
+pub fn Railroad.drive(edit self, train: Train, heading: Direction?) {
+  claim @interlocking.lies == old @interlocking.lies
+
+  index = @index_of(train.engine())
+  @cuts[index].heading = heading
+}
+
+// Lets a cut that's held at the mouth of a tunnel go in, though it delivers nothing.
+pub fn Railroad.send_away(edit self, train: Train) {
+  claim @interlocking.lies == old @interlocking.lies
+
+  index = @index_of(train.engine())
+  if crew.waiting_for(self, @cuts[index]) != :tunnel { fail Refusal.not_at_tunnel }
+  @cuts[index].is_leaving = true
+}
+
+// Opens the coupler at the north end of this car.
+pub fn Railroad.uncouple(edit self, car: Car) {
+  claim every each_car: Car {
+    times_on_line(@cuts, each_car) == times_on_line(old @cuts, each_car)
+  }
+
+  claim @interlocking.lies == old @interlocking.lies
+
+  index = @index_of(car)
+  cut = @cuts[index]
+  position = cut.cars.find(car) else fail Refusal.not_coupled
+  if position == 0 { fail Refusal.not_coupled }
+  if cut.is_rolling() { fail Refusal.still_rolling }
+  if is_in_tunnel(cut.cells[position - 1].post) or is_in_tunnel(cut.cells[position].post) {
+    fail Refusal.in_tunnel
+  }
+
+  (north, south) = cut.split(position)
+  @cuts[index] = north
+  @cuts.push(south)
+}
+
 pub fn Railroad.tick(edit self) {
   claim @interlocking.lies == old @interlocking.lies
 
   for index in 0..@cuts.size { @advance(index) }
+  if @cuts.find_where(cut => @index_touched_by(cut) is not none) is some(index) { @couple(index) }
   @drop_departed()
 }
 
@@ -121,6 +185,30 @@ fn Railroad.set_off(edit self, index: Int) {
   if signal_ahead(cut.front(direction), direction) is some(signal) { @cancel(signal) }
   @cuts[index].begin_stride(direction, next, pace)
   if next.is_past_end(direction) { @cuts[index].is_leaving = true }
+}
+
+// The standing cut that this one has run up against.
+fn Railroad.index_touched_by(self, cut: Cut) -> Int? {
+  :cars(cell) = try crew.waiting_for(self, cut) else return none
+  index = try @cuts.find_where(other => other.cells.has(cell))
+  if cut.is_leaving or @cuts[index].is_leaving or @cuts[index].is_rolling() { none } else { index }
+}
+
+fn Railroad.couple(edit self, index: Int) {
+  claim every each_car: Car {
+    times_on_line(@cuts, each_car) == times_on_line(old @cuts, each_car)
+  }
+
+  claim @interlocking.lies == old @interlocking.lies
+
+  other = @index_touched_by(@cuts[index]) else return
+  (north, south) = if @cuts[index].heading == :south { (index, other) } else { (other, index) }
+  if @cuts[north].front(:south).post + 1 != @cuts[south].front(:north).post {
+    panic("The rails only ever lead to the end of a cut.")
+  }
+
+  @cuts[north] = join(@cuts[north], @cuts[south])
+  _ = @cuts.remove(south)
 }
 
 fn Railroad.drop_departed(edit self) {

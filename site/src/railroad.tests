@@ -2,6 +2,8 @@ import ./helpers {
   down_freight, down_local, let_in, let_out, railroad_with, run, settle, spans, up_local,
 }
 
+import ./line { Station }
+
 const into_alder = Signal { switch: 0, direction: :south }
 
 test "a train waits at a signal until it clears, and puts it back to stop in passing" {
@@ -86,4 +88,60 @@ test "a train stays in its tunnel while the track outside is taken or promised" 
   var promised = Railroad()
   let_out(edit promised, :alder, :north)
   expect not promised.admit(down_freight)
+}
+
+const seventh_car = Car { train: down_freight, place: 6 }
+const sixth_car = Car { train: down_freight, place: 5 }
+
+// The freight's first six cars are in Alder's siding, and the other three are outside the station.
+fn freight_in_two() -> Railroad {
+  var railroad = railroad_with([down_freight])
+  railroad.uncouple(sixth_car)
+  let_in(edit railroad, :alder, :south, track: :siding)
+  settle(edit railroad)
+  railroad
+}
+
+test "uncoupled cars stay behind, and the train can back up to fetch them" {
+  var railroad = freight_in_two()
+  expect spans(railroad) == [(9, 11), (19, 24)]
+  railroad.drive(down_freight, :north)
+  settle(edit railroad)
+  expect spans(railroad) == [(9, 11), (19, 24)]
+  let_out(edit railroad, :alder, :north, track: :siding)
+  settle(edit railroad)
+  expect spans(railroad) == [(9, 11), (12, 17)]
+  railroad.drive(down_freight, :north)
+  settle(edit railroad)
+  expect railroad.cuts.map(cut => cut.cars) == [down_freight.cars()]
+}
+
+test "cars can't be uncoupled on the move, in a tunnel or twice" {
+  var railroad = Railroad()
+  expect railroad.admit(down_freight)
+  run(edit railroad, 33)
+  expect railroad.uncouple(sixth_car) fails Refusal.still_rolling
+  railroad.drive(down_freight, none)
+  settle(edit railroad)
+  expect spans(railroad) == [(-2, 6)]
+  expect railroad.uncouple(seventh_car) fails Refusal.in_tunnel
+  railroad.uncouple(sixth_car)
+  expect railroad.uncouple(sixth_car) fails Refusal.not_coupled
+}
+
+test "part of a train stops at the tunnel until it's sent away" {
+  var railroad = freight_in_two()
+  expect railroad.send_away(down_freight) fails Refusal.not_at_tunnel
+  let_out(edit railroad, :alder, :south, track: :siding)
+  for station in [Station.birch, Station.cedar] {
+    let_in(edit railroad, station, :south)
+    let_out(edit railroad, station, :south)
+  }
+
+  settle(edit railroad)
+  expect spans(railroad) == [(9, 11), (90, 95)]
+  railroad.send_away(down_freight)
+  expect railroad.drive(down_freight, :north) fails Refusal.in_tunnel
+  settle(edit railroad)
+  expect spans(railroad) == [(9, 11)]
 }
