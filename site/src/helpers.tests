@@ -6,6 +6,7 @@ import ./train { Train }
 pub const down_local = Train { number: 11, kind: :passenger, direction: :south, length: 3 }
 pub const up_local = Train { number: 12, kind: :passenger, direction: :north, length: 4 }
 pub const down_freight = Train { number: 41, kind: :freight, direction: :south, length: 9 }
+pub const up_freight = Train { number: 42, kind: :freight, direction: :north, length: 8 }
 
 // Sets the switch for this track of the station, and clears the signal into it.
 pub fn let_in(

@@ -1,0 +1,71 @@
+import random
+import ./helpers { down_freight, down_local, railroad_with, settle, spans, up_freight, up_local }
+import ./interlocking { signal_ahead, signals_at }
+import ./train { slow_pace }
+
+const into_alder = Order.signal(Signal { switch: 0, direction: :south })
+
+test "clearing a signal starts the train that was halted at it" {
+  var railroad = railroad_with([down_local])
+  carry_out(edit railroad, :halt(down_local))
+  carry_out(edit railroad, into_alder)
+  settle(edit railroad)
+  expect spans(railroad) == [(22, 24)]
+}
+
+test "a second click puts the signal back to stop" {
+  var railroad = railroad_with([down_local])
+  for _ in 0..2 { carry_out(edit railroad, into_alder) }
+  settle(edit railroad)
+  expect spans(railroad) == [(15, 17)] and railroad.interlocking.routes.is_empty()
+}
+
+const trains = [down_freight, up_freight, down_local, up_local]
+
+fn random_order(edit rng: random.Rng) -> Order {
+  train = trains[rng.below(4)]
+  match rng.below(12) {
+    0..=1 => :throw(rng.below(6))
+    2..=7 => :signal(signals_at(rng.below(6))[rng.below(3)])
+    8..=9 =>
+      :drive(train, if rng.below(3) == 0 { train.direction.opposite() } else { train.direction })
+    10 => :halt(train)
+    else => :uncouple(Car { train, place: rng.below(train.length) })
+  }
+}
+
+fn expect_on_the_rails(railroad: Railroad) {
+  for cut in railroad.cuts {
+    for i in 1..cut.cells.size {
+      expect railroad.interlocking.cell_after(cut.cells[i - 1], :south) == cut.cells[i]
+      expect railroad.interlocking.cell_after(cut.cells[i], :north) == cut.cells[i - 1]
+    }
+  }
+}
+
+// A cut that has just set off toward the last free post before standing cars is going slowly.
+fn expect_gentle_couplings(railroad: Railroad) {
+  for cut in railroad.cuts {
+    stride = cut.stride else continue
+    front = cut.front(stride.direction)
+    ahead = railroad.cut_at(railroad.interlocking.cell_after(front, stride.direction))
+    if stride.ticks_done == 0 and ahead?.is_rolling() == false {
+      expect stride.pace == slow_pace or signal_ahead(front, stride.direction) is not none
+    }
+  }
+}
+
+test "no run of clicks derails a car, loses one or couples at speed" {
+  var rng = random.new(each(0..12)), railroad = Railroad(), admitted = List<Train>()
+  for _ in 0..2500 {
+    next = trains.get(admitted.size)
+    if next is some(train) and railroad.admit(train) { admitted.push(train) }
+    carry_out(edit railroad, random_order(edit rng)) catch _ {}
+    staying = railroad.cuts.filter(cut => not cut.is_leaving).flat_map(cut => cut.cars)
+    railroad.tick()
+    cars = railroad.cuts.flat_map(cut => cut.cars)
+    expect staying.all(car => cars.count(other => other == car) == 1)
+    expect_on_the_rails(railroad)
+    expect_gentle_couplings(railroad)
+  }
+}
