@@ -1,12 +1,13 @@
-import ./interlocking { Signal }
-import ./line { Direction, Station, Track }
+import ./interlocking { Route, Signal }
+import ./line { Direction, Station, Switch, Track }
 import ./railroad { Railroad }
+import ./shift { Shift }
 import ./train { Train }
 
-pub const down_local = Train { number: 11, kind: :passenger, direction: :south, length: 3 }
-pub const up_local = Train { number: 12, kind: :passenger, direction: :north, length: 4 }
-pub const down_freight = Train { number: 41, kind: :freight, direction: :south, length: 9 }
-pub const up_freight = Train { number: 42, kind: :freight, direction: :north, length: 8 }
+pub const down_local = Train { number: 11, kind: :passenger, direction: :south, length: 3, due: 10 }
+pub const up_local = Train { number: 12, kind: :passenger, direction: :north, length: 4, due: 10 }
+pub const down_freight = Train { number: 41, kind: :freight, direction: :south, length: 9, due: 10 }
+pub const up_freight = Train { number: 42, kind: :freight, direction: :north, length: 8, due: 10 }
 
 // Sets the switch for this track of the station, and clears the signal into it.
 pub fn let_in(
@@ -52,4 +53,14 @@ pub fn railroad_with(trains: [Train]) -> Railroad {
 // The first and last posts of each cut, from north to south.
 pub fn spans(railroad: Railroad) -> List<(Int, Int)> {
   railroad.cuts.map(cut => (cut.front(:north).post, cut.front(:south).post)).sorted()
+}
+
+// Sets the switch for this track, and clears the signal that leads over it.
+pub fn give_route(edit shift: Shift, switch: Switch, direction: Direction, track: Track = :main) {
+  if shift.railroad.interlocking.lies[switch] != track { shift.give(:throw(switch)) }
+  shift.give(:signal(Route { switch, direction, track }.signal()))
+}
+
+pub fn run_until(edit shift: Shift, tick: Int) {
+  while shift.now < tick { shift.tick() }
 }

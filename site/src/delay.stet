@@ -1,0 +1,61 @@
+// Why a train is losing time, and which other train is in its way.
+import ./crew
+import ./cut { Cut }
+import ./line { Cell }
+import ./railroad { Railroad }
+import ./run { Mark }
+import ./train { Train, ticks_per_minute }
+
+// A train coming the other way is a reason to wait once it has reached the next station.
+const posts_to_next_meet = 27
+
+pub type Cause = outside | signal | halted | shunting
+
+pub data Delay {
+  train: Train,
+  cause: Cause,
+  began: Mark,
+  lost: Int = 0,
+  // For how many ticks each train, or none, was in the way.
+  blockers: Map<Train?, Int> = Map(),
+}
+
+pub fn Delay.minutes(self) -> Int { @lost / ticks_per_minute }
+
+pub fn Delay.blame(edit self, blocker: Train?) { @blockers.get_or_insert(blocker, 0) += 1 }
+
+// The train that was in the way for longest, unless the way was mostly free.
+pub fn Delay.blocker(self) -> Train? {
+  try @blockers.keys().max_by(blocker => @blockers.get(blocker) else 0)
+}
+
+pub fn cause_of(railroad: Railroad, cut: Cut, train: Train) -> Cause? {
+  if cut.cars != train.cars() { return :shunting }
+  if cut.stride is some(stride) {
+    return if stride.pace == train.kind.pace { none } else { :shunting }
+  }
+
+  if cut.heading is none { return :halted }
+  if crew.waiting_for(railroad, cut) is some(:signal(_)) { :signal } else { :shunting }
+}
+
+// The nearest train that's on the track ahead of this post, or is coming toward it.
+pub fn blocker_of(railroad: Railroad, train: Train, post: Int) -> Train? {
+  var is_on_route = true
+  for distance in 1..=posts_to_next_meet {
+    ahead = post + distance * train.direction.step
+    if other_train_at(railroad, train, ahead) is some(other) {
+      if is_on_route or other.direction != train.direction { return other }
+    }
+
+    if distance > 1 and Cell { post: ahead }.block() is :switch(_) { is_on_route = false }
+  }
+
+  none
+}
+
+fn other_train_at(railroad: Railroad, train: Train, post: Int) -> Train? {
+  railroad.cuts
+    .filter_map(cut => cut.cars.get(post - cut.cell_of(0).post)?.train)
+    .first_where(other => other != train)
+}

@@ -1,0 +1,106 @@
+// The record of one train's trip: where its engine was at each moment, and where it lost time.
+import ./cut { Cut }
+import ./delay { Cause, Delay, blocker_of, cause_of }
+import ./line { line_length, tunnel_post }
+import ./railroad { Railroad }
+import ./train { Train, delivered_train, is_whole, ticks_per_minute }
+
+pub data Mark { tick: Int, post: Int }
+
+pub type Progress = expected | held_outside | on_line | delivered | written_off
+
+pub type Run {
+  pub readonly train: Train,
+  pub readonly progress: Progress = :expected,
+  pub readonly delays: List<Delay> = [],
+  // Where the engine's speed changed, and lastly where it is now.
+  pub readonly marks: List<Mark> = [],
+  // The engine's pace since the last change. It's negative going north, and 0 at a stand.
+  motion: Int? = none,
+  is_delayed: Bool = false,
+}
+
+pub fn Run.new(train: Train) -> Run { Run { train } }
+
+pub fn Run.is_over(self) -> Bool { @progress is :delivered | :written_off }
+
+pub fn Run.lateness(self) -> Int { @delays.sum(delay => delay.lost) }
+
+pub fn Run.minutes_late(self) -> Int { @lateness() / ticks_per_minute }
+
+// Where and when the train starts and finishes if nothing holds it up.
+pub fn Run.plan(self) -> (Mark, Mark) {
+  start = Mark { tick: @train.due, post: tunnel_post(@train.direction.opposite()) }
+  (
+    start,
+    Mark {
+      tick: start.tick + line_length * @train.kind.pace,
+      post: start.post + line_length * @train.direction.step,
+    },
+  )
+}
+
+// Call this after every tick.
+pub fn Run.observe(edit self, railroad: Railroad, now: Int) {
+  // A train only ever becomes delivered by leaving whole, at its own end of the line.
+  claim if @progress == :delivered and old @progress != :delivered {
+    any cut in railroad.cuts {
+      cut.is_leaving and cut.heading == @train.direction and is_whole(@train, cut.cars)
+    }
+  }
+
+  if @is_over() or now < @train.due { return }
+  cut = railroad.cut_of(@train) else {
+    @progress = :held_outside
+    @charge(now - @train.due)
+    @note(:outside, railroad, Mark { ..@plan().0, tick: now })
+    return
+  }
+
+  here = Mark { tick: now, post: cut.cell_of(cut.cars.find(@train.engine()) else return).post }
+  @mark(here, cut)
+  @charge(now - @train.due - @ticks_earned(here, cut))
+  if cut.is_leaving and cut.heading is some(end) {
+    @progress = if delivered_train(cut.cars, end) == @train { :delivered } else { :written_off }
+    return
+  }
+
+  @progress = :on_line
+  if cause_of(railroad, cut, @train) is some(cause) {
+    @note(cause, railroad, here)
+  } else {
+    @is_delayed = false
+  }
+}
+
+fn Run.mark(edit self, here: Mark, cut: Cut) {
+  motion = cut.stride.map(stride => stride.pace * stride.direction.step) else 0
+  _ = @marks.pop()
+  if @motion != motion and not cut.is_leaving { @marks.push(here) }
+  @marks.push(here)
+  @motion = motion
+}
+
+// How long the train would have taken to come this far at full speed.
+fn Run.ticks_earned(self, here: Mark, cut: Cut) -> Int {
+  pace = @train.kind.pace
+  part = cut.stride.map(it => it.direction.step * it.ticks_done * pace / it.pace) else 0
+  ((here.post - @plan().0.post) * pace + part) * @train.direction.step
+}
+
+// Whatever was lost since the last tick goes to the delay that was then under way.
+fn Run.charge(edit self, lateness: Int) {
+  lost = lateness - @lateness()
+  if edit @delays.last() is some(delay) { delay.lost += lost }
+}
+
+// Once a train is shunting, its stops and starts are all one delay until it's under way again.
+fn Run.note(edit self, cause: Cause, railroad: Railroad, here: Mark) {
+  current = if @is_delayed { @delays.last()?.cause } else { none }
+  if current != cause and current != :shunting {
+    @delays.push(Delay { train: @train, cause, began: here })
+  }
+
+  @is_delayed = true
+  if edit @delays.last() is some(delay) { delay.blame(blocker_of(railroad, @train, here.post)) }
+}

@@ -1,0 +1,35 @@
+// One shift at the desk: the railroad, its clock, and the record of what has happened.
+import ./orders { Order, carry_out }
+import ./railroad { Railroad }
+import ./run { Run }
+import ./train { Train, ticks_per_minute }
+
+pub const shift_length = 8 * 60 * ticks_per_minute
+
+pub type Shift {
+  pub readonly railroad: Railroad = Railroad(),
+  pub readonly runs: List<Run>,
+  pub readonly now: Int = 0,
+}
+
+pub fn Shift.new(trains: [Train]) -> Shift { Shift { runs: trains.map(train => Run(train)) } }
+
+// The shift waits for the last train to be out of sight.
+pub fn Shift.is_over(self) -> Bool {
+  @now >= shift_length
+    or (@runs.all(run => run.is_over()) and not @railroad.cuts.any(cut => cut.is_leaving))
+}
+
+pub fn Shift.give(edit self, order: Order) { carry_out(edit @railroad, order) }
+
+pub fn Shift.tick(edit self) {
+  @now += 1
+  for run in @runs {
+    if run.progress is :expected | :held_outside and run.train.due <= @now {
+      _ = @railroad.admit(run.train)
+    }
+  }
+
+  @railroad.tick()
+  for edit run in @runs { run.observe(@railroad, @now) }
+}

@@ -1,0 +1,64 @@
+import ./delay { Cause }
+import ./helpers { down_freight, down_local, give_route, run_until, up_local }
+import ./line { Station }
+import ./train { Car }
+
+fn give_whole_line(edit shift: Shift, train: Train) {
+  for switch in 0..6 { give_route(edit shift, switch, train.direction) }
+}
+
+// Each delay's cause, first tick, post, ticks lost and the number of the train to blame.
+fn Run.losses(self) -> List<(Cause, Int, Int, Int, Int?)> {
+  @delays.map(it => (it.cause, it.began.tick, it.began.post, it.lost, it.blocker()?.number))
+}
+
+fn Run.path(self) -> List<(Int, Int)> { @marks.map(mark => (mark.tick, mark.post)) }
+
+test "a train with green all the way keeps to its plan" {
+  train = each(down_local, up_local, down_freight)
+  var shift = Shift([train])
+  give_whole_line(edit shift, train)
+  while not shift.is_over() { shift.tick() }
+  run = shift.runs[0]
+  expect run.progress == :delivered and run.delays.is_empty()
+  expect run.marks == [run.plan().0, run.plan().1]
+}
+
+test "a forgotten signal is a delay that's nobody else's fault" {
+  var shift = Shift([down_local])
+  run_until(edit shift, 99)
+  give_whole_line(edit shift, down_local)
+  run_until(edit shift, 400)
+
+  // It's due at tick 10, and takes 54 ticks to reach Alder and 234 more to leave.
+  expect shift.runs[0].path() == [(10, -1), (64, 17), (100, 17), (334, 95)]
+  expect shift.runs[0].losses() == [(:signal, 64, 17, 36, none)]
+}
+
+test "a train that can't get onto the line blames the one ahead" {
+  var shift = Shift([down_local, down_freight])
+  run_until(edit shift, 110)
+  expect shift.runs[1].progress == :held_outside
+  expect shift.runs[1].losses() == [(:outside, 10, -1, 100, 11)]
+}
+
+test "a train that leaves cars behind is written off, after one long delay" {
+  var shift = Shift([down_freight])
+  run_until(edit shift, 109)
+  shift.give(:uncouple(Car { train: down_freight, place: 7 }))
+  give_whole_line(edit shift, down_freight)
+  run_until(edit shift, 599)
+  expect not shift.is_over()
+  shift.give(:send_away(down_freight))
+  run_until(edit shift, 700)
+  expect shift.is_over() and shift.runs[0].progress == :written_off
+  expect shift.runs[0].losses() == [(:signal, 100, 17, 10, none), (:shunting, 110, 17, 100, none)]
+}
+
+test "the shift ends after eight hours, whatever is left on the line" {
+  var shift = Shift([down_local])
+  run_until(edit shift, 4799)
+  expect not shift.is_over()
+  shift.tick()
+  expect shift.is_over() and shift.runs[0].progress == :on_line
+}
