@@ -38,3 +38,12 @@ test "after a split only the engine's piece goes on, and a join stops it" {
   whole = join(rear, front)
   expect whole.cars == local.cars() and whole.heading is none
 }
+
+test "a cut that's backing off the line doesn't stop at a switch, since nobody could restart it" {
+  var cut = Cut(local)
+  cut.move(:south, 22)
+  cut.heading = :north
+  cut.is_leaving = true
+  cut.move(:north, 4)
+  expect cut.heading == :north
+}

@@ -41,5 +41,5 @@ fn toggle(edit railroad: Railroad, signal: Signal) {
   railroad.clear(signal)
   cut = railroad.cut_at(signal.berth()) else return
   engine = cut.cars.first_where(car => car.is_engine()) else return
-  if not cut.is_rolling() { railroad.drive(engine.train, signal.direction) }
+  if not cut.is_rolling() and not cut.is_leaving { railroad.drive(engine.train, signal.direction) }
 }
