@@ -42,6 +42,10 @@ pub fn Station.spans(self, post: Int) -> Bool {
   switch_post(@north_switch) <= post <= switch_post(@south_switch)
 }
 
+pub fn nearest_station(post: Int) -> Station {
+  if post < 35 { :alder } else if post < 61 { :birch } else { :cedar }
+}
+
 pub table station_of(switch: Switch) -> Station {
   0..=1 => :alder
   2..=3 => :birch

@@ -1,4 +1,5 @@
 // One shift at the desk: the railroad, its clock, and the record of what has happened.
+import ./meetings { Meetings }
 import ./orders { Order, carry_out }
 import ./railroad { Railroad }
 import ./run { Run }
@@ -9,6 +10,7 @@ pub const shift_length = 8 * 60 * ticks_per_minute
 pub type Shift {
   pub readonly railroad: Railroad = Railroad(),
   pub readonly runs: List<Run>,
+  pub readonly meetings: Meetings = Meetings(),
   pub readonly now: Int = 0,
 }
 
@@ -32,4 +34,5 @@ pub fn Shift.tick(edit self) {
 
   @railroad.tick()
   for edit run in @runs { run.observe(@railroad, @now) }
+  @meetings.observe(@runs)
 }

@@ -1,0 +1,53 @@
+// Notices when two trains get past each other.
+import ./line { Station, nearest_station }
+import ./run { Mark, Run }
+import ./train { Train }
+
+pub table Passing | title: Str {
+  meet            | "Meet"
+  saw_by          | "Saw-by"
+  overtake        | "Overtake"
+}
+
+pub data Meeting { first: Train, second: Train, station: Station, at: Mark }
+
+pub fn Meeting.kind(self) -> Passing {
+  if @first.direction == @second.direction { return :overtake }
+  if @first.is_overlong() and @second.is_overlong() { :saw_by } else { :meet }
+}
+
+pub type Meetings {
+  pub readonly all: List<Meeting> = [],
+  // For each pair of train numbers, whether the first's engine was last seen north of the second's.
+  was_north: Map<(Int, Int), Bool> = Map(),
+}
+
+pub fn Meetings.new() -> Meetings { Meetings {} }
+
+// Call this after every tick.
+pub fn Meetings.observe(edit self, runs: [Run]) {
+  engines = runs.filter_map(run => if run.progress == :on_line {
+    (run.train, try run.marks.last())
+  } else {
+    none
+  })
+
+  for index, (first, at) in engines {
+    for (second, other) in engines[index + 1..] {
+      if at.post == other.post { continue }
+      pair = (first.number, second.number)
+      is_north = at.post < other.post
+      if @was_north.get(pair) == not is_north {
+        @add(Meeting { first, second, station: nearest_station(at.post), at })
+      }
+
+      @was_north[pair] = is_north
+    }
+  }
+}
+
+// The engines of a saw-by pass each other several times, which all make one meeting.
+fn Meetings.add(edit self, meeting: Meeting) {
+  @all.retain(other => Meeting { ..other, at: meeting.at } != meeting)
+  @all.push(meeting)
+}
