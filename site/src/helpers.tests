@@ -39,7 +39,7 @@ pub fn run(edit railroad: Railroad, ticks: Int) {
 // Runs until every train has stopped or gone.
 pub fn settle(edit railroad: Railroad) {
   railroad.tick()
-  while railroad.cuts.any(cut => cut.is_rolling()) { railroad.tick() }
+  while not railroad.is_still() { railroad.tick() }
 }
 
 // A railroad on which these trains have come up to their first signals.
@@ -63,4 +63,9 @@ pub fn give_route(edit shift: Shift, switch: Switch, direction: Direction, track
 
 pub fn run_until(edit shift: Shift, tick: Int) {
   while shift.now < tick { shift.tick() }
+}
+
+pub fn settle_shift(edit shift: Shift) {
+  shift.tick()
+  while not shift.railroad.is_still() { shift.tick() }
 }

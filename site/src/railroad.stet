@@ -40,6 +40,13 @@ pub fn Railroad.new() -> Railroad { Railroad {} }
 
 pub fn Railroad.is_occupied(self, block: Block) -> Bool { @cuts.any(cut => cut.is_in(block)) }
 
+// Nothing is moving, or about to.
+pub fn Railroad.is_still(self) -> Bool {
+  @cuts.all(
+    cut => not cut.is_rolling() and (cut.heading is none or crew.waiting_for(self, cut) is not none)
+  )
+}
+
 pub fn Railroad.cut_at(self, cell: Cell) -> read Cut? {
   @cuts.first_where(cut => cut.cells.has(cell))
 }
