@@ -5,6 +5,9 @@ import ./line { line_length, tunnel_post }
 import ./railroad { Railroad }
 import ./train { Train, delivered_train, is_whole, ticks_per_minute }
 
+pub const full_points = 100
+const least_points = 25
+
 pub data Mark { tick: Int, post: Int }
 
 pub type Progress = expected | held_outside | on_line | delivered | written_off
@@ -27,6 +30,15 @@ pub fn Run.is_over(self) -> Bool { @progress is :delivered | :written_off }
 pub fn Run.lateness(self) -> Int { @delays.sum(delay => delay.lost) }
 
 pub fn Run.minutes_late(self) -> Int { @lateness() / ticks_per_minute }
+
+// Passengers mind being late three times as much as freight does.
+pub fn Run.points(self) -> Int {
+  claim (result > 0) == (@progress == :delivered)
+
+  if @progress != :delivered { return 0 }
+  penalty = if @train.kind == :passenger { @minutes_late() } else { @minutes_late() / 3 }
+  max(full_points - penalty, least_points)
+}
 
 // Where and when the train starts and finishes if nothing holds it up.
 pub fn Run.plan(self) -> (Mark, Mark) {

@@ -22,6 +22,10 @@ pub fn Shift.is_over(self) -> Bool {
     or (@runs.all(run => run.is_over()) and not @railroad.cuts.any(cut => cut.is_leaving))
 }
 
+pub fn Shift.delivered(self) -> Int { @runs.count(run => run.progress == :delivered) }
+
+pub fn Shift.score(self) -> Int { @runs.sum(run => run.points()) }
+
 pub fn Shift.give(edit self, order: Order) { carry_out(edit @railroad, order) }
 
 pub fn Shift.tick(edit self) {

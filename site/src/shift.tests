@@ -62,3 +62,17 @@ test "the shift ends after eight hours, whatever is left on the line" {
   shift.tick()
   expect shift.is_over() and shift.runs[0].progress == :on_line
 }
+
+test "lateness costs a passenger train more than a freight, down to a floor" {
+  (train, wait, points) = each(
+    (down_local, 0, 100),
+    (down_local, 363, 70),
+    (down_freight, 399, 90),
+    (down_local, 2000, 25),
+  )
+  var shift = Shift([train])
+  run_until(edit shift, wait)
+  give_whole_line(edit shift, train)
+  while not shift.is_over() { shift.tick() }
+  expect shift.delivered() == 1 and shift.score() == points
+}
