@@ -1,0 +1,15 @@
+fn distance(a: Spot, b: Spot) -> F64 { (a.x - b.x).hypot(a.y - b.y) }
+
+test "the line has no gaps, and stays on the map" {
+  post = F64(each(0..line_length))
+  spot = beside(post, 0.0)
+  expect 37.5 < distance(spot, beside(post + 1.0, 0.0)) < 38.01
+  expect spot.x.abs() < map_width / 2.0 and spot.y.abs() < map_height / 2.0
+}
+
+test "cars on a station's two tracks don't touch" {
+  post = F64(switch_post(each(0, 2, 4)) + each(1..=6))
+  expect distance(car_spot(post, :main), car_spot(post, :siding)) > 30.0
+}
+
+expect beside(-0.5, 0.0).transform() == "translate(-569.8 -200.0) rotate(0.0)"
