@@ -1,6 +1,5 @@
 import ./delay { Cause }
 import ./helpers { down_freight, down_local, give_route, run_until, up_local }
-import ./line { Station }
 import ./train { Car }
 
 fn give_whole_line(edit shift: Shift, train: Train) {

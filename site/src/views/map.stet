@@ -1,5 +1,7 @@
+import ../desk
 import ../geometry { map_height, map_width }
-import ../interlocking { Interlocking }
+import ./cars { Cars }
+import ./levers { Levers }
 import ./rails { Rails }
 
 pub view LineMap() {
@@ -9,7 +11,9 @@ pub view LineMap() {
       role="group"
       aria-label="Map of the line"
     >
-      <Rails interlocking={Interlocking()}/>
+      <Rails interlocking={desk.shift.railroad.interlocking}/>
+      <Cars railroad={desk.shift.railroad} phase={desk.phase}/>
+      <Levers railroad={desk.shift.railroad}/>
     </svg>
   </div>
 }

@@ -1,0 +1,62 @@
+// The shift that's on the screen, and the clock that drives it.
+import ./interlocking { Locked }
+import ./orders { Order }
+import ./railroad { Refusal }
+import ./shift { Shift }
+import ./timetable { timetable }
+import ./words
+
+const milliseconds_per_tick = 150.0
+
+pub data Answer { text: Text, is_refusal: Bool = false }
+
+const greeting = Answer {
+  text: "Click a signal to clear it, or a round lever to throw its switch.",
+}
+
+pub var shift = Shift(timetable(:quiet, 1))
+pub var answer = greeting
+pub var speed = 1
+pub var is_paused = false
+
+// How much of the next tick has passed, so that cars can glide between ticks.
+pub var phase = 0.0
+
+task keep_time {
+  run while not @is_paused and not @shift.is_over()
+
+  var last_frame = await Window.next_frame()
+  loop {
+    frame = await Window.next_frame()
+
+    // A hidden tab gets no frames, and the trains shouldn't leap when it comes back.
+    @phase += min(frame - last_frame, 300.0) * F64(@speed) / milliseconds_per_tick
+    last_frame = frame
+    while @phase >= 1.0 {
+      @phase -= 1.0
+      if not @shift.is_over() { @shift.tick() }
+    }
+  }
+}
+
+pub fn toggle_pause() { @is_paused = not @is_paused }
+
+pub fn set_speed(times: Int) {
+  @speed = times
+  @is_paused = false
+}
+
+pub fn give(order: Order) {
+  @shift.give(order) catch error {
+    refuse(match error {
+      Refusal(refusal) => words.why_refused(refusal)
+      Locked(locked) => words.why_locked(locked)
+    })
+
+    return
+  }
+
+  @answer = Answer { text: words.confirmation(@shift.railroad, order) }
+}
+
+pub fn refuse(reason: Str) { @answer = Answer { text: reason, is_refusal: true } }

@@ -1,0 +1,71 @@
+// The rolling stock, seen from above.
+import ../cut { Cut }
+import ../geometry { Spot, car_spot }
+import ../line { Cell, Track, line_length, switch_count, switch_post }
+import ../livery { color_of }
+import ../railroad { Railroad }
+import ../train { Car }
+
+data Placed { car: Car, spot: Spot }
+
+pub view Cars(railroad: Railroad, phase: F64) {
+  <g aria-hidden="true">
+    for placed in railroad.cuts.flat_map(cut => place(railroad, cut, phase))
+        key (placed.car.train.number, placed.car.place) {
+      <g class="car" transform={placed.spot.transform()}>
+        <Body car={placed.car} text_transform={placed.spot.text_transform()}/>
+      </g>
+    }
+  </g>
+}
+
+fn place(railroad: Railroad, cut: Cut, phase: F64) -> List<Placed> {
+  var placed = List<Placed>()
+  for index, car in cut.cars {
+    post = F64(cut.cell_of(index).post) + travel(cut, phase)
+    if -1.2 < post < F64(line_length) + 0.2 {
+      placed.push(Placed { car, spot: car_spot(post, track_under(railroad, cut.cell_of(index))) })
+    }
+  }
+
+  placed
+}
+
+// How many posts south the cut has come in its current stride.
+pub fn travel(cut: Cut, phase: F64) -> F64 {
+  stride = cut.stride else return 0.0
+  F64(stride.direction.step) * (F64(stride.ticks_done) + phase) / F64(stride.pace)
+}
+
+// The drawn rails start to curve just outside a switch, so a car there follows the way that it
+// lies.
+pub fn track_under(railroad: Railroad, cell: Cell) -> Track {
+  if cell.block() is :station(_, track) { return track }
+  for switch in 0..switch_count {
+    if (cell.post - switch_post(switch)).abs() <= 1 { return railroad.interlocking.lies[switch] }
+  }
+
+  :main
+}
+
+view Body(car: Car, text_transform: Str) {
+  <g fill={color_of(car.train)} transform="scale({car.train.direction.step} 1)">
+    if car.is_engine() {
+      <path class="beam" d="M16 -3L44 -11V11L16 3Z"/>
+      <path class="hull" d="M-16 -10.5H7Q17 -10 17 0Q17 10 7 10.5H-16Z"/>
+      <rect class="cab" x="-13.5" y="-8" width="22" height="16" rx="3"/>
+      <circle class="headlight" cx="13.5" r="2.2"/>
+    } else if car.train.kind == :passenger {
+      <rect class="hull" x="-16.5" y="-9.5" width="33" height="19" rx="6"/>
+      <path class="windows" d="M-12 -7H13M-12 7H13"/>
+    } else {
+      <rect class="hull" x="-15.5" y="-9.5" width="31" height="19" rx="1.5"/>
+      <path class="ribs" d="M-12 -8V8M-8.5 -8V8M8.5 -8V8M12 -8V8"/>
+    }
+  </g>
+  <g transform="translate({if car.is_engine() { -2.5 * F64(car.train.direction.step) } else { 0.0 }})">
+    <text transform={text_transform} class.engine={car.is_engine()}>
+      {if car.is_engine() { car.train.number } else { car.place }}
+    </text>
+  </g>
+}

@@ -1,0 +1,15 @@
+path { stroke-linecap: round; stroke-linejoin: round }
+
+.lever circle { fill: #fffdf6; stroke: var(--ink); stroke-width: 2 }
+.lever path { fill: none }
+.lever .legs { stroke: #cfc8b6; stroke-width: 2 }
+.lever .blade { stroke: var(--ink); stroke-width: 3.4 }
+.lever.held { opacity: 0.45 }
+
+.plate { fill: light-dark(#23282a, #060909); stroke: light-dark(#23282a, #73807e); stroke-width: 3; paint-order: stroke }
+.lamp { fill: var(--red); transition: fill 0.15s }
+.slow .lamp { fill: var(--yellow) }
+.clear .lamp { fill: var(--green) }
+.arm { stroke: var(--ink); stroke-width: 2.6; transition: rotate 0.2s }
+.slow .arm { rotate: -45deg }
+.clear .arm { rotate: -90deg }

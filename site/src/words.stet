@@ -1,0 +1,61 @@
+// How the page names things, and explains them.
+import ./interlocking { Aspect, Locked, Signal }
+import ./line { Switch, station_of }
+import ./orders { Order }
+import ./railroad { Railroad, Refusal }
+import ./train { ticks_per_minute }
+
+const first_hour = 6
+
+pub fn clock_time(tick: Int) -> Text {
+  minutes = tick / ticks_per_minute
+  "{(first_hour + minutes / 60).zero_pad(2)}:{(minutes % 60).zero_pad(2)}"
+}
+
+pub fn switch_name(switch: Switch) -> Text {
+  station = station_of(switch)
+  "{station.title} {if switch == station.north_switch { "north" } else { "south" }} switch"
+}
+
+pub fn signal_name(signal: Signal) -> Text {
+  role = if signal.is_exit() { "{signal.track.name} exit" } else { "home" }
+  "{station_of(signal.switch).title} {signal.direction.bound} {role} signal"
+}
+
+table meaning(aspect: Aspect) -> Str {
+  :stop  => "is at stop."
+  :slow  => "allows a slow move. There are cars ahead, and the train will couple to them."
+  :clear => "is clear, and its route is locked."
+}
+
+// What to say once the order has been carried out.
+pub fn confirmation(railroad: Railroad, order: Order) -> Text {
+  match order {
+    :throw(switch) =>
+      "{switch_name(switch)} is set for the {railroad.interlocking.lies[switch].name}."
+    :signal(signal) => "{signal_name(signal)} {meaning(railroad.interlocking.aspect(signal))}"
+    :drive(train, direction) if direction == train.direction => "{train.title()} will go ahead."
+    :drive(train, _) => "{train.title()} will back up, and stop when it's clear of a switch."
+    :halt(train) => "{train.title()} will stop."
+    :uncouple(_) => "Uncoupled. To couple again, drive one piece up to the other."
+    :send_away(train) => "{train.title()} is written off."
+  }
+}
+
+pub table why_refused(refusal: Refusal) -> Str {
+  :car_on_switch       => "A switch can't move while there's a car on it."
+  :train_across_signal => "There's a train across that signal."
+  :route_in_use        => "A train is moving on the route ahead."
+  :still_rolling       => "Stop the train before you uncouple it."
+  :in_tunnel           => "That's out of reach, in the tunnel."
+  :not_coupled         => "Those cars are already uncoupled."
+  :not_at_tunnel       => "That train isn't waiting at a tunnel."
+}
+
+pub table why_locked(locked: Locked) -> Str {
+  :switch_in_route    => "That switch is locked in a route. Put its signal back to stop first."
+  :switch_set_against => "The switch is set for the other track. Throw it first."
+  :opposing_route     => "Another signal has that track locked. Put it back to stop first."
+}
+
+expect clock_time(9) == "06:00" and clock_time(2479) == "10:07"
