@@ -38,3 +38,23 @@ test "the clock keeps to the chosen speed, and stops for a pause" with test_tabs
   wait(4s)
   expect tab.texts(css(".clock")) == ["06:13"]
 }
+
+test "a click between two cars uncouples them, and backing up couples them again" with test_tabs {
+  coupler = "Uncouple car 2 of 11 from car 1 of 11"
+  tab = start()
+  wait(12s)
+  tab.click(coupler)
+  expect not tab.is_visible(coupler) and tab.count(css(".coupler")) == 2
+  tab.click("Reverse engine 11")
+  wait(1s)
+  expect tab.is_visible(coupler)
+}
+
+test "a click on a moving train stops it" with test_tabs {
+  tab = start()
+  wait(5s)
+  expect tab.count(css(".coupler")) == 0
+  tab.click(css(".car", text: "11"))
+  wait(1s)
+  expect tab.count(css(".coupler")) == 3
+}

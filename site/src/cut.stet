@@ -51,6 +51,9 @@ pub fn Cut.is_backing(self, direction: Direction) -> Bool {
 
 pub fn Cut.has_engine(self) -> Bool { @cars.any(car => car.is_engine()) }
 
+// The train whose crew takes this cut's orders.
+pub fn Cut.driver(self) -> Train? { @cars.first_where(car => car.is_engine())?.train }
+
 pub fn Cut.may_leave(self, end: Direction) -> Bool {
   @is_leaving or delivered_train(@cars, end) is not none
 }

@@ -5,7 +5,7 @@ import ./line { Track, line_length, nearest_station, switch_post }
 
 // The map's origin is at its center, which is also the middle of the line.
 pub const map_width = 1290.0
-pub const map_height = 590.0
+pub const map_height = 620.0
 pub const post_spacing = 38.0
 pub const siding_offset = 34.0
 const curve_radius = 100.0

@@ -40,6 +40,6 @@ fn toggle(edit railroad: Railroad, signal: Signal) {
 
   railroad.clear(signal)
   cut = railroad.cut_at(signal.berth()) else return
-  engine = cut.cars.first_where(car => car.is_engine()) else return
-  if not cut.is_rolling() and not cut.is_leaving { railroad.drive(engine.train, signal.direction) }
+  train = cut.driver() else return
+  if not cut.is_rolling() and not cut.is_leaving { railroad.drive(train, signal.direction) }
 }

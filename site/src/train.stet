@@ -25,6 +25,8 @@ pub fn Train.title(self) -> Text { "{@kind.title} {@number}" }
 // `place` is where the car belongs in its train. The engine's is 0.
 pub data Car { train: Train, place: Int }
 
+pub fn Car.id(self) -> (Int, Int) { (@train.number, @place) }
+
 pub fn Car.is_engine(self) -> Bool { @place == 0 }
 
 pub fn Train.engine(self) -> Car { Car { train: self, place: 0 } }

@@ -3,13 +3,21 @@ import ./interlocking { Aspect, Locked, Signal }
 import ./line { Switch, station_of }
 import ./orders { Order }
 import ./railroad { Railroad, Refusal }
-import ./train { ticks_per_minute }
+import ./train { Car, ticks_per_minute }
 
 const first_hour = 6
 
 pub fn clock_time(tick: Int) -> Text {
   minutes = tick / ticks_per_minute
   "{(first_hour + minutes / 60).zero_pad(2)}:{(minutes % 60).zero_pad(2)}"
+}
+
+pub fn car_name(car: Car) -> Text {
+  if car.is_engine() {
+    "engine {car.train.number}"
+  } else {
+    "car {car.place} of {car.train.number}"
+  }
 }
 
 pub fn switch_name(switch: Switch) -> Text {

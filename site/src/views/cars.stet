@@ -1,18 +1,23 @@
 // The rolling stock, seen from above.
 import ../cut { Cut }
+import ../desk
 import ../geometry { Spot, car_spot }
 import ../line { Cell, Track, line_length, switch_count, switch_post }
 import ../livery { color_of }
 import ../railroad { Railroad }
-import ../train { Car }
+import ../train { Car, Train }
 
-data Placed { car: Car, spot: Spot }
+// A click on a moving car stops the train that's moving it.
+data Placed { car: Car, spot: Spot, to_halt: Train? }
 
 pub view Cars(railroad: Railroad, phase: F64) {
   <g aria-hidden="true">
-    for placed in railroad.cuts.flat_map(cut => place(railroad, cut, phase))
-        key (placed.car.train.number, placed.car.place) {
-      <g class="car" transform={placed.spot.transform()}>
+    for placed in railroad.cuts.flat_map(cut => place(railroad, cut, phase)) key placed.car.id() {
+      <g
+        class="car"
+        transform={placed.spot.transform()}
+        on.click={desk.give(:halt(placed.to_halt else return))}
+      >
         <Body car={placed.car} text_transform={placed.spot.text_transform()}/>
       </g>
     }
@@ -20,11 +25,13 @@ pub view Cars(railroad: Railroad, phase: F64) {
 }
 
 fn place(railroad: Railroad, cut: Cut, phase: F64) -> List<Placed> {
+  to_halt = if cut.is_rolling() { cut.driver() } else { none }
   var placed = List<Placed>()
   for index, car in cut.cars {
     post = F64(cut.cell_of(index).post) + travel(cut, phase)
     if -1.2 < post < F64(line_length) + 0.2 {
-      placed.push(Placed { car, spot: car_spot(post, track_under(railroad, cut.cell_of(index))) })
+      spot = car_spot(post, track_under(railroad, cut.cell_of(index)))
+      placed.push(Placed { car, spot, to_halt })
     }
   }
 
@@ -50,6 +57,7 @@ pub fn track_under(railroad: Railroad, cell: Cell) -> Track {
 
 view Body(car: Car, text_transform: Str) {
   <g fill={color_of(car.train)} transform="scale({car.train.direction.step} 1)">
+    <path class="drawbar" d="M-19 0H19"/>
     if car.is_engine() {
       <path class="beam" d="M16 -3L44 -11V11L16 3Z"/>
       <path class="hull" d="M-16 -10.5H7Q17 -10 17 0Q17 10 7 10.5H-16Z"/>

@@ -1,5 +1,6 @@
 import ../desk
 import ../geometry { map_height, map_width }
+import ./cab { Couplers, Tags }
 import ./cars { Cars }
 import ./levers { Levers }
 import ./rails { Rails }
@@ -13,6 +14,8 @@ pub view LineMap() {
     >
       <Rails interlocking={desk.shift.railroad.interlocking}/>
       <Cars railroad={desk.shift.railroad} phase={desk.phase}/>
+      <Couplers railroad={desk.shift.railroad}/>
+      <Tags railroad={desk.shift.railroad} phase={desk.phase}/>
       <Levers railroad={desk.shift.railroad}/>
     </svg>
   </div>
