@@ -9,6 +9,8 @@
   --border: light-dark(#dcd2ba, #323d3e);
   --land: light-dark(#e9e8c9, #1c2826);
   --ink: #23282a;
+  --muted: light-dark(#ece4cf, #283132);
+  --late: light-dark(#b3341f, #ff9d85);
 
   /* These three are kept for signals, so no train is painted in them. */
   --red: #f0483e;

@@ -58,3 +58,61 @@ test "a click on a moving train stops it" with test_tabs {
   wait(1s)
   expect tab.count(css(".coupler")) == 3
 }
+
+fn status(tab: BrowserTab, number: Int) -> Text {
+  tab.texts(css("[data-train='{number}'] :is(.late, .doing, .problem)")).join(" | ")
+}
+
+fn clear_through(tab: BrowserTab, bound: Str, stations: [Str]) {
+  for station in stations {
+    tab.click("{station} {bound} main exit signal")
+    tab.click("{station} {bound} home signal")
+  }
+}
+
+test "the roster follows a train from its tunnel to its delivery" with test_tabs {
+  tab = start()
+  expect status(tab, 11) == "Due at 06:01" and status(tab, 44) == "Due at 07:07"
+  expect tab.texts(css("[data-train='44'] .consist")) == ["11 cars, too long"]
+  wait(5s)
+  expect status(tab, 11) == "Running"
+
+  // It reaches Alder 9.6 seconds into the shift, and then loses a minute every 1.5.
+  wait(10s)
+  expect status(tab, 11) == "+3 min | Waiting to enter Alder"
+  clear_through(tab, "southbound", ["Cedar", "Birch", "Alder"])
+  wait(30s)
+  expect status(tab, 42).ends_with("Waiting in the tunnel")
+  wait(7s)
+  expect status(tab, 11) == "+3 min | Delivered, 97 points"
+  expect tab.texts(css(".tally")) == ["1 of 6 delivered · 97 points"]
+}
+
+test "a train that has lost a car can only be written off, and the page asks first" with test_tabs {
+  tab = start()
+  wait(10.5s)
+  tab.click("Uncouple car 3 of 11 from car 2 of 11")
+  clear_through(tab, "southbound", ["Cedar", "Birch", "Alder"])
+  wait(37s)
+  tab.click("Write off")
+  tab.click("Cancel")
+  wait(1s)
+  expect status(tab, 11).ends_with("Can't be delivered like this | 1 car missing")
+  tab.click("Write off")
+  tab.click("Send it away")
+  wait(1s)
+  expect status(tab, 11).ends_with("Written off")
+  expect tab.texts(css(".tally")) == ["0 of 6 delivered · 0 points"]
+}
+
+test "the roster's buttons stop a train, back it up and send it on" with test_tabs {
+  tab = start()
+  wait(8s)
+  for (button, doing) in [
+    ("Stop 11", "Waiting for orders"), ("Back 11", "Backing up"), ("Ahead 11", "Running"),
+  ] {
+    tab.click(button)
+    wait(1.5s)
+    expect status(tab, 11).ends_with(doing) and tab.attribute(button, "aria-pressed") == "true"
+  }
+}
