@@ -4,6 +4,7 @@ import ./cab { Couplers, Tags }
 import ./cars { Cars }
 import ./levers { Levers }
 import ./rails { Rails }
+import ./scenery { Landscape, Tunnels }
 
 pub view LineMap() {
   <div class="frame">
@@ -12,8 +13,10 @@ pub view LineMap() {
       role="group"
       aria-label="Map of the line"
     >
+      <Landscape/>
       <Rails interlocking={desk.shift.railroad.interlocking}/>
       <Cars railroad={desk.shift.railroad} phase={desk.phase}/>
+      <Tunnels/>
       <Couplers railroad={desk.shift.railroad}/>
       <Tags railroad={desk.shift.railroad} phase={desk.phase}/>
       <Levers railroad={desk.shift.railroad}/>
