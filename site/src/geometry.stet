@@ -58,7 +58,7 @@ pub fn depth_in_station(post: F64) -> F64 {
 }
 
 pub fn offset_of(track: Track, post: F64) -> F64 {
-  if track == :main { 0.0 } else { siding_offset * ease(depth_in_station(post), -1.0, 0.9) }
+  if track == :main { 0.0 } else { siding_offset * ease(depth_in_station(post), -0.65, 0.95) }
 }
 
 // A car's two bogies follow the rails, and its body cuts the corner between them.

@@ -13,3 +13,8 @@ test "cars on a station's two tracks don't touch" {
 }
 
 expect beside(-0.5, 0.0).transform() == "translate(-569.8 -200.0) rotate(0.0)"
+
+test "a car that waits just outside a switch doesn't twitch when it's thrown" {
+  post = F64(each(17, 26, 43, 52, 69, 78))
+  expect distance(car_spot(post, :main), car_spot(post, :siding)) < 0.01
+}
