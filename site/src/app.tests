@@ -116,3 +116,31 @@ test "the roster's buttons stop a train, back it up and send it on" with test_ta
     expect status(tab, 11).ends_with(doing) and tab.attribute(button, "aria-pressed") == "true"
   }
 }
+
+// Passenger 11 waits in Cedar's siding until Freight 42 has come in beside it.
+fn meet_at_cedar(tab: BrowserTab) {
+  clear_through(tab, "southbound", ["Birch", "Alder"])
+  tab.click("Cedar north switch")
+  tab.click("Cedar southbound home signal")
+  tab.click("Cedar northbound home signal")
+  wait(45s)
+}
+
+test "the diagram draws each path, where the trains met and where they began to wait"
+    with test_tabs {
+  tab = start()
+  meet_at_cedar(tab)
+
+  // 11 is due at tick 10 and takes 3 ticks a post. 42 is due at 110 and takes 5.
+  expect tab.attribute(css("[data-path='11']"), "points")?.starts_with("10,-1 241,76 ") == true
+  expect tab.attribute(css("[data-path='42']"), "points")?.starts_with("110,96 235,71 ") == true
+  expect tab.attribute(css(".plot .meeting"), "data-tip")
+    == "06:23, Cedar: Meet of Passenger 11 and Freight 42."
+
+  // 11 gets beyond 42 at post 73. That's tick 232 of the 1800 shown, and 74 posts down out of 97.
+  expect tab.attribute(css(".anchor"), "x") == "12.89%"
+    and tab.attribute(css(".anchor"), "y") == "76.29%"
+  expect tab.count(css(".plot .delay")) == 2
+  expect tab.attribute(css(".delay[cx='13.39%'][cy='79.38%']"), "data-tip")
+    == "06:24, Cedar: Passenger 11 lost 5 min. Signal left at stop."
+}

@@ -1,4 +1,5 @@
 // One shift at the desk: the railroad, its clock, and the record of what has happened.
+import ./delay { Delay }
 import ./meetings { Meetings }
 import ./orders { Order, carry_out }
 import ./railroad { Railroad }
@@ -25,6 +26,11 @@ pub fn Shift.is_over(self) -> Bool {
 pub fn Shift.delivered(self) -> Int { @runs.count(run => run.progress == :delivered) }
 
 pub fn Shift.score(self) -> Int { @runs.sum(run => run.points()) }
+
+// Every delay of a minute or more, in the order that they began.
+pub fn Shift.delays(self) -> List<Delay> {
+  @runs.flat_map(run => run.delays).filter(it => it.minutes() > 0).sorted_by(it => it.began.tick)
+}
 
 pub fn Shift.give(edit self, order: Order) { carry_out(edit @railroad, order) }
 
