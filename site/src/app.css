@@ -1,18 +1,5 @@
 .page { padding: 0 1rem 1rem }
 header { min-height: 3.5rem; --gap: 0.4rem 1rem }
 h1 { margin: 0 auto 0 0; font-size: 1.45rem; font-style: italic }
-.answer { margin: 0; padding: 0.4rem 0.75rem; border-radius: 8px }
-.refusal { background: light-dark(#fbdcd5, #4b211d); font-weight: 600 }
 .tally { margin: 0; color: var(--muted-foreground); font-variant-numeric: tabular-nums }
-
-main { display: grid; grid-template-columns: minmax(0, 1fr); gap: 0.4rem 0.8rem }
-
-/* On a wide screen the whole desk is in view, and only the roster scrolls. */
-@media (min-width: 1000px) {
-  main {
-    grid-template: auto auto minmax(8rem, 1fr) / minmax(0, 1fr) 18rem;
-    height: calc(100dvh - 4.5rem);
-  }
-
-  aside { grid-area: 1 / 2 / 4; overflow-y: auto }
-}
+.report { max-width: 90rem; margin: 0.5rem auto 0; --gap: 1rem }

@@ -123,7 +123,9 @@ fn meet_at_cedar(tab: BrowserTab) {
   tab.click("Cedar north switch")
   tab.click("Cedar southbound home signal")
   tab.click("Cedar northbound home signal")
-  wait(45s)
+
+  // This ends at about tick 304, which is well inside a minute.
+  wait(45.75s)
 }
 
 test "the diagram draws each path, where the trains met and where they began to wait"
@@ -142,5 +144,59 @@ test "the diagram draws each path, where the trains met and where they began to 
     and tab.attribute(css(".anchor"), "y") == "76.29%"
   expect tab.count(css(".plot .delay")) == 2
   expect tab.attribute(css(".delay[cx='13.39%'][cy='79.38%']"), "data-tip")
-    == "06:24, Cedar: Passenger 11 lost 5 min. Signal left at stop."
+    == "06:24, Cedar: Passenger 11 lost 6 min. Signal left at stop."
+}
+
+fn end_shift(tab: BrowserTab) {
+  tab.click("End shift")
+  tab.click("End it")
+  wait(1s)
+}
+
+fn rows(tab: BrowserTab, sheet: Str) -> List<Text> {
+  tab.click(css("[role=tab]", text: sheet))
+  tab.texts(css("tbody :is(th, td)")).chunks(tab.count(css("thead th"))).map(row => row.join(" | "))
+}
+
+test "the report adds up the shift, and says where each delay began" with test_tabs {
+  tab = start()
+  meet_at_cedar(tab)
+  tab.click("Cedar south switch")
+  tab.click("Cedar southbound siding exit signal")
+  wait(14.5s)
+  end_shift(tab)
+  expect tab.texts(css(".stats dd")) == ["94 of 600", "1 of 6", "22 min", "1"]
+  expect tab.count(css(".plot .delay")) == 2 and tab.count(css(".plot .meeting")) == 1
+  expect rows(tab, "Delays") == [
+    "Freight 42 | 06:23 | Cedar | Signal left at stop | 16",
+    "Passenger 11 | 06:24 | Cedar | Signal left at stop | 6",
+  ]
+  expect rows(tab, "Meetings") == ["Passenger 11 and Freight 42 | 06:23 | Cedar | Meet"]
+  expect rows(tab, "Trains")[..3] == [
+    "Passenger 11 | Delivered | 6 | 94",
+    "Freight 42 | Left on the line | 16 | 0",
+    "Freight 44 | Not yet due | 0 | 0",
+  ]
+
+  tab.click("Pick out Freight 42")
+  expect tab.count(css(".picking .picked [data-path='42']")) == 1 and tab.count(css(".picked")) == 3
+}
+
+test "time stands still while the page asks, and goes on if the answer is no" with test_tabs {
+  tab = start()
+  tab.click("End shift")
+  wait(30s)
+  tab.click("Cancel")
+  wait(4s)
+  expect tab.texts(css(".clock")) == ["06:02"]
+}
+
+test "a shift that's ended at once has an empty report, and can be worked again" with test_tabs {
+  tab = start()
+  tab.click(into_alder)
+  end_shift(tab)
+  expect tab.is_visible("No train was held up for as much as a minute.")
+  tab.click("Work it again")
+  wait(4s)
+  expect tab.texts(css(".clock")) == ["06:02"] and tab.count(css(".route")) == 0
 }

@@ -1,9 +1,11 @@
 // The shift that's on the screen, and the clock that drives it.
+import widgets/dialog
 import ./interlocking { Locked }
 import ./orders { Order }
 import ./railroad { Refusal }
 import ./shift { Shift }
 import ./timetable { timetable }
+import ./train { Train }
 import ./words
 
 const milliseconds_per_tick = 150.0
@@ -21,9 +23,13 @@ pub var is_paused = false
 
 // How much of the next tick has passed, so that cars can glide between ticks.
 pub var phase = 0.0
+var is_asking = false
+var has_ended_early = false
+
+pub live is_over = @has_ended_early or @shift.is_over()
 
 task keep_time {
-  run while not @is_paused and not @shift.is_over()
+  run while not (@is_paused or @is_asking or @is_over)
 
   var last_frame = await Window.next_frame()
   loop {
@@ -37,6 +43,13 @@ task keep_time {
       if not @shift.is_over() { @shift.tick() }
     }
   }
+}
+
+pub fn begin() {
+  @shift = Shift(timetable(:quiet, 1))
+  @answer = greeting
+  @has_ended_early = false
+  set_speed(1)
 }
 
 pub fn toggle_pause() { @is_paused = not @is_paused }
@@ -60,3 +73,22 @@ pub fn give(order: Order) {
 }
 
 pub fn refuse(reason: Str) { @answer = Answer { text: reason, is_refusal: true } }
+
+pub fn write_off(train: Train) {
+  detail = "It leaves with the cars that it has now, and doesn't count as delivered. "
+    + "Nor will any other train whose cars it takes."
+  if await ask("Write off {train.title()}?", detail, "Send it away") { give(:send_away(train)) }
+}
+
+pub fn end_early() {
+  detail = "Trains that haven't been delivered will score nothing."
+  if await ask("End the shift now?", detail, "End it") { @has_ended_early = true }
+}
+
+// The trains wait while the dispatcher makes up their mind.
+fn ask(question: Str, detail: Str, accept: Str) -> Bool {
+  @is_asking = true
+  is_sure = await dialog.confirm(question, detail: detail, accept: accept, is_destructive: true)
+  @is_asking = false
+  is_sure
+}

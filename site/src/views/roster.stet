@@ -1,5 +1,4 @@
 // The list of the shift's trains, with the controls of those that are on the line.
-import widgets/dialog
 import ../crew
 import ../cut { Cut }
 import ../desk
@@ -71,7 +70,7 @@ view Throttle(train: Train, cut: Cut) {
       />
     </div>
     if crew.waiting_for(desk.shift.railroad, cut) == :tunnel {
-      <button class="small danger" on.click={await write_off(train)}>"Write off"</button>
+      <button class="small danger" on.click={await desk.write_off(train)}>"Write off"</button>
     }
   </div>
 }
@@ -85,15 +84,4 @@ view Choice(word: Str, train: Train, order: Order, is_chosen: Bool) {
   >
     {word}
   </button>
-}
-
-fn write_off(train: Train) {
-  is_sure = await dialog.confirm(
-    "Write off {train.title()}?",
-    detail: "It leaves with the cars that it has now, and doesn't count as delivered. Nor will any other train whose cars it takes.",
-    accept: "Send it away",
-    is_destructive: true,
-  )
-
-  if is_sure { desk.give(:send_away(train)) }
 }

@@ -1,0 +1,117 @@
+// The diagram's contents again, as tables.
+import fields { Fields }
+import extra/data_table { column }
+import widgets/tabs
+import ../run { Progress }
+import ../shift { Shift }
+import ../story { place_name, reason_for }
+import ../words { clock_time }
+
+table Sheet | title: Str {
+  delays    | "Delays"
+  meetings  | "Meetings"
+  trains    | "Trains"
+}
+
+pub view Ledger(shift: Shift) {
+  var sheet = Sheet.delays
+
+  <div>
+    <tabs.Tabs
+      id="ledger"
+      aria-label="Records"
+      items={Sheet.all}
+      selected={@sheet}
+      on.select={@sheet = value}
+    >
+      view label(tab) { {tab.title} }
+    </tabs.Tabs>
+    <tabs.Panel id="ledger">
+      match @sheet {
+        :delays => <DelayTable shift={shift}/>
+        :meetings => <MeetingTable shift={shift}/>
+        :trains => <TrainTable shift={shift}/>
+      }
+    </tabs.Panel>
+  </div>
+}
+
+data DelayRow { tick: Int, began: Text, train: Text, place: Text, reason: Text, minutes: Int }
+DelayRow is Fields
+
+view DelayTable(shift: Shift) {
+  live rows = shift.delays().map(delay => DelayRow {
+    tick: delay.began.tick,
+    began: clock_time(delay.began.tick),
+    train: delay.train.title(),
+    place: place_name(delay.began.post),
+    reason: reason_for(delay),
+    minutes: delay.minutes(),
+  })
+
+  live columns = [
+    column("train", "Train"),
+    column("began", "Began"),
+    column("place", "Where"),
+    column("reason", "Why"),
+    column("minutes", "Minutes", numeric: true),
+  ]
+  live table = data_table.table(@rows, row => "{row.train} {row.tick}", @columns, is_paged: false)
+
+  <data_table.Table
+    table={@table}
+    label="Delays"
+    empty="No train was held up for as much as a minute."
+  />
+}
+
+data MeetingRow { time: Text, station: Text, kind: Text, trains: Text }
+MeetingRow is Fields
+
+view MeetingTable(shift: Shift) {
+  live rows = shift.meetings.all.map(meeting => MeetingRow {
+    time: clock_time(meeting.at.tick),
+    station: meeting.station.title,
+    kind: meeting.kind().title,
+    trains: "{meeting.first.title()} and {meeting.second.title()}",
+  })
+
+  live columns = [
+    column("trains", "Between"), column("time", "Time"), column("station", "Where"),
+    column("kind", "Kind"),
+  ]
+  live table =
+    data_table.table(@rows, row => "{row.trains} {row.station}", @columns, is_paged: false)
+
+  <data_table.Table table={@table} label="Meetings" empty="No two trains got past each other."/>
+}
+
+data TrainRow { train: Text, outcome: Text, minutes_late: Int, points: Int }
+TrainRow is Fields
+
+table outcome(progress: Progress) -> Str {
+  :expected     => "Not yet due"
+  :held_outside => "Left in the tunnel"
+  :on_line      => "Left on the line"
+  :delivered    => "Delivered"
+  :written_off  => "Written off"
+}
+
+view TrainTable(shift: Shift) {
+  live rows = shift.runs.map(run => TrainRow {
+    train: run.train.title(),
+    outcome: outcome(run.progress),
+    minutes_late: run.minutes_late(),
+    points: run.points(),
+  })
+
+  live columns = [
+    column("train", "Train"),
+    column("outcome", "Outcome"),
+    column("minutes_late", "Minutes late", numeric: true),
+    column("points", "Points", numeric: true),
+  ]
+  live table = data_table.table(@rows, row => row.train, @columns, is_paged: false)
+
+  <data_table.Table table={@table} label="Trains"/>
+}

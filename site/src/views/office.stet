@@ -1,0 +1,21 @@
+// Everything that the dispatcher looks at during a shift.
+import ../desk
+import ../train { ticks_per_minute }
+import ./diagram { Diagram, Period }
+import ./map { LineMap }
+import ./roster { Roster }
+
+pub view Office() {
+  <main>
+    <LineMap/>
+    <p class="answer" role="status" class.refusal={desk.answer.is_refusal}>{desk.answer.text}</p>
+    <aside><Roster/></aside>
+    <Diagram shift={desk.shift} period={period_around(desk.shift.now)}/>
+  </main>
+}
+
+// The diagram looks ahead as well as back, so that meetings can be planned.
+fn period_around(now: Int) -> Period {
+  from = max(0, now - 90 * ticks_per_minute)
+  Period { from, to: from + 180 * ticks_per_minute }
+}
