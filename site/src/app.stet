@@ -1,17 +1,23 @@
 import widgets/dialog
 import widgets/tooltips
 import ./desk
+import ./scores
 import ./views/clock { ShiftClock }
 import ./views/office { Office }
 import ./views/report { Report }
+import ./views/welcome { Welcome }
 
 view Page() {
   <div class="page">
     <header class="row">
       <h1>"Too Long for the Loop"</h1>
-      if desk.is_over { <AfterShift/> } else { <DuringShift/> }
+      if desk.mode != :welcome {
+        if desk.is_over { <AfterShift/> } else { <DuringShift/> }
+      }
     </header>
-    if desk.is_over {
+    if desk.mode == :welcome {
+      <Welcome/>
+    } else if desk.is_over {
       <main class="stack report" aria-label="Shift report"><Report shift={desk.shift}/></main>
     } else {
       <Office/>
@@ -30,5 +36,11 @@ view DuringShift() {
 }
 
 view AfterShift() {
-  <button on.click={desk.begin()}>"Work it again"</button>
+  if desk.mode is :shift(duty) {
+    <p class="tally">
+      "{duty.traffic.title} timetable {duty.seed} · your best is {scores.best(duty)}"
+    </p>
+  }
+  <button on.click={desk.begin(desk.mode)}>"Work it again"</button>
+  <button class="primary" on.click={desk.begin(:welcome)}>"Choose a shift"</button>
 }

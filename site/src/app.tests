@@ -3,8 +3,9 @@ import test_tabs { BrowserTab, css, open_tab, wait }
 const into_alder = "Alder southbound home signal"
 
 fn start() -> BrowserTab {
-  tab = open_tab("/")
+  tab = open_tab("/?traffic=quiet&timetable=1")
   tab.set_frame_rate(4)
+  tab.click("Start the shift")
   tab
 }
 
@@ -199,4 +200,37 @@ test "a shift that's ended at once has an empty report, and can be worked again"
   tab.click("Work it again")
   wait(4s)
   expect tab.texts(css(".clock")) == ["06:02"] and tab.count(css(".route")) == 0
+}
+
+test "a shift needs a timetable number, and its address brings the same trains again"
+    with test_tabs {
+  tab = open_tab("/?traffic=nonsense&timetable=-3")
+  tab.click("Rush")
+  for mistake in ["", "0", "seven"] {
+    tab.type("Timetable number", mistake)
+    tab.press_in("Timetable number", "enter")
+    expect tab.is_disabled("Start the shift")
+  }
+
+  tab.type("Timetable number", "77")
+  tab.click("Start the shift")
+  expect tab.address() == "/?traffic=rush&timetable=77" and tab.count(css(".entry")) == 14
+  friend = open_tab(tab.address(), browser: "friend")
+  friend.click("Start the shift")
+  expect friend.texts(css(".entry")) == tab.texts(css(".entry"))
+}
+
+test "a timetable's best score is kept, and a worse one doesn't replace it" with test_tabs {
+  tab = start()
+  clear_through(tab, "southbound", ["Cedar", "Birch", "Alder"])
+  tab.click("4×")
+  wait(13s)
+  end_shift(tab)
+  tab.click("Work it again")
+  end_shift(tab)
+  expect tab.texts(css(".tally")) == ["Quiet timetable 1 · your best is 100"]
+  tab.reload()
+  expect tab.texts(css(".outlook")) == ["6 trains. Your best is 100 points."]
+  tab.click("Busy")
+  expect tab.texts(css(".outlook")) == ["10 trains. A number always brings the same ones."]
 }

@@ -1,14 +1,18 @@
 // The shift that's on the screen, and the clock that drives it.
+import router
 import widgets/dialog
 import ./interlocking { Locked }
 import ./orders { Order }
 import ./railroad { Refusal }
+import ./scores
 import ./shift { Shift }
-import ./timetable { timetable }
+import ./timetable { Duty, timetable }
 import ./train { Train }
 import ./words
 
 const milliseconds_per_tick = 150.0
+
+pub type Mode = welcome | shift(Duty)
 
 pub data Answer { text: Text, is_refusal: Bool = false }
 
@@ -16,7 +20,8 @@ const greeting = Answer {
   text: "Click a signal to clear it, or a round lever to throw its switch.",
 }
 
-pub var shift = Shift(timetable(:quiet, 1))
+pub var mode = Mode.welcome
+pub var shift = Shift([])
 pub var answer = greeting
 pub var speed = 1
 pub var is_paused = false
@@ -45,8 +50,22 @@ task keep_time {
   }
 }
 
-pub fn begin() {
-  @shift = Shift(timetable(:quiet, 1))
+task keep_score {
+  run while @is_over
+
+  if @mode is :shift(duty) { scores.record(duty, @shift.score()) }
+}
+
+pub fn begin(next: Mode) {
+  if next is :shift(duty) {
+    // The address can then be sent to someone who wants to try the same trains.
+    router.replace("?traffic={duty.traffic.name}&timetable={duty.seed}")
+    @shift = Shift(timetable(duty.traffic, duty.seed))
+  } else {
+    @shift = Shift([])
+  }
+
+  @mode = next
   @answer = greeting
   @has_ended_early = false
   set_speed(1)

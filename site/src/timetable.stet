@@ -12,6 +12,9 @@ pub table Traffic | title: Str | rounds: Int | headway: Int {
 
 pub type Seed = Int where 1 <= it <= 999_999, "Give a number from 1 to 999999."
 
+// All that it takes to work the same shift again.
+pub data Duty { traffic: Traffic, seed: Seed }
+
 // The trains in the order that they're due.
 pub fn timetable(traffic: Traffic, seed: Seed) -> List<Train> {
   var rng = random.stream(seed, Int(traffic)), trains = List<Train>()

@@ -1,12 +1,12 @@
-import ../desk
 import ../geometry { map_height, map_width }
+import ../railroad { Railroad }
 import ./cab { Couplers, Tags }
 import ./cars { Cars }
 import ./levers { Levers }
 import ./rails { Rails }
 import ./scenery { Landscape, Tunnels }
 
-pub view LineMap() {
+pub view LineMap(railroad: Railroad, phase: F64 = 0.0) {
   <div class="frame">
     <svg
       viewBox="{-map_width / 2.0} {-map_height / 2.0} {map_width} {map_height}"
@@ -14,12 +14,12 @@ pub view LineMap() {
       aria-label="Map of the line"
     >
       <Landscape/>
-      <Rails interlocking={desk.shift.railroad.interlocking}/>
-      <Cars railroad={desk.shift.railroad} phase={desk.phase}/>
+      <Rails interlocking={railroad.interlocking}/>
+      <Cars railroad={railroad} phase={phase}/>
       <Tunnels/>
-      <Couplers railroad={desk.shift.railroad}/>
-      <Tags railroad={desk.shift.railroad} phase={desk.phase}/>
-      <Levers railroad={desk.shift.railroad}/>
+      <Couplers railroad={railroad}/>
+      <Tags railroad={railroad} phase={phase}/>
+      <Levers railroad={railroad}/>
     </svg>
   </div>
 }

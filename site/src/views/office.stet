@@ -7,7 +7,7 @@ import ./roster { Roster }
 
 pub view Office() {
   <main>
-    <LineMap/>
+    <LineMap railroad={desk.shift.railroad} phase={desk.phase}/>
     <p class="answer" role="status" class.refusal={desk.answer.is_refusal}>{desk.answer.text}</p>
     <aside><Roster/></aside>
     <Diagram shift={desk.shift} period={period_around(desk.shift.now)}/>

@@ -1,0 +1,20 @@
+// The best score so far for each timetable, kept in the browser.
+import json { Json }
+import storage
+import ./timetable { Duty }
+
+data Scores { best: Map<Text, Int> = Map() }
+Scores is Json
+
+live scores = storage.slot("scores", Scores {})
+
+fn key_of(duty: Duty) -> Text { "{duty.traffic.name} {duty.seed}" }
+
+pub fn best(duty: Duty) -> Int { @scores.value.best.get(key_of(duty)) else 0 }
+
+pub fn record(duty: Duty, score: Int) {
+  key = key_of(duty)
+  if score > 0 {
+    @scores.change(it => it.best[key] = max(score, it.best.get(key) else 0))
+  }
+}
