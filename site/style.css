@@ -9,6 +9,7 @@
   --border: light-dark(#dcd2ba, #323d3e);
   --land: light-dark(#e9e8c9, #1c2826);
   --ink: #23282a;
+  --marker: light-dark(#0b6cf0, #6db4ff);
   --muted: light-dark(#ece4cf, #283132);
   --late: light-dark(#b3341f, #ff9d85);
 

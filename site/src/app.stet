@@ -32,7 +32,11 @@ view DuringShift() {
     "{desk.shift.delivered()} of {desk.shift.runs.size} delivered · {desk.shift.score()} points"
   </p>
   <ShiftClock/>
-  <button on.click={await desk.end_early()}>"End shift"</button>
+  if desk.mode == :lesson {
+    <button on.click={desk.begin(:welcome)}>"Leave lesson"</button>
+  } else {
+    <button on.click={await desk.end_early()}>"End shift"</button>
+  }
 }
 
 view AfterShift() {

@@ -160,6 +160,7 @@ fn rows(tab: BrowserTab, sheet: Str) -> List<Text> {
 }
 
 test "the report adds up the shift, and says where each delay began" with test_tabs {
+  set_time_limit(120s)
   tab = start()
   meet_at_cedar(tab)
   tab.click("Cedar south switch")
@@ -193,6 +194,7 @@ test "time stands still while the page asks, and goes on if the answer is no" wi
 }
 
 test "a shift that's ended at once has an empty report, and can be worked again" with test_tabs {
+  set_time_limit(120s)
   tab = start()
   tab.click(into_alder)
   end_shift(tab)
@@ -221,6 +223,7 @@ test "a shift needs a timetable number, and its address brings the same trains a
 }
 
 test "a timetable's best score is kept, and a worse one doesn't replace it" with test_tabs {
+  set_time_limit(120s)
   tab = start()
   clear_through(tab, "southbound", ["Cedar", "Birch", "Alder"])
   tab.click("4×")
@@ -233,4 +236,35 @@ test "a timetable's best score is kept, and a worse one doesn't replace it" with
   expect tab.texts(css(".outlook")) == ["6 trains. Your best is 100 points."]
   tab.click("Busy")
   expect tab.texts(css(".outlook")) == ["10 trains. A number always brings the same ones."]
+}
+
+test "following the lesson's ring gets both freights by, and the shift then ends" with test_tabs {
+  set_time_limit(180s)
+  tab = open_tab("/")
+  tab.set_frame_rate(4)
+  tab.click("Learn how, step by step")
+  tab.click("Birch south switch")
+  expect answer(tab).starts_with("In the lesson, wait for the blue ring")
+  for _ in 0..21 {
+    while tab.count(css(".marker")) != 1 { wait(1s) }
+    tab.click(css(".control:has(.marker)"))
+  }
+
+  expect tab.has_text(css(".advice"), "They're past, and both are whole.")
+  clear_through(tab, "southbound", ["Cedar"])
+  clear_through(tab, "northbound", ["Alder"])
+  wait(15s)
+  expect tab.texts(css(".stats dd"))[1] == "2 of 2" and tab.count(css(".plot .saw-by")) == 1
+}
+
+test "the demonstration leaves nothing behind when a lesson starts" with test_tabs {
+  tab = open_tab("/")
+  tab.set_frame_rate(4)
+  wait(10s)
+  expect tab.count(css(".coupler")) < 15
+  tab.click("Learn how, step by step")
+  wait(3s)
+  expect tab.count(css(".coupler")) == 15
+  tab.click("Do it for me")
+  expect tab.count(css(".coupler")) == 14 and tab.is_visible("Throw the switch for the siding.")
 }

@@ -2,6 +2,7 @@
 import router
 import widgets/dialog
 import ./interlocking { Locked }
+import ./lesson
 import ./orders { Order }
 import ./railroad { Refusal }
 import ./scores
@@ -11,8 +12,10 @@ import ./train { Train }
 import ./words
 
 const milliseconds_per_tick = 150.0
+const lesson_speed = 4
 
-pub type Mode = welcome | shift(Duty)
+// Behind the welcome screen, the lesson plays by itself.
+pub type Mode = welcome | lesson | shift(Duty)
 
 pub data Answer { text: Text, is_refusal: Bool = false }
 
@@ -21,9 +24,10 @@ const greeting = Answer {
 }
 
 pub var mode = Mode.welcome
-pub var shift = Shift([])
+pub var shift = lesson.opening()
+pub var steps_done = 0
 pub var answer = greeting
-pub var speed = 1
+pub var speed = lesson_speed
 pub var is_paused = false
 
 // How much of the next tick has passed, so that cars can glide between ticks.
@@ -32,6 +36,25 @@ var is_asking = false
 var has_ended_early = false
 
 pub live is_over = @has_ended_early or @shift.is_over()
+
+pub live next_step = if @mode is :shift(_) { none } else { lesson.steps.get(@steps_done) }
+
+// The order that the lesson is waiting for.
+pub live wanted = if @next_step is some(step) and @shift.railroad.is_still() {
+  step.order
+} else {
+  none
+}
+
+task demonstrate {
+  run while @mode == :welcome
+
+  loop {
+    await sleep(700ms)
+    if @wanted is some(order) { give(order) }
+    if @next_step is none and @shift.railroad.is_still() { begin(:welcome) }
+  }
+}
 
 task keep_time {
   run while not (@is_paused or @is_asking or @is_over)
@@ -62,13 +85,14 @@ pub fn begin(next: Mode) {
     router.replace("?traffic={duty.traffic.name}&timetable={duty.seed}")
     @shift = Shift(timetable(duty.traffic, duty.seed))
   } else {
-    @shift = Shift([])
+    @shift = lesson.opening()
   }
 
   @mode = next
   @answer = greeting
   @has_ended_early = false
-  set_speed(1)
+  @steps_done = 0
+  set_speed(if next is :shift(_) { 1 } else { lesson_speed })
 }
 
 pub fn toggle_pause() { @is_paused = not @is_paused }
@@ -79,6 +103,11 @@ pub fn set_speed(times: Int) {
 }
 
 pub fn give(order: Order) {
+  if @next_step is not none and @wanted != order {
+    refuse("In the lesson, wait for the blue ring, and click what's inside it.")
+    return
+  }
+
   @shift.give(order) catch error {
     refuse(match error {
       Refusal(refusal) => words.why_refused(refusal)
@@ -88,10 +117,11 @@ pub fn give(order: Order) {
     return
   }
 
+  if @next_step is not none { @steps_done += 1 }
   @answer = Answer { text: words.confirmation(@shift.railroad, order) }
 }
 
-pub fn refuse(reason: Str) { @answer = Answer { text: reason, is_refusal: true } }
+fn refuse(reason: Str) { @answer = Answer { text: reason, is_refusal: true } }
 
 pub fn write_off(train: Train) {
   detail = "It leaves with the cars that it has now, and doesn't count as delivered. "

@@ -64,8 +64,3 @@ pub fn give_route(edit shift: Shift, switch: Switch, direction: Direction, track
 pub fn run_until(edit shift: Shift, tick: Int) {
   while shift.now < tick { shift.tick() }
 }
-
-pub fn settle_shift(edit shift: Shift) {
-  shift.tick()
-  while not shift.railroad.is_still() { shift.tick() }
-}

@@ -46,3 +46,9 @@ pub fn Shift.tick(edit self) {
   for edit run in @runs { run.observe(@railroad, @now) }
   @meetings.observe(@runs)
 }
+
+// Runs until every train has stopped or gone.
+pub fn Shift.settle(edit self) {
+  @tick()
+  while not @railroad.is_still() { @tick() }
+}

@@ -1,6 +1,7 @@
 // Everything that the dispatcher looks at during a shift.
 import ../desk
 import ../train { ticks_per_minute }
+import ./coach { Coach }
 import ./diagram { Diagram, Period }
 import ./map { LineMap }
 import ./roster { Roster }
@@ -9,7 +10,10 @@ pub view Office() {
   <main>
     <LineMap railroad={desk.shift.railroad} phase={desk.phase}/>
     <p class="answer" role="status" class.refusal={desk.answer.is_refusal}>{desk.answer.text}</p>
-    <aside><Roster/></aside>
+    <aside>
+      if desk.mode == :lesson { <Coach/> }
+      <Roster/>
+    </aside>
     <Diagram shift={desk.shift} period={period_around(desk.shift.now)}/>
   </main>
 }

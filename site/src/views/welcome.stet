@@ -15,6 +15,7 @@ pub view Welcome() {
         "are longer than that. When two of those meet, they can only get by in pieces, and the "
         "passenger trains keep coming."
       </p>
+      <button on.click={desk.begin(:lesson)}>"Learn how, step by step"</button>
       <SignOn/>
     </div>
     <div inert><LineMap railroad={desk.shift.railroad} phase={desk.phase}/></div>
