@@ -1,4 +1,4 @@
-import test_tabs { BrowserTab, css, open_tab, wait }
+import test_tabs { BrowserTab, becomes_true, css, open_tab, wait }
 
 const into_alder = "Alder southbound home signal"
 
@@ -260,11 +260,19 @@ test "following the lesson's ring gets both freights by, and the shift then ends
 test "the demonstration leaves nothing behind when a lesson starts" with test_tabs {
   tab = open_tab("/")
   tab.set_frame_rate(4)
-  wait(10s)
-  expect tab.count(css(".coupler")) < 15
+  mixed = css("[aria-label='Uncouple car 6 of 43 from engine 44']")
+  expect becomes_true(20s, () => tab.count(mixed) == 1)
   tab.click("Learn how, step by step")
   wait(3s)
   expect tab.count(css(".coupler")) == 15
   tab.click("Do it for me")
   expect tab.count(css(".coupler")) == 14 and tab.is_visible("Throw the switch for the siding.")
+}
+
+test "the lesson waits for a slow reader" with test_tabs {
+  tab = open_tab("/")
+  tab.set_frame_rate(4)
+  tab.click("Learn how, step by step")
+  wait(5m)
+  expect tab.texts(css(".clock")) == ["06:22"] and tab.count(css(".marker")) == 1
 }

@@ -57,7 +57,7 @@ task demonstrate {
 }
 
 task keep_time {
-  run while not (@is_paused or @is_asking or @is_over)
+  run while not (@is_paused or @is_asking or @is_over) and @wanted is none
 
   var last_frame = await Window.next_frame()
   loop {
@@ -89,7 +89,7 @@ pub fn begin(next: Mode) {
   }
 
   @mode = next
-  @answer = greeting
+  @answer = if next == :lesson { Answer { text: "Click inside the blue ring." } } else { greeting }
   @has_ended_early = false
   @steps_done = 0
   set_speed(if next is :shift(_) { 1 } else { lesson_speed })

@@ -20,7 +20,7 @@ pub fn saw_by(station: Station, southbound: Train, northbound: Train) -> List<St
   [
     step(
       :uncouple(Car { train: southbound, place: siding_length - 1 }),
-      "Neither train fits in the loop, which holds six. Uncouple {a} behind its sixth car.",
+      "Neither train fits in the loop, which holds an engine and five cars. Uncouple {a} behind car 5.",
     ),
     step(:throw(north), "Throw the switch for the siding."),
     step(
