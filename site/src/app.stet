@@ -1,14 +1,16 @@
 import widgets/dialog
+import widgets/toasts
 import widgets/tooltips
 import ./desk
 import ./scores
 import ./views/clock { ShiftClock }
+import ./views/help { Help, press }
 import ./views/office { Office }
 import ./views/report { Report }
 import ./views/welcome { Welcome }
 
 view Page() {
-  <div class="page">
+  <div class="page" on.keydown={press(event)}>
     <header class="row">
       <h1>"Too Long for the Loop"</h1>
       if desk.mode != :welcome {
@@ -22,7 +24,9 @@ view Page() {
     } else {
       <Office/>
     }
+    if desk.shows_help { <Help/> }
     <dialog.ConfirmDialog/>
+    <toasts.ToastList/>
     <tooltips.Tooltips delay={500ms}/>
   </div>
 }
@@ -32,6 +36,7 @@ view DuringShift() {
     "{desk.shift.delivered()} of {desk.shift.runs.size} delivered · {desk.shift.score()} points"
   </p>
   <ShiftClock/>
+  <button on.click={desk.show_help(true)}>"Help"</button>
   if desk.mode == :lesson {
     <button on.click={desk.begin(:welcome)}>"Leave lesson"</button>
   } else {

@@ -81,11 +81,13 @@ test "the roster follows a train from its tunnel to its delivery" with test_tabs
   // It reaches Alder 9.6 seconds into the shift, and then loses a minute every 1.5.
   wait(10s)
   expect status(tab, 11) == "+3 min | Waiting to enter Alder"
+  expect tab.attribute(css(".control:has(.awaited)"), "aria-label") == into_alder
   clear_through(tab, "southbound", ["Cedar", "Birch", "Alder"])
   wait(30s)
   expect status(tab, 42).ends_with("Waiting in the tunnel")
   wait(7s)
   expect status(tab, 11) == "+3 min | Delivered, 97 points"
+  expect tab.is_visible("Passenger 11 is delivered, for 97 points.")
   expect tab.texts(css(".tally")) == ["1 of 6 delivered · 97 points"]
 }
 
@@ -275,4 +277,17 @@ test "the lesson waits for a slow reader" with test_tabs {
   tab.click("Learn how, step by step")
   wait(5m)
   expect tab.texts(css(".clock")) == ["06:22"] and tab.count(css(".marker")) == 1
+}
+
+test "keys pause the shift and open the help, and orders work during a pause" with test_tabs {
+  tab = start()
+  tab.press("?")
+  wait(10s)
+  tab.click("Back to work")
+  tab.press("p")
+  wait(10s)
+  tab.click(into_alder)
+  expect tab.texts(css(".clock")) == ["06:00"] and tab.count(css(".route")) == 1
+  tab.press("2")
+  expect tab.attribute("2×", "aria-pressed") == "true"
 }

@@ -1,6 +1,7 @@
 // The shift that's on the screen, and the clock that drives it.
 import router
 import widgets/dialog
+import widgets/toasts
 import ./interlocking { Locked }
 import ./lesson
 import ./orders { Order }
@@ -32,6 +33,7 @@ pub var is_paused = false
 
 // How much of the next tick has passed, so that cars can glide between ticks.
 pub var phase = 0.0
+pub var shows_help = false
 var is_asking = false
 var has_ended_early = false
 
@@ -57,7 +59,7 @@ task demonstrate {
 }
 
 task keep_time {
-  run while not (@is_paused or @is_asking or @is_over) and @wanted is none
+  run while not (@is_paused or @shows_help or @is_asking or @is_over) and @wanted is none
 
   var last_frame = await Window.next_frame()
   loop {
@@ -68,7 +70,16 @@ task keep_time {
     last_frame = frame
     while @phase >= 1.0 {
       @phase -= 1.0
-      if not @shift.is_over() { @shift.tick() }
+      if not @shift.is_over() { tick() }
+    }
+  }
+}
+
+fn tick() {
+  @shift.tick()
+  for run in @shift.runs {
+    if run.progress == :delivered and run.marks.last()?.tick == @shift.now {
+      toasts.show("{run.train.title()} is delivered, for {run.points()} points.", kind: :success)
     }
   }
 }
@@ -94,6 +105,8 @@ pub fn begin(next: Mode) {
   @steps_done = 0
   set_speed(if next is :shift(_) { 1 } else { lesson_speed })
 }
+
+pub fn show_help(is_shown: Bool) { @shows_help = is_shown }
 
 pub fn toggle_pause() { @is_paused = not @is_paused }
 

@@ -13,3 +13,12 @@ path { stroke-linecap: round; stroke-linejoin: round }
 .arm { stroke: var(--ink); stroke-width: 2.6; transition: rotate 0.2s }
 .slow .arm { rotate: -45deg }
 .clear .arm { rotate: -90deg }
+
+/* A signal glows while a train is waiting for it. */
+.awaited { fill: var(--red); opacity: 0.4; pointer-events: none }
+
+@media (prefers-reduced-motion: no-preference) {
+  .awaited { animation: glow 0.8s ease-in-out infinite alternate }
+}
+
+@keyframes glow { to { opacity: 0.08 } }

@@ -1,4 +1,5 @@
 // The signals and switch levers that stand beside the track.
+import ../crew
 import ../geometry { beside, siding_offset }
 import ../interlocking { Aspect, Signal, signals_at }
 import ../line { Switch, Track, station_of, switch_count, switch_post }
@@ -7,6 +8,8 @@ import ../words
 import ./control { Control }
 
 pub view Levers(railroad: Railroad) {
+  obstacles = railroad.cuts.filter_map(cut => crew.waiting_for(railroad, cut))
+
   for switch in 0..switch_count {
     <Lever
       switch={switch}
@@ -16,7 +19,11 @@ pub view Levers(railroad: Railroad) {
       }
     />
     for index, signal in signals_at(switch) key index {
-      <Lamp signal={signal} aspect={railroad.interlocking.aspect(signal)}/>
+      <Lamp
+        signal={signal}
+        aspect={railroad.interlocking.aspect(signal)}
+        is_awaited={obstacles.has(:signal(signal))}
+      />
     }
   }
 }
@@ -41,7 +48,7 @@ view Lever(switch: Switch, lie: Track, is_held: Bool) {
 
 // The plate points the way that the signal's trains go. The lamp has a semaphore arm across it, so
 // that it can be read without its color.
-view Lamp(signal: Signal, aspect: Aspect) {
+view Lamp(signal: Signal, aspect: Aspect, is_awaited: Bool) {
   step = signal.direction.step
   post = F64(switch_post(signal.switch)) - 1.05 * F64(step)
 
@@ -54,6 +61,7 @@ view Lamp(signal: Signal, aspect: Aspect) {
     data-tip="Signal for {signal.direction.bound} trains: {aspect.name}"
   >
     <g class="signal {aspect.name}" transform="scale({step} 1)">
+      if is_awaited { <circle class="awaited" cx="1" r="21"/> }
       <path class="plate" d="M-11 -10H7L18 0L7 10H-11Z"/>
       <circle class="lamp" r="8.5"/>
       <path class="arm" d="M-5 0H5"/>

@@ -1,0 +1,40 @@
+// The keyboard's shortcuts, and the dialog that lists them with the rules.
+import widgets/dialog
+import widgets/shortcuts { Command }
+import ../desk
+import ./guide { Guide }
+
+type Action = pause | speed(Int) | help
+
+live commands = [
+  Command { id: Action.pause, label: "Pause, or go on", keys: "p" },
+  Command { id: Action.speed(1), label: "Normal speed", keys: "1" },
+  Command { id: Action.speed(2), label: "Twice as fast", keys: "2" },
+  Command { id: Action.speed(4), label: "Four times as fast", keys: "4" },
+  Command { id: Action.help, label: "Help", keys: "?" },
+]
+
+var listener = shortcuts.Listener()
+
+pub fn press(key: KeyEvent) {
+  if desk.mode == :welcome { return }
+  match (@listener.press(key, @commands) else return) {
+    :pause => desk.toggle_pause()
+    :speed(times) => desk.set_speed(times)
+    :help => desk.show_help(true)
+  }
+}
+
+pub view Help() {
+  <dialog.Dialog aria-label="Help" style.width="44rem" on.close={desk.show_help(false)}>
+    <div class="stack">
+      <Guide/>
+      <p>
+        "You can give orders during a pause. A train stays in its tunnel while the track outside "
+        "is taken, so to keep room for shunting at Alder or Cedar, clear the signal that leads there."
+      </p>
+      <shortcuts.Sheet commands={@commands}/>
+      <button class="primary" on.click={desk.show_help(false)}>"Back to work"</button>
+    </div>
+  </dialog.Dialog>
+}
