@@ -182,6 +182,10 @@ test "the report adds up the shift, and says where each delay began" with test_t
     "Freight 44 | Not yet due | 0 | 0",
   ]
 
+  // By the end only the freight is left. Early on, there was only the passenger train.
+  expect tab.texts(css(".car")) == ["42", "1", "2", "3", "4", "5"]
+  tab.type("Replay", "5")
+  expect tab.is_visible("The line at 06:05") and tab.texts(css(".car")) == ["3", "2", "1", "11"]
   tab.click("Pick out Freight 42")
   expect tab.count(css(".picking .picked [data-path='42']")) == 1 and tab.count(css(".picked")) == 3
 }

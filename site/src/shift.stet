@@ -13,6 +13,8 @@ pub type Shift {
   pub readonly runs: List<Run>,
   pub readonly meetings: Meetings = Meetings(),
   pub readonly now: Int = 0,
+  // The railroad as it was at each whole minute.
+  pub readonly film: List<Railroad> = [Railroad()],
 }
 
 pub fn Shift.new(trains: [Train]) -> Shift { Shift { runs: trains.map(train => Run(train)) } }
@@ -45,6 +47,7 @@ pub fn Shift.tick(edit self) {
   @railroad.tick()
   for edit run in @runs { run.observe(@railroad, @now) }
   @meetings.observe(@runs)
+  if @now % ticks_per_minute == 0 { @film.push(@railroad) }
 }
 
 // Runs until every train has stopped or gone.

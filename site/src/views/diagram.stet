@@ -24,11 +24,11 @@ fn Period.has(self, tick: Int) -> Bool { @from <= tick <= @to }
 fn points(marks: [Mark]) -> Text { marks.map(mark => "{mark.tick},{mark.post}").join(" ") }
 
 // If a train is picked, everything that doesn't concern it fades.
-pub view Diagram(shift: Shift, period: Period, picked: Train? = none) {
+pub view Diagram(shift: Shift, period: Period, cursor: Int, picked: Train? = none) {
   <div class="diagram" class.picking={picked is not none}>
     <svg class="plot" role="img" aria-label="Time-and-distance diagram">
       <Grid period={period}/>
-      <line class="now" x1={period.across(shift.now)} x2={period.across(shift.now)} y2="100%"/>
+      <line class="now" x1={period.across(cursor)} x2={period.across(cursor)} y2="100%"/>
       for run in shift.runs key run.train.number {
         <g class="trip" class.picked={run.train == picked} style.color={color_of(run.train)}>
           <Trip run={run} period={period}/>

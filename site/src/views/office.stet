@@ -14,7 +14,7 @@ pub view Office() {
       if desk.mode == :lesson { <Coach/> }
       <Roster/>
     </aside>
-    <Diagram shift={desk.shift} period={period_around(desk.shift.now)}/>
+    <Diagram shift={desk.shift} period={period_around(desk.shift.now)} cursor={desk.shift.now}/>
   </main>
 }
 

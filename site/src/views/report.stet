@@ -5,14 +5,18 @@ import ../shift { Shift }
 import ../train { Train, ticks_per_minute }
 import ./diagram { Diagram, Legend, Period }
 import ./ledger { Ledger }
+import ./replay { Replay }
 
 pub view Report(shift: Shift) {
   var picked: Train? = none
+  var minute = highlight(shift) / ticks_per_minute
 
   period = Period { from: 0, to: max(shift.now, 60 * ticks_per_minute) }
 
   <Totals shift={shift}/>
-  <div class="chart"><Diagram shift={shift} period={period} picked={@picked}/></div>
+  <div class="chart">
+    <Diagram shift={shift} period={period} cursor={@minute * ticks_per_minute} picked={@picked}/>
+  </div>
   <div class="row keys">
     <Legend/>
     <div class="row picker" role="group" aria-label="Pick out a train">
@@ -29,7 +33,15 @@ pub view Report(shift: Shift) {
       }
     </div>
   </div>
-  <Ledger shift={shift}/>
+  <div class="details">
+    <Replay shift={shift} minute={edit @minute}/>
+    <Ledger shift={shift}/>
+  </div>
+}
+
+// The replay opens on the first saw-by, if there was one.
+fn highlight(shift: Shift) -> Int {
+  shift.meetings.all.first_where(meeting => meeting.kind() == :saw_by)?.at.tick else shift.now
 }
 
 view Totals(shift: Shift) {
