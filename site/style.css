@@ -1,6 +1,6 @@
 @import "stet/look";
 
-@palette { color: #1f5c4a }
+@palette { color: #1f5c4a; gray: warm }
 
 :root {
   --font-heading: "Iowan Old Style", "Palatino Linotype", Palatino, Georgia, serif;
@@ -10,7 +10,8 @@
   --land: light-dark(#e9e8c9, #1c2826);
   --ink: #23282a;
   --marker: light-dark(#0b6cf0, #6db4ff);
-  --muted: light-dark(#ece4cf, #283132);
+  --muted: light-dark(#eee7d4, #283132);
+  --secondary: light-dark(#eee7d4, #283132);
   --late: light-dark(#b3341f, #ff9d85);
 
   /* These three are kept for signals, so no train is painted in them. */
@@ -18,3 +19,5 @@
   --yellow: #f7bd1e;
   --green: #2fc46f;
 }
+
+h2, h3 { font-family: var(--font-heading) }

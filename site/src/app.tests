@@ -241,7 +241,7 @@ test "a timetable's best score is kept, and a worse one doesn't replace it" with
   tab.reload()
   expect tab.texts(css(".outlook")) == ["6 trains. Your best is 100 points."]
   tab.click("Busy")
-  expect tab.texts(css(".outlook")) == ["10 trains. A number always brings the same ones."]
+  expect tab.texts(css(".outlook")) == ["10 trains. Same number, same trains."]
 }
 
 test "following the lesson's ring gets both freights by, and the shift then ends" with test_tabs {
@@ -294,4 +294,14 @@ test "keys pause the shift and open the help, and orders work during a pause" wi
   expect tab.texts(css(".clock")) == ["06:00"] and tab.count(css(".route")) == 1
   tab.press("2")
   expect tab.attribute("2×", "aria-pressed") == "true"
+}
+
+test "the page fits a phone, where the map can still be tapped" with test_tabs {
+  set_time_limit(120s)
+  tab = start()
+  tab.resize(390, 800)
+  tab.click(into_alder)
+  expect tab.count(css(".route")) == 1 and not tab.overflows_horizontally(css("html"))
+  end_shift(tab)
+  expect not tab.overflows_horizontally(css("html"))
 }

@@ -15,6 +15,7 @@ pub view Cars(railroad: Railroad, phase: F64) {
     for placed in railroad.cuts.flat_map(cut => place(railroad, cut, phase)) key placed.car.id() {
       <g
         class="car"
+        role="presentation"
         transform={placed.spot.transform()}
         on.click={desk.give(:halt(placed.to_halt else return))}
       >

@@ -13,7 +13,7 @@ text { fill: var(--muted-foreground); font-size: 11px; text-anchor: middle }
 .label { fill: var(--line); font-weight: 700 }
 .path, .plan { fill: none; stroke: var(--line); stroke-linejoin: round; vector-effect: non-scaling-stroke }
 .path { stroke-width: 2.2 }
-.plan { stroke-dasharray: 3 4; opacity: 0.6 }
+.plan { stroke-dasharray: 3 4; stroke-opacity: 0.6 }
 
 .delay { fill: var(--red); fill-opacity: 0.85; stroke: var(--card) }
 .meeting { fill: var(--card); stroke: var(--foreground); stroke-width: 1.5 }

@@ -6,9 +6,8 @@ pub view Guide() {
       "and couples."
     </Rule>
     <Rule title="Switches">
-      "Click a round lever to choose the main or the siding. A switch won't move under a car, or "
-      "while a signal has it locked. A long train that stops in a station blocks the switch "
-      "behind it."
+      "Click a round lever to choose the main or the siding. Each holds six cars, counting the "
+      "engine. A switch won't move under a car, or while a signal has it locked."
     </Rule>
     <Rule title="Shunting">
       "Click a train to stop it, and between two cars to uncouple them. The arrows beside it drive "

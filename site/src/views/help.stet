@@ -30,8 +30,9 @@ pub view Help() {
     <div class="stack">
       <Guide/>
       <p>
-        "You can give orders during a pause. A train stays in its tunnel while the track outside "
-        "is taken, so to keep room for shunting at Alder or Cedar, clear the signal that leads there."
+        "The shift ends when the last train has gone, or at 14:00. You can give orders during a "
+        "pause. A train stays in its tunnel while the track outside is taken, so to keep room for "
+        "shunting at Alder or Cedar, clear the signal that leads to the tunnel."
       </p>
       <shortcuts.Sheet commands={@commands}/>
       <button class="primary" on.click={desk.show_help(false)}>"Back to work"</button>

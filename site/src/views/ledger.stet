@@ -51,10 +51,10 @@ view DelayTable(shift: Shift) {
 
   live columns = [
     column("train", "Train"),
-    column("began", "Began"),
+    column("began", "Began", width: 84),
     column("place", "Where"),
-    column("reason", "Why"),
-    column("minutes", "Minutes", numeric: true),
+    column("reason", "Why", width: 200),
+    column("minutes", "Minutes", width: 92, numeric: true),
   ]
   live table = data_table.table(@rows, row => "{row.train} {row.tick}", @columns, is_paged: false)
 

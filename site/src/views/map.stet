@@ -6,8 +6,8 @@ import ./levers { Levers }
 import ./rails { Rails }
 import ./scenery { Landscape, Tunnels }
 
-pub view LineMap(railroad: Railroad, phase: F64 = 0.0) {
-  <div class="frame">
+pub view LineMap(railroad: Railroad, phase: F64 = 0.0, is_playable: Bool = false) {
+  <div class="frame" class.playable={is_playable} inert={not is_playable}>
     <svg
       viewBox="{-map_width / 2.0} {-map_height / 2.0} {map_width} {map_height}"
       role="group"

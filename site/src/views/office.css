@@ -1,4 +1,4 @@
-.answer { margin: 0; padding: 0.4rem 0.75rem; border-radius: 8px }
+.answer { margin: 0; padding: 0.4rem 0.75rem; border-radius: 8px; position: sticky; bottom: 0; z-index: 1; background: var(--background) }
 .refusal { background: light-dark(#fbdcd5, #4b211d); font-weight: 600 }
 main { display: grid; grid-template-columns: minmax(0, 1fr); gap: 0.4rem 0.8rem }
 

@@ -16,6 +16,6 @@ pub view Replay(shift: Shift, edit minute: Int) {
         value={edit @minute}
       />
     </label>
-    <div inert><LineMap railroad={shift.film[@minute]}/></div>
+    <LineMap railroad={shift.film[@minute]}/>
   </div>
 }

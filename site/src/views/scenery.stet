@@ -48,8 +48,8 @@ fn is_near_track(spot: Spot) -> Bool {
 // Trees grow thickly at the foot of each hill, and here and there elsewhere.
 fn plant_trees() -> List<Spot> {
   var rng = random.new(4), trees = List<Spot>()
-  for _ in 0..1100 {
-    spot = Spot { x: (rng.float() - 0.5) * map_width * 1.1, y: (rng.float() - 0.5) * map_height }
+  for _ in 0..1500 {
+    spot = Spot { x: (rng.float() - 0.5) * map_width * 1.4, y: (rng.float() - 0.5) * map_height }
     is_wooded = hills.any(hill => 0.6 < hill.remoteness(spot) < 1.1) or rng.chance(0.12)
     if is_wooded and lake.remoteness(spot) > 1.35 and not is_near_track(spot) { trees.push(spot) }
   }

@@ -8,6 +8,5 @@ form, form > button, .pitch > button, .segmented { width: 100% }
 
 @media (min-width: 1000px) {
   main { grid-template-columns: minmax(0, 1fr) 19rem }
-  .pitch { grid-area: 1 / 2 }
   .guide { grid-column: 1 / 3 }
 }

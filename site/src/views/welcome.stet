@@ -8,6 +8,7 @@ import ./map { LineMap }
 
 pub view Welcome() {
   <main>
+    <LineMap railroad={desk.shift.railroad} phase={desk.phase}/>
     <div class="stack pitch">
       <h2>"One track. Trains from both ends."</h2>
       <p>
@@ -18,7 +19,6 @@ pub view Welcome() {
       <button on.click={desk.begin(:lesson)}>"Learn how, step by step"</button>
       <SignOn/>
     </div>
-    <div inert><LineMap railroad={desk.shift.railroad} phase={desk.phase}/></div>
     <div class="guide"><Guide/></div>
   </main>
 }
@@ -43,11 +43,7 @@ view SignOn() {
     </div>
     <small class="muted outlook">
       "{2 * @traffic.rounds} trains. "
-      if @best > 0 {
-        "Your best is {@best} points."
-      } else {
-        "A number always brings the same ones."
-      }
+      if @best > 0 { "Your best is {@best} points." } else { "Same number, same trains." }
     </small>
     <button class="primary" disabled={@duty is none}>"Start the shift"</button>
   </form>
