@@ -305,3 +305,10 @@ test "the page fits a phone, where the map can still be tapped" with test_tabs {
   end_shift(tab)
   expect not tab.overflows_horizontally(css("html"))
 }
+
+test "no run of clicks and keys breaks the page" with test_tabs {
+  set_time_limit(180s)
+  tab = start()
+  wait(12s)
+  tab.run_random_steps(30)
+}

@@ -76,6 +76,8 @@ pub fn Railroad.throw(edit self, switch: Switch) {
 // are cars on it that are standing still.
 pub fn Railroad.clear(edit self, signal: Signal) {
   claim if succeeds { @interlocking.aspect(signal) != :stop } else { identical(self, old self) }
+
+  // No route is ever locked over a car that's rolling.
   claim every route in @interlocking.routes {
     (old @interlocking.routes).has(route) or every cut in @cuts {
       not cut.is_rolling() or every cell in cut.cells { not route.covers(cell.block()) }
@@ -179,9 +181,16 @@ fn Railroad.advance(edit self, index: Int) {
   if not @cuts[index].is_rolling() { @set_off(index) }
 }
 
+spec fn faces_stop(railroad: Railroad, cut: Cut) -> Bool {
+  heading = cut.heading else return false
+  signal = signal_ahead(cut.front(heading), heading) else return false
+  railroad.interlocking.aspect(signal) == :stop
+}
+
 // Starts the cut on its next post, if the way is open. A signal goes back to stop as it's passed.
 fn Railroad.set_off(edit self, index: Int) {
   proved require 0 <= index < @cuts.size and not @cuts[index].is_rolling()
+  claim if faces_stop(old self, (old @cuts)[index]) { identical(self, old self) }
   claim @interlocking.lies == old @interlocking.lies
 
   cut = @cuts[index]

@@ -145,3 +145,18 @@ test "part of a train stops at the tunnel until it's sent away" {
   settle(edit railroad)
   expect spans(railroad) == [(9, 11)]
 }
+
+test "a train that stopped on a switch doesn't go on into another's route" {
+  var railroad = railroad_with([down_local])
+  railroad.clear(into_alder)
+  railroad.tick()
+  railroad.drive(down_local, none)
+  settle(edit railroad)
+  let_in(edit railroad, :alder, :north)
+  railroad.drive(down_local, :south)
+  settle(edit railroad)
+  expect crew.waiting_for(railroad, railroad.cuts[0]) == :traffic(:station(:alder, :main))
+  railroad.cancel(Signal { switch: 1, direction: :north })
+  settle(edit railroad)
+  expect spans(railroad) == [(22, 24)]
+}

@@ -75,3 +75,12 @@ test "lateness costs a passenger train more than a freight, down to a floor" {
   while not shift.is_over() { shift.tick() }
   expect shift.delivered() == 1 and shift.score() == points
 }
+
+test "a wait in a siding is put down to the train that's coming the other way" {
+  var shift = Shift([down_local, Train { ..up_local, due: 100 }])
+  for switch in 0..2 { give_route(edit shift, switch, :south) }
+  give_route(edit shift, 2, :south, track: :siding)
+  for switch in 3..6 { give_route(edit shift, switch, :north) }
+  run_until(edit shift, 243)
+  expect shift.runs[0].losses() == [(:signal, 163, 50, 80, 12)]
+}
