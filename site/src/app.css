@@ -2,7 +2,7 @@
 header { min-height: 3.5rem; --gap: 0.4rem 1rem }
 h1 { margin: 0 auto 0 0; font-size: 1.45rem; font-style: italic }
 .tally { margin: 0; color: var(--muted-foreground); font-variant-numeric: tabular-nums }
-.report { max-width: 90rem; margin: 0.5rem auto 0; --gap: 1rem }
+.report { max-width: 90rem; margin: 0.5rem auto 0; container-type: inline-size; --gap: 1rem }
 
 @media (max-width: 640px) {
   .page { padding: 0 0.75rem 1rem }

@@ -10,7 +10,13 @@ import ./views/report { Report }
 import ./views/welcome { Welcome }
 
 view Page() {
-  <div class="page" on.keydown={press(event)}>
+  task start_each_screen_at_the_top {
+    restart on desk.mode, desk.is_over
+
+    Window.scroll_to("top")
+  }
+
+  <div id="top" class="page" on.keydown={press(event)}>
     <header class="row">
       <h1>"Too Long for the Loop"</h1>
       if desk.mode != :welcome {

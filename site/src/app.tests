@@ -186,6 +186,9 @@ test "the report adds up the shift, and says where each delay began" with test_t
   expect tab.texts(css(".car")) == ["42", "1", "2", "3", "4", "5"]
   tab.type("Replay", "5")
   expect tab.is_visible("The line at 06:05") and tab.texts(css(".car")) == ["3", "2", "1", "11"]
+  tab.hover(css(".plot .meeting"))
+  wait(1s)
+  expect tab.is_visible("06:23, Cedar: Meet of Passenger 11 and Freight 42.")
   tab.click("Pick out Freight 42")
   expect tab.count(css(".picking .picked [data-path='42']")) == 1 and tab.count(css(".picked")) == 3
 }

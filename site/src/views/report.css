@@ -1,4 +1,5 @@
-.chart { height: clamp(20rem, 58dvh, 40rem) }
+/* The diagram has no size of its own, and leaves room below it for the zoom buttons. */
+.chart { width: 100cqw; height: clamp(22rem, 64dvh, 42rem); padding: 1px 1px 3.2rem }
 .keys { justify-content: space-between }
 .picker { --gap: 0.3rem }
 .picker button { border: 0; color: #fff; font-weight: 700 }
@@ -9,4 +10,9 @@
   grid-template-columns: repeat(auto-fit, minmax(min(36rem, 100%), 1fr));
   gap: 1.5rem;
   align-items: start;
+}
+
+/* Where there's room, the legend goes beside the zoom buttons. */
+@media (min-width: 1000px) {
+  .keys { position: relative; width: calc(100% - 9rem); margin: -3.6rem 0 0.6rem }
 }

@@ -1,4 +1,5 @@
 // The end of a shift.
+import extra/zoomable { Zoomable }
 import ../livery { color_of }
 import ../run { full_points }
 import ../shift { Shift }
@@ -14,9 +15,11 @@ pub view Report(shift: Shift) {
   period = Period { from: 0, to: max(shift.now, 60 * ticks_per_minute) }
 
   <Totals shift={shift}/>
-  <div class="chart">
-    <Diagram shift={shift} period={period} cursor={@minute * ticks_per_minute} picked={@picked}/>
-  </div>
+  <Zoomable label="The shift's diagram">
+    <div class="chart">
+      <Diagram shift={shift} period={period} cursor={@minute * ticks_per_minute} picked={@picked}/>
+    </div>
+  </Zoomable>
   <div class="row keys">
     <Legend/>
     <div class="row picker" role="group" aria-label="Pick out a train">
