@@ -315,3 +315,15 @@ test "no run of clicks and keys breaks the page" with test_tabs {
   wait(12s)
   tab.run_random_steps(30)
 }
+
+test "on a phone, the lesson's ring isn't hidden by its advice" with test_tabs {
+  set_time_limit(120s)
+  tab = open_tab("/")
+  tab.set_frame_rate(4)
+  tab.resize(390, 700)
+  tab.click("Learn how, step by step")
+  wait(1s)
+  (ring, advice) =
+    (tab.bounding_box(css("#marker")), tab.bounding_box(css("[aria-label='Lesson']")))
+  expect 0.0 < ring.y and ring.y + ring.height < advice.y
+}

@@ -3,6 +3,12 @@ import ../desk
 import ../lesson
 
 pub view Coach() {
+  task keep_the_ring_in_sight {
+    restart on desk.wanted
+
+    if desk.wanted is not none { Window.scroll_into_view("marker") }
+  }
+
   <section class="card stack" aria-label="Lesson">
     <h2>"The double saw-by"</h2>
     <progress aria-label="Steps done" value={desk.steps_done} max={lesson.steps.size}></progress>

@@ -15,6 +15,6 @@ pub view Control(order: Order, label: Str, children: view(), ...g) {
   >
     <circle class="halo" r="18"/>
     children()
-    if desk.wanted == order { <circle class="marker" r="22"/> }
+    if desk.wanted == order { <circle id="marker" class="marker" r="22"/> }
   </g>
 }

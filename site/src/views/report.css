@@ -14,5 +14,5 @@
 
 /* Where there's room, the legend goes beside the zoom buttons. */
 @media (min-width: 1000px) {
-  .keys { position: relative; width: calc(100% - 9rem); margin: -3.6rem 0 0.6rem }
+  .keys { position: relative; background: var(--background); width: calc(100% - 9rem); margin: -3.6rem 0 0.6rem }
 }
