@@ -20,7 +20,8 @@ pub fn saw_by(station: Station, southbound: Train, northbound: Train) -> List<St
   [
     step(
       :uncouple(Car { train: southbound, place: siding_length - 1 }),
-      "Neither train fits in the loop, which holds an engine and five cars. Uncouple {a} behind car 5.",
+      "Neither train fits in the loop, which holds an engine and five cars. "
+        + "Uncouple {a} behind car 5.",
     ),
     step(:throw(north), "Throw the switch for the siding."),
     step(
@@ -31,7 +32,8 @@ pub fn saw_by(station: Station, southbound: Train, northbound: Train) -> List<St
     step(:throw(north), "Throw the switch back for the main."),
     step(
       clear(north, :north, :main),
-      "Clear {b} onward. With cars ahead, the signal shows yellow, and {b} creeps up to couple to them.",
+      "Clear {b} onward. With cars ahead, the signal shows yellow, "
+        + "and {b} creeps up to couple to them.",
     ),
     step(:throw(south), "That has pulled {b} off the far switch. Throw it for the siding."),
     step(clear(south, :south, :siding), "Let the front of {a} out. That half is past!"),

@@ -15,9 +15,10 @@ pub view Couplers(railroad: Railroad) {
     for index in 1..cut.cars.size {
       cell = cut.cells[index]
       if is_in_tunnel(cell.post - 1) or is_in_tunnel(cell.post) { continue }
+      (north, south) = (cut.cars[index - 1], cut.cars[index])
       <Control
-        order={:uncouple(cut.cars[index])}
-        label="Uncouple {words.car_name(cut.cars[index - 1])} from {words.car_name(cut.cars[index])}"
+        order={:uncouple(south)}
+        label="Uncouple {words.car_name(north)} from {words.car_name(south)}"
         transform={car_spot(F64(cell.post) - 0.5, track_under(railroad, cell)).transform()}
         data-tip="Uncouple here"
       >

@@ -72,7 +72,10 @@ view Body(car: Car, text_transform: Str) {
       <path class="ribs" d="M-12 -8V8M-8.5 -8V8M8.5 -8V8M12 -8V8"/>
     }
   </g>
-  <g transform="translate({if car.is_engine() { -2.5 * F64(car.train.direction.step) } else { 0.0 }})">
+
+  number_x = if car.is_engine() { -2.5 * F64(car.train.direction.step) } else { 0.0 }
+
+  <g transform="translate({number_x})">
     <text transform={text_transform} class.engine={car.is_engine()}>
       {if car.is_engine() { car.train.number } else { car.place }}
     </text>
