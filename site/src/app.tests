@@ -229,6 +229,9 @@ test "a shift needs a timetable number, and its address brings the same trains a
   friend = open_tab(tab.address(), browser: "friend")
   friend.click("Start the shift")
   expect friend.texts(css(".entry")) == tab.texts(css(".entry"))
+
+  // The page draws the same random numbers as timetable.tests does, right up to the last train.
+  expect status(friend, 53) == "Due at 10:19"
 }
 
 test "a timetable's best score is kept, and a worse one doesn't replace it" with test_tabs {
