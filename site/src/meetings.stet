@@ -16,11 +16,27 @@ pub fn Meeting.kind(self) -> Passing {
   if @first.is_overlong() and @second.is_overlong() { :saw_by } else { :meet }
 }
 
+// They're between the same two trains at the same station, though perhaps not at the same time.
+pub spec fn are_same(a: Meeting, b: Meeting) -> Bool {
+  a.first == b.first and a.second == b.second and a.station == b.station
+}
+
+pub spec fn forgets_none(before: [Meeting], after: [Meeting]) -> Bool {
+  every meeting in before {
+    any kept in after { are_same(kept, meeting) }
+  }
+}
+
 pub type Meetings {
   pub readonly all: List<Meeting> = [],
   // For each pair of train numbers, whether the first's engine was last seen north of the second's.
   was_north: Map<(Int, Int), Bool> = Map(),
 }
+  // No meeting is listed twice, and none is ever forgotten.
+  claim every later in 0..@all.size {
+    every earlier in 0..later { not are_same(@all[earlier], @all[later]) }
+  }
+  claim every method { forgets_none(old @all, @all) }
 
 pub fn Meetings.new() -> Meetings { Meetings {} }
 
@@ -48,6 +64,8 @@ pub fn Meetings.observe(edit self, runs: [Run]) {
 
 // The engines of a saw-by pass each other several times, which all make one meeting.
 fn Meetings.add(edit self, meeting: Meeting) {
+  claim @all == (old @all).filter(other => not are_same(other, meeting)) + [meeting]
+
   @all.retain(other => Meeting { ..other, at: meeting.at } != meeting)
   @all.push(meeting)
 }

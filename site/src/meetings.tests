@@ -25,3 +25,44 @@ test "drawing level isn't an overtake, but going ahead is" {
   run_until(edit shift, 400)
   expect shift.meetings.all.map(meeting => meeting.kind()) == [:overtake]
 }
+
+// Each meeting's two train numbers, and its station.
+fn met(shift: Shift) -> List<(Int, Int, Station)> {
+  shift.meetings.all.map(meeting => (meeting.first.number, meeting.second.number, meeting.station))
+}
+
+test "a train that waits in a siding meets each one that goes by" {
+  later = Train { ..up_local, number: 14, due: 400 }
+  is_listed_first = each(true, false)
+  var shift = Shift(
+    if is_listed_first { [down_local, up_local, later] } else { [up_local, later, down_local] }
+  )
+  give_route(edit shift, 0, :south, track: :siding)
+  run_until(edit shift, 100)
+  for tick in [400, 800] {
+    for switch in 0..6 { give_route(edit shift, switch, :north) }
+    run_until(edit shift, tick)
+  }
+
+  expect met(shift)
+    == if is_listed_first {
+      [(11, 12, :alder), (11, 14, :alder)]
+    } else {
+      [(12, 11, :alder), (14, 11, :alder)]
+    }
+}
+
+test "two trains that overtake each other at two stations have met twice" {
+  var shift = Shift([down_local, Train { ..down_local, number: 13 }])
+  for switch in [0, 2] {
+    // The leader goes into the siding, and the other runs by on the main.
+    give_route(edit shift, switch, :south, track: :siding)
+    run_until(edit shift, shift.now + 200)
+    if switch == 2 { give_route(edit shift, 1, :south, track: :siding) }
+    give_route(edit shift, switch, :south)
+    give_route(edit shift, switch + 1, :south)
+    shift.settle()
+  }
+
+  expect met(shift) == [(11, 13, :alder), (11, 13, :birch)]
+}
