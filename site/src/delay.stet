@@ -22,10 +22,23 @@ pub data Delay {
 
 pub fn Delay.minutes(self) -> Int { @lost / ticks_per_minute }
 
-pub fn Delay.blame(edit self, blocker: Train?) { @blockers.get_or_insert(blocker, 0) += 1 }
+spec fn ticks_in_the_way(delay: Delay, blocker: Train?) -> Int {
+  delay.blockers.get(blocker) else 0
+}
 
-// The train that was in the way for longest, unless the way was mostly free.
+pub fn Delay.blame(edit self, blocker: Train?) {
+  claim every other: Train? {
+    ticks_in_the_way(self, other)
+      == ticks_in_the_way(old self, other) + (if other == blocker { 1 } else { 0 })
+  }
+
+  @blockers.get_or_insert(blocker, 0) += 1
+}
+
+// The train that was in the way for longest, unless the way was free for longer than that.
 pub fn Delay.blocker(self) -> Train? {
+  claim every _, ticks in @blockers { ticks <= ticks_in_the_way(self, result) }
+
   try @blockers.keys().max_by(blocker => @blockers.get(blocker) else 0)
 }
 

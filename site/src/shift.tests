@@ -1,5 +1,5 @@
 import ./delay { Cause }
-import ./helpers { down_freight, down_local, give_route, run_until, up_local }
+import ./helpers { down_freight, down_local, give_route, run_until, up_freight, up_local }
 import ./train { Car }
 
 fn give_whole_line(edit shift: Shift, train: Train) {
@@ -83,4 +83,13 @@ test "a wait in a siding is put down to the train that's coming the other way" {
   for switch in 3..6 { give_route(edit shift, switch, :north) }
   run_until(edit shift, 243)
   expect shift.runs[0].losses() == [(:signal, 163, 50, 80, 12)]
+}
+
+test "a delay is listed from its first whole minute, in the order that they began" {
+  // The freight stops at Cedar at tick 100, and the passenger train at Alder at tick 64.
+  var shift = Shift([up_freight, down_local])
+  run_until(edit shift, 109)
+  expect shift.delays().map(delay => (delay.train.number, delay.minutes())) == [(11, 4)]
+  shift.tick()
+  expect shift.delays().map(delay => (delay.train.number, delay.minutes())) == [(11, 4), (42, 1)]
 }

@@ -1,0 +1,46 @@
+import ./helpers {
+  down_freight, down_local, let_in, let_out, railroad_with, settle, up_freight, up_local,
+}
+
+// Each spell is a train that was in the way, or none, and for how many ticks.
+fn blamed_after(spells: [(Train?, Int)]) -> Train? {
+  var delay = Delay { train: down_local, cause: :signal, began: Mark { tick: 0, post: 17 } }
+  for (blocker, ticks) in spells {
+    for _ in 0..ticks { delay.blame(blocker) }
+  }
+
+  delay.blocker()
+}
+
+test "a single tick decides the blame, however long the wait" {
+  ticks = each(1, 100, 2399)
+  expect blamed_after([(up_local, ticks), (up_freight, ticks + 1)]) == up_freight
+  expect blamed_after([(up_local, ticks + 1), (up_freight, ticks)]) == up_local
+  expect blamed_after([(none, ticks), (up_local, ticks + 1)]) == up_local
+  expect blamed_after([(up_local, ticks), (none, ticks + 1)]) is none
+}
+
+test "a train's spells in the way add up, and a tie goes to the first" {
+  expect blamed_after([(up_local, 20), (up_freight, 30), (up_local, 20)]) == up_local
+  expect blamed_after([(up_freight, 20), (up_local, 20)]) == up_freight
+  expect blamed_after([]) is none
+}
+
+test "a train that's coming the other way is in the way from 27 posts off, until it has gone by" {
+  // Its four cars are at posts 78 to 81.
+  railroad = railroad_with([up_local])
+  expect [50, 51, 80, 81].map(post => blocker_of(railroad, down_local, post)?.number)
+    == [none, 12, 12, none]
+}
+
+test "a train that's going the same way is only in the way on the next route" {
+  var railroad = railroad_with([down_local])
+  let_in(edit railroad, :alder, :south)
+  settle(edit railroad)
+  expect blocker_of(railroad, down_freight, 17) == down_local
+  expect blocker_of(railroad, down_local, 17) is none
+  let_out(edit railroad, :alder, :south)
+  settle(edit railroad)
+  expect blocker_of(railroad, down_freight, 17) is none
+  expect blocker_of(railroad, down_freight, 24) == down_local
+}
