@@ -1,6 +1,7 @@
 // The switches and signals, and the locks between them. Nothing here knows where the cars are:
 // railroad.stet adds the rules about those.
 import ./line { Block, Cell, Direction, Switch, Track, station_of, switch_count, switch_post }
+import ./safety { guards, runs_over }
 
 // Each switch has three signals. A home signal lets trains into the station, and each of the
 // station's tracks has an exit signal. `track` is the one that the signal stands beside.
@@ -41,6 +42,8 @@ pub data Route { switch: Switch, direction: Direction, track: Track, is_slow: Bo
 fn Route.is_exit(self) -> Bool { station_of(@switch).exit(@direction) == @switch }
 
 pub fn Route.signal(self) -> Signal {
+  claim guards(result, self)
+
   Signal { switch: @switch, direction: @direction, track: if @is_exit() { @track } else { :main } }
 }
 
@@ -49,10 +52,22 @@ pub fn Route.destination(self) -> Block {
 }
 
 pub fn Route.covers(self, block: Block) -> Bool {
+  claim every cell: Cell {
+    if cell.block() == block { result == runs_over(self, cell) }
+  }
+
   block == :switch(@switch) or block == @destination()
 }
 
 pub fn Route.crosses(self, other: Route) -> Bool {
+  claim result == (any cell: Cell { runs_over(self, cell) and runs_over(other, cell) })
+
+  // If they share any track, it's this route's switch, or else the cell just past that.
+  spec start = Cell { post: switch_post(@switch) }
+  spec next = Cell { post: switch_post(@switch) + @direction.step, track: @track }
+  prove runs_over(self, start) and runs_over(self, next)
+  prove (@switch == other.switch) == runs_over(other, start)
+  prove (@destination() == other.destination()) == runs_over(other, next)
   @switch == other.switch or @destination() == other.destination()
 }
 
@@ -67,14 +82,20 @@ pub type Interlocking {
   claim every route in @routes {
     every other in @routes { route == other or not route.crosses(other) }
   }
+  claim every later in 0..@routes.size {
+    every earlier in 0..later {
+      every cell: Cell {
+        not (runs_over(@routes[earlier], cell) and runs_over(@routes[later], cell))
+      }
+    }
+  }
 
 pub fn Interlocking.new() -> Interlocking { Interlocking {} }
 
 // A signal has no state of its own. It shows stop unless its route is locked.
 pub fn Interlocking.aspect(self, signal: Signal) -> Aspect {
-  claim (result == :clear)
-    == (any route in @routes { route.signal() == signal and not route.is_slow })
-  claim (result == :slow) == (any route in @routes { route.signal() == signal and route.is_slow })
+  claim (result == :clear) == (any route in @routes { guards(signal, route) and not route.is_slow })
+  claim (result == :slow) == (any route in @routes { guards(signal, route) and route.is_slow })
 
   locked = @routes.first_where(route => route.signal() == signal) else return :stop
   if locked.is_slow { :slow } else { :clear }
@@ -107,6 +128,8 @@ pub fn Interlocking.lock(edit self, route: Route) {
 
 // Puts the signal back to stop, which unlocks its route.
 pub fn Interlocking.release(edit self, signal: Signal) {
+  claim @routes == (old @routes).filter(route => not guards(signal, route))
+
   @routes.retain(route => route.signal() != signal)
 }
 

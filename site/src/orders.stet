@@ -2,6 +2,7 @@
 import ./interlocking { Signal }
 import ./line { Direction, Switch }
 import ./railroad { Railroad }
+import ./safety { has_car_on }
 import ./train { Car, Train }
 
 pub type Order =
@@ -16,7 +17,7 @@ pub type Order =
 pub fn carry_out(edit railroad: Railroad, order: Order) {
   // Whatever is clicked, a switch with a car on it stays as it lies.
   claim every switch: Switch {
-    if old railroad.is_occupied(:switch(switch)) {
+    if has_car_on(old railroad.cuts, switch) {
       railroad.interlocking.lies[switch] == old railroad.interlocking.lies[switch]
     }
   }

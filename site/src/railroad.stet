@@ -4,6 +4,7 @@ import ./crew
 import ./cut { Cut, join }
 import ./interlocking { Interlocking, Route, Signal, signal_ahead }
 import ./line { Block, Cell, Direction, Switch, is_in_tunnel, last_station }
+import ./safety { has_car_on, is_on_route }
 import ./train { Car, Train }
 
 pub type Refusal =
@@ -26,9 +27,13 @@ pub type Railroad {
     }
   }
   // For as long as a signal is green, there's no car anywhere on its route.
-  claim every route in @interlocking.routes { route.is_slow or is_free(@cuts, route) }
+  claim every route in @interlocking.routes {
+    route.is_slow or every cut in @cuts { not is_on_route(cut, route) }
+  }
 
 fn is_free(cuts: [Cut], route: Route) -> Bool {
+  claim result == (every cut in cuts { not is_on_route(cut, route) })
+
   cuts.all(cut => cut.cells.all(cell => not route.covers(cell.block())))
 }
 
@@ -59,13 +64,14 @@ pub fn Railroad.cut_of(self, train: Train) -> read Cut? {
 pub fn Railroad.throw(edit self, switch: Switch) {
   // A switch never moves under a car, and no other switch moves at all.
   claim every other: Switch {
-    if other != switch or old @is_occupied(:switch(other)) {
+    if other != switch or has_car_on(old @cuts, other) {
       @interlocking.lies[other] == old @interlocking.lies[other]
     }
   }
 
   claim succeeds
-    == not (old @is_occupied(:switch(switch)) or old @interlocking.is_locked(:switch(switch)))
+    == not (has_car_on(old @cuts, switch)
+      or any route in old @interlocking.routes { route.switch == switch })
   claim succeeds == (@interlocking.lies[switch] != old @interlocking.lies[switch])
 
   if @is_occupied(:switch(switch)) { fail Refusal.car_on_switch }
@@ -79,9 +85,8 @@ pub fn Railroad.clear(edit self, signal: Signal) {
 
   // No route is ever locked over a car that's rolling.
   claim every route in @interlocking.routes {
-    (old @interlocking.routes).has(route) or every cut in @cuts {
-      not cut.is_rolling() or every cell in cut.cells { not route.covers(cell.block()) }
-    }
+    (old @interlocking.routes).has(route)
+      or every cut in @cuts { cut.stride is none or not is_on_route(cut, route) }
   }
 
   claim @interlocking.lies == old @interlocking.lies
