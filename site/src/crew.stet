@@ -1,8 +1,9 @@
 // What a train's crew sees ahead: whether they may move, and how fast.
 import ./cut { Cut }
 import ./interlocking { Route, Signal, signal_ahead }
-import ./line { Block, Cell, Direction }
+import ./line { Block, Cell, Direction, Switch, switch_post }
 import ./railroad { Railroad }
+import ./safety { runs_over }
 import ./train { Pace, slow_pace }
 
 // No route is longer than this many posts.
@@ -16,10 +17,30 @@ pub type Obstacle =
   // Only a whole train goes into a tunnel without being told to.
   | tunnel
 
+// Some of the track past the route's switch is locked, or has a cut on it that's rolling this way.
+spec fn is_opposed(railroad: Railroad, onward: Route) -> Bool {
+  any cell: Cell {
+    runs_over(onward, cell) and cell.post != switch_post(onward.switch) and (
+      (any route in railroad.interlocking.routes { runs_over(route, cell) })
+        or any other in railroad.cuts {
+          other.cells.has(cell) and other.stride is some(stride) and stride.direction != onward.direction
+        }
+    )
+  }
+}
+
 pub fn obstacle(railroad: Railroad, cut: Cut, direction: Direction) -> Obstacle? {
   // Nothing passes a signal at stop.
   claim if signal_ahead(cut.front(direction), direction) is some(signal) {
     (railroad.interlocking.aspect(signal) == :stop) == (result == :signal(signal))
+  }
+
+  // A cut that's on a switch has no signal left to protect it, so it gives way by itself.
+  claim every switch: Switch {
+    if cut.front(direction).post == switch_post(switch) {
+      (result is some(:traffic(_)))
+        == is_opposed(railroad, Route { switch, direction, track: railroad.interlocking.lies[switch] })
+    }
   }
 
   front = cut.front(direction)

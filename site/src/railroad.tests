@@ -160,3 +160,35 @@ test "a train that stopped on a switch doesn't go on into another's route" {
   settle(edit railroad)
   expect spans(railroad) == [(22, 24)]
 }
+
+test "a train that stopped on a switch waits for one that's rolling toward it" {
+  var railroad = railroad_with([down_local, up_local])
+  let_in(edit railroad, :alder, :south)
+  let_in(edit railroad, :cedar, :north)
+  let_out(edit railroad, :cedar, :north)
+  let_in(edit railroad, :birch, :north)
+  settle(edit railroad)
+
+  // One train stops with its engine on the switch, which frees the single line for the other.
+  (first, here, second, there) = each(
+    (down_local, Station.alder, up_local, Station.birch),
+    (up_local, Station.birch, down_local, Station.alder),
+  )
+  let_out(edit railroad, here, first.direction)
+  railroad.tick()
+  railroad.drive(first, none)
+  settle(edit railroad)
+  let_out(edit railroad, there, second.direction)
+  run(edit railroad, 4)
+  railroad.drive(first, first.direction)
+  for _ in 0..30 {
+    railroad.tick()
+    expect railroad.cut_of(first).map(cut => crew.waiting_for(railroad, cut))
+      == some(some(:traffic(:section(1))))
+  }
+
+  // Once the other has stopped, it may creep up to it.
+  railroad.drive(second, none)
+  run(edit railroad, 10)
+  expect railroad.cut_of(first)?.stride?.pace == 8
+}
