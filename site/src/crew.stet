@@ -20,12 +20,14 @@ pub type Obstacle =
 // Some of the track past the route's switch is locked, or has a cut on it that's rolling this way.
 spec fn is_opposed(railroad: Railroad, onward: Route) -> Bool {
   any cell: Cell {
-    runs_over(onward, cell) and cell.post != switch_post(onward.switch) and (
-      (any route in railroad.interlocking.routes { runs_over(route, cell) })
+    runs_over(onward, cell)
+      and cell.post != switch_post(onward.switch)
+      and ((any route in railroad.interlocking.routes { runs_over(route, cell) })
         or any other in railroad.cuts {
-          other.cells.has(cell) and other.stride is some(stride) and stride.direction != onward.direction
-        }
-    )
+          other.cells.has(cell)
+            and other.stride is some(stride)
+            and stride.direction != onward.direction
+        })
   }
 }
 
@@ -38,8 +40,11 @@ pub fn obstacle(railroad: Railroad, cut: Cut, direction: Direction) -> Obstacle?
   // A cut that's on a switch has no signal left to protect it, so it gives way by itself.
   claim every switch: Switch {
     if cut.front(direction).post == switch_post(switch) {
-      (result is some(:traffic(_)))
-        == is_opposed(railroad, Route { switch, direction, track: railroad.interlocking.lies[switch] })
+      (result is some(:traffic(_))) == is_opposed(railroad, Route {
+        switch,
+        direction,
+        track: railroad.interlocking.lies[switch],
+      })
     }
   }
 

@@ -4,7 +4,7 @@ import ./crew
 import ./cut { Cut, join }
 import ./interlocking { Interlocking, Route, Signal, signal_ahead }
 import ./line { Block, Cell, Direction, Switch, is_in_tunnel, last_station }
-import ./safety { has_car_on, is_on_route }
+import ./safety { has_car_on, is_on_route, is_on_the_rails }
 import ./train { Car, Train }
 
 pub type Refusal =
@@ -26,6 +26,8 @@ pub type Railroad {
       i == j or every cell in @cuts[i].cells { not @cuts[j].cells.has(cell) }
     }
   }
+  // No car is off the rails, and no cut is split by a switch.
+  claim every cut in @cuts { is_on_the_rails(@interlocking.lies, cut) }
   // For as long as a signal is green, there's no car anywhere on its route.
   claim every route in @interlocking.routes {
     route.is_slow or every cut in @cuts { not is_on_route(cut, route) }
@@ -224,10 +226,6 @@ fn Railroad.couple(edit self, index: Int) {
 
   other = @index_touched_by(@cuts[index]) else return
   (north, south) = if @cuts[index].heading == :south { (index, other) } else { (other, index) }
-  if @cuts[north].front(:south).post + 1 != @cuts[south].front(:north).post {
-    panic("The rails only ever lead to the end of a cut.")
-  }
-
   @cuts[north] = join(@cuts[north], @cuts[south])
   _ = @cuts.remove(south)
 }

@@ -2,13 +2,38 @@
 // so that one slip can't change both. Keep it that way: nothing here may call the code's helpers.
 import ./cut { Cut }
 import ./interlocking { Route, Signal }
-import ./line { Cell, Direction, Switch, switch_post }
+import ./line { Cell, Direction, Switch, Track, switch_post }
 
 // Whether the post is between a station's switches, where there are two tracks.
 pub spec fn is_double_track(post: Int) -> Bool {
   switch_post(0) < post < switch_post(1)
     or switch_post(2) < post < switch_post(3)
     or switch_post(4) < post < switch_post(5)
+}
+
+pub spec fn has_rails(cell: Cell) -> Bool { cell.track == :main or is_double_track(cell.post) }
+
+// A car that goes from the cell to this neighboring post doesn't run through a switch that's set
+// for the other track.
+spec fn is_set_for(lies: [Track], cell: Cell, post: Int) -> Bool {
+  every switch: Switch {
+    if post == switch_post(switch) and is_double_track(cell.post) { lies.get(switch) == cell.track }
+  }
+}
+
+// Whether the rails run straight from one cell to the other, as the switches lie.
+pub spec fn are_joined(lies: [Track], north: Cell, south: Cell) -> Bool {
+  south.post == north.post + 1
+    and is_set_for(lies, north, south.post)
+    and is_set_for(lies, south, north.post)
+    and (if is_double_track(north.post) and is_double_track(south.post) {
+      north.track == south.track
+    })
+}
+
+pub spec fn is_on_the_rails(lies: [Track], cut: Cut) -> Bool {
+  (every cell in cut.cells { has_rails(cell) })
+    and every i in 1..cut.cells.size { are_joined(lies, cut.cells[i - 1], cut.cells[i]) }
 }
 
 // Whether the post is past this switch, and short of the next one.
