@@ -4,7 +4,10 @@ import ./crew
 import ./cut { Cut, join }
 import ./interlocking { Interlocking, Route, Signal, signal_ahead }
 import ./line { Block, Cell, Direction, Switch, is_in_tunnel, last_station }
-import ./safety { has_car_on, is_on_route, is_on_the_rails }
+import ./safety {
+  has_car_on, is_on_route, is_on_the_rails, is_about_to_vanish, is_nearly_gone, is_part_of,
+  may_reach, passes_no_stop, respects_tunnels, times_on_line,
+}
 import ./train { Car, Train }
 
 pub type Refusal =
@@ -32,15 +35,15 @@ pub type Railroad {
   claim every route in @interlocking.routes {
     route.is_slow or every cut in @cuts { not is_on_route(cut, route) }
   }
+  // A cut only leaves by a tunnel, and only goes into a tunnel to leave.
+  claim every cut in @cuts { respects_tunnels(cut) }
+  // Nothing but its lever moves a switch.
+  claim every method except [throw] { @interlocking.lies == old @interlocking.lies }
 
 fn is_free(cuts: [Cut], route: Route) -> Bool {
   claim result == (every cut in cuts { not is_on_route(cut, route) })
 
   cuts.all(cut => cut.cells.all(cell => not route.covers(cell.block())))
-}
-
-spec fn times_on_line(cuts: [Cut], car: Car) -> Int {
-  cuts.sum(cut => cut.cars.count(other => other == car))
 }
 
 pub fn Railroad.new() -> Railroad { Railroad {} }
@@ -91,8 +94,6 @@ pub fn Railroad.clear(edit self, signal: Signal) {
       or every cut in @cuts { cut.stride is none or not is_on_route(cut, route) }
   }
 
-  claim @interlocking.lies == old @interlocking.lies
-
   route = @interlocking.route_from(signal)
   if @cut_at(signal.berth()) is some(cut) and cut.is_in(:switch(signal.switch)) {
     fail Refusal.train_across_signal
@@ -102,16 +103,10 @@ pub fn Railroad.clear(edit self, signal: Signal) {
   @interlocking.lock(Route { ..route, is_slow: not is_free(@cuts, route) })
 }
 
-pub fn Railroad.cancel(edit self, signal: Signal) {
-  claim @interlocking.lies == old @interlocking.lies
-
-  @interlocking.release(signal)
-}
+pub fn Railroad.cancel(edit self, signal: Signal) { @interlocking.release(signal) }
 
 // Lets the train out of its tunnel, unless that would put it in the way of one that's leaving.
 pub fn Railroad.admit(edit self, train: Train) -> Bool {
-  claim @interlocking.lies == old @interlocking.lies
-
   arrival = Cut(train)
   end = train.direction.opposite()
   is_taken = arrival.cells.any(cell => {
@@ -136,16 +131,12 @@ fn Railroad.index_of(self, car: Car) -> Int {
 
 // Tells the train's crew which way to go, or with no heading, to stop at the next post.
 pub fn Railroad.drive(edit self, train: Train, heading: Direction?) {
-  claim @interlocking.lies == old @interlocking.lies
-
   index = @index_of(train.engine())
   @cuts[index].heading = heading
 }
 
 // Lets a cut that's held at the mouth of a tunnel go in, though it delivers nothing.
 pub fn Railroad.send_away(edit self, train: Train) {
-  claim @interlocking.lies == old @interlocking.lies
-
   index = @index_of(train.engine())
   if crew.waiting_for(self, @cuts[index]) != :tunnel { fail Refusal.not_at_tunnel }
   @cuts[index].is_leaving = true
@@ -156,8 +147,6 @@ pub fn Railroad.uncouple(edit self, car: Car) {
   claim every each_car: Car {
     times_on_line(@cuts, each_car) == times_on_line(old @cuts, each_car)
   }
-
-  claim @interlocking.lies == old @interlocking.lies
 
   index = @index_of(car)
   cut = @cuts[index]
@@ -174,15 +163,45 @@ pub fn Railroad.uncouple(edit self, car: Car) {
 }
 
 pub fn Railroad.tick(edit self) {
-  claim @interlocking.lies == old @interlocking.lies
+  claim passes_no_stop(old @interlocking.routes, old @cuts, @cuts)
+  claim every route in @interlocking.routes { (old @interlocking.routes).has(route) }
 
-  for index in 0..@cuts.size { @advance(index) }
+  // No car appears, and none goes but by leaving through a tunnel.
+  claim every car: Car { times_on_line(@cuts, car) <= times_on_line(old @cuts, car) }
+  claim every car: Car {
+    times_on_line(@cuts, car) == times_on_line(old @cuts, car) or is_about_to_vanish(old @cuts, car)
+  }
+
+  for index in 0..@cuts.size {
+    invariant @cuts.size == (old @cuts).size
+    invariant every route in @interlocking.routes { (old @interlocking.routes).has(route) }
+    invariant every car: Car { times_on_line(@cuts, car) == times_on_line(old @cuts, car) }
+    invariant every i in index..@cuts.size { @cuts[i] == (old @cuts)[i] }
+    invariant every i in 0..index {
+      is_lawful_step(old @interlocking.routes, (old @cuts)[i], @cuts[i])
+    }
+
+    @advance(index)
+  }
+
+  prove passes_no_stop(old @interlocking.routes, old @cuts, @cuts)
   if @cuts.find_where(cut => @index_touched_by(cut) is not none) is some(index) { @couple(index) }
+  prove passes_no_stop(old @interlocking.routes, old @cuts, @cuts)
   @drop_departed()
 }
 
+spec fn is_lawful_step(routes: [Route], was: Cut, cut: Cut) -> Bool {
+  cut.cars == was.cars
+    and (every cell in cut.cells { may_reach(routes, was, cell) })
+    and (if cut.is_gone() { is_nearly_gone(was) })
+}
+
 fn Railroad.advance(edit self, index: Int) {
-  claim @interlocking.lies == old @interlocking.lies
+  proved require 0 <= index < @cuts.size
+  claim @cuts.size == (old @cuts).size
+  claim every i in 0..@cuts.size { i == index or @cuts[i] == (old @cuts)[i] }
+  claim is_lawful_step(old @interlocking.routes, (old @cuts)[index], @cuts[index])
+  claim every route in @interlocking.routes { (old @interlocking.routes).has(route) }
 
   @cuts[index].roll()
   if not @cuts[index].is_rolling() { @set_off(index) }
@@ -198,7 +217,6 @@ spec fn faces_stop(railroad: Railroad, cut: Cut) -> Bool {
 fn Railroad.set_off(edit self, index: Int) {
   proved require 0 <= index < @cuts.size and not @cuts[index].is_rolling()
   claim if faces_stop(old self, (old @cuts)[index]) { identical(self, old self) }
-  claim @interlocking.lies == old @interlocking.lies
 
   cut = @cuts[index]
   direction = cut.heading else return
@@ -218,11 +236,19 @@ fn Railroad.index_touched_by(self, cut: Cut) -> Int? {
 }
 
 fn Railroad.couple(edit self, index: Int) {
+  claim every cut in @cuts {
+    every cell in cut.cells {
+      any was in old @cuts { is_part_of(was, cut) and was.cells.has(cell) }
+    }
+  }
+
+  claim every cut in @cuts {
+    if cut.is_leaving { (old @cuts).has(cut) }
+  }
+
   claim every each_car: Car {
     times_on_line(@cuts, each_car) == times_on_line(old @cuts, each_car)
   }
-
-  claim @interlocking.lies == old @interlocking.lies
 
   other = @index_touched_by(@cuts[index]) else return
   (north, south) = if @cuts[index].heading == :south { (index, other) } else { (other, index) }
@@ -231,7 +257,12 @@ fn Railroad.couple(edit self, index: Int) {
 }
 
 fn Railroad.drop_departed(edit self) {
-  claim @interlocking.lies == old @interlocking.lies
+  claim every cut in @cuts { (old @cuts).has(cut) }
+  claim every car: Car { times_on_line(@cuts, car) <= times_on_line(old @cuts, car) }
+  claim every car: Car {
+    times_on_line(@cuts, car) == times_on_line(old @cuts, car)
+      or any cut in old @cuts { cut.is_gone() and cut.cars.has(car) }
+  }
 
   index = @cuts.find_where(cut => cut.is_gone()) else return
   _ = @cuts.remove(index)

@@ -2,7 +2,8 @@
 // so that one slip can't change both. Keep it that way: nothing here may call the code's helpers.
 import ./cut { Cut }
 import ./interlocking { Route, Signal }
-import ./line { Cell, Direction, Switch, Track, switch_post }
+import ./line { Cell, Direction, Switch, Track, line_length, switch_post }
+import ./train { Car }
 
 // Whether the post is between a station's switches, where there are two tracks.
 pub spec fn is_double_track(post: Int) -> Bool {
@@ -68,4 +69,78 @@ pub spec fn is_on_route(cut: Cut, route: Route) -> Bool {
 
 pub spec fn has_car_on(cuts: [Cut], switch: Switch) -> Bool {
   any cut in cuts { is_on_switch(cut, switch) }
+}
+
+spec fn end_cell(cut: Cut, end: Direction) -> Cell {
+  cut.cells[if end == :north { 0 } else { cut.cells.size - 1 }]
+}
+
+// This is 0 for the last post of the line, and positive in the tunnel.
+spec fn depth_in_tunnel(cell: Cell, end: Direction) -> Int {
+  if end == :north { -cell.post } else { cell.post - (line_length - 1) }
+}
+
+pub spec fn is_leaving_by(cut: Cut, end: Direction) -> Bool {
+  cut.is_leaving
+    and cut.heading == end
+    and (cut.stride?.direction else end) == end
+    and depth_in_tunnel(end_cell(cut, end), end) >= 0
+}
+
+// If this end of the cut is in a tunnel, that's because it hasn't come out yet.
+spec fn keeps_out_of(cut: Cut, end: Direction) -> Bool {
+  car = cut.cars[if end == :north { 0 } else { cut.cars.size - 1 }]
+  depth_in_tunnel(end_cell(cut, end), end) <= 0
+    or (car.train.direction != end and cut.stride?.direction != end)
+}
+
+pub spec fn respects_tunnels(cut: Cut) -> Bool {
+  if cut.is_leaving {
+    is_leaving_by(cut, :north) or is_leaving_by(cut, :south)
+  } else {
+    keeps_out_of(cut, :north) and keeps_out_of(cut, :south)
+  }
+}
+
+// The cut is on the cell already, or it's one post ahead with no signal at stop between them.
+pub spec fn may_reach(routes: [Route], cut: Cut, cell: Cell) -> Bool {
+  if cut.cells.has(cell) { return true }
+  direction = cut.heading else return false
+  front = end_cell(cut, direction)
+  cell.post == front.post + (if direction == :north { -1 } else { 1 }) and every switch: Switch {
+    if cell.post == switch_post(switch) {
+      any route in routes {
+        guards(Signal { switch, direction, track: front.track }, route)
+      }
+    }
+  }
+}
+
+pub spec fn is_part_of(part: Cut, whole: Cut) -> Bool {
+  every car in part.cars { whole.cars.has(car) }
+}
+
+// Wherever a cut is afterward, some part of it was allowed to go there. That leaves out the tunnels
+// and the post just outside each, where new trains appear.
+pub spec fn passes_no_stop(routes: [Route], before: [Cut], after: [Cut]) -> Bool {
+  every cut in after {
+    every cell in cut.cells {
+      if 0 < cell.post < line_length - 1 {
+        any was in before { is_part_of(was, cut) and may_reach(routes, was, cell) }
+      }
+    }
+  }
+}
+
+pub spec fn times_on_line(cuts: [Cut], car: Car) -> Int {
+  cuts.sum(cut => cut.cars.count(other => other == car))
+}
+
+// The cut is leaving, and has at most one post to go.
+pub spec fn is_nearly_gone(cut: Cut) -> Bool {
+  cut.is_leaving and every cell in cut.cells { not (0 < cell.post < line_length - 1) }
+}
+
+pub spec fn is_about_to_vanish(cuts: [Cut], car: Car) -> Bool {
+  any cut in cuts { cut.cars.has(car) and is_nearly_gone(cut) }
 }
