@@ -1,8 +1,8 @@
 // The things that a dispatcher can ask for with one click.
-import ./interlocking { Signal }
+import ./interlocking { Route, Signal }
 import ./line { Direction, Switch }
 import ./railroad { Railroad }
-import ./safety { has_car_on }
+import ./safety { guards, has_car_on, is_on_route, moves_no_car }
 import ./train { Car, Train }
 
 pub type Order =
@@ -14,13 +14,32 @@ pub type Order =
   | uncouple(Car)
   | send_away(Train)
 
-pub fn carry_out(edit railroad: Railroad, order: Order) {
-  // Whatever is clicked, a switch with a car on it stays as it lies.
-  claim every switch: Switch {
-    if has_car_on(old railroad.cuts, switch) {
-      railroad.interlocking.lies[switch] == old railroad.interlocking.lies[switch]
+// A switch moves if its lever was clicked while it was empty and unlocked, and not otherwise.
+pub spec fn throws_safely(before: Railroad, order: Order, after: Railroad) -> Bool {
+  every switch: Switch {
+    (after.interlocking.lies[switch] != before.interlocking.lies[switch])
+      == (order == :throw(switch)
+        and not has_car_on(before.cuts, switch)
+        and every route in before.interlocking.routes { route.switch != switch })
+  }
+}
+
+// A route is only locked or unlocked by a click on its signal, and never locked over a rolling car.
+pub spec fn locks_safely(before: Railroad, order: Order, after: Railroad) -> Bool {
+  every route: Route {
+    if after.interlocking.routes.has(route) != before.interlocking.routes.has(route) {
+      order is :signal(signal)
+        and guards(signal, route)
+        and (before.interlocking.routes.has(route)
+          or every cut in before.cuts { cut.stride is none or not is_on_route(cut, route) })
     }
   }
+}
+
+pub fn carry_out(edit railroad: Railroad, order: Order) {
+  claim throws_safely(old railroad, order, railroad)
+  claim locks_safely(old railroad, order, railroad)
+  claim moves_no_car(old railroad.cuts, railroad.cuts)
 
   match order {
     :throw(switch) => railroad.throw(switch)

@@ -5,10 +5,11 @@ import ./cut { Cut, join }
 import ./interlocking { Interlocking, Route, Signal, signal_ahead }
 import ./line { Block, Cell, Direction, Switch, is_in_tunnel, last_station }
 import ./safety {
-  has_car_on, is_on_route, is_on_the_rails, is_about_to_vanish, is_nearly_gone, is_part_of,
-  may_reach, passes_no_stop, respects_tunnels, times_on_line,
+  has_car_on, is_on_route, is_on_switch, is_on_the_rails, is_about_to_vanish, is_nearly_gone,
+  is_part_of, may_reach, moves_no_car, guards, runs_over, passes_no_stop, respects_tunnels,
+  times_on_line,
 }
-import ./train { Car, Train }
+import ./train { Car, Train, is_whole }
 
 pub type Refusal =
   | car_on_switch
@@ -39,6 +40,8 @@ pub type Railroad {
   claim every cut in @cuts { respects_tunnels(cut) }
   // Nothing but its lever moves a switch.
   claim every method except [throw] { @interlocking.lies == old @interlocking.lies }
+  // Cars only come, go or move as time passes.
+  claim every pub method except [admit, tick] { moves_no_car(old @cuts, @cuts) }
 
 fn is_free(cuts: [Cut], route: Route) -> Bool {
   claim result == (every cut in cuts { not is_on_route(cut, route) })
@@ -83,6 +86,21 @@ pub fn Railroad.throw(edit self, switch: Switch) {
   @interlocking.throw(switch)
 }
 
+// The switch lies for the route, none of it is locked, and no car is on it or about to roll onto it
+// from the switch at its far end.
+spec fn is_ready(railroad: Railroad, route: Route) -> Bool {
+  railroad.interlocking.lies[route.switch] == route.track
+    and (every other in railroad.interlocking.routes {
+      every cell: Cell { not (runs_over(route, cell) and runs_over(other, cell)) }
+    })
+    and every cut in railroad.cuts { not is_on_route(cut, route) and not is_bound_for(cut, route) }
+}
+
+spec fn is_bound_for(cut: Cut, route: Route) -> Bool {
+  far = Switch.of(route.switch + route.direction.step) else return false
+  is_on_switch(cut, far) and cut.stride is some(stride) and stride.direction != route.direction
+}
+
 // Locks the signal's route. It shows green if the route is empty, and allows a slow move if there
 // are cars on it that are standing still.
 pub fn Railroad.clear(edit self, signal: Signal) {
@@ -94,6 +112,13 @@ pub fn Railroad.clear(edit self, signal: Signal) {
       or every cut in @cuts { cut.stride is none or not is_on_route(cut, route) }
   }
 
+  // It does turn green if its route is ready.
+  claim every ready: Route {
+    if guards(signal, ready) and is_ready(old self, ready) {
+      succeeds and @interlocking.aspect(signal) == :clear
+    }
+  }
+
   route = @interlocking.route_from(signal)
   if @cut_at(signal.berth()) is some(cut) and cut.is_in(:switch(signal.switch)) {
     fail Refusal.train_across_signal
@@ -103,7 +128,11 @@ pub fn Railroad.clear(edit self, signal: Signal) {
   @interlocking.lock(Route { ..route, is_slow: not is_free(@cuts, route) })
 }
 
-pub fn Railroad.cancel(edit self, signal: Signal) { @interlocking.release(signal) }
+pub fn Railroad.cancel(edit self, signal: Signal) {
+  claim @interlocking.aspect(signal) == :stop
+
+  @interlocking.release(signal)
+}
 
 // Lets the train out of its tunnel, unless that would put it in the way of one that's leaving.
 pub fn Railroad.admit(edit self, train: Train) -> Bool {
@@ -144,8 +173,10 @@ pub fn Railroad.send_away(edit self, train: Train) {
 
 // Opens the coupler at the north end of this car.
 pub fn Railroad.uncouple(edit self, car: Car) {
-  claim every each_car: Car {
-    times_on_line(@cuts, each_car) == times_on_line(old @cuts, each_car)
+  claim if succeeds {
+    any cut in @cuts { cut.cars[0] == car }
+  } else {
+    identical(self, old self)
   }
 
   index = @index_of(car)

@@ -144,3 +144,17 @@ pub spec fn is_nearly_gone(cut: Cut) -> Bool {
 pub spec fn is_about_to_vanish(cuts: [Cut], car: Car) -> Bool {
   any cut in cuts { cut.cars.has(car) and is_nearly_gone(cut) }
 }
+
+spec fn is_at(cuts: [Cut], car: Car, cell: Cell) -> Bool {
+  any cut in cuts {
+    cut.cells.has(cell) and cut.cars.get(cell.post - cut.cells[0].post) == car
+  }
+}
+
+// The same cars are in the same places, though they may be coupled differently.
+pub spec fn moves_no_car(before: [Cut], after: [Cut]) -> Bool {
+  every car: Car {
+    times_on_line(after, car) == times_on_line(before, car)
+      and every cell: Cell { is_at(after, car, cell) == is_at(before, car, cell) }
+  }
+}

@@ -1,9 +1,10 @@
 // One shift at the desk: the railroad, its clock, and the record of what has happened.
 import ./delay { Delay }
 import ./meetings { Meetings }
-import ./orders { Order, carry_out }
+import ./orders { Order, carry_out, locks_safely, throws_safely }
 import ./railroad { Railroad }
 import ./run { Run }
+import ./safety { moves_no_car }
 import ./train { Train, ticks_per_minute }
 
 pub const shift_length = 8 * 60 * ticks_per_minute
@@ -40,7 +41,16 @@ pub fn Shift.delays(self) -> List<Delay> {
   @runs.flat_map(run => run.delays).filter(it => it.minutes() > 0).sorted_by(it => it.began.tick)
 }
 
-pub fn Shift.give(edit self, order: Order) { carry_out(edit @railroad, order) }
+pub fn Shift.give(edit self, order: Order) {
+  claim throws_safely(old @railroad, order, @railroad)
+  claim locks_safely(old @railroad, order, @railroad)
+  claim moves_no_car(old @railroad.cuts, @railroad.cuts)
+
+  // No order changes the record.
+  claim @now == old @now and identical(@runs, old @runs) and identical(@meetings, old @meetings)
+
+  carry_out(edit @railroad, order)
+}
 
 pub fn Shift.tick(edit self) {
   @now += 1
