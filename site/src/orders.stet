@@ -40,6 +40,7 @@ pub fn carry_out(edit railroad: Railroad, order: Order) {
   claim throws_safely(old railroad, order, railroad)
   claim locks_safely(old railroad, order, railroad)
   claim moves_no_car(old railroad.cuts, railroad.cuts)
+  claim if fails { identical(railroad, old railroad) }
 
   match order {
     :throw(switch) => railroad.throw(switch)

@@ -6,10 +6,10 @@ import ./interlocking { Interlocking, Route, Signal, signal_ahead }
 import ./line { Block, Cell, Direction, Switch, is_in_tunnel, last_station }
 import ./safety {
   has_car_on, is_on_route, is_on_switch, is_on_the_rails, is_about_to_vanish, is_nearly_gone,
-  is_part_of, may_reach, moves_no_car, guards, runs_over, passes_no_stop, respects_tunnels,
-  times_on_line,
+  is_part_of, may_reach, moves_no_car, counts_each_cut, guards, runs_over, passes_no_stop,
+  respects_tunnels, times_on_line,
 }
-import ./train { Car, Train, is_whole }
+import ./train { Car, Train, has_each_car_once }
 
 pub type Refusal =
   | car_on_switch
@@ -30,6 +30,8 @@ pub type Railroad {
       i == j or every cell in @cuts[i].cells { not @cuts[j].cells.has(cell) }
     }
   }
+  // No car is on the line twice.
+  claim every car: Car { times_on_line(@cuts, car) <= 1 }
   // No car is off the rails, and no cut is split by a switch.
   claim every cut in @cuts { is_on_the_rails(@interlocking.lies, cut) }
   // For as long as a signal is green, there's no car anywhere on its route.
@@ -136,6 +138,22 @@ pub fn Railroad.cancel(edit self, signal: Signal) {
 
 // Lets the train out of its tunnel, unless that would put it in the way of one that's leaving.
 pub fn Railroad.admit(edit self, train: Train) -> Bool {
+  proved require every car: Car {
+    if car.train == train { times_on_line(@cuts, car) == 0 }
+  }
+
+  claim every car: Car {
+    times_on_line(@cuts, car)
+      == (if result and car.train == train and 0 <= car.place < train.length {
+        1
+      } else {
+        times_on_line(old @cuts, car)
+      })
+  }
+
+  claim @cuts == old @cuts + (if result { [Cut(train)] } else { [] })
+  claim @interlocking == old @interlocking
+
   arrival = Cut(train)
   end = train.direction.opposite()
   is_taken = arrival.cells.any(cell => {
@@ -149,6 +167,17 @@ pub fn Railroad.admit(edit self, train: Train) -> Bool {
 
   if is_taken or is_wanted or @is_occupied(:switch(last_station(end).exit(end))) { return false }
   @cuts.push(arrival)
+  prove every car: Car {
+    times_on_line(@cuts, car)
+      == (if car.train == train and 0 <= car.place < train.length {
+        1
+      } else {
+        times_on_line(old @cuts, car)
+      })
+  } by {
+    has_each_car_once(train, @cuts[@cuts.size - 1].cars, car)
+  }
+
   true
 }
 
@@ -160,6 +189,9 @@ fn Railroad.index_of(self, car: Car) -> Int {
 
 // Tells the train's crew which way to go, or with no heading, to stop at the next post.
 pub fn Railroad.drive(edit self, train: Train, heading: Direction?) {
+  claim succeeds == (any cut in old @cuts { cut.cars.has(train.engine()) and not cut.is_leaving })
+
+  proof counts_each_cut(@cuts, train.engine())
   index = @index_of(train.engine())
   @cuts[index].heading = heading
 }
@@ -168,6 +200,9 @@ pub fn Railroad.drive(edit self, train: Train, heading: Direction?) {
 pub fn Railroad.send_away(edit self, train: Train) {
   index = @index_of(train.engine())
   if crew.waiting_for(self, @cuts[index]) != :tunnel { fail Refusal.not_at_tunnel }
+
+  // A train has to come out first, or it could be gone before anyone had seen it leave.
+  if @cuts[index].cells.all(cell => is_in_tunnel(cell.post)) { fail Refusal.in_tunnel }
   @cuts[index].is_leaving = true
 }
 

@@ -192,3 +192,10 @@ test "a train that stopped on a switch waits for one that's rolling toward it" {
   run(edit railroad, 10)
   expect railroad.cut_of(first)?.stride?.pace == 8
 }
+
+test "a train can't be sent away before it has come out of its tunnel" {
+  var railroad = Railroad()
+  expect railroad.admit(down_local)
+  railroad.drive(down_local, :north)
+  expect railroad.send_away(down_local) fails Refusal.in_tunnel
+}

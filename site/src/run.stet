@@ -3,7 +3,8 @@ import ./cut { Cut }
 import ./delay { Cause, Delay, blocker_of, cause_of }
 import ./line { line_length, tunnel_post }
 import ./railroad { Railroad }
-import ./train { Train, delivered_train, is_whole, ticks_per_minute }
+import ./safety { is_leaving_by, is_on_line }
+import ./train { Car, Train, delivered_train, is_whole, ticks_per_minute }
 
 pub const full_points = 100
 const least_points = 25
@@ -52,13 +53,35 @@ pub fn Run.plan(self) -> (Mark, Mark) {
   )
 }
 
+// The run's progress is true to where its engine is.
+pub spec fn is_up_to_date(run: Run, cuts: [Cut]) -> Bool {
+  engine = Car { train: run.train, place: 0 }
+  match run.progress {
+    :expected | :held_outside => not is_on_line(cuts, engine)
+    :on_line => any cut in cuts { cut.cars.has(engine) and not cut.is_leaving }
+    :delivered => any cut in cuts { delivers(cut, run.train) }
+    :written_off => any cut in cuts {
+      cut.cars.has(engine) and cut.is_leaving and not delivers(cut, run.train)
+    }
+  }
+}
+
+pub spec fn delivers(cut: Cut, train: Train) -> Bool {
+  is_leaving_by(cut, train.direction) and is_whole(train, cut.cars)
+}
+
 // Call this after every tick.
 pub fn Run.observe(edit self, railroad: Railroad, now: Int) {
   // A train only ever becomes delivered by leaving whole, at its own end of the line.
   claim if @progress == :delivered and old @progress != :delivered {
-    any cut in railroad.cuts {
-      cut.is_leaving and cut.heading == @train.direction and is_whole(@train, cut.cars)
-    }
+    any cut in railroad.cuts { delivers(cut, @train) }
+  }
+
+  claim @train == old @train
+  claim if old @progress is :delivered | :written_off or now < @train.due {
+    identical(self, old self)
+  } else {
+    is_up_to_date(self, railroad.cuts)
   }
 
   if @is_over() or now < @train.due { return }

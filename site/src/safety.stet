@@ -136,9 +136,34 @@ pub spec fn times_on_line(cuts: [Cut], car: Car) -> Int {
   cuts.sum(cut => cut.cars.count(other => other == car))
 }
 
-// The cut is leaving, and has at most one post to go.
+pub spec fn is_on_line(cuts: [Cut], car: Car) -> Bool {
+  any cut in cuts { cut.cars.has(car) }
+}
+
+pub proof fn counts_each_cut(cuts: [Cut], car: Car) {
+  claim times_on_line(cuts, car) >= 0
+  claim (times_on_line(cuts, car) > 0) == is_on_line(cuts, car)
+  claim every i in 0..cuts.size {
+    every j in 0..cuts.size {
+      if i != j and cuts[i].cars.has(car) and cuts[j].cars.has(car) { times_on_line(cuts, car) > 1 }
+    }
+  }
+
+  if cuts.size > 0 { counts_each_cut(cuts[..cuts.size - 1], car) }
+}
+
+pub proof fn counts_each_car(cuts: [Cut]) {
+  claim every car: Car {
+    if is_on_line(cuts, car) { times_on_line(cuts, car) > 0 } else { times_on_line(cuts, car) == 0 }
+  } by {
+    counts_each_cut(cuts, car)
+  }
+}
+
+// The cut is leaving, and is out of sight but for the one post that it may be rolling off.
 pub spec fn is_nearly_gone(cut: Cut) -> Bool {
-  cut.is_leaving and every cell in cut.cells { not (0 < cell.post < line_length - 1) }
+  margin = if cut.stride is none { 0 } else { 1 }
+  cut.is_leaving and every cell in cut.cells { not (margin <= cell.post < line_length - margin) }
 }
 
 pub spec fn is_about_to_vanish(cuts: [Cut], car: Car) -> Bool {
@@ -155,6 +180,7 @@ spec fn is_at(cuts: [Cut], car: Car, cell: Cell) -> Bool {
 pub spec fn moves_no_car(before: [Cut], after: [Cut]) -> Bool {
   every car: Car {
     times_on_line(after, car) == times_on_line(before, car)
+      and is_about_to_vanish(after, car) == is_about_to_vanish(before, car)
       and every cell: Cell { is_at(after, car, cell) == is_at(before, car, cell) }
   }
 }

@@ -1,11 +1,16 @@
 // One shift at the desk: the railroad, its clock, and the record of what has happened.
+import ./cut { Cut }
 import ./delay { Delay }
-import ./meetings { Meetings }
+import ./line { line_length }
+import ./meetings { Meetings, forgets_none }
 import ./orders { Order, carry_out, locks_safely, throws_safely }
 import ./railroad { Railroad }
-import ./run { Run }
-import ./safety { moves_no_car }
-import ./train { Train, ticks_per_minute }
+import ./run { Run, delivers, is_up_to_date }
+import ./safety {
+  counts_each_car, counts_each_cut, is_about_to_vanish, is_on_line, moves_no_car, passes_no_stop,
+  times_on_line,
+}
+import ./train { Car, Train, ticks_per_minute }
 
 pub const shift_length = 8 * 60 * ticks_per_minute
 
@@ -17,8 +22,41 @@ pub type Shift {
   // The railroad as it was at each whole minute.
   pub readonly film: List<Railroad> = [Railroad()],
 }
+  // The meetings and the page tell trains apart by their numbers.
+  claim every later in 0..@runs.size {
+    every earlier in 0..later { @runs[earlier].train.number != @runs[later].train.number }
+  }
+  // A train that's still awaited has no car on the line, so none is ever let in twice.
+  claim every run in @runs {
+    if is_awaited(run) { is_absent(@railroad.cuts, run.train) }
+  }
+  // One that's on the line has its engine there, and can't be gone before it's seen to leave.
+  claim every run in @runs {
+    if run.progress == :on_line {
+      is_at_work(@railroad.cuts, run.train) and run.train.due <= @now
+    }
+  }
 
-pub fn Shift.new(trains: [Train]) -> Shift { Shift { runs: trains.map(train => Run(train)) } }
+spec fn is_awaited(run: Run) -> Bool { run.progress is :expected | :held_outside }
+
+spec fn is_absent(cuts: [Cut], train: Train) -> Bool {
+  every car: Car {
+    if car.train == train { times_on_line(cuts, car) == 0 }
+  }
+}
+
+spec fn is_at_work(cuts: [Cut], train: Train) -> Bool {
+  engine = Car { train, place: 0 }
+  times_on_line(cuts, engine) > 0 and not is_about_to_vanish(cuts, engine)
+}
+
+pub fn Shift.new(trains: [Train]) -> Shift {
+  require every later in 0..trains.size {
+    every earlier in 0..later { trains[earlier].number != trains[later].number }
+  }
+
+  Shift { runs: trains.map(train => Run(train)) }
+}
 
 // The shift waits for the last train to be out of sight.
 pub fn Shift.is_over(self) -> Bool {
@@ -46,24 +84,91 @@ pub fn Shift.give(edit self, order: Order) {
   claim locks_safely(old @railroad, order, @railroad)
   claim moves_no_car(old @railroad.cuts, @railroad.cuts)
 
-  // No order changes the record.
+  // No order changes the record, and one that's refused changes nothing.
   claim @now == old @now and identical(@runs, old @runs) and identical(@meetings, old @meetings)
+  claim if fails { identical(self, old self) }
 
   carry_out(edit @railroad, order)
 }
 
 pub fn Shift.tick(edit self) {
+  proof counts_each_car(@railroad.cuts)
   @now += 1
-  for run in @runs {
-    if run.progress is :expected | :held_outside and run.train.due <= @now {
-      _ = @railroad.admit(run.train)
-    }
+  admit_due(edit @railroad, @runs, @now)
+  prove every car: Car {
+    if is_about_to_vanish(@railroad.cuts, car) { is_about_to_vanish(old @railroad.cuts, car) }
   }
 
   @railroad.tick()
+  proof counts_each_car(@railroad.cuts)
+  prove every run in @runs {
+    (is_on_line(@railroad.cuts, Car { train: run.train, place: 0 }) and run.train.due <= @now)
+      or (run.progress != :on_line
+        and (if is_awaited(run) { is_absent(@railroad.cuts, run.train) }))
+  }
+
+  prove every car: Car {
+    if any cut in @railroad.cuts { cut.cars.has(car) and not cut.is_leaving } {
+      not is_about_to_vanish(@railroad.cuts, car)
+    }
+  } by {
+    counts_each_cut(@railroad.cuts, car)
+  }
+
   for edit run in @runs { run.observe(@railroad, @now) }
   @meetings.observe(@runs)
   if @now % ticks_per_minute == 0 { @film.push(@railroad) }
+}
+
+fn admit_due(edit railroad: Railroad, runs: [Run], now: Int) {
+  proved require every later in 0..runs.size {
+    every earlier in 0..later { runs[earlier].train.number != runs[later].train.number }
+  }
+
+  proved require every run in runs {
+    if is_awaited(run) { is_absent(railroad.cuts, run.train) }
+  }
+
+  claim only_adds_arrivals(old railroad, railroad)
+  claim only_due_cars_appear(old railroad.cuts, railroad.cuts, runs, now)
+  claim every car: Car {
+    times_on_line(railroad.cuts, car) >= times_on_line(old railroad.cuts, car)
+  }
+
+  for index, run in runs {
+    invariant only_adds_arrivals(old railroad, railroad)
+    invariant only_due_cars_appear(old railroad.cuts, railroad.cuts, runs, now)
+    invariant every car: Car {
+      times_on_line(railroad.cuts, car) >= times_on_line(old railroad.cuts, car)
+    }
+
+    invariant every i in index..runs.size {
+      if is_awaited(runs[i]) { is_absent(railroad.cuts, runs[i].train) }
+    }
+
+    if run.progress is :expected | :held_outside and run.train.due <= now {
+      _ = railroad.admit(run.train)
+    }
+  }
+}
+
+// Nothing has changed, but that there may be new cuts standing in the tunnels.
+spec fn only_adds_arrivals(before: Railroad, after: Railroad) -> Bool {
+  after.interlocking == before.interlocking and every cut in after.cuts {
+    before.cuts.has(cut)
+      or (not cut.is_leaving and every cell in cut.cells { not (0 <= cell.post < line_length) })
+  }
+}
+
+// Any car that's new came with its engine, in a train that was awaited and due.
+spec fn only_due_cars_appear(before: [Cut], after: [Cut], runs: [Run], now: Int) -> Bool {
+  every car: Car {
+    if times_on_line(after, car) > times_on_line(before, car) {
+      times_on_line(after, Car { ..car, place: 0 }) > 0
+        and car.train.due <= now
+        and any run in runs { run.train == car.train and is_awaited(run) }
+    }
+  }
 }
 
 // Runs until every train has stopped or gone.

@@ -49,6 +49,18 @@ pub spec fn is_whole(train: Train, cars: [Car]) -> Bool {
   }
 }
 
+pub proof fn has_each_car_once(train: Train, cars: [Car], car: Car) {
+  require is_whole(train, cars)
+  claim cars.count(other => other == car)
+    == (if car.train == train and 0 <= car.place < train.length { 1 } else { 0 })
+
+  index = if train.direction == :north { car.place } else { cars.size - 1 - car.place }
+  prove every n in 0..=cars.size {
+    cars[..n].count(other => other == car)
+      == (if car.train == train and 0 <= index < n { 1 } else { 0 })
+  }
+}
+
 // The train that these cars deliver by leaving the line at this end, if any.
 pub fn delivered_train(cars: [Car], end: Direction) -> Train? {
   claim every train: Train {
