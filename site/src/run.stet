@@ -53,11 +53,18 @@ pub fn Run.plan(self) -> (Mark, Mark) {
   )
 }
 
+// A run doesn't change before it's due or after it's over, and in between it's kept up to date.
+pub spec fn keeps_up(was: Run, run: Run, cuts: [Cut], now: Int) -> Bool {
+  if was.progress is :delivered | :written_off or now < was.train.due { return identical(run, was) }
+  run.train == was.train and is_up_to_date(run, cuts)
+}
+
 // The run's progress is true to where its engine is.
-pub spec fn is_up_to_date(run: Run, cuts: [Cut]) -> Bool {
+spec fn is_up_to_date(run: Run, cuts: [Cut]) -> Bool {
   engine = Car { train: run.train, place: 0 }
   match run.progress {
-    :expected | :held_outside => not is_on_line(cuts, engine)
+    :expected => false
+    :held_outside => not is_on_line(cuts, engine)
     :on_line => any cut in cuts { cut.cars.has(engine) and not cut.is_leaving }
     :delivered => any cut in cuts { delivers(cut, run.train) }
     :written_off => any cut in cuts {
@@ -66,7 +73,7 @@ pub spec fn is_up_to_date(run: Run, cuts: [Cut]) -> Bool {
   }
 }
 
-pub spec fn delivers(cut: Cut, train: Train) -> Bool {
+spec fn delivers(cut: Cut, train: Train) -> Bool {
   is_leaving_by(cut, train.direction) and is_whole(train, cut.cars)
 }
 
@@ -77,12 +84,7 @@ pub fn Run.observe(edit self, railroad: Railroad, now: Int) {
     any cut in railroad.cuts { delivers(cut, @train) }
   }
 
-  claim @train == old @train
-  claim if old @progress is :delivered | :written_off or now < @train.due {
-    identical(self, old self)
-  } else {
-    is_up_to_date(self, railroad.cuts)
-  }
+  claim keeps_up(old self, self, railroad.cuts, now)
 
   if @is_over() or now < @train.due { return }
   cut = railroad.cut_of(@train) else {

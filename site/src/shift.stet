@@ -5,7 +5,7 @@ import ./line { line_length }
 import ./meetings { Meetings, forgets_none }
 import ./orders { Order, carry_out, locks_safely, throws_safely }
 import ./railroad { Railroad }
-import ./run { Run, delivers, is_up_to_date }
+import ./run { Run, keeps_up }
 import ./safety {
   counts_each_car, counts_each_cut, is_about_to_vanish, is_on_line, moves_no_car, passes_no_stop,
   times_on_line,
@@ -92,6 +92,26 @@ pub fn Shift.give(edit self, order: Order) {
 }
 
 pub fn Shift.tick(edit self) {
+  spec before = old @railroad
+  claim @now == old @now + 1
+  claim passes_no_stop(before.interlocking.routes, before.cuts, @railroad.cuts)
+
+  // Time alone moves no switch, and clears no signal.
+  claim @railroad.interlocking.lies == before.interlocking.lies
+  claim every route in @railroad.interlocking.routes { before.interlocking.routes.has(route) }
+
+  // Cars only come with a train that's due, and only go by leaving through a tunnel.
+  claim only_due_cars_appear(before.cuts, @railroad.cuts, old @runs, @now)
+  claim every car: Car {
+    if is_on_line(before.cuts, car) {
+      is_on_line(@railroad.cuts, car) or is_about_to_vanish(before.cuts, car)
+    }
+  }
+
+  claim @runs.size == (old @runs).size
+  claim every i, run in @runs { keeps_up((old @runs)[i], run, @railroad.cuts, @now) }
+  claim forgets_none(old @meetings.all, @meetings.all)
+
   proof counts_each_car(@railroad.cuts)
   @now += 1
   admit_due(edit @railroad, @runs, @now)
