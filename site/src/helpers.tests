@@ -1,8 +1,10 @@
-import ./interlocking { Route, Signal }
+import random
+import ./interlocking { Route, Signal, signals_at }
 import ./line { Direction, Station, Switch, Track }
+import ./orders { Order }
 import ./railroad { Railroad }
 import ./shift { Shift }
-import ./train { Train }
+import ./train { Car, Train }
 
 pub const down_local = Train { number: 11, kind: :passenger, direction: :south, length: 3, due: 10 }
 pub const up_local = Train { number: 12, kind: :passenger, direction: :north, length: 4, due: 10 }
@@ -63,4 +65,16 @@ pub fn give_route(edit shift: Shift, switch: Switch, direction: Direction, track
 
 pub fn run_until(edit shift: Shift, tick: Int) {
   while shift.now < tick { shift.tick() }
+}
+
+pub fn random_order(edit rng: random.Rng, trains: [Train]) -> Order {
+  train = trains[rng.below(trains.size)]
+  match rng.below(12) {
+    0..=1 => :throw(rng.below(6))
+    2..=7 => :signal(signals_at(rng.below(6))[rng.below(3)])
+    8..=9 =>
+      :drive(train, if rng.below(3) == 0 { train.direction.opposite() } else { train.direction })
+    10 => :halt(train)
+    else => :uncouple(Car { train, place: rng.below(train.length) })
+  }
 }

@@ -1,6 +1,8 @@
 import random
-import ./helpers { down_freight, down_local, railroad_with, settle, spans, up_freight, up_local }
-import ./interlocking { signal_ahead, signals_at }
+import ./helpers {
+  down_freight, down_local, railroad_with, random_order, settle, spans, up_freight, up_local,
+}
+import ./interlocking { signal_ahead }
 import ./train { slow_pace }
 
 const into_alder = Order.signal(Signal { switch: 0, direction: :south })
@@ -21,18 +23,6 @@ test "a second click puts the signal back to stop" {
 }
 
 const trains = [down_freight, up_freight, down_local, up_local]
-
-fn random_order(edit rng: random.Rng) -> Order {
-  train = trains[rng.below(4)]
-  match rng.below(12) {
-    0..=1 => :throw(rng.below(6))
-    2..=7 => :signal(signals_at(rng.below(6))[rng.below(3)])
-    8..=9 =>
-      :drive(train, if rng.below(3) == 0 { train.direction.opposite() } else { train.direction })
-    10 => :halt(train)
-    else => :uncouple(Car { train, place: rng.below(train.length) })
-  }
-}
 
 fn expect_on_the_rails(railroad: Railroad) {
   for cut in railroad.cuts {
@@ -60,7 +50,7 @@ test "no run of clicks derails a car, loses one or couples at speed" {
   for _ in 0..2500 {
     next = trains.get(admitted.size)
     if next is some(train) and railroad.admit(train) { admitted.push(train) }
-    carry_out(edit railroad, random_order(edit rng)) catch _ {}
+    carry_out(edit railroad, random_order(edit rng, trains)) catch _ {}
     staying = railroad.cuts.filter(cut => not cut.is_leaving).flat_map(cut => cut.cars)
     railroad.tick()
     cars = railroad.cuts.flat_map(cut => cut.cars)

@@ -4,7 +4,7 @@ import ./interlocking { Signal }
 import ./line { Direction, Station }
 import ./saw_by { saw_by }
 import ./shift { Shift }
-import ./timetable { Traffic, timetable }
+import ./timetable { Seed, Traffic, timetable }
 import ./train { Train }
 
 fn waiting_at(shift: Shift, station: Station, direction: Direction) -> Train? {
@@ -59,18 +59,45 @@ fn saw(edit shift: Shift, station: Station, southbound: Train, northbound: Train
   }
 }
 
-test "every train of a shift can be delivered before it ends" {
-  traffic = each(Traffic.all)
-  var shift = Shift(timetable(traffic, each(1..=4)))
+fn worked(traffic: Traffic, seed: Seed) -> Shift {
+  var shift = Shift(timetable(traffic, seed))
   while not shift.is_over() {
     pass(edit shift, [:alder, :cedar])
     pass(edit shift, [:birch])
   }
 
+  shift
+}
+
+test "every train of a shift can be delivered before it ends" {
+  traffic = each(Traffic.all)
+  shift = worked(traffic, each(1..=4))
   expect shift.delivered() == 2 * traffic.rounds
   for run in shift.runs {
     // The delays account for all of the time by which the train missed its plan.
     expect run.marks.last()?.tick == run.plan().1.tick + run.lateness()
     expect run.delays.all(delay => delay.lost >= 0)
   }
+}
+
+test "trains that were on the line together, going opposite ways, met once, and no others did" {
+  shift = worked(each(Traffic.all), each(1..=4))
+  var pairs = List<(Int, Int)>()
+  for index, a in shift.runs {
+    for b in shift.runs[index + 1..] {
+      both_came = max(a.marks[0].tick, b.marks[0].tick)
+      one_left = min(a.marks[a.marks.size - 1].tick, b.marks[b.marks.size - 1].tick)
+      if a.train.direction != b.train.direction and both_came < one_left {
+        pairs.push((a.train.number, b.train.number))
+      }
+    }
+  }
+
+  expect shift.meetings.all.map(it => (it.first.number, it.second.number)).sorted()
+    == pairs.sorted()
+}
+
+// A saved best score is only worth beating while the same play earns the same points.
+test "the robot scores what it always has" {
+  expect Traffic.all.map(traffic => worked(traffic, 1).score()) == [495, 716, 760]
 }
