@@ -47,3 +47,19 @@ test "a cut that's backing off the line doesn't stop at a switch, since nobody c
   cut.move(:north, 4)
   expect cut.heading == :north
 }
+
+test "after a split, a piece only goes on if it's in front and has an engine" {
+  (direction, heading) = (each(Direction.all), each(Direction.all))
+  var cut = Cut(Train { ..local, direction })
+  cut.heading = heading
+  (north, south) = cut.split(1)
+  (front, rear) = if heading == :north { (north, south) } else { (south, north) }
+  expect front.heading == (if heading == direction { heading } else { none })
+  expect rear.heading is none
+}
+
+test "loose cars have no driver, and an engine by itself is backing if it goes tail first" {
+  (cars, engine) = Cut(local).split(2)
+  expect cars.driver() is none and engine.driver() == local
+  expect engine.is_backing(:north) and not engine.is_backing(:south)
+}

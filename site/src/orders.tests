@@ -22,6 +22,14 @@ test "a second click puts the signal back to stop" {
   expect spans(railroad) == [(15, 17)] and railroad.interlocking.routes.is_empty()
 }
 
+test "clearing a signal doesn't turn back a train that's rolling away from it" {
+  var railroad = railroad_with([down_local])
+  carry_out(edit railroad, :drive(down_local, :north))
+  railroad.tick()
+  carry_out(edit railroad, into_alder)
+  expect railroad.cuts[0].heading == :north
+}
+
 const trains = [down_freight, up_freight, down_local, up_local]
 
 fn expect_on_the_rails(railroad: Railroad) {
@@ -40,7 +48,8 @@ fn expect_gentle_couplings(railroad: Railroad) {
     front = cut.front(stride.direction)
     ahead = railroad.cut_at(railroad.interlocking.cell_after(front, stride.direction))
     if stride.ticks_done == 0 and ahead?.is_rolling() == false {
-      expect stride.pace == slow_pace or signal_ahead(front, stride.direction) is not none
+      aspect = signal_ahead(front, stride.direction).map(it => railroad.interlocking.aspect(it))
+      expect stride.pace == slow_pace or aspect == :stop
     }
   }
 }

@@ -3,7 +3,7 @@
 import ./crew
 import ./cut { Cut, join }
 import ./interlocking { Interlocking, Route, Signal, signal_ahead }
-import ./line { Block, Cell, Direction, Switch, is_in_tunnel, last_station }
+import ./line { Block, Cell, Direction, Switch, is_in_tunnel, last_station, switch_post }
 import ./safety {
   has_car_on, is_on_route, is_on_switch, is_on_the_rails, is_about_to_vanish, is_nearly_gone,
   is_part_of, may_reach, moves_no_car, counts_each_cut, guards, runs_over, passes_no_stop,
@@ -136,6 +136,26 @@ pub fn Railroad.cancel(edit self, signal: Signal) {
   @interlocking.release(signal)
 }
 
+// The track from the tunnel to the first switch is taken or locked, or an engine that's bound for
+// that tunnel is in a cut that has reached the nearest station.
+spec fn is_entry_barred(railroad: Railroad, end: Direction) -> Bool {
+  way_out = Route { switch: if end == :north { 0 } else { 5 }, direction: end, track: :main }
+  (from, to) = if end == :north {
+    (switch_post(0), switch_post(1))
+  } else {
+    (switch_post(4), switch_post(5))
+  }
+
+  (any route in railroad.interlocking.routes {
+    route.switch == way_out.switch and route.direction == end
+  })
+    or any cut in railroad.cuts {
+      is_on_route(cut, way_out)
+        or ((any car in cut.cars { car.place == 0 and car.train.direction == end })
+          and any cell in cut.cells { from <= cell.post <= to })
+    }
+}
+
 // Lets the train out of its tunnel, unless that would put it in the way of one that's leaving.
 pub fn Railroad.admit(edit self, train: Train) -> Bool {
   proved require every car: Car {
@@ -151,6 +171,7 @@ pub fn Railroad.admit(edit self, train: Train) -> Bool {
       })
   }
 
+  claim result == not is_entry_barred(old self, train.direction.opposite())
   claim @cuts == old @cuts + (if result { [Cut(train)] } else { [] })
   claim @interlocking == old @interlocking
 

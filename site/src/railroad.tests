@@ -129,6 +129,24 @@ test "cars can't be uncoupled on the move, in a tunnel or twice" {
   expect railroad.uncouple(sixth_car) fails Refusal.not_coupled
 }
 
+test "at either end of the line, a coupler is out of reach until both of its cars are out" {
+  train = each(down_local, up_local)
+  first_coupler = Car { train, place: if train.direction == :south { 0 } else { 1 } }
+  var railroad = Railroad()
+  expect railroad.admit(train)
+  for cars_out in 1..=2 {
+    railroad.drive(train, train.direction)
+    railroad.tick()
+    railroad.drive(train, none)
+    settle(edit railroad)
+    if cars_out == 1 {
+      expect railroad.uncouple(first_coupler) fails Refusal.in_tunnel
+    }
+  }
+
+  expect railroad.uncouple(first_coupler) succeeds
+}
+
 test "part of a train stops at the tunnel until it's sent away" {
   var railroad = freight_in_two()
   expect railroad.send_away(down_freight) fails Refusal.not_at_tunnel
