@@ -22,7 +22,7 @@ pub data Delay {
 
 pub fn Delay.minutes(self) -> Int { @lost / ticks_per_minute }
 
-spec fn ticks_in_the_way(delay: Delay, blocker: Train?) -> Int {
+pub spec fn ticks_in_the_way(delay: Delay, blocker: Train?) -> Int {
   delay.blockers.get(blocker) else 0
 }
 

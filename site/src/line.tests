@@ -18,3 +18,7 @@ test "a tunnel belongs to the section outside it" {
   expect Cell { post: -9 }.block() == Cell { post: 0 }.block()
   expect Cell { post: line_length + 9 }.block() == Cell { post: line_length - 1 }.block()
 }
+
+test "the nearest station changes halfway between two" {
+  expect [34, 35, 60, 61].map(nearest_station) == [:alder, :birch, :birch, :cedar]
+}

@@ -1,4 +1,4 @@
-import ./helpers { down_freight, down_local, give_route, run_until, up_local }
+import ./helpers { down_freight, down_local, give_route, run_until, up_freight, up_local }
 import ./shift { Shift }
 
 test "a meet is recorded where and when the engines pass" {
@@ -65,4 +65,11 @@ test "two trains that overtake each other at two stations have met twice" {
   }
 
   expect met(shift) == [(11, 13, :alder), (11, 13, :birch)]
+}
+
+test "a meeting is only a saw-by if both trains are too long" {
+  pairs = [(down_freight, up_freight), (down_freight, up_local), (down_local, up_freight)]
+  at = Mark { tick: 0, post: 20 }
+  expect pairs.map(((first, second)) => Meeting { first, second, station: :alder, at }.kind())
+    == [:saw_by, :meet, :meet]
 }

@@ -1,6 +1,6 @@
 // The record of one train's trip: where its engine was at each moment, and where it lost time.
 import ./cut { Cut }
-import ./delay { Cause, Delay, blocker_of, cause_of }
+import ./delay { Cause, Delay, blocker_of, cause_of, ticks_in_the_way }
 import ./line { line_length, tunnel_post }
 import ./railroad { Railroad }
 import ./safety { is_leaving_by, is_on_line }
@@ -131,8 +131,19 @@ fn Run.charge(edit self, lateness: Int) {
   if edit @delays.last() is some(delay) { delay.lost += lost }
 }
 
+spec fn ticks_blamed(delays: [Delay], blocker: Train?) -> Int {
+  delays.sum(delay => ticks_in_the_way(delay, blocker))
+}
+
 // Once a train is shunting, its stops and starts are all one delay until it's under way again.
 fn Run.note(edit self, cause: Cause, railroad: Railroad, here: Mark) {
+  // Every tick of a delay counts toward its blame, however long it has lasted.
+  claim every other: Train? {
+    ticks_blamed(@delays, other)
+      == ticks_blamed(old @delays, other)
+        + (if other == blocker_of(railroad, @train, here.post) { 1 } else { 0 })
+  }
+
   current = if @is_delayed { @delays.last()?.cause } else { none }
   if current != cause and current != :shunting {
     @delays.push(Delay { train: @train, cause, began: here })

@@ -1,5 +1,6 @@
 import ./delay { Cause }
 import ./helpers { down_freight, down_local, give_route, run_until, up_freight, up_local }
+import ./story { reason_for }
 import ./train { Car }
 
 fn give_whole_line(edit shift: Shift, train: Train) {
@@ -21,6 +22,7 @@ test "a train with green all the way keeps to its plan" {
   run = shift.runs[0]
   expect run.progress == :delivered and run.delays.is_empty()
   expect run.marks == [run.plan().0, run.plan().1]
+  expect shift.railroad.cuts.is_empty()
 }
 
 test "a forgotten signal is a delay that's nobody else's fault" {
@@ -39,6 +41,7 @@ test "a train that can't get onto the line blames the one ahead" {
   run_until(edit shift, 110)
   expect shift.runs[1].progress == :held_outside
   expect shift.runs[1].losses() == [(:outside, 10, -1, 100, 11)]
+  expect shift.runs[1].delays.map(reason_for) == ["Waited for Passenger 11"]
 }
 
 test "a train that leaves cars behind is written off, after one long delay" {
@@ -51,6 +54,7 @@ test "a train that leaves cars behind is written off, after one long delay" {
   shift.give(:send_away(down_freight))
   run_until(edit shift, 700)
   expect shift.is_over() and shift.runs[0].progress == :written_off
+  expect shift.delivered() == 0 and shift.score() == 0
   expect shift.runs[0].losses() == [(:signal, 100, 17, 10, none), (:shunting, 110, 17, 100, none)]
 }
 
@@ -92,4 +96,45 @@ test "a delay is listed from its first whole minute, in the order that they bega
   expect shift.delays().map(delay => (delay.train.number, delay.minutes())) == [(11, 4)]
   shift.tick()
   expect shift.delays().map(delay => (delay.train.number, delay.minutes())) == [(11, 4), (42, 1)]
+}
+
+test "a long wait goes to the train that was in the way, once it has outlasted the free spell" {
+  // One waits at Birch from tick 163. The other comes within 27 posts of that at tick 457.
+  var shift = Shift([down_local, Train { ..up_local, due: 400 }])
+  for switch in 0..3 { give_route(edit shift, switch, :south) }
+  give_route(edit shift, 5, :north)
+  run_until(edit shift, 750)
+  expect shift.runs[0].delays.map(reason_for) == ["Signal left at stop"]
+  shift.tick()
+  expect shift.runs[0].delays.map(reason_for) == ["Waited for Passenger 12"]
+}
+
+test "being kept out, told to stop and backed up are each a delay with its own reason" {
+  var shift = Shift([up_local])
+  give_route(edit shift, 5, :south)
+  run_until(edit shift, 29)
+  give_route(edit shift, 5, :south)  // The second click puts it back to stop.
+  run_until(edit shift, 59)
+  shift.give(:halt(up_local))
+  run_until(edit shift, 89)
+  shift.give(:drive(up_local, :south))
+  run_until(edit shift, 105)
+  shift.give(:drive(up_local, :north))
+
+  // Backing two posts takes 16 ticks, and making them up takes 6. After that, it loses no more.
+  run_until(edit shift, each(106..112))
+  expect shift.runs[0].losses()
+    == [(:outside, 10, 96, 20, none), (:halted, 60, 86, 30, none), (:shunting, 90, 86, 22, none)]
+  expect shift.delays().map(reason_for) == ["Kept off the line", "Told to stop", "Shunting"]
+}
+
+test "a whole train that backs out by the tunnel that it came from isn't delivered" {
+  var shift = Shift([down_local])
+  run_until(edit shift, 18)
+  shift.give(:drive(down_local, :north))
+  run_until(edit shift, 49)
+  expect shift.runs[0].losses() == [(:shunting, 19, 2, 30, none)]
+  shift.give(:send_away(down_local))
+  shift.settle()
+  expect shift.is_over() and shift.runs[0].progress == :written_off
 }
