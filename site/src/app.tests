@@ -27,6 +27,18 @@ test "a signal locks its switch, and a second click frees it" with test_tabs {
   expect tab.count(css(".signal.clear")) == 0 and tab.count(css(".route")) == 0
 }
 
+test "each lamp shows its own signal's aspect, which is yellow for a route with cars on it"
+    with test_tabs {
+  from_the_south = "Alder northbound home signal"
+  tab = start()
+  tab.click(into_alder)
+  expect tab.attribute(css(".control:has(.signal.clear)"), "aria-label") == into_alder
+  wait(14s)
+  tab.click(from_the_south)
+  expect tab.attribute(css(".control:has(.signal.slow)"), "aria-label") == from_the_south
+  expect tab.count(css(".signal.stop")) == 17 and tab.count(css(".route.slow")) == 1
+}
+
 // At normal speed, a minute on the railroad takes a second and a half.
 test "the clock keeps to the chosen speed, and stops for a pause" with test_tabs {
   tab = start()
@@ -193,6 +205,42 @@ test "the report adds up the shift, and says where each delay began" with test_t
   expect tab.count(css(".picking .picked [data-path='42']")) == 1 and tab.count(css(".picked")) == 3
 }
 
+test "the report of a full shift marks every meeting and delay, from first to last" with test_tabs {
+  set_time_limit(180s)
+  tab = start()
+  tab.click("Alder north switch")
+  tab.click(into_alder)
+  tab.click("4×")
+  wait(4s)
+
+  // Passenger 11 stays in Alder's siding, while Freight 42 and then Freight 44 go by.
+  tab.click("Alder north switch")
+  for _ in 0..2 {
+    clear_through(tab, "northbound", ["Cedar", "Birch", "Alder"])
+    wait(20s)
+  }
+
+  // Passenger 16 stops at Cedar at tick 1604. It's now about 1619.
+  wait(16.75s)
+  expect tab.count(css(".delay[data-tip*='Passenger 16 lost 1 min.']")) == 1
+  wait(2m)
+  meetings = [
+    "06:47, Alder: Meet of Passenger 11 and Freight 42.",
+    "07:43, Alder: Meet of Passenger 11 and Freight 44.",
+  ]
+  delays = [
+    "06:08, Alder: Passenger 11 lost 471 min. Signal left at stop.",
+    "07:10, North tunnel: Freight 43 lost 50 min. Kept off the line.",
+    "08:09, North of Alder: Freight 43 lost 350 min. Waited for Passenger 11.",
+    "08:18, North tunnel: Passenger 15 lost 342 min. Waited for Freight 43.",
+    "08:40, South of Cedar: Passenger 16 lost 319 min. Signal left at stop.",
+  ]
+  expect tab.texts(css(".stats dd")) == ["200 of 600", "2 of 6", "1533 min", "2"]
+  expect tab.count(css(".plot .meeting")) == 2 and tab.count(css(".plot .delay")) == 5
+  for tip in meetings[..] + delays { expect tab.count(css(".plot [data-tip='{tip}']")) == 1 }
+  expect rows(tab, "Meetings").size == 2 and rows(tab, "Delays").size == 5
+}
+
 test "time stands still while the page asks, and goes on if the answer is no" with test_tabs {
   tab = start()
   tab.click("End shift")
@@ -246,8 +294,18 @@ test "a timetable's best score is kept, and a worse one doesn't replace it" with
   expect tab.texts(css(".tally")) == ["Quiet timetable 1 · your best is 100"]
   tab.reload()
   expect tab.texts(css(".outlook")) == ["6 trains. Your best is 100 points."]
+  tab.type("Timetable number", "2")
+  expect tab.texts(css(".outlook")) == ["6 trains. Same number, same trains."]
+  tab.type("Timetable number", "1")
   tab.click("Busy")
   expect tab.texts(css(".outlook")) == ["10 trains. Same number, same trains."]
+}
+
+test "a best score that was saved by an earlier version of the page is still found" with test_tabs {
+  tab = open_tab("/?traffic=rush&timetable=77")
+  tab.store(:local, "scores", `{"best":{"rush 77":1234}}`)
+  tab.reload()
+  expect tab.texts(css(".outlook")) == ["14 trains. Your best is 1234 points."]
 }
 
 test "following the lesson's ring gets both freights by, and the shift then ends" with test_tabs {
