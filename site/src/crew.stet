@@ -17,7 +17,7 @@ pub type Obstacle =
   // Only a whole train goes into a tunnel without being told to.
   | tunnel
 
-// Some of the track past the route's switch is locked, or has a cut on it that's rolling this way.
+// Some of the track past the route's switch is locked, or has a cut rolling toward that switch.
 spec fn is_opposed(railroad: Railroad, onward: Route) -> Bool {
   any cell: Cell {
     runs_over(onward, cell)

@@ -5,11 +5,11 @@ import ./cut { Cut, join }
 import ./interlocking { Interlocking, Route, Signal, signal_ahead }
 import ./line { Block, Cell, Direction, Switch, is_in_tunnel, last_station, switch_post }
 import ./safety {
-  has_car_on, is_on_route, is_on_switch, is_on_the_rails, is_about_to_vanish, is_nearly_gone,
-  is_part_of, may_reach, moves_no_car, counts_each_cut, guards, runs_over, passes_no_stop,
-  respects_tunnels, times_on_line,
+  counts_each_cut, guards, has_car_on, is_about_to_vanish, is_nearly_gone, is_on_route,
+  is_on_switch, is_on_the_rails, is_part_of, may_reach, moves_no_car, passes_no_stop,
+  respects_tunnels, runs_over, times_on_line,
 }
-import ./train { Car, Train, has_each_car_once }
+import ./train { Car, Train, belongs_to, has_each_car_once }
 
 pub type Refusal =
   | car_on_switch
@@ -163,12 +163,8 @@ pub fn Railroad.admit(edit self, train: Train) -> Bool {
   }
 
   claim every car: Car {
-    times_on_line(@cuts, car)
-      == (if result and car.train == train and 0 <= car.place < train.length {
-        1
-      } else {
-        times_on_line(old @cuts, car)
-      })
+    added = if result and belongs_to(car, train) { 1 } else { 0 }
+    times_on_line(@cuts, car) == times_on_line(old @cuts, car) + added
   }
 
   claim result == not is_entry_barred(old self, train.direction.opposite())
@@ -189,12 +185,8 @@ pub fn Railroad.admit(edit self, train: Train) -> Bool {
   if is_taken or is_wanted or @is_occupied(:switch(last_station(end).exit(end))) { return false }
   @cuts.push(arrival)
   prove every car: Car {
-    times_on_line(@cuts, car)
-      == (if car.train == train and 0 <= car.place < train.length {
-        1
-      } else {
-        times_on_line(old @cuts, car)
-      })
+    added = if belongs_to(car, train) { 1 } else { 0 }
+    times_on_line(@cuts, car) == times_on_line(old @cuts, car) + added
   } by {
     has_each_car_once(train, @cuts[@cuts.size - 1].cars, car)
   }
@@ -277,6 +269,7 @@ pub fn Railroad.tick(edit self) {
   @drop_departed()
 }
 
+// What one tick may do to one cut, before any coupling.
 spec fn is_lawful_step(routes: [Route], was: Cut, cut: Cut) -> Bool {
   cut.cars == was.cars
     and (every cell in cut.cells { may_reach(routes, was, cell) })
@@ -304,6 +297,7 @@ spec fn faces_stop(railroad: Railroad, cut: Cut) -> Bool {
 fn Railroad.set_off(edit self, index: Int) {
   proved require 0 <= index < @cuts.size and not @cuts[index].is_rolling()
   claim if faces_stop(old self, (old @cuts)[index]) { identical(self, old self) }
+  claim if crew.waiting_for(old self, (old @cuts)[index]) is not none { identical(self, old self) }
 
   cut = @cuts[index]
   direction = cut.heading else return

@@ -6,13 +6,13 @@ import ./line { Cell, Direction, Switch, Track, line_length, switch_post }
 import ./train { Car }
 
 // Whether the post is between a station's switches, where there are two tracks.
-pub spec fn is_double_track(post: Int) -> Bool {
+spec fn is_double_track(post: Int) -> Bool {
   switch_post(0) < post < switch_post(1)
     or switch_post(2) < post < switch_post(3)
     or switch_post(4) < post < switch_post(5)
 }
 
-pub spec fn has_rails(cell: Cell) -> Bool { cell.track == :main or is_double_track(cell.post) }
+spec fn has_rails(cell: Cell) -> Bool { cell.track == :main or is_double_track(cell.post) }
 
 // A car that goes from the cell to this neighboring post doesn't run through a switch that's set
 // for the other track.
@@ -23,7 +23,7 @@ spec fn is_set_for(lies: [Track], cell: Cell, post: Int) -> Bool {
 }
 
 // Whether the rails run straight from one cell to the other, as the switches lie.
-pub spec fn are_joined(lies: [Track], north: Cell, south: Cell) -> Bool {
+spec fn are_joined(lies: [Track], north: Cell, south: Cell) -> Bool {
   south.post == north.post + 1
     and is_set_for(lies, north, south.post)
     and is_set_for(lies, south, north.post)
@@ -38,7 +38,7 @@ pub spec fn is_on_the_rails(lies: [Track], cut: Cut) -> Bool {
 }
 
 // Whether the post is past this switch, and short of the next one.
-pub spec fn is_beyond(switch: Switch, direction: Direction, post: Int) -> Bool {
+spec fn is_beyond(switch: Switch, direction: Direction, post: Int) -> Bool {
   match direction {
     :north => post < switch_post(switch) and (switch == 0 or post > switch_post(switch - 1))
     :south => post > switch_post(switch) and (switch == 5 or post < switch_post(switch + 1))
@@ -176,7 +176,8 @@ spec fn is_at(cuts: [Cut], car: Car, cell: Cell) -> Bool {
   }
 }
 
-// The same cars are in the same places, though they may be coupled differently.
+// The same cars are in the same places, and none is any nearer to vanishing. They may be coupled
+// differently.
 pub spec fn moves_no_car(before: [Cut], after: [Cut]) -> Bool {
   every car: Car {
     times_on_line(after, car) == times_on_line(before, car)

@@ -49,10 +49,13 @@ pub spec fn is_whole(train: Train, cars: [Car]) -> Bool {
   }
 }
 
+pub spec fn belongs_to(car: Car, train: Train) -> Bool {
+  car.train == train and 0 <= car.place < train.length
+}
+
 pub proof fn has_each_car_once(train: Train, cars: [Car], car: Car) {
   require is_whole(train, cars)
-  claim cars.count(other => other == car)
-    == (if car.train == train and 0 <= car.place < train.length { 1 } else { 0 })
+  claim cars.count(other => other == car) == (if belongs_to(car, train) { 1 } else { 0 })
 
   index = if train.direction == :north { car.place } else { cars.size - 1 - car.place }
   prove every n in 0..=cars.size {
