@@ -5,9 +5,9 @@ import ./cut { Cut, join }
 import ./interlocking { Interlocking, Route, Signal, signal_ahead }
 import ./line { Block, Cell, Direction, Switch, is_in_tunnel, last_station, switch_post }
 import ./safety {
-  counts_each_cut, guards, has_car_on, is_about_to_vanish, is_nearly_gone, is_on_route,
-  is_on_switch, is_on_the_rails, is_part_of, may_reach, moves_no_car, passes_no_stop,
-  respects_tunnels, runs_over, times_on_line,
+  guards, has_car_on, is_about_to_vanish, is_nearly_gone, is_on_route, is_on_switch,
+  is_on_the_rails, is_part_of, may_reach, moves_no_car, passes_no_stop, respects_tunnels, runs_over,
+  times_on_line,
 }
 import ./train { Car, Train, belongs_to, has_each_car_once }
 
@@ -204,7 +204,6 @@ fn Railroad.index_of(self, car: Car) -> Int {
 pub fn Railroad.drive(edit self, train: Train, heading: Direction?) {
   claim succeeds == (any cut in old @cuts { cut.cars.has(train.engine()) and not cut.is_leaving })
 
-  proof counts_each_cut(@cuts, train.engine())
   index = @index_of(train.engine())
   @cuts[index].heading = heading
 }
@@ -252,7 +251,6 @@ pub fn Railroad.tick(edit self) {
   }
 
   for index in 0..@cuts.size {
-    invariant @cuts.size == (old @cuts).size
     invariant every route in @interlocking.routes { (old @interlocking.routes).has(route) }
     invariant every car: Car { times_on_line(@cuts, car) == times_on_line(old @cuts, car) }
     invariant every i in index..@cuts.size { @cuts[i] == (old @cuts)[i] }

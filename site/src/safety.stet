@@ -155,8 +155,6 @@ pub proof fn counts_each_cut(cuts: [Cut], car: Car) {
 pub proof fn counts_each_car(cuts: [Cut]) {
   claim every car: Car {
     if is_on_line(cuts, car) { times_on_line(cuts, car) > 0 } else { times_on_line(cuts, car) == 0 }
-  } by {
-    counts_each_cut(cuts, car)
   }
 }
 

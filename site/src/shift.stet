@@ -121,12 +121,15 @@ pub fn Shift.tick(edit self) {
 
   @railroad.tick()
   proof counts_each_car(@railroad.cuts)
+
+  // If a train has any car out, and isn't over, then its run is about to find its engine.
   prove every run in @runs {
     (is_on_line(@railroad.cuts, Car { train: run.train, place: 0 }) and run.train.due <= @now)
       or (run.progress != :on_line
         and (if is_awaited(run) { is_absent(@railroad.cuts, run.train) }))
   }
 
+  // A car is in only one cut, so one that's staying can't also be about to vanish.
   prove every car: Car {
     if any cut in @railroad.cuts { cut.cars.has(car) and not cut.is_leaving } {
       not is_about_to_vanish(@railroad.cuts, car)
@@ -155,17 +158,7 @@ fn admit_due(edit railroad: Railroad, runs: [Run], now: Int) {
     times_on_line(railroad.cuts, car) >= times_on_line(old railroad.cuts, car)
   }
 
-  for index, run in runs {
-    invariant only_adds_arrivals(old railroad, railroad)
-    invariant only_due_cars_appear(old railroad.cuts, railroad.cuts, runs, now)
-    invariant every car: Car {
-      times_on_line(railroad.cuts, car) >= times_on_line(old railroad.cuts, car)
-    }
-
-    invariant every i in index..runs.size {
-      if is_awaited(runs[i]) { is_absent(railroad.cuts, runs[i].train) }
-    }
-
+  for run in runs {
     if run.progress is :expected | :held_outside and run.train.due <= now {
       _ = railroad.admit(run.train)
     }
