@@ -16,36 +16,55 @@ It's written in Stet, whose pages are experimental. This one has only been tried
 - **When may a slow move go onto a route that isn't free?** Here, whenever all the cars on it are standing. The same click then gives yellow in place of green.
 - **What becomes of a train that can't be put right?** It stops at the tunnel, and you may write it off for no points. Cars that it leaves behind stay on the line.
 - **How short a wait is a delay?** The diagram marks those of a minute or more. Shorter ones still count toward a train's lateness.
+- **What is one meeting?** Two engines changing places at a station. If the same two do that there again, as in a saw-by, it's still one meeting, marked at the last time.
+- **Who is to blame if the way was free for part of a wait?** Nobody, if it was free for longer than any one train was in the way, even if several together blocked it for longer.
 
 ## The rules that always hold
 
-These are proved, for any orders in any sequence:
+These are proved of a whole shift, for any orders in any sequence. They're claimed of `Shift.give` and `Shift.tick`, which the page calls, or of the types that a shift holds.
 
-- While a signal is green, there's no car on its route. No route is locked over a rolling car.
-- A signal shows green or yellow only while its route is locked. A locked route has its switch lying for it, and shares no track with another route.
-- A train that faces a signal at stop doesn't set off.
-- A switch never moves under a car, and one that's empty and unlocked can always be thrown.
-- Two cars are never in the same place, and coupling and uncoupling never lose or duplicate one.
-- A train counts as delivered only if it leaves by its own end of the line with all its own cars, in their original order, and no others. Only a delivered train scores.
+- While a signal is green, there's no car on its route. No signal can be cleared while a car is rolling on its route.
+- A signal shows green or yellow only while its route is locked, and only a click on it locks that. A locked route has its switch lying for it, and shares no track with another.
+- The front of a train never passes a signal at stop, whichever way it's going.
+- A switch never moves under a car. It moves when its lever is clicked while it's empty and unlocked, and at no other time.
+- Two cars are never in the same place, and no car is on the line twice. Coupled cars always stand on rails that join up, as the switches lie.
+- A car only appears with a train that's due and hasn't come yet, and only goes by leaving through a tunnel. No click moves or loses one, and one that's refused leaves the shift as it was.
+- A train counts as delivered exactly when it starts to leave by its own end of the line with all its own cars, in their original order, and no others. Only a delivered train earns points.
+- A meeting that's been recorded is never dropped or listed twice. Noticing it is only tested.
+- Every recorded delay of a minute or more is listed, and no other, in the order that they began. Recording them is only tested.
 
-Those proofs take the plan of the line as given: which posts make up each block, which signal stands where, and which blocks a route covers. That those agree with each other is only tested. So are these:
+These are proved of the function that decides. That the rest of the game asks it at the right time is only tested.
 
-- A signal does clear when its route is free, and a whole train that leaves is counted.
-- Cars stay on the rails, and a train creeps up to cars that it's going to couple to. The exception is a signal that turns yellow just as a train draws up to it, with cars right behind it.
-- Two overlong freights can saw by at each station, and a robot delivers every train of twelve sample shifts.
-- The timetable, the times and causes of delays, the meetings, the points, and all that the page draws.
+- A signal does turn green if its switch lies for it, and its route is empty and unlocked, with no train rolling toward it over the far switch.
+- A train whose front is on a switch waits there while the track beyond is locked, or has a train on it that's rolling the other way.
+- A train is kept in its tunnel for the reasons that are given below, and no others.
+- Of the ticks that were counted against each train, the most gets the blame for a wait, however long it lasts. Finding which train is in the way at each tick is only tested.
+
+The claims about track are written in posts, in safety.stet, while the code decides by blocks, and the two are proved to agree. Both take the switches' posts and the line's length as given. The proofs say nothing about a call that panics, or that a train ever moves.
+
+One thing is checked at run time, as a shift begins: that no two of its trains have the same number.
+
+These are only tested:
+
+- Trains move when they may, at the right speed, and a signal gives yellow when the cars on its route are standing.
+- A train creeps up to cars that it's going to couple to. The exception is a signal that turns yellow just as a train draws up to it, with cars right behind it.
+- A siding holds six cars, two overlong freights can saw by at each station, and a robot delivers every train of twelve sample shifts.
+- The meetings, the paths, and where each delay began and what it cost. Those are compared with a plain log of 24 shifts that are worked at random. The causes of delays and the points have examples.
+- An address keeps its trains, and a best score its meaning. The tests pin 2,000 timetables for each kind of traffic, three of the robot's scores, and how a score is saved.
+- All that the page draws, and which order each control gives.
 
 ## Other rules that you'll notice
 
 - A route runs from one signal to the next, and its signal goes back to stop as a train passes it. Clearing a signal starts a train that's standing at it.
 - A train's length counts its engine. Backing is slow, and stops by itself once it's clear of a switch.
-- A train waits in its tunnel while the track outside is taken or locked, or while a train that's bound for that tunnel is in the nearest station.
-- A wait is blamed on the train that was in the way for longest. A train's whole saw-by counts as one delay.
+- A train waits in its tunnel while there's a car anywhere from there to the first switch, while a route to that tunnel is locked, or while a train that's bound for that tunnel is in the nearest station.
+- A wait is blamed on the train that was in the way for longest, unless the way was free for longer than that. A tie goes to whichever came first.
+- All of a train's shunting in a saw-by counts as one delay, until it's whole and at full speed again. A wait at a signal before that is a delay of its own.
 - A delivery earns 100 points, less one for each minute late, or each three for a freight, but at least 25.
 - A shift starts at 06:00, and ends when its last train has gone, at 14:00, or when you say. Best scores are kept in the browser, but a shift in progress doesn't survive a reload.
 
 ## The code
 
-It's all in site/src. The rules have no vars or views: `line`, `train`, `interlocking`, `cut`, `crew`, `railroad` and `orders` move the trains, and `shift`, `run`, `delay` and `meetings` keep the record. `desk` holds the page's state, and views/ draws it.
+It's all in site/src. The rules have no vars or views: `line`, `train`, `interlocking`, `cut`, `crew`, `railroad` and `orders` move the trains, and `shift`, `run`, `delay` and `meetings` keep the record. `safety` has the words for their claims, and must never call the helpers that they decide by. `desk` holds the page's state, and views/ draws it.
 
 The page uses Stet's look, icons, dialog, toasts, tabs, tooltips, shortcuts, data_table and, for the report's diagram, zoomable. The map leaves zoomable out, since that zooms on a double click, and two quick clicks on a signal are how a mistake is undone.
