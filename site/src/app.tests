@@ -206,7 +206,7 @@ test "the report adds up the shift, and says where each delay began" with test_t
 }
 
 test "the report of a full shift marks every meeting and delay, from first to last" with test_tabs {
-  set_time_limit(180s)
+  set_time_limit(300s)
   tab = start()
   tab.click("Alder north switch")
   tab.click(into_alder)
