@@ -217,3 +217,22 @@ test "a train can't be sent away before it has come out of its tunnel" {
   railroad.drive(down_local, :north)
   expect railroad.send_away(down_local) fails Refusal.in_tunnel
 }
+
+test "a route stays a train's own as it passes the green signal" {
+  var railroad = railroad_with([down_local, up_local])
+  let_in(edit railroad, :alder, :south)
+  let_in(edit railroad, :cedar, :north)
+  let_out(edit railroad, :cedar, :north)
+  let_in(edit railroad, :birch, :north)
+  settle(edit railroad)
+  let_out(edit railroad, :alder, :south)
+  railroad.tick()
+  railroad.drive(down_local, none)
+  settle(edit railroad)
+
+  // The train on Alder's switch is already waiting to go when the other sets off from Birch.
+  let_out(edit railroad, :birch, :north)
+  railroad.drive(down_local, :south)
+  run(edit railroad, 30)
+  expect spans(railroad) == [(23, 25), (35, 39)]
+}
