@@ -3,7 +3,7 @@ import ./cut { Cut }
 import ./interlocking { Route, Signal, signal_ahead }
 import ./line { Block, Cell, Direction, Switch, switch_post }
 import ./railroad { Railroad }
-import ./safety { runs_over }
+import ./safety { is_coming_onto, runs_over }
 import ./train { Pace, slow_pace }
 
 // No route is longer than this many posts.
@@ -17,8 +17,11 @@ pub type Obstacle =
   // Only a whole train goes into a tunnel without being told to.
   | tunnel
 
-// Some of the track past the route's switch is locked, or has a cut rolling toward that switch.
+// Some of the track past the route's switch is locked, or a cut is rolling along it or onto it from
+// the other end.
 spec fn is_opposed(railroad: Railroad, onward: Route) -> Bool {
+  lies = railroad.interlocking.lies
+  if any other in railroad.cuts { is_coming_onto(lies, other, onward) } { return true }
   any cell: Cell {
     runs_over(onward, cell)
       and cell.post != switch_post(onward.switch)

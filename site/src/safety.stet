@@ -75,6 +75,16 @@ spec fn end_cell(cut: Cut, end: Direction) -> Cell {
   cut.cells[if end == :north { 0 } else { cut.cells.size - 1 }]
 }
 
+// The cut is rolling onto the switch at the route's far end, which leads it onto the route.
+pub spec fn is_coming_onto(lies: [Track], cut: Cut, route: Route) -> Bool {
+  step = if route.direction == :north { -1 } else { 1 }
+  far = Switch.of(route.switch + step) else return false
+  stride = cut.stride else return false
+  stride.direction != route.direction
+    and end_cell(cut, stride.direction).post == switch_post(far)
+    and (lies.get(far) == route.track or not is_double_track(switch_post(far) - step))
+}
+
 // This is 0 for the last post of the line, and positive in the tunnel.
 spec fn depth_in_tunnel(cell: Cell, end: Direction) -> Int {
   if end == :north { -cell.post } else { cell.post - (line_length - 1) }

@@ -1,0 +1,85 @@
+// Shunts at random around one station, and checks each tick for the harms that must never happen.
+import random
+import ./helpers { down_freight, down_local, give_route, run_until, up_freight, up_local }
+import ./interlocking { Route, signals_at }
+import ./line { Direction, Station, switch_post }
+import ./orders { Order }
+import ./railroad { Railroad }
+import ./shift { Shift }
+import ./train { Car, Train }
+
+const seeds = 600
+
+data Tick { before: Railroad, after: Railroad }
+
+// Most of the odd cases begin with a train that stopped on a switch, so that's made common.
+fn shunting_order(edit rng: random.Rng, shift: Shift, station: Station) -> Order? {
+  train = shift.runs[rng.below(shift.runs.size)].train
+  cut = try shift.railroad.cut_of(train)
+  if cut.stride is some(stride) and cut.front(stride.direction).block() is :switch(_) {
+    if rng.chance(0.3) { return :halt(train) }
+  }
+
+  switch = station.north_switch + rng.below(2)
+  match rng.below(40) {
+    0..=1 => :throw(switch)
+    2..=11 => :signal(signals_at(switch)[rng.below(3)])
+    12..=14 => :drive(train, train.direction)
+    15 => :drive(train, train.direction.opposite())
+    16 if rng.chance(0.2) => :uncouple(Car { train, place: rng.below(train.length) })
+    else => none
+  }
+}
+
+// Two trains come from each end, of any length up to eight.
+fn shunt(seed: Int) -> List<Tick> {
+  var rng = random.new(seed), ticks = List<Tick>()
+  station = Station.all[seed % 3]
+  trains = [down_local, up_freight, down_freight, up_local]
+  var shift = Shift(trains.map(train => Train { ..train, length: 1 + rng.below(8) }))
+  for switch in 0..station.north_switch { give_route(edit shift, switch, :south) }
+  for switch in station.south_switch + 1..6 { give_route(edit shift, switch, :north) }
+  run_until(edit shift, 10)
+  shift.settle()
+  for _ in 0..150 {
+    // During a pause, any number of orders can be given between two ticks.
+    while rng.chance(0.6) {
+      shift.give(shunting_order(edit rng, shift, station) else continue) catch _ {}
+    }
+
+    before = shift.railroad
+    shift.tick()
+    ticks.push(Tick { before, after: shift.railroad })
+  }
+
+  ticks
+}
+
+test "a train that has passed a green signal has the route to itself until it stops or turns back" {
+  var passed = 0
+  for seed in 0..seeds {
+    var holders = List<(Car, Route)>()
+    for tick in shunt(seed) {
+      for route in tick.before.interlocking.routes {
+        if route.is_slow or tick.after.interlocking.routes.has(route) { continue }
+        cut = tick.after.cuts.first_where(it => it.is_in(:switch(route.switch)))
+          else panic("A green signal went back to stop with no train there.")
+        holders.push((cut.cars[0], route))
+        passed += 1
+      }
+
+      holders.retain(((car, route)) => tick.after.cuts.any(cut => {
+        cut.cars.has(car)
+          and cut.stride?.direction == route.direction
+          and cut.cells.any(cell => route.covers(cell.block()))
+      }))
+
+      // The switch is free for others once the last car has left it.
+      for (car, route) in holders {
+        expect tick.after.cuts.all(cut => cut.cars.has(car) or not cut.is_in(route.destination()))
+      }
+    }
+  }
+
+  expect passed > 200
+}
