@@ -36,7 +36,7 @@ These are proved of a whole shift, for any orders in any sequence. They're claim
 These are proved of the function that decides. That the rest of the game asks it at the right time is only tested.
 
 - A signal does turn green if its switch lies for it, and its route is empty and unlocked, with no train rolling toward it over the far switch.
-- A train whose front is on a switch waits there while the track beyond is locked, or has a train on it that's rolling the other way.
+- A train whose front is on a switch waits there while the track beyond is locked, or has a train that's rolling the other way along it, or onto it over the far switch.
 - A train is kept in its tunnel for the reasons that are given below, and no others.
 - Of the ticks that were counted against each train, the most gets the blame for a wait, however long it lasts. Finding which train is in the way at each tick is only tested.
 

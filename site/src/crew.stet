@@ -70,17 +70,22 @@ pub fn waiting_for(railroad: Railroad, cut: Cut) -> Obstacle? {
 }
 
 fn is_given_away(railroad: Railroad, block: Block, direction: Direction) -> Bool {
-  railroad.interlocking.is_locked(block)
-    or railroad.cuts.any(cut => cut.stride?.direction == direction.opposite() and cut.is_in(block))
+  railroad.interlocking.is_locked(block) or railroad.cuts.any(cut => {
+    cut.stride?.direction == direction.opposite() and is_moving_in(railroad, cut, block)
+  })
 }
 
-// Whether the cut is rolling on the route, or is about to come off a switch and onto it.
 pub fn is_moving_on(railroad: Railroad, cut: Cut, route: Route) -> Bool {
+  is_moving_in(railroad, cut, :switch(route.switch))
+    or is_moving_in(railroad, cut, route.destination())
+}
+
+// Whether the cut is rolling in the block, or is about to come off a switch and into it.
+fn is_moving_in(railroad: Railroad, cut: Cut, block: Block) -> Bool {
   stride = cut.stride else return false
   front = cut.front(stride.direction)
   next = railroad.interlocking.cell_after(front, stride.direction)
-  cut.cells.any(cell => route.covers(cell.block()))
-    or (front.block() is :switch(_) and route.covers(next.block()))
+  cut.is_in(block) or (front.block() is :switch(_) and next.block() == block)
 }
 
 pub fn pace(railroad: Railroad, cut: Cut, direction: Direction) -> Pace {
