@@ -236,3 +236,15 @@ test "a route stays a train's own as it passes the green signal" {
   run(edit railroad, 30)
   expect spans(railroad) == [(23, 25), (35, 39)]
 }
+
+test "a yellow signal goes back to stop when a train couples to cars that are right behind it" {
+  var railroad = railroad_with([down_freight])
+  let_in(edit railroad, :alder, :south, track: :siding)
+  settle(edit railroad)
+  railroad.uncouple(sixth_car)
+  let_out(edit railroad, :alder, :north, track: :siding)
+  railroad.drive(down_freight, :north)
+  settle(edit railroad)
+  expect spans(railroad) == [(16, 24)]
+  expect railroad.interlocking.routes.is_empty()
+}
