@@ -5,7 +5,7 @@ import ./cut { Cut, join }
 import ./interlocking { Interlocking, Route, Signal, signal_ahead }
 import ./line { Block, Cell, Direction, Switch, is_in_tunnel, last_station, switch_post }
 import ./safety {
-  guards, has_car_on, is_about_to_vanish, is_nearly_gone, is_on_route, is_on_switch,
+  guards, has_car_on, is_about_to_vanish, is_across, is_nearly_gone, is_on_route, is_on_switch,
   is_on_the_rails, is_part_of, may_reach, moves_no_car, passes_no_stop, respects_tunnels, runs_over,
   times_on_line,
 }
@@ -37,6 +37,10 @@ pub type Railroad {
   // For as long as a signal is green, there's no car anywhere on its route.
   claim every route in @interlocking.routes {
     route.is_slow or every cut in @cuts { not is_on_route(cut, route) }
+  }
+  // A signal is at stop whenever there's a train across it, so one click lets by only one train.
+  claim every route in @interlocking.routes {
+    every cut in @cuts { not is_across(cut, route) }
   }
   // A cut only leaves by a tunnel, and only goes into a tunnel to leave.
   claim every cut in @cuts { respects_tunnels(cut) }

@@ -67,6 +67,12 @@ pub spec fn is_on_route(cut: Cut, route: Route) -> Bool {
   any cell in cut.cells { runs_over(route, cell) }
 }
 
+// The cut has a car on each side of the route's signal.
+pub spec fn is_across(cut: Cut, route: Route) -> Bool {
+  post = switch_post(route.switch) + (if route.direction == :north { 1 } else { -1 })
+  is_on_switch(cut, route.switch) and any cell in cut.cells { cell.post == post }
+}
+
 pub spec fn has_car_on(cuts: [Cut], switch: Switch) -> Bool {
   any cut in cuts { is_on_switch(cut, switch) }
 }
