@@ -25,6 +25,7 @@ These are proved of a whole shift, for any orders in any sequence. They're claim
 
 - While a signal is green, there's no car on its route. No signal can be cleared while a car is rolling on its route.
 - A signal shows green or yellow only while its route is locked, and only a click on it locks that. A locked route has its switch lying for it, and shares no track with another.
+- A signal is at stop whenever there's a train across it, so one click never lets two trains by.
 - The front of a train never passes a signal at stop, whichever way it's going.
 - A switch never moves under a car. It moves when its lever is clicked while it's empty and unlocked, and at no other time.
 - Two cars are never in the same place, and no car is on the line twice. Coupled cars always stand on rails that join up, as the switches lie.
@@ -55,7 +56,7 @@ These are only tested:
 
 ## Other rules that you'll notice
 
-- A route runs from one signal to the next, and its signal goes back to stop as a train passes it. Clearing a signal starts a train that's standing at it.
+- A route runs from one signal to the next, and its signal goes back to stop as a train passes it in either direction, or couples across it. Clearing a signal starts a train that's standing at it.
 - A train's length counts its engine. Backing is slow, and stops by itself once it's clear of a switch.
 - A train waits in its tunnel while there's a car anywhere from there to the first switch, while a route to that tunnel is locked, or while a train that's bound for that tunnel is in the nearest station.
 - A wait is blamed on the train that was in the way for longest, unless the way was free for longer than that. A tie goes to whichever came first.

@@ -133,6 +133,12 @@ pub fn Interlocking.release(edit self, signal: Signal) {
   @routes.retain(route => route.signal() != signal)
 }
 
+// The signal between this cell and the next, whichever way it faces.
+pub fn Interlocking.signal_after(self, cell: Cell, direction: Direction) -> Signal? {
+  signal_ahead(cell, direction)
+    else signal_ahead(@cell_after(cell, direction), direction.opposite())
+}
+
 // Where the rails lead from this cell.
 pub fn Interlocking.cell_after(self, cell: Cell, direction: Direction) -> Cell {
   claim result.post == cell.post + direction.step

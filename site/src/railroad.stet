@@ -7,7 +7,7 @@ import ./line { Block, Cell, Direction, Switch, is_in_tunnel, last_station, swit
 import ./safety {
   guards, has_car_on, is_about_to_vanish, is_across, is_nearly_gone, is_on_route, is_on_switch,
   is_on_the_rails, is_part_of, may_reach, moves_no_car, passes_no_stop, respects_tunnels, runs_over,
-  times_on_line,
+  signal_post, times_on_line,
 }
 import ./train { Car, Train, belongs_to, has_each_car_once }
 
@@ -306,7 +306,7 @@ fn Railroad.set_off(edit self, index: Int) {
   if crew.obstacle(self, cut, direction) is not none { return }
   next = @interlocking.cell_after(cut.front(direction), direction)
   pace = crew.pace(self, cut, direction)
-  if signal_ahead(cut.front(direction), direction) is some(signal) { @cancel(signal) }
+  if @interlocking.signal_after(cut.front(direction), direction) is some(signal) { @cancel(signal) }
   @cuts[index].begin_stride(direction, next, pace)
   if next.is_past_end(direction) { @cuts[index].is_leaving = true }
 }
@@ -319,6 +319,7 @@ fn Railroad.index_touched_by(self, cut: Cut) -> Int? {
 }
 
 fn Railroad.couple(edit self, index: Int) {
+  claim every route in @interlocking.routes { (old @interlocking.routes).has(route) }
   claim every cut in @cuts {
     every cell in cut.cells {
       any was in old @cuts { is_part_of(was, cut) and was.cells.has(cell) }
@@ -335,6 +336,9 @@ fn Railroad.couple(edit self, index: Int) {
 
   other = @index_touched_by(@cuts[index]) else return
   (north, south) = if @cuts[index].heading == :south { (index, other) } else { (other, index) }
+  joint = @cuts[north].front(:south)
+  if @interlocking.signal_after(joint, :south) is some(signal) { @cancel(signal) }
+  prove every route in @interlocking.routes { signal_post(route) != joint.post }
   @cuts[north] = join(@cuts[north], @cuts[south])
   _ = @cuts.remove(south)
 }

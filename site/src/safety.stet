@@ -67,10 +67,14 @@ pub spec fn is_on_route(cut: Cut, route: Route) -> Bool {
   any cell in cut.cells { runs_over(route, cell) }
 }
 
+// The route's signal stands between this post and the next one south.
+pub spec fn signal_post(route: Route) -> Int {
+  switch_post(route.switch) - (if route.direction == :north { 0 } else { 1 })
+}
+
 // The cut has a car on each side of the route's signal.
 pub spec fn is_across(cut: Cut, route: Route) -> Bool {
-  post = switch_post(route.switch) + (if route.direction == :north { 1 } else { -1 })
-  is_on_switch(cut, route.switch) and any cell in cut.cells { cell.post == post }
+  end_cell(cut, :north).post <= signal_post(route) < end_cell(cut, :south).post
 }
 
 pub spec fn has_car_on(cuts: [Cut], switch: Switch) -> Bool {
