@@ -1,4 +1,4 @@
-import ./helpers { down_freight, down_local, let_in, let_out, railroad_with, settle, spans }
+import ./helpers { down_freight, down_local, let_in, let_out, railroad_with, run, settle, spans }
 import ./train { Train }
 
 const short_freight = Train { ..down_freight, length: 3 }
@@ -50,4 +50,21 @@ test "a passenger engine that's pulling freight cars goes at a freight's pace" {
   let_in(edit railroad, :birch, :south)
   railroad.drive(down_local, :south)
   expect paces(edit railroad, down_local) == List.filled(7, 5)
+}
+
+test "a train that has had no room to slow down comes to a stand before it couples" {
+  var railroad = one_behind_another(Train { ..down_freight, length: 7 }, down_local)
+  let_in(edit railroad, :birch, :south)
+  let_in(edit railroad, :alder, :south)
+  settle(edit railroad)
+  let_out(edit railroad, :alder, :south)
+
+  // The freight's last car is right behind the signal, which turns yellow during the last stride.
+  run(edit railroad, 19 * 3)
+  expect spans(railroad) == [(40, 43), (44, 50)]
+  let_in(edit railroad, :birch, :south)
+  railroad.tick()
+  expect spans(railroad) == [(41, 43), (44, 50)]
+  railroad.tick()
+  expect spans(railroad) == [(41, 50)]
 }
