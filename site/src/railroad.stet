@@ -5,9 +5,9 @@ import ./cut { Cut, join }
 import ./interlocking { Interlocking, Route, Signal, signal_ahead }
 import ./line { Block, Cell, Direction, Switch, is_in_tunnel, last_station, switch_post }
 import ./safety {
-  guards, has_car_on, is_about_to_vanish, is_across, is_nearly_gone, is_on_route, is_on_switch,
-  is_on_the_rails, is_part_of, may_reach, moves_no_car, passes_no_stop, respects_tunnels, runs_over,
-  signal_post, times_on_line,
+  couples_gently, guards, has_car_on, is_about_to_vanish, is_across, is_nearly_gone, is_on_route,
+  is_on_switch, is_on_the_rails, is_part_of, may_reach, moves_no_car, passes_no_stop,
+  respects_tunnels, runs_over, signal_post, times_on_line,
 }
 import ./train { Car, Train, belongs_to, has_each_car_once }
 
@@ -246,6 +246,7 @@ pub fn Railroad.uncouple(edit self, car: Car) {
 
 pub fn Railroad.tick(edit self) {
   claim passes_no_stop(old @interlocking.routes, old @cuts, @cuts)
+  claim couples_gently(old @cuts, @cuts)
   claim every route in @interlocking.routes { (old @interlocking.routes).has(route) }
 
   // No car appears, and none goes but by leaving through a tunnel.

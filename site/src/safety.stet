@@ -3,7 +3,7 @@
 import ./cut { Cut }
 import ./interlocking { Route, Signal }
 import ./line { Cell, Direction, Switch, Track, line_length, switch_post }
-import ./train { Car }
+import ./train { Car, slow_pace }
 
 // Whether the post is between a station's switches, where there are two tracks.
 spec fn is_double_track(post: Int) -> Bool {
@@ -148,6 +148,15 @@ pub spec fn passes_no_stop(routes: [Route], before: [Cut], after: [Cut]) -> Bool
       if 0 < cell.post < line_length - 1 {
         any was in before { is_part_of(was, cut) and may_reach(routes, was, cell) }
       }
+    }
+  }
+}
+
+// A cut that was going faster than a creep hasn't been coupled to anything.
+pub spec fn couples_gently(before: [Cut], after: [Cut]) -> Bool {
+  every was in before {
+    if was.stride is some(stride) and stride.pace < slow_pace and not is_nearly_gone(was) {
+      any cut in after { cut.cars == was.cars }
     }
   }
 }

@@ -7,8 +7,8 @@ import ./orders { Order, carry_out, locks_safely, throws_safely }
 import ./railroad { Railroad }
 import ./run { Run, keeps_up }
 import ./safety {
-  counts_each_car, counts_each_cut, is_about_to_vanish, is_on_line, moves_no_car, passes_no_stop,
-  times_on_line,
+  counts_each_car, counts_each_cut, couples_gently, is_about_to_vanish, is_on_line, moves_no_car,
+  passes_no_stop, times_on_line,
 }
 import ./train { Car, Train, ticks_per_minute }
 
@@ -95,6 +95,7 @@ pub fn Shift.tick(edit self) {
   spec before = old @railroad
   claim @now == old @now + 1
   claim passes_no_stop(before.interlocking.routes, before.cuts, @railroad.cuts)
+  claim couples_gently(before.cuts, @railroad.cuts)
 
   // Time alone moves no switch, and clears no signal.
   claim @railroad.interlocking.lies == before.interlocking.lies
