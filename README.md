@@ -27,6 +27,7 @@ These are proved of a whole shift, for any orders in any sequence. They're claim
 - A signal shows green or yellow only while its route is locked, and only a click on it locks that. A locked route has its switch lying for it, and shares no track with another.
 - A signal is at stop whenever there's a train across it, so one click never lets two trains by.
 - The front of a train never passes a signal at stop, whichever way it's going.
+- Nothing couples while it's going faster than a creep.
 - A switch never moves under a car. It moves when its lever is clicked while it's empty and unlocked, and at no other time.
 - Two cars are never in the same place, and no car is on the line twice. Coupled cars always stand on rails that join up, as the switches lie.
 - A car only appears with a train that's due and hasn't come yet, and only goes by leaving through a tunnel. No click moves or loses one, and one that's refused leaves the shift as it was.
@@ -48,7 +49,7 @@ One thing is checked at run time, as a shift begins: that no two of its trains h
 These are only tested:
 
 - Trains move when they may, at the right speed, and a signal gives yellow when the cars on its route are standing.
-- A train creeps up to cars that it's going to couple to. The exception is a signal that turns yellow just as a train draws up to it, with cars right behind it.
+- A train creeps up to cars that it's going to couple to. If its signal turns yellow too late for that, it stops first, and then couples.
 - A siding holds six cars, two overlong freights can saw by at each station, and a robot delivers every train of twelve sample shifts.
 - The meetings, the paths, and where each delay began and what it cost. Those are compared with a plain log of 24 shifts that are worked at random. The causes of delays and the points have examples.
 - An address keeps its trains, and a best score its meaning. The tests pin 2,000 timetables for each kind of traffic, three of the robot's scores, and how a score is saved.

@@ -1,6 +1,6 @@
 // A cut is any string of coupled cars: a whole train, a piece of one, or pieces of several.
 import ./line { Block, Cell, Direction, is_in_tunnel, tunnel_post }
-import ./train { Car, Pace, Train, delivered_train }
+import ./train { Car, Pace, Train, delivered_train, slow_pace }
 
 // A move of one post that's under way.
 pub data Stride { direction: Direction, pace: Pace, ticks_done: Int = 0 }
@@ -32,6 +32,8 @@ pub fn Cut.new(train: Train) -> Cut {
 }
 
 pub fn Cut.is_rolling(self) -> Bool { @stride is not none }
+
+pub fn Cut.is_at_speed(self) -> Bool { @stride is some(stride) and stride.pace != slow_pace }
 
 pub fn Cut.is_in(self, block: Block) -> Bool { @cells.any(cell => cell.block() == block) }
 

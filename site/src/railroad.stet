@@ -255,6 +255,7 @@ pub fn Railroad.tick(edit self) {
     times_on_line(@cuts, car) == times_on_line(old @cuts, car) or is_about_to_vanish(old @cuts, car)
   }
 
+  was_at_speed = @cuts.map(cut => cut.is_at_speed())
   for index in 0..@cuts.size {
     invariant every route in @interlocking.routes { (old @interlocking.routes).has(route) }
     invariant every car: Car { times_on_line(@cuts, car) == times_on_line(old @cuts, car) }
@@ -267,7 +268,10 @@ pub fn Railroad.tick(edit self) {
   }
 
   prove passes_no_stop(old @interlocking.routes, old @cuts, @cuts)
-  if @cuts.find_where(cut => @index_touched_by(cut) is not none) is some(index) { @couple(index) }
+  if @cuts.find_where(cut => @index_touched_by(cut) is not none) is some(index) {
+    @couple(index, was_at_speed)
+  }
+
   prove passes_no_stop(old @interlocking.routes, old @cuts, @cuts)
   @drop_departed()
 }
@@ -319,7 +323,12 @@ fn Railroad.index_touched_by(self, cut: Cut) -> Int? {
   if cut.is_leaving or @cuts[index].is_leaving or @cuts[index].is_rolling() { none } else { index }
 }
 
-fn Railroad.couple(edit self, index: Int) {
+// A cut that has just drawn up at full speed has to stand for a tick first.
+fn Railroad.couple(edit self, index: Int, was_at_speed: [Bool]) {
+  claim every i, was in old @cuts {
+    if was_at_speed.get(i) == true { @cuts.has(was) }
+  }
+
   claim every route in @interlocking.routes { (old @interlocking.routes).has(route) }
   claim every cut in @cuts {
     every cell in cut.cells {
@@ -336,6 +345,7 @@ fn Railroad.couple(edit self, index: Int) {
   }
 
   other = @index_touched_by(@cuts[index]) else return
+  if was_at_speed[index] or was_at_speed[other] { return }
   (north, south) = if @cuts[index].heading == :south { (index, other) } else { (other, index) }
   joint = @cuts[north].front(:south)
   if @interlocking.signal_after(joint, :south) is some(signal) { @cancel(signal) }
@@ -346,6 +356,7 @@ fn Railroad.couple(edit self, index: Int) {
 
 fn Railroad.drop_departed(edit self) {
   claim every cut in @cuts { (old @cuts).has(cut) }
+  claim every cut in old @cuts { cut.is_gone() or @cuts.has(cut) }
   claim every car: Car { times_on_line(@cuts, car) <= times_on_line(old @cuts, car) }
   claim every car: Car {
     times_on_line(@cuts, car) == times_on_line(old @cuts, car)

@@ -4,7 +4,7 @@ import ../geometry { beside, car_spot, depth_in_station, ease, siding_offset }
 import ../line { Direction, is_in_tunnel }
 import ../livery { color_of }
 import ../railroad { Railroad }
-import ../train { Train, slow_pace }
+import ../train { Train }
 import ../words
 import ./cars { track_under, travel }
 import ./control { Control }
@@ -35,7 +35,7 @@ pub view Couplers(railroad: Railroad) {
 // A train that's running at full speed needs no tag, which keeps the map quiet.
 pub view Tags(railroad: Railroad, phase: F64) {
   for cut in railroad.cuts key cut.cars[0].id() {
-    if cut.is_leaving or (cut.stride?.pace else slow_pace) != slow_pace { continue }
+    if cut.is_leaving or cut.is_at_speed() { continue }
     train = cut.driver() else continue
     post = F64(cut.cell_of(0).post) + F64(cut.cars.size - 1) / 2.0 + travel(cut, phase)
     spot = beside(post, tag_offset(cut, post))
