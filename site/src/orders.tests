@@ -1,6 +1,6 @@
 import random
 import ./helpers {
-  down_freight, down_local, railroad_with, random_order, settle, spans, up_freight, up_local,
+  down_freight, down_local, railroad_with, random_order, run, settle, spans, up_freight, up_local,
 }
 import ./interlocking { signal_ahead }
 import ./train { slow_pace }
@@ -67,4 +67,15 @@ test "no run of clicks derails a car, loses one or couples at speed" {
     expect_on_the_rails(railroad)
     expect_gentle_couplings(railroad)
   }
+}
+
+test "an order to go ahead isn't forgotten as a train finishes backing off a switch" {
+  var railroad = railroad_with([down_local])
+  carry_out(edit railroad, into_alder)
+  railroad.tick()
+  carry_out(edit railroad, :drive(down_local, :north))
+  run(edit railroad, 5)
+  carry_out(edit railroad, :drive(down_local, :south))
+  settle(edit railroad)
+  expect spans(railroad) == [(15, 17)] and railroad.cuts[0].heading == :south
 }
