@@ -276,11 +276,17 @@ pub fn Railroad.tick(edit self) {
   @drop_departed()
 }
 
-// What one tick may do to one cut, before any coupling.
+// What one tick may do to one cut, before any coupling. Its order stands, unless it was carrying
+// that out over a switch.
 spec fn is_lawful_step(routes: [Route], was: Cut, cut: Cut) -> Bool {
   cut.cars == was.cars
     and (every cell in cut.cells { may_reach(routes, was, cell) })
     and (if cut.is_gone() { is_nearly_gone(was) })
+    and (if cut.heading != was.heading {
+      cut.heading is none
+        and was.heading == was.stride?.direction
+        and any switch: Switch { is_on_switch(was, switch) }
+    })
 }
 
 fn Railroad.advance(edit self, index: Int) {
