@@ -39,6 +39,7 @@ These are proved of the function that decides. That the rest of the game asks it
 
 - A signal does turn green if its switch lies for it, and its route is empty and unlocked, with no train rolling toward it over the far switch.
 - A train whose front is on a switch waits there while the track beyond is locked, or has a train that's rolling the other way along it, or onto it over the far switch.
+- Short of coupling, a train only drops its order as it's carrying that out over a switch. That it's backing then, and has got clear, is only tested.
 - A train is kept in its tunnel for the reasons that are given below, and no others.
 - Of the ticks that were counted against each train, the most gets the blame for a wait, however long it lasts. Finding which train is in the way at each tick is only tested.
 

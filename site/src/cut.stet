@@ -90,9 +90,8 @@ pub fn Cut.roll(edit self) {
 
   vacated = @cells.remove(if stride.direction == :north { @cells.size - 1 } else { 0 })
   @stride = none
-  if vacated.block() is :switch(_) and @is_backing(stride.direction) and not @is_leaving {
-    @heading = none
-  }
+  if @is_leaving or @heading != stride.direction { return }
+  if vacated.block() is :switch(_) and @is_backing(stride.direction) { @heading = none }
 }
 
 // The two cuts that are left by uncoupling north of the car at this index. If an engine was
