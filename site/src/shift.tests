@@ -138,3 +138,35 @@ test "a whole train that backs out by the tunnel that it came from isn't deliver
   shift.settle()
   expect shift.is_over() and shift.runs[0].progress == :written_off
 }
+
+test "a train in the siding isn't blamed for a wait to enter the empty main" {
+  var shift = Shift([down_local, Train { ..down_freight, due: 100 }])
+  give_route(edit shift, 0, :south, track: :siding)
+  run_until(edit shift, 99)
+  shift.give(:throw(0))
+  run_until(edit shift, 400)
+  expect shift.runs[1].delays.map(reason_for) == ["Signal left at stop"]
+}
+
+test "an oncoming train is blamed even if there's another beside it" {
+  leader = Train { ..down_freight, length: 6 }
+  var shift = Shift([leader, up_local, Train { ..down_local, due: 300 }])
+  for switch in 0..2 { give_route(edit shift, switch, :south) }
+  give_route(edit shift, 2, :south, track: :siding)
+  for switch in 3..6 { give_route(edit shift, switch, :north) }
+  run_until(edit shift, 299)
+  give_route(edit shift, 0, :south)
+  run_until(edit shift, 600)
+  expect shift.runs[2].delays.map(reason_for) == ["Waited for Passenger 12"]
+}
+
+test "a train that's waiting to back up doesn't blame one that's in front of it" {
+  freight = Train { ..down_freight, length: 6 }
+  var shift = Shift([freight, up_local])
+  give_route(edit shift, 0, :south)
+  for switch in 3..6 { give_route(edit shift, switch, :north) }
+  run_until(edit shift, 299)
+  shift.give(:drive(freight, :north))
+  run_until(edit shift, 600)
+  expect shift.runs[0].delays.map(reason_for) == ["Waited for Passenger 12", "Shunting"]
+}
