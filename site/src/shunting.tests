@@ -2,15 +2,16 @@
 import random
 import ./helpers { down_freight, down_local, give_route, run_until, up_freight, up_local }
 import ./interlocking { Route, signals_at }
-import ./line { Direction, Station, switch_post }
+import ./line { Station, Switch, switch_post }
 import ./orders { Order }
 import ./railroad { Railroad }
+import ./run { Run }
 import ./shift { Shift }
 import ./train { Car, Train }
 
 const seeds = 600
 
-data Tick { before: Railroad, after: Railroad }
+data Tick { before: Railroad, after: Railroad, runs_before: List<Run>, runs: List<Run> }
 
 // Most of the odd cases begin with a train that stopped on a switch, so that's made common.
 fn shunting_order(edit rng: random.Rng, shift: Shift, station: Station) -> Order? {
@@ -47,9 +48,9 @@ fn shunt(seed: Int) -> List<Tick> {
       shift.give(shunting_order(edit rng, shift, station) else continue) catch _ {}
     }
 
-    before = shift.railroad
+    (before, runs_before) = (shift.railroad, shift.runs)
     shift.tick()
-    ticks.push(Tick { before, after: shift.railroad })
+    ticks.push(Tick { before, after: shift.railroad, runs_before, runs: shift.runs })
   }
 
   ticks
@@ -82,4 +83,56 @@ test "a train that has passed a green signal has the route to itself until it st
   }
 
   expect passed > 200
+}
+
+// The trains that have a car on the route from the signal in front of this one, or on its far
+// switch, and those that are bound the other way within 27 posts.
+fn in_the_way_of(train: Train, railroad: Railroad) -> List<Train> {
+  waiting = railroad.cut_of(train) else panic("It's waiting at a signal, but isn't on the line.")
+  direction = waiting.heading else panic("It's waiting at a signal, but has no order to go.")
+  front = waiting.front(direction).post
+  switch = Switch.of(List.filled_by(6, i => switch_post(i)).find(front + direction.step) else -1)
+    else panic("There's no signal there.")
+  route = Route { switch, direction, track: railroad.interlocking.lies[switch] }
+  far_post = Switch.of(switch + direction.step).map(far => switch_post(far))
+  var found = List<Train>()
+  for cut in railroad.cuts {
+    for index, car in cut.cars {
+      cell = cut.cell_of(index)
+      distance = (cell.post - front) * direction.step
+      is_oncoming = car.train.direction != direction and 1 <= distance <= 27
+      if is_oncoming or route.covers(cell.block()) or cell.post == far_post {
+        found.push(car.train)
+      }
+    }
+  }
+
+  found
+}
+
+fn ticks_against(run: Run, blocker: Train?) -> Int {
+  run.delays.sum(delay => delay.blockers.get(blocker) else 0)
+}
+
+test "each tick at a signal is blamed on a train that's in the way, or on nobody if there's none" {
+  var blocked = 0, free = 0
+  for seed in 0..seeds {
+    for tick in shunt(seed) {
+      for index, run in tick.runs {
+        is_standing = tick.after.cut_of(run.train)?.is_rolling() == false
+        if not is_standing or run.delays.last()?.cause != :signal { continue }
+        others = in_the_way_of(run.train, tick.after)
+        was = tick.runs_before[index]
+        if others.is_empty() {
+          expect ticks_against(run, none) == ticks_against(was, none) + 1
+          free += 1
+        } else {
+          expect others.any(other => ticks_against(run, other) == ticks_against(was, other) + 1)
+          blocked += 1
+        }
+      }
+    }
+  }
+
+  expect blocked > 1000 and free > 1000
 }
