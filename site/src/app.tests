@@ -231,7 +231,7 @@ test "the report of a full shift marks every meeting and delay, from first to la
   delays = [
     "06:08, Alder: Passenger 11 lost 471 min. Signal left at stop.",
     "07:10, North tunnel: Freight 43 lost 50 min. Kept off the line.",
-    "08:09, North of Alder: Freight 43 lost 350 min. Waited for Passenger 11.",
+    "08:09, North of Alder: Freight 43 lost 350 min. Signal left at stop.",
     "08:18, North tunnel: Passenger 15 lost 342 min. Waited for Freight 43.",
     "08:40, South of Cedar: Passenger 16 lost 319 min. Signal left at stop.",
   ]

@@ -1,7 +1,7 @@
 // Why a train is losing time, and which other train is in its way.
 import ./crew
 import ./cut { Cut }
-import ./line { Cell }
+import ./line { Cell, Track }
 import ./railroad { Railroad }
 import ./run { Mark }
 import ./train { Train, ticks_per_minute }
@@ -49,26 +49,29 @@ pub fn cause_of(railroad: Railroad, cut: Cut, train: Train) -> Cause? {
   }
 
   if cut.heading is none { return :halted }
+  if cut.heading != train.direction { return :shunting }
   if crew.waiting_for(railroad, cut) is some(:signal(_)) { :signal } else { :shunting }
 }
 
-// The nearest train that's on the track ahead of this post, or is coming toward it.
-pub fn blocker_of(railroad: Railroad, train: Train, post: Int) -> Train? {
-  var is_on_route = true
+// The nearest train that's on the rails ahead of this cell, as the switches lie, or is coming
+// toward it on either track.
+pub fn blocker_of(railroad: Railroad, train: Train, from: Cell) -> Train? {
+  var cell = from, is_on_route = true
   for distance in 1..=posts_to_next_meet {
-    ahead = post + distance * train.direction.step
-    if other_train_at(railroad, train, ahead) is some(other) {
-      if is_on_route or other.direction != train.direction { return other }
+    cell = railroad.interlocking.cell_after(cell, train.direction)
+    for track in Track.all {
+      other = train_at(railroad, Cell { ..cell, track }) else continue
+      if other.direction != train.direction { return other }
+      if is_on_route and track == cell.track and other != train { return other }
     }
 
-    if distance > 1 and Cell { post: ahead }.block() is :switch(_) { is_on_route = false }
+    if distance > 1 and cell.block() is :switch(_) { is_on_route = false }
   }
 
   none
 }
 
-fn other_train_at(railroad: Railroad, train: Train, post: Int) -> Train? {
-  railroad.cuts
-    .filter_map(cut => cut.cars.get(post - cut.cell_of(0).post)?.train)
-    .first_where(other => other != train)
+fn train_at(railroad: Railroad, cell: Cell) -> Train? {
+  cut = try railroad.cut_at(cell)
+  cut.cars.get(cell.post - cut.cell_of(0).post)?.train
 }

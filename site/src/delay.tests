@@ -29,7 +29,7 @@ test "a train's spells in the way add up, and a tie goes to the first" {
 test "a train that's coming the other way is in the way from 27 posts off, until it has gone by" {
   // Its four cars are at posts 78 to 81.
   railroad = railroad_with([up_local])
-  expect [50, 51, 80, 81].map(post => blocker_of(railroad, down_local, post)?.number)
+  expect [50, 51, 80, 81].map(post => blocker_of(railroad, down_local, Cell { post })?.number)
     == [none, 12, 12, none]
 }
 
@@ -37,10 +37,10 @@ test "a train that's going the same way is only in the way on the next route" {
   var railroad = railroad_with([down_local])
   let_in(edit railroad, :alder, :south)
   settle(edit railroad)
-  expect blocker_of(railroad, down_freight, 17) == down_local
-  expect blocker_of(railroad, down_local, 17) is none
+  expect blocker_of(railroad, down_freight, Cell { post: 17 }) == down_local
+  expect blocker_of(railroad, down_local, Cell { post: 17 }) is none
   let_out(edit railroad, :alder, :south)
   settle(edit railroad)
-  expect blocker_of(railroad, down_freight, 17) is none
-  expect blocker_of(railroad, down_freight, 24) == down_local
+  expect blocker_of(railroad, down_freight, Cell { post: 17 }) is none
+  expect blocker_of(railroad, down_freight, Cell { post: 24 }) == down_local
 }

@@ -1,7 +1,7 @@
 // The record of one train's trip: where its engine was at each moment, and where it lost time.
 import ./cut { Cut }
 import ./delay { Cause, Delay, blocker_of, cause_of, ticks_in_the_way }
-import ./line { line_length, tunnel_post }
+import ./line { Cell, line_length, tunnel_post }
 import ./railroad { Railroad }
 import ./safety { is_leaving_by, is_on_line }
 import ./train { Car, Train, delivered_train, is_whole, ticks_per_minute }
@@ -90,11 +90,12 @@ pub fn Run.observe(edit self, railroad: Railroad, now: Int) {
   cut = railroad.cut_of(@train) else {
     @progress = :held_outside
     @charge(now - @train.due)
-    @note(:outside, railroad, Mark { ..@plan().0, tick: now })
+    @note(:outside, railroad, Cell { post: @plan().0.post }, now)
     return
   }
 
-  here = Mark { tick: now, post: cut.cell_of(cut.cars.find(@train.engine()) else return).post }
+  cell = cut.cell_of(cut.cars.find(@train.engine()) else return)
+  here = Mark { tick: now, post: cell.post }
   @mark(here, cut)
   @charge(now - @train.due - @ticks_earned(here, cut))
   if cut.is_leaving and cut.heading is some(end) {
@@ -104,7 +105,7 @@ pub fn Run.observe(edit self, railroad: Railroad, now: Int) {
 
   @progress = :on_line
   if cause_of(railroad, cut, @train) is some(cause) {
-    @note(cause, railroad, here)
+    @note(cause, railroad, cell, now)
   } else {
     @is_delayed = false
   }
@@ -136,19 +137,19 @@ spec fn ticks_blamed(delays: [Delay], blocker: Train?) -> Int {
 }
 
 // Once a train is shunting, its stops and starts are all one delay until it's under way again.
-fn Run.note(edit self, cause: Cause, railroad: Railroad, here: Mark) {
+fn Run.note(edit self, cause: Cause, railroad: Railroad, cell: Cell, now: Int) {
   // Every tick of a delay counts toward its blame, however long it has lasted.
   claim every other: Train? {
     ticks_blamed(@delays, other)
       == ticks_blamed(old @delays, other)
-        + (if other == blocker_of(railroad, @train, here.post) { 1 } else { 0 })
+        + (if other == blocker_of(railroad, @train, cell) { 1 } else { 0 })
   }
 
   current = if @is_delayed { @delays.last()?.cause } else { none }
   if current != cause and current != :shunting {
-    @delays.push(Delay { train: @train, cause, began: here })
+    @delays.push(Delay { train: @train, cause, began: Mark { tick: now, post: cell.post } })
   }
 
   @is_delayed = true
-  if edit @delays.last() is some(delay) { delay.blame(blocker_of(railroad, @train, here.post)) }
+  if edit @delays.last() is some(delay) { delay.blame(blocker_of(railroad, @train, cell)) }
 }
