@@ -422,3 +422,11 @@ test "after an hour and a half, the diagram scrolls to keep the present central"
   expect tab.attribute(css(".now"), "x1") == "50.00%"
   expect tab.texts(css(".hour")) == ["07:00", "08:00", "09:00"]
 }
+
+test "the browser asks before a reload throws a shift away" with test_tabs {
+  tab = start()
+  tab.click(into_alder)
+  wait(5s)
+  tab.reload()
+  expect tab.browser_messages() == ["Leave site?"]
+}
