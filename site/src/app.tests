@@ -430,3 +430,25 @@ test "the browser asks before a reload throws a shift away" with test_tabs {
   tab.reload()
   expect tab.browser_messages() == ["Leave site?"]
 }
+
+test "the browser asks at every stage of a shift, and on no other screen" with test_tabs {
+  set_time_limit(180s)
+  (clicks, is_at_work) = each(
+    ("Shuffle", false),
+    ("Learn how, step by step", false),
+    ("Start the shift/Pause", true),
+    ("Start the shift/Help", true),
+    ("Start the shift/End shift", true),
+    ("Start the shift/End shift/End it", false),
+    ("Start the shift/End shift/End it/Work it again", true),
+  )
+  tab = open_tab("/")
+  tab.set_frame_rate(4)
+  for button in clicks.split('/') {
+    tab.click(button)
+    wait(1s)
+  }
+
+  tab.reload()
+  expect tab.browser_messages().has("Leave site?") == is_at_work
+}
