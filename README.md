@@ -64,7 +64,7 @@ These are only tested:
 - A wait is blamed on the train that was in the way for longest, unless the way was free for longer than that. A tie goes to whichever came first. A train is in the way if it's on the route ahead, as the switch lies, or on the switch at its far end, or if it's bound the other way and no further off than the next station.
 - All of a train's shunting in a saw-by counts as one delay, until it's whole and at full speed again. A wait at a signal before that is a delay of its own.
 - A delivery earns 100 points, less one for each minute late, or each three for a freight, but at least 25.
-- A shift starts at 06:00, and ends when its last train has gone, at 14:00, or when you say. Best scores are kept in the browser, but a shift in progress doesn't survive a reload.
+- A shift starts at 06:00, and ends when its last train has gone, at 14:00, or when you say. Best scores are kept in the browser. A shift in progress isn't, so the browser asks before you reload or leave one.
 
 ## The code
 

@@ -90,6 +90,12 @@ task keep_score {
   if @mode is :shift(duty) { scores.record(duty, @shift.score()) }
 }
 
+task guard_the_shift {
+  run while @mode is :shift(_) and not @is_over
+
+  await router.ask_before_leaving("Leave this shift? It won't be saved.")
+}
+
 pub fn begin(next: Mode) {
   if next is :shift(duty) {
     // The address can then be sent to someone who wants to try the same trains.
