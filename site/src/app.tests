@@ -452,3 +452,13 @@ test "the browser asks at every stage of a shift, and on no other screen" with t
   tab.reload()
   expect tab.browser_messages().has("Leave site?") == is_at_work
 }
+
+test "during a shift, the keyboard can find out why a train is late" with test_tabs {
+  set_time_limit(120s)
+  tab = start()
+  wait(12s)
+  tab.click("Pause")
+  tab.press_in("Ahead 11", "tab")
+  wait(1s)
+  expect tab.is_visible("06:06, North of Alder: Passenger 11 lost 1 min. Signal left at stop.")
+}
