@@ -462,3 +462,10 @@ test "during a shift, the keyboard can find out why a train is late" with test_t
   wait(1s)
   expect tab.is_visible("06:06, North of Alder: Passenger 11 lost 1 min. Signal left at stop.")
 }
+
+test "everything on the desk that has a tooltip can be reached by the keyboard" with test_tabs {
+  tab = start()
+  meet_at_cedar(tab)
+  expect tab.count(css(".plot [data-tip]")) == 3
+  expect tab.count(css("[data-tip]:not(button, [tabindex='0'])")) == 0
+}
