@@ -23,10 +23,12 @@ fn Period.has(self, tick: Int) -> Bool { @from <= tick <= @to }
 
 fn points(marks: [Mark]) -> Text { marks.map(mark => "{mark.tick},{mark.post}").join(" ") }
 
-// If a train is picked, everything that doesn't concern it fades.
-pub view Diagram(shift: Shift, period: Period, cursor: Int, picked: Train? = none) {
+// If a train is picked, everything that doesn't concern it fades. The marks need no tab stops where there's a table that says the same.
+pub view Diagram(shift: Shift, period: Period, cursor: Int, picked: Train? = none, has_tab_stops: Bool = true) {
+  tabindex = if has_tab_stops { some(0) } else { none }
+
   <div class="diagram" class.picking={picked is not none}>
-    <svg class="plot" role="img" aria-label="Time-and-distance diagram">
+    <svg class="plot" role="group" aria-label="Time-and-distance diagram">
       <Grid period={period}/>
       <line class="now" x1={period.across(cursor)} x2={period.across(cursor)} y2="100%"/>
       for run in shift.runs key run.train.number {
@@ -34,8 +36,8 @@ pub view Diagram(shift: Shift, period: Period, cursor: Int, picked: Train? = non
           <Trip run={run} period={period}/>
         </g>
       }
-      <DelayMarks shift={shift} period={period} picked={picked}/>
-      <MeetingMarks shift={shift} period={period} picked={picked}/>
+      <DelayMarks shift={shift} period={period} picked={picked} tabindex={tabindex}/>
+      <MeetingMarks shift={shift} period={period} picked={picked} tabindex={tabindex}/>
     </svg>
   </div>
 }
@@ -85,7 +87,7 @@ view Trip(run: Run, period: Period) {
   }
 }
 
-view DelayMarks(shift: Shift, period: Period, picked: Train?) {
+view DelayMarks(shift: Shift, period: Period, picked: Train?, tabindex: Int?) {
   for delay in shift.delays() key (delay.train.number, delay.began.tick) {
     if not period.has(delay.began.tick) { continue }
     <circle
@@ -94,12 +96,15 @@ view DelayMarks(shift: Shift, period: Period, picked: Train?) {
       cx={period.across(delay.began.tick)}
       cy={down(delay.began.post)}
       r={min(2.5 + 0.7 * F64(delay.minutes()).sqrt(), 8.0)}
+      role="img"
+      tabindex={tabindex}
+      aria-label={describe_delay(delay)}
       data-tip={describe_delay(delay)}
     />
   }
 }
 
-view MeetingMarks(shift: Shift, period: Period, picked: Train?) {
+view MeetingMarks(shift: Shift, period: Period, picked: Train?, tabindex: Int?) {
   for index, meeting in shift.meetings.all key index {
     if not period.has(meeting.at.tick) { continue }
     <svg class="anchor" x={period.across(meeting.at.tick)} y={down(meeting.at.post)}>
@@ -108,6 +113,9 @@ view MeetingMarks(shift: Shift, period: Period, picked: Train?) {
         class.saw-by={meeting.kind() == :saw_by}
         class.picked={meeting.first == picked or meeting.second == picked}
         d={diamond}
+        role="img"
+        tabindex={tabindex}
+        aria-label={describe_meeting(meeting)}
         data-tip={describe_meeting(meeting)}
       />
     </svg>
