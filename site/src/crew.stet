@@ -93,7 +93,7 @@ pub fn pace(railroad: Railroad, cut: Cut, direction: Direction) -> Pace {
     return slow_pace
   }
 
-  cut.cars.map(car => car.train.kind.pace).max() else slow_pace
+  cut.cars.map(car => car.train.kind.pace).max() else panic("Every cut has a car.")
 }
 
 // Whether there are cars on the rails ahead, with nothing but slow signals before them.

@@ -232,7 +232,7 @@ pub fn Railroad.uncouple(edit self, car: Car) {
 
   index = @index_of(car)
   cut = @cuts[index]
-  position = cut.cars.find(car) else fail Refusal.not_coupled
+  position = cut.cars.find(car) else panic("The cut was found by this car.")
   if position == 0 { fail Refusal.not_coupled }
   if cut.is_rolling() { fail Refusal.still_rolling }
   if is_in_tunnel(cut.cells[position - 1].post) or is_in_tunnel(cut.cells[position].post) {
