@@ -23,8 +23,15 @@ fn Period.has(self, tick: Int) -> Bool { @from <= tick <= @to }
 
 fn points(marks: [Mark]) -> Text { marks.map(mark => "{mark.tick},{mark.post}").join(" ") }
 
-// If a train is picked, everything that doesn't concern it fades. The marks need no tab stops where there's a table that says the same.
-pub view Diagram(shift: Shift, period: Period, cursor: Int, picked: Train? = none, has_tab_stops: Bool = true) {
+// If a train is picked, everything that doesn't concern it fades. The marks need no tab stops where
+// there's a table that says the same.
+pub view Diagram(
+  shift: Shift,
+  period: Period,
+  cursor: Int,
+  picked: Train? = none,
+  has_tab_stops: Bool = true,
+) {
   tabindex = if has_tab_stops { some(0) } else { none }
 
   <div class="diagram" class.picking={picked is not none}>

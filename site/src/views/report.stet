@@ -17,7 +17,13 @@ pub view Report(shift: Shift) {
   <Totals shift={shift}/>
   <Zoomable label="The shift's diagram">
     <div class="chart">
-      <Diagram shift={shift} period={period} cursor={@minute * ticks_per_minute} picked={@picked} has_tab_stops={false}/>
+      <Diagram
+        shift={shift}
+        period={period}
+        cursor={@minute * ticks_per_minute}
+        picked={@picked}
+        has_tab_stops={false}
+      />
     </div>
   </Zoomable>
   <div class="row keys">
