@@ -25,7 +25,7 @@ These are proved of a whole shift, for any orders in any sequence. They're claim
 
 - While a signal is green, there's no car on its route. No signal can be cleared while a car is rolling on its route.
 - A signal shows green or yellow only while its route is locked, and only a click on it locks that. A locked route has its switch lying for it, and shares no track with another.
-- A signal is at stop whenever there's a train across it, so one click never lets two trains by.
+- A route stays locked until its signal is clicked again or there's a car on its switch. A signal is at stop whenever there's a train across it.
 - The front of a train never passes a signal at stop, whichever way it's going.
 - Nothing couples while it's going faster than a creep.
 - A switch never moves under a car. It moves when its lever is clicked while it's empty and unlocked, and at no other time.

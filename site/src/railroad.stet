@@ -5,9 +5,9 @@ import ./cut { Cut, join }
 import ./interlocking { Interlocking, Route, Signal, signal_ahead }
 import ./line { Block, Cell, Direction, Switch, is_in_tunnel, last_station, switch_post }
 import ./safety {
-  couples_gently, guards, has_car_on, is_about_to_vanish, is_across, is_nearly_gone, is_on_route,
-  is_on_switch, is_on_the_rails, is_part_of, may_reach, moves_no_car, passes_no_stop,
-  respects_tunnels, runs_over, signal_post, times_on_line,
+  are_joined, couples_gently, guards, has_car_on, is_about_to_vanish, is_across, is_nearly_gone,
+  is_on_route, is_on_switch, is_on_the_rails, is_part_of, keeps_locks, may_reach, moves_no_car,
+  passes_no_stop, respects_tunnels, runs_over, signal_post, times_on_line,
 }
 import ./train { Car, Train, belongs_to, has_each_car_once }
 
@@ -247,6 +247,7 @@ pub fn Railroad.uncouple(edit self, car: Car) {
 pub fn Railroad.tick(edit self) {
   claim passes_no_stop(old @interlocking.routes, old @cuts, @cuts)
   claim couples_gently(old @cuts, @cuts)
+  claim keeps_locks(old @interlocking.routes, @interlocking.routes, @cuts)
   claim every route in @interlocking.routes { (old @interlocking.routes).has(route) }
 
   // No car appears, and none goes but by leaving through a tunnel.
@@ -259,6 +260,7 @@ pub fn Railroad.tick(edit self) {
   for index in 0..@cuts.size {
     invariant every route in @interlocking.routes { (old @interlocking.routes).has(route) }
     invariant every car: Car { times_on_line(@cuts, car) == times_on_line(old @cuts, car) }
+    invariant keeps_locks(old @interlocking.routes, @interlocking.routes, @cuts[..index])
     invariant every i in index..@cuts.size { @cuts[i] == (old @cuts)[i] }
     invariant every i in 0..index {
       is_lawful_step(old @interlocking.routes, (old @cuts)[i], @cuts[i])
@@ -273,6 +275,7 @@ pub fn Railroad.tick(edit self) {
   }
 
   prove passes_no_stop(old @interlocking.routes, old @cuts, @cuts)
+  prove keeps_locks(old @interlocking.routes, @interlocking.routes, @cuts)
   @drop_departed()
 }
 
@@ -294,6 +297,7 @@ fn Railroad.advance(edit self, index: Int) {
   claim @cuts.size == (old @cuts).size
   claim every i in 0..@cuts.size { i == index or @cuts[i] == (old @cuts)[i] }
   claim is_lawful_step(old @interlocking.routes, (old @cuts)[index], @cuts[index])
+  claim keeps_locks(old @interlocking.routes, @interlocking.routes, [@cuts[index]])
   claim every route in @interlocking.routes { (old @interlocking.routes).has(route) }
 
   @cuts[index].roll()
@@ -322,8 +326,25 @@ fn Railroad.set_off(edit self, index: Int) {
   if next.is_past_end(direction) { @cuts[index].is_leaving = true }
 }
 
+spec fn can_join(railroad: Railroad, north: Cut, south: Cut) -> Bool {
+  north.stride is none
+    and south.stride is none
+    and not north.is_leaving
+    and not south.is_leaving
+    and are_joined(railroad.interlocking.lies, north.front(:south), south.front(:north))
+}
+
 // The standing cut that this one has run up against.
 fn Railroad.index_touched_by(self, cut: Cut) -> Int? {
+  claim if result is some(found) and @cuts.has(cut) {
+    0 <= found < @cuts.size
+      and (if cut.heading == :south {
+        can_join(self, cut, @cuts[found])
+      } else {
+        can_join(self, @cuts[found], cut)
+      })
+  }
+
   :cars(cell) = try crew.waiting_for(self, cut) else return none
   index = try @cuts.find_where(other => other.cells.has(cell))
   if cut.is_leaving or @cuts[index].is_leaving or @cuts[index].is_rolling() { none } else { index }
@@ -331,6 +352,11 @@ fn Railroad.index_touched_by(self, cut: Cut) -> Int? {
 
 // A cut that has just drawn up at full speed has to stand for a tick first.
 fn Railroad.couple(edit self, index: Int, was_at_speed: [Bool]) {
+  claim keeps_locks(old @interlocking.routes, @interlocking.routes, @cuts)
+  claim every switch: Switch {
+    if has_car_on(old @cuts, switch) { has_car_on(@cuts, switch) }
+  }
+
   claim every i, was in old @cuts {
     if was_at_speed.get(i) == true { @cuts.has(was) }
   }
@@ -363,6 +389,7 @@ fn Railroad.couple(edit self, index: Int, was_at_speed: [Bool]) {
 fn Railroad.drop_departed(edit self) {
   claim every cut in @cuts { (old @cuts).has(cut) }
   claim every cut in old @cuts { cut.is_gone() or @cuts.has(cut) }
+  claim every switch: Switch { has_car_on(@cuts, switch) == has_car_on(old @cuts, switch) }
   claim every car: Car { times_on_line(@cuts, car) <= times_on_line(old @cuts, car) }
   claim every car: Car {
     times_on_line(@cuts, car) == times_on_line(old @cuts, car)

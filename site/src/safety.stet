@@ -23,7 +23,7 @@ spec fn is_set_for(lies: [Track], cell: Cell, post: Int) -> Bool {
 }
 
 // Whether the rails run straight from one cell to the other, as the switches lie.
-spec fn are_joined(lies: [Track], north: Cell, south: Cell) -> Bool {
+pub spec fn are_joined(lies: [Track], north: Cell, south: Cell) -> Bool {
   south.post == north.post + 1
     and is_set_for(lies, north, south.post)
     and is_set_for(lies, south, north.post)
@@ -79,6 +79,11 @@ pub spec fn is_across(cut: Cut, route: Route) -> Bool {
 
 pub spec fn has_car_on(cuts: [Cut], switch: Switch) -> Bool {
   any cut in cuts { is_on_switch(cut, switch) }
+}
+
+// Each route is still locked, unless there's now a car on its switch to hold that.
+pub spec fn keeps_locks(before: [Route], after: [Route], cuts: [Cut]) -> Bool {
+  every route in before { after.has(route) or has_car_on(cuts, route.switch) }
 }
 
 spec fn end_cell(cut: Cut, end: Direction) -> Cell {

@@ -7,8 +7,8 @@ import ./orders { Order, carry_out, locks_safely, throws_safely }
 import ./railroad { Railroad }
 import ./run { Run, keeps_up }
 import ./safety {
-  counts_each_car, counts_each_cut, couples_gently, is_about_to_vanish, is_on_line, moves_no_car,
-  passes_no_stop, times_on_line,
+  counts_each_car, counts_each_cut, couples_gently, is_about_to_vanish, is_on_line, keeps_locks,
+  moves_no_car, passes_no_stop, times_on_line,
 }
 import ./train { Car, Train, ticks_per_minute }
 
@@ -97,9 +97,10 @@ pub fn Shift.tick(edit self) {
   claim passes_no_stop(before.interlocking.routes, before.cuts, @railroad.cuts)
   claim couples_gently(before.cuts, @railroad.cuts)
 
-  // Time alone moves no switch, and clears no signal.
+  // Time alone moves no switch, clears no signal, and unlocks no route ahead of its train.
   claim @railroad.interlocking.lies == before.interlocking.lies
   claim every route in @railroad.interlocking.routes { before.interlocking.routes.has(route) }
+  claim keeps_locks(before.interlocking.routes, @railroad.interlocking.routes, @railroad.cuts)
 
   // Cars only come with a train that's due, and only go by leaving through a tunnel.
   claim only_due_cars_appear(before.cuts, @railroad.cuts, old @runs, @now)
