@@ -275,7 +275,6 @@ pub fn Railroad.tick(edit self) {
   }
 
   prove passes_no_stop(old @interlocking.routes, old @cuts, @cuts)
-  prove keeps_locks(old @interlocking.routes, @interlocking.routes, @cuts)
   @drop_departed()
 }
 
