@@ -73,3 +73,23 @@ test "a meeting is only a saw-by if both trains are too long" {
   expect pairs.map(((first, second)) => Meeting { first, second, station: :alder, at }.kind())
     == [:saw_by, :meet, :meet]
 }
+
+test "a train that has been written off still meets those that it passes on its way out" {
+  lead = Train { ..up_freight, length: 10 }
+  var shift = Shift([up_local, lead, Train { ..lead, number: 44 }, Train { ..lead, number: 46 }])
+  run_until(edit shift, 10)
+  give_route(edit shift, 1, :north, track: :siding)
+
+  // The local goes into Alder's siding, and the three freights couple up outside.
+  for last_switch in [2, 2, 2, 3] {
+    for switch in last_switch..6 { give_route(edit shift, switch, :north) }
+    shift.settle()
+  }
+
+  for switch in 0..2 { give_route(edit shift, switch, :north) }
+  shift.settle()
+  expect met(shift) == [(12, 42, :alder), (12, 44, :alder)]
+  shift.give(:send_away(lead))
+  shift.settle()
+  expect met(shift) == [(12, 42, :alder), (12, 44, :alder), (12, 46, :alder)]
+}
