@@ -84,8 +84,9 @@ fn meetings_of(first: Train, trail: Trail, second: Train, other_trail: Trail) ->
 }
 
 test "however a shift is worked, its meetings are those in the log" {
-  var total = 0
-  for seed in 1..=24 {
+  set_time_limit(8m)
+  var total = 0, on_the_way_out = 0
+  for seed in 1..=200 {
     (shift, trails) = play(seed)
     var expected = List<Meeting>()
     for later, run in shift.runs {
@@ -99,10 +100,15 @@ test "however a shift is worked, its meetings are those in the log" {
     expect Set.of(shift.meetings.all) == Set.of(expected)
     expect shift.meetings.all == shift.meetings.all.sorted_by(meeting => meeting.at.tick)
     total += expected.size
+    for index, run in shift.runs {
+      on_the_way_out += expected.count(meeting => {
+        meeting.first == run.train and trails[index][meeting.at.tick]?.is_leaving == true
+      })
+    }
   }
 
   // The play has to get trains past each other, or there would be nothing to compare.
-  expect total > 50
+  expect total > 400 and on_the_way_out > 0
 }
 
 fn expect_true_delays(run: Run, trail: Trail) {
