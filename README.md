@@ -52,7 +52,7 @@ These are only tested:
 - Trains move when they may, at the right speed, and a signal gives yellow when the cars on its route are standing.
 - A train creeps up to cars that it's going to couple to. If its signal turns yellow too late for that, it stops first, and then couples.
 - A siding holds six cars, two overlong freights can saw by at each station, and a robot delivers every train of twelve sample shifts.
-- The meetings, the paths, and where each delay began and what it cost. Those are compared with a plain log of 24 shifts that are worked at random. The causes of delays and the points have examples.
+- The meetings, the paths, and where each delay began and what it cost. Those are compared with a plain log of shifts that are worked at random, 200 for the meetings and 24 for the rest. The causes of delays and the points have examples.
 - An address keeps its trains, and a best score its meaning. The tests pin 2,000 timetables for each kind of traffic, three of the robot's scores, and how a score is saved.
 - All that the page draws, and which order each control gives.
 
@@ -63,6 +63,7 @@ These are only tested:
 - A train waits in its tunnel while there's a car anywhere from there to the first switch, while a route to that tunnel is locked, or while a train that's bound for that tunnel is in the nearest station.
 - A wait is blamed on the train that was in the way for longest, unless the way was free for longer than that. A tie goes to whichever came first. A train is in the way if it's on the route ahead, as the switch lies, or on the switch at its far end, or if it's bound the other way and no further off than the next station.
 - All of a train's shunting in a saw-by counts as one delay, until it's whole and at full speed again. A wait at a signal before that is a delay of its own.
+- A train's path on the diagram ends as it starts to leave. If it's written off, and passes another on its way out, that's still a meeting.
 - A delivery earns 100 points, less one for each minute late, or each three for a freight, but at least 25.
 - A shift starts at 06:00, and ends when its last train has gone, at 14:00, or when you say. Best scores are kept in the browser. A shift in progress isn't, so the browser asks before you reload or leave one.
 

@@ -67,6 +67,10 @@ pub fn Cut.cell_of(self, index: Int) -> Cell {
   @cells[if @stride?.direction == :north { index + 1 } else { index }]
 }
 
+pub fn Cut.engine_cell(self, train: Train) -> Cell {
+  @cell_of(@cars.find(train.engine()) else panic("That train's engine isn't in this cut."))
+}
+
 pub fn Cut.begin_stride(edit self, direction: Direction, cell: Cell, pace: Pace) {
   proved require not @is_rolling() and cell.post == @front(direction).post + direction.step
   claim every held in @cells { held == cell or (old @cells).has(held) }

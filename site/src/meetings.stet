@@ -1,6 +1,7 @@
 // Notices when two trains get past each other.
 import ./line { Station, nearest_station }
-import ./run { Mark, Run }
+import ./railroad { Railroad }
+import ./run { Mark }
 import ./train { Train }
 
 pub table Passing | title: Str {
@@ -41,11 +42,10 @@ pub type Meetings {
 pub fn Meetings.new() -> Meetings { Meetings {} }
 
 // Call this after every tick.
-pub fn Meetings.observe(edit self, runs: [Run]) {
-  engines = runs.filter_map(run => if run.progress == :on_line {
-    (run.train, try run.marks.last())
-  } else {
-    none
+pub fn Meetings.observe(edit self, trains: [Train], railroad: Railroad, now: Int) {
+  engines = trains.filter_map(train => {
+    cut = try railroad.cut_of(train)
+    (train, Mark { tick: now, post: cut.engine_cell(train).post })
   })
 
   for index, (first, at) in engines {

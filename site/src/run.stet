@@ -94,7 +94,7 @@ pub fn Run.observe(edit self, railroad: Railroad, now: Int) {
     return
   }
 
-  cell = cut.cell_of(cut.cars.find(@train.engine()) else panic("The cut was found by its engine."))
+  cell = cut.engine_cell(@train)
   here = Mark { tick: now, post: cell.post }
   @mark(here, cut)
   @charge(now - @train.due - @ticks_earned(here, cut))

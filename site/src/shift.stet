@@ -141,7 +141,7 @@ pub fn Shift.tick(edit self) {
   }
 
   for edit run in @runs { run.observe(@railroad, @now) }
-  @meetings.observe(@runs)
+  @meetings.observe(@runs.map(run => run.train), @railroad, @now)
   if @now % ticks_per_minute == 0 { @film.push(@railroad) }
 }
 
