@@ -14,14 +14,18 @@ It's written in Stet, whose pages are experimental. This one has only been tried
 ## Open questions about the spec
 
 - **When may a slow move go onto a route that isn't free?** Here, whenever all the cars on it are standing. The same click then gives yellow in place of green.
-- **What becomes of a train that can't be put right?** It stops at the tunnel, and you may write it off for no points. Cars that it leaves behind stay on the line.
+- **What becomes of a train that can't be put right?** It stops at the tunnel, and you may write it off for no points. Cars that it leaves behind stay on the line, and if they're outside a tunnel, they keep all its trains in until another engine moves them. They could be taken away with it instead.
 - **How short a wait is a delay?** The diagram marks those of a minute or more. Shorter ones still count toward a train's lateness.
 - **What is one meeting?** Two engines changing places at a station. If the same two do that there again, as in a saw-by, it's still one meeting, marked at the last time.
-- **Who is to blame if the way was free for part of a wait?** Nobody, if it was free for longer than any one train was in the way, even if several together blocked it for longer.
+- **Who is to blame if the way was free for part of a wait?** Nobody, if it was free for longer than any one train was in the way, even if several together blocked it for longer. Their ticks could be added up instead.
+- **Is an oncoming train in the way once it's in a siding?** Here it is, so two trains that you forget at a station each get the blame for the other's wait. The report could say "Signal left at stop" for both.
+- **Is a long wait after shunting a delay of its own?** Here it isn't. A train that backs one post and then stands for 80 minutes has lost them all to "Shunting". A new delay could begin once it's whole and standing.
+- **Should a signal turn a train around?** Here, clearing one starts any train that's standing at it. Six cars fill a station's track, so clearing the signal behind them backs the train out, even if it's waiting to go ahead. It could wait to be told "Back" instead.
+- **Should a shift survive a reload?** Here only the best scores do. The browser asks before you leave a shift that's under way, but not a lesson or a report.
 
 ## The rules that always hold
 
-These are proved of a whole shift, for any orders in any sequence. They're claimed of `Shift.give` and `Shift.tick`, which the page calls, or of the types that a shift holds.
+These are proved of a whole shift, for any orders in any sequence. They're claimed of `Shift.give`, `Shift.tick`, `Shift.delays` and `Run.points`, which the page calls, or of the types that a shift holds.
 
 - While a signal is green, there's no car on its route. No signal can be cleared while a car is rolling on its route.
 - A signal shows green or yellow only while its route is locked, and only a click on it locks that. A locked route has its switch lying for it, and shares no track with another.
@@ -31,7 +35,7 @@ These are proved of a whole shift, for any orders in any sequence. They're claim
 - A switch never moves under a car. It moves when its lever is clicked while it's empty and unlocked, and at no other time.
 - Two cars are never in the same place, and no car is on the line twice. Coupled cars always stand on rails that join up, as the switches lie.
 - A car only appears with a train that's due and hasn't come yet, and only goes by leaving through a tunnel. No click moves or loses one, and one that's refused leaves the shift as it was.
-- A train counts as delivered exactly when it starts to leave by its own end of the line with all its own cars, in their original order, and no others. Only a delivered train earns points.
+- A train counts as delivered exactly when it starts to leave by its own end of the line with all its own cars, in their original order, and no others. Only a delivered train earns points. Adding up a shift's deliveries and points is only tested.
 - A meeting that's been recorded is never dropped or listed twice. Noticing it is only tested.
 - Every recorded delay of a minute or more is listed, and no other, in the order that they began. Recording them is only tested.
 
@@ -43,7 +47,7 @@ These are proved of the function that decides. That the rest of the game asks it
 - A train is kept in its tunnel for the reasons that are given below, and no others.
 - Of the ticks that were counted against each train, the most gets the blame for a wait, however long it lasts. Finding which train is in the way at each tick is only tested.
 
-The claims about track are written in posts, in safety.stet, while the code decides by blocks, and the two are proved to agree. Both take the switches' posts and the line's length as given. The proofs say nothing about a call that panics, or that a train ever moves.
+The claims about track are written in posts, in safety.stet, while the code decides by blocks, and the two are proved to agree. Both take the switches' posts, the line's length and the pace of a creep as given. The proofs say nothing about a call that panics, or that a train ever moves.
 
 One thing is checked at run time, as a shift begins: that no two of its trains have the same number.
 
@@ -51,6 +55,7 @@ These are only tested:
 
 - Trains move when they may, at the right speed, and a signal gives yellow when the cars on its route are standing.
 - A train creeps up to cars that it's going to couple to. If its signal turns yellow too late for that, it stops first, and then couples.
+- A train that has passed a green signal has the route to itself until it stops or turns back, and a wait at a signal is blamed on a train that's in the way. Both are checked on 600 spells of random shunting.
 - A siding holds six cars, two overlong freights can saw by at each station, and a robot delivers every train of twelve sample shifts.
 - The meetings, the paths, and where each delay began and what it cost. Those are compared with a plain log of shifts that are worked at random, 200 for the meetings and 24 for the rest. The causes of delays and the points have examples.
 - An address keeps its trains, and a best score its meaning. The tests pin 2,000 timetables for each kind of traffic, three of the robot's scores, and how a score is saved.
@@ -65,7 +70,7 @@ These are only tested:
 - All of a train's shunting in a saw-by counts as one delay, until it's whole and at full speed again. A wait at a signal before that is a delay of its own.
 - A train's path on the diagram ends as it starts to leave. If it's written off, and passes another on its way out, that's still a meeting.
 - A delivery earns 100 points, less one for each minute late, or each three for a freight, but at least 25.
-- A shift starts at 06:00, and ends when its last train has gone, at 14:00, or when you say. Best scores are kept in the browser. A shift in progress isn't, so the browser asks before you reload or leave one.
+- A shift starts at 06:00, and ends when its last train has gone, at 14:00, or when you say. Best scores are kept in the browser.
 
 ## The code
 

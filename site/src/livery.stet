@@ -1,4 +1,5 @@
-// Every car wears its own train's color, so that mixed cuts can be sorted out again.
+// Every car wears its own train's color, so that mixed cuts can be sorted out again. The colors
+// come round again after four rounds of trains.
 import ./train { Train }
 
 const passenger_colors: [Literal; 8] = [
