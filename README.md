@@ -11,18 +11,6 @@ Click a signal to clear it, a round lever to throw its switch, and between two c
 
 It's written in Stet, whose pages are experimental. This one has only been tried in Chromium.
 
-## Open questions about the spec
-
-- **When may a slow move go onto a route that isn't free?** Here, whenever all the cars on it are standing. The same click then gives yellow in place of green.
-- **What becomes of a train that can't be put right?** It stops at the tunnel, and you may write it off for no points. Cars that it leaves behind stay on the line, and if they're outside a tunnel, they keep all its trains in until another engine moves them. They could be taken away with it instead.
-- **How short a wait is a delay?** The diagram marks those of a minute or more. Shorter ones still count toward a train's lateness.
-- **What is one meeting?** Two engines changing places at a station. If the same two do that there again, as in a saw-by, it's still one meeting, marked at the last time.
-- **Who is to blame if the way was free for part of a wait?** Nobody, if it was free for longer than any one train was in the way, even if several together blocked it for longer. Their ticks could be added up instead.
-- **Is an oncoming train in the way once it's in a siding?** Here it is, so two trains that you forget at a station each get the blame for the other's wait. The report could say "Signal left at stop" for both.
-- **Is a long wait after shunting a delay of its own?** Here it isn't. A train that backs one post and then stands for 80 minutes has lost them all to "Shunting". A new delay could begin once it's whole and standing.
-- **Should a signal turn a train around?** Here, clearing one starts any train that's standing at it. Six cars fill a station's track, so clearing the signal behind them backs the train out, even if it's waiting to go ahead. It could wait to be told "Back" instead.
-- **Should a shift survive a reload?** Here only the best scores do. The browser asks before you leave a shift that's under way, but not a lesson or a report.
-
 ## The rules that always hold
 
 These are proved of a whole shift, for any orders in any sequence. They're claimed of `Shift.give`, `Shift.tick`, `Shift.delays` and `Run.points`, which the page calls, or of the types that a shift holds.
@@ -63,14 +51,21 @@ These are only tested:
 
 ## Other rules that you'll notice
 
-- A route runs from one signal to the next, and its signal goes back to stop as a train passes it in either direction, or couples across it. Clearing a signal starts a train that's standing at it.
+- A route runs from one signal to the next, and its signal goes back to stop as a train passes it in either direction, or couples across it.
+- A slow move may go onto a route that isn't free whenever all the cars on it are standing. The same click then gives yellow in place of green.
+- Clearing a signal gives a standing train the order to go only if it has no order, and an engine's nose is at that signal. A train that has an order keeps it, and goes when its own way opens.
 - A train's length counts its engine. Backing is slow, and stops by itself once it's clear of a switch.
 - A train waits in its tunnel while there's a car anywhere from there to the first switch, while a route to that tunnel is locked, or while a train that's bound for that tunnel is in the nearest station.
-- A wait is blamed on the train that was in the way for longest, unless the way was free for longer than that. A tie goes to whichever came first. A train is in the way if it's on the route ahead, as the switch lies, or on the switch at its far end, or if it's bound the other way and no further off than the next station.
-- All of a train's shunting in a saw-by counts as one delay, until it's whole and at full speed again. A wait at a signal before that is a delay of its own.
+- A train that can't be put right stops at the tunnel, and you may write it off for no points. Cars that it leaves stay on the line, and block it until another engine moves them. The question before a write-off says how many and where, for every train whose engine is going.
+- The diagram marks delays of a minute or more. Shorter ones still count toward a train's lateness.
+- In a wait at a signal or in a tunnel, each unbroken stretch of ten minutes or more with no train in the way is a delay of its own: "Signal left at stop", or "Kept off the line". Each part before, between or after those is one delay too. It's blamed on the train that was in its way for longest, a tie going to the first, and on nobody only if no train ever was.
+- A train is in the way if it's on the route ahead, as the switch lies, or on the switch at its far end. So is one that's bound the other way and no further off than the next station, unless it stands wholly between a station's switches, off that route. Each piece of a divided train is judged by itself.
+- A train's shunting counts as one delay, until it's whole and at full speed again, or has stood whole for ten unbroken minutes, with no order or at a signal ahead. Such a stand is reported from its start, as if no shunting had come before it. A wait to back, or on a switch for the track beyond, is "Shunting", and a stand with no order is "Waited for orders".
+- A meeting is two engines changing places at a station. If the same two do that there again, as in a saw-by, it's still one meeting, marked at the last time.
 - A train's path on the diagram ends as it starts to leave. If it's written off, and passes another on its way out, that's still a meeting.
 - A delivery earns 100 points, less one for each minute late, or each three for a freight, but at least 25.
 - A shift starts at 06:00, and ends when its last train has gone, at 14:00, or when you say. Best scores are kept in the browser.
+- Only the best scores survive a reload. The browser asks before you leave a shift that's under way, but not a lesson or a report.
 
 ## The code
 
