@@ -1,5 +1,7 @@
 import ./delay { Cause }
-import ./helpers { down_freight, down_local, give_route, run_until, up_freight, up_local }
+import ./helpers { down_freight, down_local, give_route, run_until, spans, up_freight, up_local }
+import ./interlocking { Signal }
+import ./status { status_of }
 import ./story { reason_for }
 import ./train { Car }
 
@@ -169,4 +171,42 @@ test "a train that's waiting to back up doesn't blame one that's in front of it"
   shift.give(:drive(freight, :north))
   run_until(edit shift, 600)
   expect shift.runs[0].delays.map(reason_for) == ["Waited for Passenger 12", "Shunting"]
+}
+
+const six_cars = Train { ..down_freight, length: 6 }
+
+// It's 06:20, and the freight fills Alder's main, with a signal at each end of it.
+fn filling_alder() -> Shift {
+  var shift = Shift([six_cars])
+  give_route(edit shift, 0, :south)
+  run_until(edit shift, 200)
+  shift
+}
+
+test "clearing the signal behind a train doesn't back it out" {
+  (is_stopped, status) = each((false, "Waiting to leave Alder"), (true, "Waiting for orders"))
+  var shift = filling_alder()
+  if is_stopped { shift.give(:halt(six_cars)) }
+  give_route(edit shift, 0, :north)
+  run_until(edit shift, 400)
+  expect spans(shift.railroad) == [(19, 24)]
+  expect status_of(shift.runs[0], shift.railroad) == status
+  expect shift.railroad.interlocking.aspect(Signal { switch: 0, direction: :north }) == :clear
+}
+
+test "a train that's told to back goes when the signal behind it clears" {
+  var shift = filling_alder()
+  shift.give(:drive(six_cars, :north))
+  give_route(edit shift, 0, :north)
+  if each(false, true) { give_route(edit shift, 1, :south) }
+  run_until(edit shift, 400)
+  expect spans(shift.railroad) == [(12, 17)]
+}
+
+test "a train that was told to stop goes ahead when the signal at its nose clears" {
+  var shift = filling_alder()
+  shift.give(:halt(six_cars))
+  give_route(edit shift, 1, :south)
+  run_until(edit shift, 400)
+  expect spans(shift.railroad) == [(38, 43)]
 }
