@@ -2,7 +2,7 @@
 import ./interlocking { Route, Signal }
 import ./line { Direction, Switch }
 import ./railroad { Railroad }
-import ./safety { guards, has_car_on, is_on_route, moves_no_car }
+import ./safety { guards, has_car_on, has_nose_at, is_on_route, moves_no_car }
 import ./train { Car, Train }
 
 pub type Order =
@@ -36,9 +36,33 @@ pub spec fn locks_safely(before: Railroad, order: Order, after: Railroad) -> Boo
   }
 }
 
+// A click on a signal never changes an order that a train has, and never gives one to back.
+pub spec fn turns_no_train(before: Railroad, order: Order, after: Railroad) -> Bool {
+  if order is not :signal(_) { return true }
+  after.cuts.size == before.cuts.size and every i, was in before.cuts {
+    heading = after.cuts[i].heading
+    heading == was.heading
+      or (was.heading is none and heading is some(direction) and not was.is_backing(direction))
+  }
+}
+
+// A signal that clears starts the train that stands at it nose first with no order, and no other.
+pub spec fn starts_the_right_train(before: Railroad, order: Order, after: Railroad) -> Bool {
+  :signal(signal) = order else return true
+  after.cuts.size == before.cuts.size and every i, was in before.cuts {
+    is_started = after.interlocking.aspect(signal) != :stop
+      and was.stride is none
+      and was.heading is none
+      and has_nose_at(was, signal)
+    after.cuts[i].heading == (if is_started { some(signal.direction) } else { was.heading })
+  }
+}
+
 pub fn carry_out(edit railroad: Railroad, order: Order) {
   claim throws_safely(old railroad, order, railroad)
   claim locks_safely(old railroad, order, railroad)
+  claim turns_no_train(old railroad, order, railroad)
+  claim starts_the_right_train(old railroad, order, railroad)
   claim moves_no_car(old railroad.cuts, railroad.cuts)
   claim if fails { identical(railroad, old railroad) }
 

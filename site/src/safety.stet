@@ -90,6 +90,17 @@ spec fn end_cell(cut: Cut, end: Direction) -> Cell {
   cut.cells[if end == :north { 0 } else { cut.cells.size - 1 }]
 }
 
+// The car that's next to the signal is an engine, and faces it.
+pub spec fn has_nose_at(cut: Cut, signal: Signal) -> Bool {
+  is_north = signal.direction == :north
+  car = cut.cars[if is_north { 0 } else { cut.cars.size - 1 }]
+  cell = end_cell(cut, signal.direction)
+  car.place == 0
+    and car.train.direction == signal.direction
+    and cell.track == signal.track
+    and cell.post == switch_post(signal.switch) + (if is_north { 1 } else { -1 })
+}
+
 // The cut is rolling onto the switch at the route's far end, which leads it onto the route.
 pub spec fn is_coming_onto(lies: [Track], cut: Cut, route: Route) -> Bool {
   step = if route.direction == :north { -1 } else { 1 }

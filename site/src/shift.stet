@@ -3,7 +3,9 @@ import ./cut { Cut }
 import ./delay { Delay }
 import ./line { line_length }
 import ./meetings { Meetings, forgets_none }
-import ./orders { Order, carry_out, locks_safely, throws_safely }
+import ./orders {
+  Order, carry_out, locks_safely, starts_the_right_train, throws_safely, turns_no_train,
+}
 import ./railroad { Railroad }
 import ./run { Run, keeps_up }
 import ./safety {
@@ -82,6 +84,8 @@ pub fn Shift.delays(self) -> List<Delay> {
 pub fn Shift.give(edit self, order: Order) {
   claim throws_safely(old @railroad, order, @railroad)
   claim locks_safely(old @railroad, order, @railroad)
+  claim turns_no_train(old @railroad, order, @railroad)
+  claim starts_the_right_train(old @railroad, order, @railroad)
   claim moves_no_car(old @railroad.cuts, @railroad.cuts)
 
   // No order changes the record, and one that's refused changes nothing.
