@@ -18,6 +18,7 @@ These are proved of a whole shift, for any orders in any sequence. They're claim
 - While a signal is green, there's no car on its route. No signal can be cleared while a car is rolling on its route.
 - A signal shows green or yellow only while its route is locked, and only a click on it locks that. A locked route has its switch lying for it, and shares no track with another.
 - A route stays locked until its signal is clicked again or there's a car on its switch. A signal is at stop whenever there's a train across it.
+- Clearing a signal never changes an order that a train has, and never gives one to back. It gives the order to go exactly when a train is standing with no order, and an engine's nose is at that signal.
 - The front of a train never passes a signal at stop, whichever way it's going.
 - Nothing couples while it's going faster than a creep.
 - A switch never moves under a car. It moves when its lever is clicked while it's empty and unlocked, and at no other time.
@@ -53,7 +54,6 @@ These are only tested:
 
 - A route runs from one signal to the next, and its signal goes back to stop as a train passes it in either direction, or couples across it.
 - A slow move may go onto a route that isn't free whenever all the cars on it are standing. The same click then gives yellow in place of green.
-- Clearing a signal gives a standing train the order to go only if it has no order, and an engine's nose is at that signal. A train that has an order keeps it, and goes when its own way opens.
 - A train's length counts its engine. Backing is slow, and stops by itself once it's clear of a switch.
 - A train waits in its tunnel while there's a car anywhere from there to the first switch, while a route to that tunnel is locked, or while a train that's bound for that tunnel is in the nearest station.
 - A train that can't be put right stops at the tunnel, and you may write it off for no points. Cars that it leaves stay on the line, and block it until another engine moves them. The question before a write-off says how many and where, for every train whose engine is going.

@@ -76,7 +76,7 @@ pub fn carry_out(edit railroad: Railroad, order: Order) {
   }
 }
 
-// A crew that's standing at a signal takes its clearing as the order to go.
+// A crew that has no order, and is facing a signal, takes its clearing as the order to go.
 fn toggle(edit railroad: Railroad, signal: Signal) {
   if railroad.interlocking.aspect(signal) != :stop {
     railroad.cancel(signal)
@@ -84,7 +84,15 @@ fn toggle(edit railroad: Railroad, signal: Signal) {
   }
 
   railroad.clear(signal)
+
+  // No train is across a signal that has cleared, so one that's in its berth ends there.
+  prove every other in railroad.cuts {
+    has_nose_at(other, signal)
+      == (other.cells.has(signal.berth()) and not other.is_backing(signal.direction))
+  }
+
   cut = railroad.cut_at(signal.berth()) else return
-  train = cut.driver() else return
-  if not cut.is_rolling() and not cut.is_leaving { railroad.drive(train, signal.direction) }
+  if cut.heading is none and not cut.is_rolling() and not cut.is_backing(signal.direction) {
+    railroad.drive(cut.leading_car(signal.direction).train, signal.direction)
+  }
 }

@@ -5,9 +5,9 @@ import ./cut { Cut, join }
 import ./interlocking { Interlocking, Route, Signal, signal_ahead }
 import ./line { Block, Cell, Direction, Switch, is_in_tunnel, last_station, switch_post }
 import ./safety {
-  are_joined, couples_gently, guards, has_car_on, is_about_to_vanish, is_across, is_nearly_gone,
-  is_on_route, is_on_switch, is_on_the_rails, is_part_of, keeps_locks, may_reach, moves_no_car,
-  passes_no_stop, respects_tunnels, runs_over, signal_post, times_on_line,
+  are_joined, counts_each_cut, couples_gently, guards, has_car_on, is_about_to_vanish, is_across,
+  is_nearly_gone, is_on_route, is_on_switch, is_on_the_rails, is_part_of, keeps_locks, may_reach,
+  moves_no_car, passes_no_stop, respects_tunnels, runs_over, signal_post, times_on_line,
 }
 import ./train { Car, Train, belongs_to, has_each_car_once }
 
@@ -207,7 +207,12 @@ fn Railroad.index_of(self, car: Car) -> Int {
 // Tells the train's crew which way to go, or with no heading, to stop at the next post.
 pub fn Railroad.drive(edit self, train: Train, heading: Direction?) {
   claim succeeds == (any cut in old @cuts { cut.cars.has(train.engine()) and not cut.is_leaving })
+  claim every i, was in old @cuts {
+    @cuts[i].heading
+      == (if succeeds and was.cars.has(train.engine()) { heading } else { was.heading })
+  }
 
+  proof counts_each_cut(@cuts, train.engine())
   index = @index_of(train.engine())
   @cuts[index].heading = heading
 }
