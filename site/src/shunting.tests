@@ -86,7 +86,7 @@ test "a train that has passed a green signal has the route to itself until it st
 }
 
 // The trains that have a car on the route from the signal in front of this one, or on its far
-// switch, and those that are bound the other way within 27 posts.
+// switch, and those that are bound the other way within 27 posts, and aren't parked in a station.
 fn in_the_way_of(train: Train, railroad: Railroad) -> List<Train> {
   waiting = railroad.cut_of(train) else panic("It's waiting at a signal, but isn't on the line.")
   direction = waiting.heading else panic("It's waiting at a signal, but has no order to go.")
@@ -97,10 +97,15 @@ fn in_the_way_of(train: Train, railroad: Railroad) -> List<Train> {
   far_post = Switch.of(switch + direction.step).map(far => switch_post(far))
   var found = List<Train>()
   for cut in railroad.cuts {
+    is_parked = cut.stride is none and Station.all.any(station => {
+      switch_post(station.north_switch) < cut.front(:north).post
+        and cut.front(:south).post < switch_post(station.south_switch)
+    })
+
     for index, car in cut.cars {
       cell = cut.cell_of(index)
       distance = (cell.post - front) * direction.step
-      is_oncoming = car.train.direction != direction and 1 <= distance <= 27
+      is_oncoming = car.train.direction != direction and 1 <= distance <= 27 and not is_parked
       if is_oncoming or route.covers(cell.block()) or cell.post == far_post {
         found.push(car.train)
       }
