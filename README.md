@@ -11,6 +11,11 @@ Click a signal to clear it, a round lever to throw its switch, and between two c
 
 It's written in Stet, whose pages are experimental. This one has only been tried in Chromium.
 
+## Open questions about the spec
+
+- **Is a train that's parked at the next station in the way of one that's waiting to leave this one?** Here it isn't, on either track, since a route ends at the next signal. It could count if that station's switch lies toward it.
+- **Is a parked train in the way of one in a tunnel?** Here, only if the first switch lies toward it. Otherwise the wait is "Kept off the line", though the parked train is what keeps it there. It could count on either track.
+
 ## The rules that always hold
 
 These are proved of a whole shift, for any orders in any sequence. They're claimed of `Shift.give`, `Shift.tick`, `Shift.delays` and `Run.points`, which the page calls, or of the types that a shift holds.

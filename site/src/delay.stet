@@ -54,24 +54,29 @@ pub fn cause_of(railroad: Railroad, cut: Cut, train: Train) -> Cause? {
 }
 
 // The nearest train that's on the rails ahead of this cell, as the switches lie, or is coming
-// toward it on either track.
+// toward it on either track. One that's parked only counts if the next switch leads to it.
 pub fn blocker_of(railroad: Railroad, train: Train, from: Cell) -> Train? {
-  var cell = from, is_on_route = true
+  var cell = from, is_on_route = true, switches_passed = 0
   for distance in 1..=posts_to_next_meet {
     cell = railroad.interlocking.cell_after(cell, train.direction)
     for track in Track.all {
-      other = train_at(railroad, Cell { ..cell, track }) else continue
+      cut = railroad.cut_at(Cell { ..cell, track }) else continue
+      other = cut.cars.get(cell.post - cut.cell_of(0).post)?.train else continue
+      if is_parked(cut) and (track != cell.track or switches_passed > 1) { continue }
       if other.direction != train.direction { return other }
       if is_on_route and track == cell.track and other != train { return other }
     }
 
-    if distance > 1 and cell.block() is :switch(_) { is_on_route = false }
+    if cell.block() is :switch(_) {
+      switches_passed += 1
+      if distance > 1 { is_on_route = false }
+    }
   }
 
   none
 }
 
-fn train_at(railroad: Railroad, cell: Cell) -> Train? {
-  cut = try railroad.cut_at(cell)
-  cut.cars.get(cell.post - cut.cell_of(0).post)?.train
+// Whether the cut stands wholly between a station's switches.
+fn is_parked(cut: Cut) -> Bool {
+  not cut.is_rolling() and cut.cells.all(cell => cell.block() is :station(_, _))
 }

@@ -1,6 +1,7 @@
 import ./helpers {
   down_freight, down_local, let_in, let_out, railroad_with, settle, up_freight, up_local,
 }
+import ./line { Station }
 
 // Each spell is a train that was in the way, or none, and for how many ticks.
 fn blamed_after(spells: [(Train?, Int)]) -> Train? {
@@ -43,4 +44,36 @@ test "a train that's going the same way is only in the way on the next route" {
   settle(edit railroad)
   expect blocker_of(railroad, down_freight, Cell { post: 17 }) is none
   expect blocker_of(railroad, down_freight, Cell { post: 24 }) == down_local
+}
+
+test "an oncoming train that's parked is only in the way if the next switch leads to it" {
+  // 12 stands on Cedar's main. It's seen from the home signal, and from Birch.
+  var railroad = railroad_with([up_local])
+  let_in(edit railroad, :cedar, :north)
+  settle(edit railroad)
+  expect blocker_of(railroad, down_local, Cell { post: 69 }) == up_local
+  expect blocker_of(railroad, down_local, Cell { post: 50 }) is none
+  railroad.throw(4)
+  expect blocker_of(railroad, down_local, Cell { post: 69 }) is none
+}
+
+test "from a tunnel too, a parked train is only in the way if the next switch leads to it" {
+  var railroad = railroad_with([up_local])
+  for station in [Station.cedar, Station.birch] {
+    let_in(edit railroad, station, :north)
+    let_out(edit railroad, station, :north)
+  }
+
+  let_in(edit railroad, :alder, :north)
+  settle(edit railroad)
+  expect blocker_of(railroad, down_local, Cell { post: -1 }) == up_local
+  railroad.throw(0)
+  expect blocker_of(railroad, down_local, Cell { post: -1 }) is none
+}
+
+test "an oncoming train that's too long for the siding is still in the way" {
+  var railroad = railroad_with([up_freight])
+  let_in(edit railroad, :cedar, :north, track: :siding)
+  settle(edit railroad)
+  expect blocker_of(railroad, down_local, Cell { post: each(50, 69) }) == up_freight
 }

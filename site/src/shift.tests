@@ -102,7 +102,7 @@ test "a delay is listed from its first whole minute, in the order that they bega
 
 test "a long wait goes to the train that was in the way, once it has outlasted the free spell" {
   // One waits at Birch from tick 163. The other comes within 27 posts of that at tick 457.
-  var shift = Shift([down_local, Train { ..up_local, due: 400 }])
+  var shift = Shift([down_local, Train { ..up_local, length: 7, due: 400 }])
   for switch in 0..3 { give_route(edit shift, switch, :south) }
   give_route(edit shift, 5, :north)
   run_until(edit shift, 750)
@@ -157,14 +157,15 @@ test "an oncoming train is blamed even if there's another beside it" {
   give_route(edit shift, 2, :south, track: :siding)
   for switch in 3..6 { give_route(edit shift, switch, :north) }
   run_until(edit shift, 299)
-  give_route(edit shift, 0, :south)
+  for switch in 0..2 { give_route(edit shift, switch, :south) }
+  shift.give(:throw(2))
   run_until(edit shift, 600)
   expect shift.runs[2].delays.map(reason_for) == ["Waited for Passenger 12"]
 }
 
 test "a train that's waiting to back up doesn't blame one that's in front of it" {
   freight = Train { ..down_freight, length: 6 }
-  var shift = Shift([freight, up_local])
+  var shift = Shift([freight, Train { ..up_local, length: 7 }])
   give_route(edit shift, 0, :south)
   for switch in 3..6 { give_route(edit shift, switch, :north) }
   run_until(edit shift, 299)
