@@ -10,19 +10,54 @@ fn reported(shift: Shift, train: Train) -> List<Text> {
   shift.delays().filter(delay => delay.train == train).map(describe_delay)
 }
 
-// 11 is outside Birch with an empty main ahead of it, and 12 is in the siding.
-fn forgotten_at_birch() -> Shift {
+test "an oncoming train isn't blamed once it's tucked away in the siding" {
   var shift = Shift([eleven, twelve])
   for switch in 0..2 { give_route(edit shift, switch, :south) }
   for switch in 4..6 { give_route(edit shift, switch, :north) }
   give_route(edit shift, 3, :north, track: :siding)
   run_until(edit shift, 900)
+  expect reported(shift, eleven) == [
+    "06:14, North of Birch: Passenger 11 lost 2 min. Waited for Passenger 12.",
+    "06:16, North of Birch: Passenger 11 lost 73 min. Signal left at stop.",
+  ]
+  expect reported(shift, twelve)
+    == ["06:16, Birch: Passenger 12 lost 73 min. Waited for Passenger 11."]
+}
+
+// 11 is routed into Birch's siding, and 12 as far as Birch's home signal.
+fn meeting_at_birch() -> Shift {
+  var shift = Shift([eleven, twelve])
+  for switch in 0..2 { give_route(edit shift, switch, :south) }
+  give_route(edit shift, 2, :south, track: :siding)
+  for switch in 4..6 { give_route(edit shift, switch, :north) }
   shift
 }
 
-test "an oncoming train isn't blamed once it's tucked away in the siding" {
-  shift = forgotten_at_birch()
-  expect reported(shift, eleven).last()?.ends_with("Signal left at stop.") == true
-  expect reported(shift, twelve)
-    == ["06:16, Birch: Passenger 12 lost 73 min. Waited for Passenger 11."]
+test "a train that's forgotten after a meet has one delay for the meet, and one for the mistake" {
+  var shift = meeting_at_birch()
+  run_until(edit shift, 400)
+  give_route(edit shift, 3, :north)
+  run_until(edit shift, 900)
+  expect reported(shift, eleven) == [
+    "06:16, Birch: Passenger 11 lost 25 min. Waited for Passenger 12.",
+    "06:41, Birch: Passenger 11 lost 48 min. Signal left at stop.",
+  ]
+  expect reported(shift, twelve) == [
+    "06:14, South of Birch: Passenger 12 lost 2 min. Waited for Passenger 11.",
+    "06:16, South of Birch: Passenger 12 lost 23 min. Signal left at stop.",
+    "06:42, Birch: Passenger 12 lost 47 min. Signal left at stop.",
+  ]
+}
+
+test "a wait with no long free stretch goes to the train that was in the way, however briefly" {
+  var shift = meeting_at_birch()
+  run_until(edit shift, 170)
+  give_route(edit shift, 3, :north)
+  run_until(edit shift, 230)
+  shift.give(:throw(3))
+  run_until(edit shift, 250)
+  give_route(edit shift, 3, :south, track: :siding)
+  run_until(edit shift, 300)
+  expect reported(shift, eleven)
+    == ["06:16, Birch: Passenger 11 lost 8 min. Waited for Passenger 12."]
 }
