@@ -228,17 +228,24 @@ test "the report of a full shift marks every meeting and delay, from first to la
     "06:47, Alder: Meet of Passenger 11 and Freight 42.",
     "07:43, Alder: Meet of Passenger 11 and Freight 44.",
   ]
+
+  // At 5 ticks a post, 42 is within 27 posts of 11 from tick 335 to 495, and 44 from 895 to 1080.
   delays = [
-    "06:08, Alder: Passenger 11 lost 471 min. Signal left at stop.",
-    "07:10, North tunnel: Freight 43 lost 50 min. Kept off the line.",
+    "06:08, Alder: Passenger 11 lost 25 min. Signal left at stop.",
+    "06:33, Alder: Passenger 11 lost 16 min. Waited for Freight 42.",
+    "06:49, Alder: Passenger 11 lost 40 min. Signal left at stop.",
+    "07:10, North tunnel: Freight 43 lost 32 min. Kept off the line.",
+    "07:29, Alder: Passenger 11 lost 18 min. Waited for Freight 44.",
+    "07:42, North tunnel: Freight 43 lost 18 min. Waited for Freight 44.",
+    "07:48, Alder: Passenger 11 lost 372 min. Signal left at stop.",
     "08:09, North of Alder: Freight 43 lost 350 min. Signal left at stop.",
     "08:18, North tunnel: Passenger 15 lost 342 min. Waited for Freight 43.",
     "08:40, South of Cedar: Passenger 16 lost 319 min. Signal left at stop.",
   ]
   expect tab.texts(css(".stats dd")) == ["200 of 600", "2 of 6", "1533 min", "2"]
-  expect tab.count(css(".plot .meeting")) == 2 and tab.count(css(".plot .delay")) == 5
+  expect tab.count(css(".plot .meeting")) == 2 and tab.count(css(".plot .delay")) == 10
   for tip in meetings[..] + delays { expect tab.count(css(".plot [data-tip='{tip}']")) == 1 }
-  expect rows(tab, "Meetings").size == 2 and rows(tab, "Delays").size == 5
+  expect rows(tab, "Meetings").size == 2 and rows(tab, "Delays").size == 10
 }
 
 test "time stands still while the page asks, and goes on if the answer is no" with test_tabs {

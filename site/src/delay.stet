@@ -16,18 +16,18 @@ pub data Delay {
   cause: Cause,
   began: Mark,
   lost: Int = 0,
-  // For how many ticks each train, or none, was in the way.
-  blockers: Map<Train?, Int> = Map(),
+  // For how many ticks each train was in the way.
+  blockers: Map<Train, Int> = Map(),
 }
 
 pub fn Delay.minutes(self) -> Int { @lost / ticks_per_minute }
 
-pub spec fn ticks_in_the_way(delay: Delay, blocker: Train?) -> Int {
+pub spec fn ticks_in_the_way(delay: Delay, blocker: Train) -> Int {
   delay.blockers.get(blocker) else 0
 }
 
-pub fn Delay.blame(edit self, blocker: Train?) {
-  claim every other: Train? {
+pub fn Delay.blame(edit self, blocker: Train) {
+  claim every other: Train {
     ticks_in_the_way(self, other)
       == ticks_in_the_way(old self, other) + (if other == blocker { 1 } else { 0 })
   }
@@ -35,11 +35,14 @@ pub fn Delay.blame(edit self, blocker: Train?) {
   @blockers.get_or_insert(blocker, 0) += 1
 }
 
-// The train that was in the way for longest, unless the way was free for longer than that.
+// The train that was in the way for longest. A tie goes to the first.
 pub fn Delay.blocker(self) -> Train? {
-  claim every _, ticks in @blockers { ticks <= ticks_in_the_way(self, result) }
+  claim (result is none) == @blockers.is_empty()
+  claim if result is some(worst) {
+    every _, ticks in @blockers { ticks <= ticks_in_the_way(self, worst) }
+  }
 
-  try @blockers.keys().max_by(blocker => @blockers.get(blocker) else 0)
+  @blockers.keys().max_by(blocker => @blockers.get(blocker) else 0)
 }
 
 pub fn cause_of(railroad: Railroad, cut: Cut, train: Train) -> Cause? {

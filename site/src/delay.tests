@@ -3,8 +3,8 @@ import ./helpers {
 }
 import ./line { Station }
 
-// Each spell is a train that was in the way, or none, and for how many ticks.
-fn blamed_after(spells: [(Train?, Int)]) -> Train? {
+// Each spell is a train that was in the way, and for how many ticks.
+fn blamed_after(spells: [(Train, Int)]) -> Train? {
   var delay = Delay { train: down_local, cause: :signal, began: Mark { tick: 0, post: 17 } }
   for (blocker, ticks) in spells {
     for _ in 0..ticks { delay.blame(blocker) }
@@ -17,8 +17,6 @@ test "a single tick decides the blame, however long the wait" {
   ticks = each(1, 100, 2399)
   expect blamed_after([(up_local, ticks), (up_freight, ticks + 1)]) == up_freight
   expect blamed_after([(up_local, ticks + 1), (up_freight, ticks)]) == up_local
-  expect blamed_after([(none, ticks), (up_local, ticks + 1)]) == up_local
-  expect blamed_after([(up_local, ticks), (none, ticks + 1)]) is none
 }
 
 test "a train's spells in the way add up, and a tie goes to the first" {

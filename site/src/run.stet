@@ -9,6 +9,9 @@ import ./train { Car, Train, delivered_train, is_whole, ticks_per_minute }
 pub const full_points = 100
 const least_points = 25
 
+// After this long, a train that nothing is holding up has been forgotten.
+const long_wait = 10 * ticks_per_minute
+
 pub data Mark { tick: Int, post: Int }
 
 pub type Progress = expected | held_outside | on_line | delivered | written_off
@@ -22,6 +25,8 @@ pub type Run {
   // The engine's pace since the last change. It's negative going north, and 0 at a stand.
   motion: Int? = none,
   is_delayed: Bool = false,
+  // Since when the train has waited at a signal, or in its tunnel, with no other in the way.
+  free_since: Mark? = none,
 }
 
 pub fn Run.new(train: Train) -> Run { Run { train } }
@@ -90,6 +95,7 @@ pub fn Run.observe(edit self, railroad: Railroad, now: Int) {
   cut = railroad.cut_of(@train) else {
     @progress = :held_outside
     @charge(now - @train.due)
+    @divide(now)
     @note(:outside, railroad, Cell { post: @plan().0.post }, now)
     return
   }
@@ -98,6 +104,7 @@ pub fn Run.observe(edit self, railroad: Railroad, now: Int) {
   here = Mark { tick: now, post: cell.post }
   @mark(here, cut)
   @charge(now - @train.due - @ticks_earned(here, cut))
+  @divide(now)
   if cut.is_leaving and cut.heading is some(end) {
     @progress = if delivered_train(cut.cars, end) == @train { :delivered } else { :written_off }
     return
@@ -108,6 +115,7 @@ pub fn Run.observe(edit self, railroad: Railroad, now: Int) {
     @note(cause, railroad, cell, now)
   } else {
     @is_delayed = false
+    @free_since = none
   }
 }
 
@@ -132,24 +140,44 @@ fn Run.charge(edit self, lateness: Int) {
   if edit @delays.last() is some(delay) { delay.lost += lost }
 }
 
-spec fn ticks_blamed(delays: [Delay], blocker: Train?) -> Int {
+// Once the way has been free for long, that's a delay of its own, from when it came free.
+fn Run.divide(edit self, now: Int) {
+  if @free_since is some(began) and now - began.tick == long_wait {
+    wait = @delays[@delays.size - 1]
+    if wait.began != began {
+      @split_off(Delay { train: @train, cause: wait.cause, began, lost: long_wait })
+    }
+  }
+}
+
+fn Run.split_off(edit self, take part: Delay) {
+  @delays[@delays.size - 1].lost -= part.lost
+  @delays.push(part)
+}
+
+spec fn ticks_blamed(delays: [Delay], blocker: Train) -> Int {
   delays.sum(delay => ticks_in_the_way(delay, blocker))
 }
 
 // Once a train is shunting, its stops and starts are all one delay until it's under way again.
 fn Run.note(edit self, cause: Cause, railroad: Railroad, cell: Cell, now: Int) {
   // Every tick of a delay counts toward its blame, however long it has lasted.
-  claim every other: Train? {
+  claim every other: Train {
     ticks_blamed(@delays, other)
       == ticks_blamed(old @delays, other)
-        + (if other == blocker_of(railroad, @train, cell) { 1 } else { 0 })
+        + (if blocker_of(railroad, @train, cell) == other { 1 } else { 0 })
   }
 
+  here = Mark { tick: now, post: cell.post }
+  blocker = blocker_of(railroad, @train, cell)
   current = if @is_delayed { @delays.last()?.cause } else { none }
-  if current != cause and current != :shunting {
-    @delays.push(Delay { train: @train, cause, began: Mark { tick: now, post: cell.post } })
+  was_long_free = @free_since is some(since) and now - since.tick >= long_wait
+  if current != :shunting and (current != cause or (was_long_free and blocker is not none)) {
+    @delays.push(Delay { train: @train, cause, began: here })
   }
 
   @is_delayed = true
-  if edit @delays.last() is some(delay) { delay.blame(blocker_of(railroad, @train, cell)) }
+  is_free = cause is :outside | :signal and blocker is none and current != :shunting
+  @free_since = if is_free { @free_since else here } else { none }
+  if blocker is some(other) { @delays[@delays.size - 1].blame(other) }
 }

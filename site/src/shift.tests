@@ -100,15 +100,29 @@ test "a delay is listed from its first whole minute, in the order that they bega
   expect shift.delays().map(delay => (delay.train.number, delay.minutes())) == [(11, 4), (42, 1)]
 }
 
-test "a long wait goes to the train that was in the way, once it has outlasted the free spell" {
-  // One waits at Birch from tick 163. The other comes within 27 posts of that at tick 457.
-  var shift = Shift([down_local, Train { ..up_local, length: 7, due: 400 }])
+test "a free stretch is a delay of its own if it lasts ten minutes, and not a tick less" {
+  // One waits at Birch from tick 163. The other is within 27 posts of that 57 ticks after it's due.
+  free = each(99, 100)
+  var shift = Shift([down_local, Train { ..up_local, length: 7, due: 106 + free }])
   for switch in 0..3 { give_route(edit shift, switch, :south) }
   give_route(edit shift, 5, :north)
-  run_until(edit shift, 750)
-  expect shift.runs[0].delays.map(reason_for) == ["Signal left at stop"]
-  shift.tick()
-  expect shift.runs[0].delays.map(reason_for) == ["Waited for Passenger 12"]
+  run_until(edit shift, 300)
+  if free == 99 {
+    expect shift.runs[0].losses() == [(:signal, 163, 50, 137, 12)]
+  } else {
+    expect shift.runs[0].losses() == [(:signal, 163, 50, 100, none), (:signal, 263, 50, 37, 12)]
+  }
+}
+
+test "a wait in a tunnel is divided like one at a signal" {
+  // The passenger train has left Alder's north switch by tick 76.
+  var shift = Shift([down_local, down_freight])
+  give_route(edit shift, 0, :south)
+  while shift.now < 70 or shift.railroad.is_occupied(:switch(0)) { shift.tick() }
+  give_route(edit shift, 0, :north)
+  run_until(edit shift, 300)
+  expect shift.runs[1].losses() == [(:outside, 10, -1, 66, 11), (:outside, 76, -1, 224, none)]
+  expect shift.runs[1].delays.map(reason_for) == ["Waited for Passenger 11", "Kept off the line"]
 }
 
 test "being kept out, told to stop and backed up are each a delay with its own reason" {

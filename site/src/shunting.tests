@@ -115,7 +115,7 @@ fn in_the_way_of(train: Train, railroad: Railroad) -> List<Train> {
   found
 }
 
-fn ticks_against(run: Run, blocker: Train?) -> Int {
+fn ticks_against(run: Run, blocker: Train) -> Int {
   run.delays.sum(delay => delay.blockers.get(blocker) else 0)
 }
 
@@ -129,7 +129,7 @@ test "each tick at a signal is blamed on a train that's in the way, or on nobody
         others = in_the_way_of(run.train, tick.after)
         was = tick.runs_before[index]
         if others.is_empty() {
-          expect ticks_against(run, none) == ticks_against(was, none) + 1
+          expect tick.runs.all(it => ticks_against(run, it.train) == ticks_against(was, it.train))
           free += 1
         } else {
           expect others.any(other => ticks_against(run, other) == ticks_against(was, other) + 1)

@@ -96,8 +96,9 @@ fn reason(cause: Doing, part: [Entry]) -> Text {
 
 fn delays_in(log: [Entry]) -> List<(Mark, Text)> {
   cause = causes(log)
-  is_free =
-    in_long_stretch(log.map(it => it.doing is :in_tunnel | :at_signal and it.blocker is none))
+  is_free = in_long_stretch(
+    List.filled_by(log.size, i => cause[i] is :in_tunnel | :at_signal and log[i].blocker is none)
+  )
   stretches(List.filled_by(log.size, i => (cause[i], is_free[i])))
     .filter(((from, _)) => cause[from] != :running)
     .map(((from, to)) => (log[from].at, reason(cause[from], log[from..to])))
