@@ -61,3 +61,33 @@ test "a wait with no long free stretch goes to the train that was in the way, ho
   expect reported(shift, eleven)
     == ["06:16, Birch: Passenger 11 lost 8 min. Waited for Passenger 12."]
 }
+
+// At 06:10, 11 backs one post from Alder's home signal.
+fn backed_one_post() -> Shift {
+  var shift = Shift([eleven])
+  run_until(edit shift, 100)
+  shift.give(:drive(eleven, :north))
+  run_until(edit shift, 102)
+  shift.give(:halt(eleven))
+  shift
+}
+
+test "a long stand after shunting is a delay of its own" {
+  var shift = backed_one_post()
+  run_until(edit shift, 900)
+  expect reported(shift, eleven) == [
+    "06:06, North of Alder: Passenger 11 lost 3 min. Signal left at stop.",
+    "06:10, North of Alder: Passenger 11 lost 1 min. Shunting.",
+    "06:10, North of Alder: Passenger 11 lost 79 min. Waited for orders.",
+  ]
+}
+
+test "a short stand is part of the shunting" {
+  var shift = backed_one_post()
+  run_until(edit shift, 180)
+  give_route(edit shift, 0, :south)
+  shift.give(:drive(eleven, :south))
+  run_until(edit shift, 900)
+  expect reported(shift, eleven).filter(line => line.starts_with("06:10"))
+    == ["06:10, North of Alder: Passenger 11 lost 8 min. Shunting."]
+}
