@@ -141,7 +141,7 @@ test "being kept out, told to stop and backed up are each a delay with its own r
   run_until(edit shift, each(106..112))
   expect shift.runs[0].losses()
     == [(:outside, 10, 96, 20, none), (:halted, 60, 86, 30, none), (:shunting, 90, 86, 22, none)]
-  expect shift.delays().map(reason_for) == ["Kept off the line", "Told to stop", "Shunting"]
+  expect shift.delays().map(reason_for) == ["Kept off the line", "Waited for orders", "Shunting"]
 }
 
 test "a whole train that backs out by the tunnel that it came from isn't delivered" {

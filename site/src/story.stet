@@ -19,7 +19,7 @@ pub fn reason_for(delay: Delay) -> Text {
     (:outside | :signal, some(other)) => "Waited for {other.title()}"
     (:outside, none) => "Kept off the line"
     (:signal, none) => "Signal left at stop"
-    (:halted, _) => "Told to stop"
+    (:halted, _) => "Waited for orders"
     (:shunting, _) => "Shunting"
   }
 }

@@ -79,7 +79,7 @@ fn causes(log: [Entry]) -> List<Doing> {
 
 fn reason(cause: Doing, part: [Entry]) -> Text {
   if cause == :shunting { return "Shunting" }
-  if cause == :without_order { return "Told to stop" }
+  if cause == :without_order { return "Waited for orders" }
   blockers = part.filter_map(entry => entry.blocker)
   var most = 0
   var text: Text = if cause == :in_tunnel { "Kept off the line" } else { "Signal left at stop" }
@@ -167,7 +167,7 @@ test "however a shift is worked, its delays are those in the log, and count each
     reasons.append(shift.delays().map(reason_for))
   }
 
-  for start in ["Waited for Freight", "Signal left", "Kept off", "Told to stop", "Shunting"] {
+  for start in ["Waited for Freight", "Signal left", "Kept off", "Waited for orders", "Shunting"] {
     expect reasons.count(text => text.starts_with(start)) > 50
   }
 }
