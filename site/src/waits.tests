@@ -9,7 +9,7 @@ import ./orders { Order }
 import ./run { Mark, Run }
 import ./shift { Shift }
 import ./story { reason_for }
-import ./train { Train }
+import ./train { Car, Train }
 
 const ten_minutes = 100
 
@@ -66,11 +66,12 @@ fn in_long_stretch(marked: [Bool]) -> List<Bool> {
   })
 }
 
-// Shunting goes on until the train is running again.
+// Shunting goes on until the train is running again, or begins a long stand.
 fn causes(log: [Entry]) -> List<Doing> {
+  is_long_stand = in_long_stretch(log.map(entry => entry.doing is :without_order | :at_signal))
   var found = List<Doing>()
-  for entry in log {
-    goes_on = found.last() == :shunting and entry.doing != :running
+  for i, entry in log {
+    goes_on = found.last() == :shunting and entry.doing != :running and not is_long_stand[i]
     found.push(if goes_on { :shunting } else { entry.doing })
   }
 
@@ -126,6 +127,7 @@ fn absent_minded_order(edit rng: random.Rng, shift: Shift) -> Order? {
     3 => :drive(train, train.direction.opposite())
     4 => :halt(train)
     5..=6 => :drive(train, train.direction)
+    7 if rng.chance(0.2) => :uncouple(Car { train, place: rng.below(train.length) })
     else => {
       cut = try shift.railroad.cut_of(train)
       :signal(try signal_ahead(cut.front(train.direction), train.direction))
