@@ -9,7 +9,7 @@ import ./train { Car, Train, delivered_train, is_whole, ticks_per_minute }
 pub const full_points = 100
 const least_points = 25
 
-// After this long, a train that nothing is holding up has been forgotten.
+// Part of a delay that has a reason of its own is reported apart once it has lasted this long.
 const long_wait = 10 * ticks_per_minute
 
 pub data Mark { tick: Int, post: Int }
@@ -20,6 +20,9 @@ pub type Run {
   pub readonly train: Train,
   pub readonly progress: Progress = :expected,
   pub readonly delays: List<Delay> = [],
+  // While the train stands whole after shunting, the delays that the stand would be by itself.
+  // Their time is still counted as the shunting's.
+  pub readonly stand: List<Delay> = [],
   // Where the engine's speed changed, and lastly where it is now.
   pub readonly marks: List<Mark> = [],
   // The engine's pace since the last change. It's negative going north, and 0 at a stand.
@@ -116,6 +119,7 @@ pub fn Run.observe(edit self, railroad: Railroad, now: Int) {
   } else {
     @is_delayed = false
     @free_since = none
+    @stand.clear()
   }
 }
 
@@ -138,33 +142,42 @@ fn Run.ticks_earned(self, here: Mark, cut: Cut) -> Int {
 fn Run.charge(edit self, lateness: Int) {
   lost = lateness - @lateness()
   if edit @delays.last() is some(delay) { delay.lost += lost }
+  if edit @stand.last() is some(delay) { delay.lost += lost }
 }
 
-// Once the way has been free for long, that's a delay of its own, from when it came free.
+// A long stand is taken out of the shunting before it, and a long free stretch out of its wait.
 fn Run.divide(edit self, now: Int) {
-  if @free_since is some(began) and now - began.tick == long_wait {
+  if @stand.first()?.began.tick == now - long_wait {
+    stand = replace(edit @stand, [])
+    @split_off(stand)
+  }
+
+  if @free_since is some(began) and began.tick == now - long_wait {
     wait = @delays[@delays.size - 1]
     if wait.began != began {
-      @split_off(Delay { train: @train, cause: wait.cause, began, lost: long_wait })
+      @split_off([Delay { train: @train, cause: wait.cause, began, lost: long_wait }])
     }
   }
 }
 
-fn Run.split_off(edit self, take part: Delay) {
-  @delays[@delays.size - 1].lost -= part.lost
-  @delays.push(part)
+// Moves the end of the latest delay into these new ones.
+fn Run.split_off(edit self, take parts: List<Delay>) {
+  @delays[@delays.size - 1].lost -= parts.sum(delay => delay.lost)
+  @delays.append(parts)
 }
 
 spec fn ticks_blamed(delays: [Delay], blocker: Train) -> Int {
   delays.sum(delay => ticks_in_the_way(delay, blocker))
 }
 
-// Once a train is shunting, its stops and starts are all one delay until it's under way again.
+// Once a train is shunting, its stops and starts are all one delay until it's under way again, or
+// `divide` finds that it has stood for long.
 fn Run.note(edit self, cause: Cause, railroad: Railroad, cell: Cell, now: Int) {
   // Every tick of a delay counts toward its blame, however long it has lasted.
   claim every other: Train {
-    ticks_blamed(@delays, other)
+    ticks_blamed(@delays, other) + ticks_blamed(@stand, other)
       == ticks_blamed(old @delays, other)
+        + (if cause == :shunting { 0 } else { ticks_blamed(old @stand, other) })
         + (if blocker_of(railroad, @train, cell) == other { 1 } else { 0 })
   }
 
@@ -177,7 +190,14 @@ fn Run.note(edit self, cause: Cause, railroad: Railroad, cell: Cell, now: Int) {
   }
 
   @is_delayed = true
-  is_free = cause is :outside | :signal and blocker is none and current != :shunting
+  is_free = cause is :outside | :signal and blocker is none
   @free_since = if is_free { @free_since else here } else { none }
-  if blocker is some(other) { @delays[@delays.size - 1].blame(other) }
+  if cause == :shunting {
+    @stand.clear()
+  } else if current == :shunting and @stand.last()?.cause != cause {
+    @stand.push(Delay { train: @train, cause, began: here })
+  }
+
+  edit latest = if @stand.is_empty() { @delays } else { @stand }
+  if blocker is some(other) { latest[latest.size - 1].blame(other) }
 }

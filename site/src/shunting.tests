@@ -116,7 +116,7 @@ fn in_the_way_of(train: Train, railroad: Railroad) -> List<Train> {
 }
 
 fn ticks_against(run: Run, blocker: Train) -> Int {
-  run.delays.sum(delay => delay.blockers.get(blocker) else 0)
+  (run.delays + run.stand).sum(delay => delay.blockers.get(blocker) else 0)
 }
 
 test "each tick at a signal is blamed on a train that's in the way, or on nobody if there's none" {

@@ -1,7 +1,8 @@
 // Works short shifts, and reads their delays as the report words them.
 import ./helpers { down_local, give_route, run_until, up_local }
+import ./orders { Order }
 import ./shift { Shift }
-import ./train { Train }
+import ./train { Car, Train }
 
 const eleven = Train { ..down_local, length: 4 }
 const twelve = up_local
@@ -90,4 +91,47 @@ test "a short stand is part of the shunting" {
   run_until(edit shift, 900)
   expect reported(shift, eleven).filter(line => line.starts_with("06:10"))
     == ["06:10, North of Alder: Passenger 11 lost 8 min. Shunting."]
+}
+
+test "a stand ends the shunting if it lasts ten minutes, even if it's half at a signal" {
+  // The train is parted at tick 100, couples at tick 103, and is told to go ahead at 150.
+  stood = each(99, 100)
+  var shift = Shift([eleven])
+  run_until(edit shift, 100)
+  shift.give(:uncouple(Car { train: eleven, place: 1 }))
+  run_until(edit shift, 102)
+  shift.give(:drive(eleven, :north))
+  run_until(edit shift, 150)
+  shift.give(:drive(eleven, :south))
+  run_until(edit shift, 102 + stood)
+  give_route(edit shift, 0, :south)
+  run_until(edit shift, 210)
+  losses = shift.runs[0].delays[1..].map(delay => (delay.began.tick, delay.lost, reason_for(delay)))
+  if stood == 99 {
+    expect losses == [(101, 101, "Shunting")]
+  } else {
+    expect losses
+      == [(101, 2, "Shunting"), (103, 48, "Waited for orders"), (151, 52, "Signal left at stop")]
+  }
+}
+
+test "a long wait to back, or in pieces, is still shunting" {
+  var shift = backed_one_post()
+  run_until(edit shift, 150)
+  shift.give(each(Order.drive(eleven, :north), Order.uncouple(Car { train: eleven, place: 1 })))
+  run_until(edit shift, 900)
+  expect shift.delays().map(reason_for) == ["Signal left at stop", "Shunting"]
+}
+
+test "a long wait on a switch for the track beyond is still shunting" {
+  // The train stops with its engine on Alder's north switch, and the main is then given away.
+  var shift = Shift([eleven])
+  give_route(edit shift, 0, :south)
+  run_until(edit shift, 65)
+  shift.give(:halt(eleven))
+  run_until(edit shift, 67)
+  give_route(edit shift, 1, :north)
+  shift.give(:drive(eleven, :south))
+  run_until(edit shift, 900)
+  expect reported(shift, eleven) == ["06:06, Alder: Passenger 11 lost 83 min. Shunting."]
 }
