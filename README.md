@@ -31,6 +31,7 @@ These are proved of a whole shift, for any orders in any sequence. They're claim
 - A car only appears with a train that's due and hasn't come yet, and only goes by leaving through a tunnel. No click moves or loses one, and one that's refused leaves the shift as it was.
 - A train counts as delivered exactly when it starts to leave by its own end of the line with all its own cars, in their original order, and no others. Only a delivered train earns points. Adding up a shift's deliveries and points is only tested.
 - A meeting that's been recorded is never dropped or listed twice. Noticing it is only tested.
+- However its delays are divided, a train's lost time is counted once. A delay never changes once another has followed it. From the first one on, they add up to how far the train is behind its plan, whenever it's in its tunnel or right at a post. That it loses nothing before the first, and that each gets the right share, is only tested.
 - Every recorded delay of a minute or more is listed, and no other, in the order that they began. Recording them is only tested.
 
 These are proved of the function that decides. That the rest of the game asks it at the right time is only tested.
@@ -39,7 +40,7 @@ These are proved of the function that decides. That the rest of the game asks it
 - A train whose front is on a switch waits there while the track beyond is locked, or has a train that's rolling the other way along it, or onto it over the far switch.
 - Short of coupling, a train only drops its order as it's carrying that out over a switch. That it's backing then, and has got clear, is only tested.
 - A train is kept in its tunnel for the reasons that are given below, and no others.
-- Of the ticks that were counted against each train, the most gets the blame for a wait, however long it lasts. Finding which train is in the way at each tick is only tested.
+- Of the ticks that were counted against each train, the most gets the blame for a wait, however long it lasts, and nobody does only if none were counted. Ties, and finding which train is in the way at each tick, are only tested.
 
 The claims about track are written in posts, in safety.stet, while the code decides by blocks, and the two are proved to agree. Both take the switches' posts, the line's length and the pace of a creep as given. The proofs say nothing about a call that panics, or that a train ever moves.
 
@@ -51,7 +52,8 @@ These are only tested:
 - A train creeps up to cars that it's going to couple to. If its signal turns yellow too late for that, it stops first, and then couples.
 - A train that has passed a green signal has the route to itself until it stops or turns back, and a wait at a signal is blamed on a train that's in the way. Both are checked on 600 spells of random shunting.
 - A siding holds six cars, two overlong freights can saw by at each station, and a robot delivers every train of twelve sample shifts.
-- The meetings, the paths, and where each delay began and what it cost. Those are compared with a plain log of shifts that are worked at random, 200 for the meetings and 24 for the rest. The causes of delays and the points have examples.
+- The meetings, the paths, and where each delay began and what it cost. Those are compared with a plain log of shifts that are worked at random, 200 for the meetings and 24 for the rest. The points have examples.
+- How waits and shunting are divided into delays, and the reason for each. Those are compared with a slow model on 150 random shifts.
 - An address keeps its trains, and a best score its meaning. The tests pin 2,000 timetables for each kind of traffic, three of the robot's scores, and how a score is saved.
 - All that the page draws, and which order each control gives.
 

@@ -36,7 +36,11 @@ pub fn Run.new(train: Train) -> Run { Run { train } }
 
 pub fn Run.is_over(self) -> Bool { @progress is :delivered | :written_off }
 
-pub fn Run.lateness(self) -> Int { @delays.sum(delay => delay.lost) }
+pub fn Run.lateness(self) -> Int {
+  claim result == ticks_lost(@delays)
+
+  @delays.sum(delay => delay.lost)
+}
 
 pub fn Run.minutes_late(self) -> Int { @lateness() / ticks_per_minute }
 
@@ -85,6 +89,31 @@ spec fn delivers(cut: Cut, train: Train) -> Bool {
   is_leaving_by(cut, train.direction) and is_whole(train, cut.cars)
 }
 
+spec fn ticks_lost(delays: [Delay]) -> Int { delays.sum(delay => delay.lost) }
+
+spec fn keeps_past_delays(before: [Delay], after: [Delay]) -> Bool {
+  after.size >= before.size and every i in 0..before.size - 1 { identical(after[i], before[i]) }
+}
+
+// A delay never changes once another has followed it. From the first one on, they add up to how
+// far the train is behind its plan, whenever it's in its tunnel or right at a post.
+pub spec fn counts_time_once(was: Run, run: Run, cuts: [Cut], now: Int) -> Bool {
+  if was.progress is :delivered | :written_off or now < was.train.due { return true }
+  if not keeps_past_delays(was.delays, run.delays) { return false }
+  (train, lost) = (run.train, ticks_lost(run.delays))
+  if was.delays.is_empty() { return lost == 0 }
+  if run.progress == :held_outside { return lost == now - train.due }
+  any cut in cuts {
+    cut.cars.has(train.engine()) and is_late_by(lost, train, cut, now)
+  }
+}
+
+spec fn is_late_by(ticks: Int, train: Train, cut: Cut, now: Int) -> Bool {
+  post = cut.engine_cell(train).post
+  posts_run = if train.direction == :south { post + 1 } else { line_length - post }
+  (cut.stride?.ticks_done else 0) != 0 or ticks == now - train.due - posts_run * train.kind.pace
+}
+
 // Call this after every tick.
 pub fn Run.observe(edit self, railroad: Railroad, now: Int) {
   // A train only ever becomes delivered by leaving whole, at its own end of the line.
@@ -93,6 +122,7 @@ pub fn Run.observe(edit self, railroad: Railroad, now: Int) {
   }
 
   claim keeps_up(old self, self, railroad.cuts, now)
+  claim counts_time_once(old self, self, railroad.cuts, now)
 
   if @is_over() or now < @train.due { return }
   cut = railroad.cut_of(@train) else {
@@ -147,6 +177,8 @@ fn Run.charge(edit self, lateness: Int) {
 
 // A long stand is taken out of the shunting before it, and a long free stretch out of its wait.
 fn Run.divide(edit self, now: Int) {
+  claim ticks_lost(@delays) == ticks_lost(old @delays) and keeps_past_delays(old @delays, @delays)
+
   if @stand.first()?.began.tick == now - long_wait {
     stand = replace(edit @stand, [])
     @split_off(stand)
@@ -173,6 +205,8 @@ spec fn ticks_blamed(delays: [Delay], blocker: Train) -> Int {
 // Once a train is shunting, its stops and starts are all one delay until it's under way again, or
 // `divide` finds that it has stood for long.
 fn Run.note(edit self, cause: Cause, railroad: Railroad, cell: Cell, now: Int) {
+  claim ticks_lost(@delays) == ticks_lost(old @delays) and keeps_past_delays(old @delays, @delays)
+
   // Every tick of a delay counts toward its blame, however long it has lasted.
   claim every other: Train {
     ticks_blamed(@delays, other) + ticks_blamed(@stand, other)

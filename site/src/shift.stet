@@ -7,7 +7,7 @@ import ./orders {
   Order, carry_out, locks_safely, starts_the_right_train, throws_safely, turns_no_train,
 }
 import ./railroad { Railroad }
-import ./run { Run, keeps_up }
+import ./run { Run, counts_time_once, keeps_up }
 import ./safety {
   counts_each_car, counts_each_cut, couples_gently, is_about_to_vanish, is_on_line, keeps_locks,
   moves_no_car, passes_no_stop, times_on_line,
@@ -116,6 +116,7 @@ pub fn Shift.tick(edit self) {
 
   claim @runs.size == (old @runs).size
   claim every i, run in @runs { keeps_up((old @runs)[i], run, @railroad.cuts, @now) }
+  claim every i, run in @runs { counts_time_once((old @runs)[i], run, @railroad.cuts, @now) }
   claim forgets_none(old @meetings.all, @meetings.all)
 
   proof counts_each_car(@railroad.cuts)
