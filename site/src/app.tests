@@ -110,6 +110,10 @@ test "a train that has lost a car can only be written off, and the page asks fir
   clear_through(tab, "southbound", ["Cedar", "Birch", "Alder"])
   wait(37s)
   tab.click("Write off")
+  expect tab.has_text(
+    css("dialog"),
+    "1 car will be left north of Alder, and will block the track until another engine moves it.",
+  )
   tab.click("Cancel")
   wait(1s)
   expect status(tab, 11).ends_with("Can't be delivered like this | 1 car missing")
@@ -118,6 +122,16 @@ test "a train that has lost a car can only be written off, and the page asks fir
   wait(1s)
   expect status(tab, 11).ends_with("Written off")
   expect tab.texts(css(".tally")) == ["0 of 6 delivered · 0 points"]
+}
+
+test "the question says nothing of cars left if a train has all its own" with test_tabs {
+  tab = start()
+  wait(4s)
+  tab.click("Back 11")
+  wait(6s)
+  tab.click("Write off")
+  expect tab.has_text(css("dialog"), "It leaves with the cars that it has now")
+  expect not tab.has_text(css("dialog"), "will be left")
 }
 
 test "the roster's buttons stop a train, back it up and send it on" with test_tabs {

@@ -3,6 +3,7 @@ import router
 import widgets/dialog
 import widgets/toasts
 import ./interlocking { Locked }
+import ./leftovers
 import ./lesson
 import ./orders { Order }
 import ./railroad { Refusal }
@@ -143,8 +144,9 @@ pub fn give(order: Order) {
 fn refuse(reason: Str) { @answer = Answer { text: reason, is_refusal: true } }
 
 pub fn write_off(train: Train) {
-  detail = "It leaves with the cars that it has now, and doesn't count as delivered. "
+  var detail = "It leaves with the cars that it has now, and doesn't count as delivered. "
     + "Nor will any other train whose cars it takes."
+  if leftovers.warning(@shift.railroad, train) is some(warning) { detail += " {warning}" }
   if await ask("Write off {train.title()}?", detail, "Send it away") { give(:send_away(train)) }
 }
 

@@ -14,6 +14,14 @@ pub fn place_name(post: Int) -> Text {
   "{if post < switch_post(station.north_switch) { "North" } else { "South" }} of {station.title}"
 }
 
+// The same place, as it's said in the middle of a sentence.
+pub fn whereabouts(post: Int) -> Text {
+  name = place_name(post)
+  if is_in_tunnel(post) { return "in the {name.lower_ascii()}" }
+  if nearest_station(post).spans(post) { return "at {name}" }
+  name[..1].lower_ascii() + name[1..]
+}
+
 pub fn reason_for(delay: Delay) -> Text {
   match (delay.cause, delay.blocker()) {
     (:outside | :signal, some(other)) => "Waited for {other.title()}"
@@ -36,3 +44,6 @@ pub fn describe_meeting(meeting: Meeting) -> Text {
 
 expect [-1, 17, 18, 51, 52, 96].map(place_name)
   == ["North tunnel", "North of Alder", "Alder", "Birch", "South of Birch", "South tunnel"]
+
+expect [-1, 17, 18, 52, 96].map(whereabouts)
+  == ["in the north tunnel", "north of Alder", "at Alder", "south of Birch", "in the south tunnel"]
