@@ -2,8 +2,8 @@ import test_tabs { BrowserTab, becomes_true, css, open_tab, wait }
 
 const into_alder = "Alder southbound home signal"
 
-fn start() -> BrowserTab {
-  tab = open_tab("/?traffic=quiet&timetable=1")
+fn start(traffic: Str = "quiet", timetable: Int = 1) -> BrowserTab {
+  tab = open_tab("/?traffic={traffic}&timetable={timetable}")
   tab.set_frame_rate(4)
   tab.click("Start the shift")
   tab
@@ -489,4 +489,14 @@ test "everything on the desk that has a tooltip can be reached by the keyboard" 
   meet_at_cedar(tab)
   expect tab.count(css(".plot [data-tip]")) == 3
   expect tab.count(css("[data-tip]:not(button, [tabindex='0'])")) == 0
+}
+
+test "the answer line stops saying that a signal is clear once a train has passed it"
+    with test_tabs {
+  tab = start(traffic: "busy", timetable: 7)
+  tab.click(into_alder)
+  wait(6s)
+  expect answer(tab) == "{into_alder} is clear, and its route is locked."
+  wait(18.5s)
+  expect tab.texts(css(".clock")) == ["06:16"] and answer(tab) == "{into_alder} is at stop."
 }
