@@ -500,3 +500,35 @@ test "the answer line stops saying that a signal is clear once a train has passe
   wait(18.5s)
   expect tab.texts(css(".clock")) == ["06:16"] and answer(tab) == "{into_alder} is at stop."
 }
+
+table wording(aspect: Str) -> Str {
+  "clear" => "is clear"
+  "slow"  => "allows a slow move"
+  else    => "is at stop"
+}
+
+test "all through a saw-by, what the answer line says of a signal is what its lamp shows"
+    with test_tabs {
+  set_time_limit(180s)
+  tab = open_tab("/")
+  tab.set_frame_rate(4)
+  tab.click("Learn how, step by step")
+  var seen = Set<(Text, Text)>()
+  for _ in 0..21 {
+    tab.click("Do it for me")
+    var at_click: Text? = none
+    loop {
+      if answer(tab).cut_text(" signal ") is (name, some(said)) {
+        tip = tab.attribute("{name} signal", "data-tip") else panic("Every signal has a tip.")
+        aspect: Text = tip.cut_last(' ').1 else panic("Its tip ends with its aspect.")
+        expect said.starts_with(wording(aspect))
+        if at_click is some(first) { _ = seen.add((first, aspect)) } else { at_click = aspect }
+      }
+
+      if not tab.is_visible("The trains are moving…") { break }
+      wait(250ms)
+    }
+  }
+
+  expect seen.has(("clear", "stop")) and seen.has(("slow", "stop"))
+}
