@@ -19,11 +19,9 @@ const lesson_speed = 4
 // Behind the welcome screen, the lesson plays by itself.
 pub type Mode = welcome | lesson | shift(Duty)
 
-pub data Answer { text: Text, is_refusal: Bool = false }
+pub type Answer = hint(Text) | refusal(Text) | done(Order)
 
-const greeting = Answer {
-  text: "Click a signal to clear it, or a round lever to throw its switch.",
-}
+const greeting = Answer.hint("Click a signal to clear it, or a round lever to throw its switch.")
 
 pub var mode = Mode.welcome
 pub var shift = lesson.opening()
@@ -37,6 +35,12 @@ pub var phase = 0.0
 pub var shows_help = false
 var is_asking = false
 var has_ended_early = false
+
+// An order is put into words afresh as the trains move, so the words can't contradict the map.
+pub live answer_text = match @answer {
+  :hint(text) | :refusal(text) => text
+  :done(order) => words.confirmation(@shift.railroad, order)
+}
 
 pub live is_over = @has_ended_early or @shift.is_over()
 
@@ -107,7 +111,7 @@ pub fn begin(next: Mode) {
   }
 
   @mode = next
-  @answer = if next == :lesson { Answer { text: "Click inside the blue ring." } } else { greeting }
+  @answer = if next == :lesson { :hint("Click inside the blue ring.") } else { greeting }
   @has_ended_early = false
   @steps_done = 0
   set_speed(if next is :shift(_) { 1 } else { lesson_speed })
@@ -138,10 +142,10 @@ pub fn give(order: Order) {
   }
 
   if @next_step is not none { @steps_done += 1 }
-  @answer = Answer { text: words.confirmation(@shift.railroad, order) }
+  @answer = :done(order)
 }
 
-fn refuse(reason: Str) { @answer = Answer { text: reason, is_refusal: true } }
+fn refuse(reason: Str) { @answer = :refusal(reason) }
 
 pub fn write_off(train: Train) {
   var detail = "It leaves with the cars that it has now, and doesn't count as delivered. "
