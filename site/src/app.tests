@@ -532,3 +532,13 @@ test "all through a saw-by, what the answer line says of a signal is what its la
 
   expect seen.has(("clear", "stop")) and seen.has(("slow", "stop"))
 }
+
+test "the roster paints each train in a color of its own" with test_tabs {
+  (traffic, trains) = each(("busy", 10), ("rush", 14))
+  tab = start(traffic: traffic, timetable: 7)
+  colors = List.filled_by(trains, i => {
+    tab.attribute(css(".entry:nth-child({i + 1}) .consist"), "style") else panic("It has no color.")
+  })
+
+  expect Set.of(colors).size == trains
+}
