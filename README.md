@@ -62,6 +62,7 @@ These are only tested:
 - A route runs from one signal to the next, and its signal goes back to stop as a train passes it in either direction, or couples across it.
 - A slow move may go onto a route that isn't free whenever all the cars on it are standing. The same click then gives yellow in place of green.
 - What the answer line says of a signal follows its lamp, so it changes to "is at stop" when the signal drops.
+- Each train of a shift has a color of its own.
 - A train's length counts its engine. Backing is slow, and stops by itself once it's clear of a switch.
 - A train waits in its tunnel while there's a car anywhere from there to the first switch, while a route to that tunnel is locked, or while a train that's bound for that tunnel is in the nearest station.
 - A train that can't be put right stops at the tunnel, and you may write it off for no points. Cars that it leaves stay on the line, and block it until another engine moves them. The question before a write-off says how many and where, for every train whose engine is going.

@@ -1,16 +1,29 @@
-// Every car wears its own train's color, so that mixed cuts can be sorted out again. The colors
-// come round again after four rounds of trains.
+// Every car wears its own train's color, so that mixed cuts can be sorted out again.
 import ./train { Train }
 
-const passenger_colors: [Literal; 8] = [
-  "#9a3bb8", "#4b6f8a", "#0e7c86", "#2563c9", "#7a4bc4", "#34508c", "#1580b8", "#5a55d6",
-]
+pub fn color_of(train: Train) -> Literal { color_for(train.number) }
 
-const freight_colors: [Literal; 8] = [
-  "#5f5a52", "#7d4f7a", "#9a7209", "#c2570c", "#a3286b", "#6f7016", "#8f3b32", "#8a5a2b",
-]
-
-pub fn color_of(train: Train) -> Literal {
-  colors = if train.kind == :passenger { passenger_colors } else { freight_colors }
-  colors[train.number.floor_mod(colors.size)]
+// Each number that a timetable can give has a color of its own.
+table color_for(number: Int) -> Literal {
+  11   => "#2563c9"
+  12   => "#7a4bc4"
+  15   => "#5a55d6"
+  16   => "#9a3bb8"
+  17   => "#4b6f8a"
+  18   => "#0e7c86"
+  21   => "#34508c"
+  22   => "#1580b8"
+  23   => "#0b5a52"
+  24   => "#5b21a6"
+  41   => "#7d4f7a"
+  42   => "#9a7209"
+  43   => "#c2570c"
+  44   => "#a3286b"
+  47   => "#8a5a2b"
+  48   => "#5f5a52"
+  49   => "#d0358f"
+  50   => "#3d5410"
+  53   => "#6f7016"
+  54   => "#8f3b32"
+  else => panic("No timetable has a train {number}.")
 }
