@@ -542,3 +542,30 @@ test "the roster paints each train in a color of its own" with test_tabs {
 
   expect Set.of(colors).size == trains
 }
+
+// It's 06:16, and Passenger 11 stands at Alder.
+fn on_a_phone() -> BrowserTab {
+  tab = start(traffic: "busy", timetable: 7)
+  tab.resize(390, 800)
+  tab.click(into_alder)
+  tab.click("4×")
+  wait(6.25s)
+  tab
+}
+
+test "on an upright phone, the stations' names and the cars' numbers are upright" with test_tabs {
+  set_time_limit(120s)
+  tab = on_a_phone()
+  names = tab.bounding_boxes(css("text.name"))
+  digits = tab.bounding_boxes(css(".car text:not(.engine)"))
+  expect names.size == 3 and names.all(box => box.width > box.height)
+  expect digits.size >= 3 and digits.all(box => box.width < box.height)
+}
+
+test "on an upright phone, the answer line doesn't hide the south tunnel" with test_tabs {
+  set_time_limit(120s)
+  tab = on_a_phone()
+  (line, tunnel) = (tab.bounding_box(css(".answer")), tab.bounding_boxes(css(".portal"))[1])
+  expect not line.overlaps(tunnel) and tunnel.y + tunnel.height <= 800.0
+  expect 0.0 <= line.y and line.y + line.height <= 800.0
+}
