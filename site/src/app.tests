@@ -544,9 +544,9 @@ test "the roster paints each train in a color of its own" with test_tabs {
 }
 
 // It's 06:16, and Passenger 11 stands at Alder.
-fn on_a_phone() -> BrowserTab {
+fn on_a_phone(size: (Int, Int)) -> BrowserTab {
   tab = start(traffic: "busy", timetable: 7)
-  tab.resize(390, 800)
+  tab.resize(size.0, size.1)
   tab.click(into_alder)
   tab.click("4×")
   wait(6.25s)
@@ -555,7 +555,7 @@ fn on_a_phone() -> BrowserTab {
 
 test "on an upright phone, the stations' names and the cars' numbers are upright" with test_tabs {
   set_time_limit(120s)
-  tab = on_a_phone()
+  tab = on_a_phone((390, 800))
   names = tab.bounding_boxes(css("text.name"))
   digits = tab.bounding_boxes(css(".car text:not(.engine)"))
   expect names.size == 3 and names.all(box => box.width > box.height)
@@ -564,8 +564,41 @@ test "on an upright phone, the stations' names and the cars' numbers are upright
 
 test "on an upright phone, the answer line doesn't hide the south tunnel" with test_tabs {
   set_time_limit(120s)
-  tab = on_a_phone()
+  tab = on_a_phone((390, 800))
   (line, tunnel) = (tab.bounding_box(css(".answer")), tab.bounding_boxes(css(".portal"))[1])
   expect not line.overlaps(tunnel) and tunnel.y + tunnel.height <= 800.0
   expect 0.0 <= line.y and line.y + line.height <= 800.0
+}
+
+const phones = [(320, 568), (390, 800), (430, 932), (640, 700)]
+
+test "on any upright phone, all the map's lettering is upright and in plain sight" with test_tabs {
+  set_time_limit(180s)
+  tab = on_a_phone(each(phones))
+  frame = tab.bounding_box(css(".frame"))
+  covers = tab.bounding_boxes(css(".tag, .plate, .lever, .portal"))
+  texts = tab.texts(css(".frame text"))
+  for index, box in tab.bounding_boxes(css(".frame text")) {
+    // Two digits are about square, whichever way they're turned.
+    if texts[index].size != 2 { expect (box.width > box.height) == (texts[index].size > 1) }
+    expect frame.x <= box.x and box.x + box.width <= frame.x + frame.width
+    expect not covers.any(cover => cover.overlaps(box))
+  }
+}
+
+test "on any upright phone, no answer covers the map or moves it, wherever it's scrolled"
+    with test_tabs {
+  set_time_limit(180s)
+  tab = on_a_phone(each(phones))
+  height = tab.bounding_box(css(".answer")).height
+
+  // These are the longest answer, a refusal, and a short one from far down the page.
+  for control in ["Alder northbound home signal", "Alder south switch", "Stop 11"] {
+    tab.click(control)
+    (line, frame) = (tab.bounding_box(css(".answer")), tab.bounding_box(css(".frame")))
+    expect not line.overlaps(frame) and line.height == height
+    for track in tab.bounding_boxes(css(".ballast, .portal")) {
+      expect frame.y <= track.y and track.y + track.height <= frame.y + frame.height
+    }
+  }
 }
