@@ -24,5 +24,5 @@ h2, h3 { font-family: var(--font-heading) }
 
 /* On a phone, the lesson's advice covers the foot of the screen. */
 @media (max-width: 640px) {
-  html { scroll-padding-block: 3rem 12rem }
+  html:has([aria-label="Lesson"]) { scroll-padding-block: 3rem 12rem }
 }

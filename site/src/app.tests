@@ -602,3 +602,15 @@ test "on any upright phone, no answer covers the map or moves it, wherever it's 
     }
   }
 }
+
+test "the trees stand up again whenever a phone is turned" with test_tabs {
+  set_time_limit(120s)
+  tab = start()
+
+  // Each tree is drawn from its tip, which on a map that's turned is to the left.
+  for (width, height, tip) in [(390, 800, "m-9 0"), (800, 390, "m0 -9")] {
+    tab.resize(width, height)
+    wait(250ms)
+    expect tab.count(css(".trees[d*='{tip}']")) == 1
+  }
+}

@@ -18,9 +18,16 @@ pub fn Spot.transform(self) -> Text {
   "translate({@x.to_fixed(1)} {@y.to_fixed(1)}) rotate({@angle.to_fixed(1)})"
 }
 
-// Text that follows the track is turned over where it would be upside down.
-pub fn Spot.text_transform(self) -> Text {
+// Text that follows the track is turned over where it would be upside down. On a map that's
+// turned, the track runs up and down, so the text stands upright instead.
+pub fn Spot.text_transform(self, is_turned: Bool) -> Text {
+  if is_turned { return "rotate({(-90.0 - @angle).to_fixed(1)})" }
   if (@angle * pi / 180.0).cos() < 0.0 { "rotate(180)" } else { "rotate(0)" }
+}
+
+// The transform that stands something upright here, even if the map is turned a quarter clockwise.
+pub fn upright(x: F64, y: F64, is_turned: Bool) -> Text {
+  Spot { x, y, angle: if is_turned { -90.0 } else { 0.0 } }.transform()
 }
 
 // The spot that's `offset` to the left of a southbound train on the main.

@@ -18,3 +18,8 @@ test "a car that waits just outside a switch doesn't twitch when it's thrown" {
   post = F64(each(17, 26, 43, 52, 69, 78))
   expect distance(car_spot(post, :main), car_spot(post, :siding)) < 0.01
 }
+
+test "on a map that's turned, a car's number undoes both the map's turn and its own" {
+  expect [0.0, 45.0, 180.0].map(angle => Spot { x: 0.0, y: 0.0, angle }.text_transform(true))
+    == ["rotate(-90.0)", "rotate(-135.0)", "rotate(-270.0)"]
+}

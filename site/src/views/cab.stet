@@ -33,23 +33,24 @@ pub view Couplers(railroad: Railroad) {
 }
 
 // A train that's running at full speed needs no tag, which keeps the map quiet.
-pub view Tags(railroad: Railroad, phase: F64) {
+pub view Tags(railroad: Railroad, phase: F64, is_turned: Bool) {
   for cut in railroad.cuts key cut.cars[0].id() {
     if cut.is_leaving or cut.is_at_speed() { continue }
     train = cut.driver() else continue
     post = F64(cut.cell_of(0).post) + F64(cut.cars.size - 1) / 2.0 + travel(cut, phase)
-    spot = beside(post, tag_offset(cut, post))
+    spot = beside(post, tag_offset(cut, post, is_turned))
     <g transform={spot.transform()}><Tag train={train} heading={cut.heading}/></g>
   }
 }
 
-// Near a station, the tag stands further off to be clear of the signals.
-fn tag_offset(cut: Cut, post: F64) -> F64 {
+// Near a station, the tag stands further off to be clear of the signals, and of the sign.
+fn tag_offset(cut: Cut, post: F64, is_turned: Bool) -> F64 {
   depth = depth_in_station(post)
   if cut.cell_of(cut.cars.size / 2).track == :siding {
     siding_offset + 59.0 - 29.0 * ease(depth, 2.9, 3.4)
   } else {
-    -32.0 - 32.0 * ease(depth, -4.5, -3.0)
+    past_sign = if is_turned { 32.0 * ease(depth, 1.0, 1.8) } else { 0.0 }
+    -32.0 - 32.0 * ease(depth, -4.5, -3.0) - past_sign
   }
 }
 

@@ -10,7 +10,7 @@ import ../train { Car, Train }
 // A click on a moving car stops the train that's moving it.
 data Placed { car: Car, spot: Spot, to_halt: Train? }
 
-pub view Cars(railroad: Railroad, phase: F64) {
+pub view Cars(railroad: Railroad, phase: F64, is_turned: Bool) {
   <g aria-hidden="true">
     for placed in railroad.cuts.flat_map(cut => place(railroad, cut, phase)) key placed.car.id() {
       <g
@@ -19,7 +19,7 @@ pub view Cars(railroad: Railroad, phase: F64) {
         transform={placed.spot.transform()}
         on.click={desk.give(:halt(placed.to_halt else return))}
       >
-        <Body car={placed.car} text_transform={placed.spot.text_transform()}/>
+        <Body car={placed.car} text_transform={placed.spot.text_transform(is_turned)}/>
       </g>
     }
   </g>

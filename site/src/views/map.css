@@ -10,18 +10,23 @@
 
 svg { width: 100%; max-height: max(30rem, 100dvh - 16.5rem); overflow: visible; touch-action: manipulation }
 
-/* On a phone that's held upright, the map is turned on its side to keep it big enough to tap. */
-@media (max-width: 640px) and (orientation: portrait) {
-  .playable { position: relative; aspect-ratio: 620 / 1290 }
+/* A map that's turned loses some of the land at each end, so that it fits under the answer line.
+   On a short screen it scrolls, since it would be too small to tap. */
+.turned {
+  position: relative;
+  width: 100%;
+  max-height: max(42rem, 100dvh - 8rem);
+  aspect-ratio: 620 / 1240;
+  container-type: size;
+}
 
-  .playable svg {
-    position: absolute;
-    top: 50%;
-    left: 50%;
-    width: calc(100% * 1290 / 620);
-    max-width: none;
-    max-height: none;
-    translate: -50% -50%;
-    rotate: 90deg;
-  }
+.turned svg {
+  position: absolute;
+  top: 50%;
+  left: 50%;
+  width: calc(100cqh * 1290 / 1240);
+  max-width: none;
+  max-height: none;
+  translate: -50% -50%;
+  rotate: 90deg;
 }

@@ -3,22 +3,37 @@ import ../railroad { Railroad }
 import ./cab { Couplers, Tags }
 import ./cars { Cars }
 import ./levers { Levers }
-import ./rails { Rails }
+import ./rails { Rails, Signs }
 import ./scenery { Landscape, Tunnels }
 
+const upright_phone = "(max-width: 640px) and (orientation: portrait)"
+
+var is_upright_phone = Window.matches_media(upright_phone)
+
+task follow_the_screen {
+  loop {
+    await Window.wait_for(["resize"])
+    @is_upright_phone = Window.matches_media(upright_phone)
+  }
+}
+
 pub view LineMap(railroad: Railroad, phase: F64 = 0.0, is_playable: Bool = false) {
-  <div class="frame" class.playable={is_playable} inert={not is_playable}>
+  // On a phone that's held upright, the map is turned on its side to keep it big enough to tap.
+  is_turned = is_playable and @is_upright_phone
+
+  <div class="frame" class.turned={is_turned} inert={not is_playable}>
     <svg
       viewBox="{-map_width / 2.0} {-map_height / 2.0} {map_width} {map_height}"
       role="group"
       aria-label="Map of the line"
     >
-      <Landscape/>
+      <Landscape is_turned={is_turned}/>
       <Rails interlocking={railroad.interlocking}/>
-      <Cars railroad={railroad} phase={phase}/>
-      <Tunnels/>
+      <Signs is_turned={is_turned}/>
+      <Cars railroad={railroad} phase={phase} is_turned={is_turned}/>
+      <Tunnels is_turned={is_turned}/>
       <Couplers railroad={railroad}/>
-      <Tags railroad={railroad} phase={phase}/>
+      <Tags railroad={railroad} phase={phase} is_turned={is_turned}/>
       <Levers railroad={railroad}/>
     </svg>
   </div>

@@ -2,6 +2,20 @@
 .refusal { background: light-dark(#fbdcd5, #4b211d); font-weight: 600 }
 main { display: grid; grid-template-columns: minmax(0, 1fr); gap: 0.4rem 0.8rem }
 
+/* On an upright phone the map fills the screen, so the answer has a place of its own above it.
+   That has room for the longest, so the map doesn't jump under a finger. */
+@media (max-width: 640px) and (orientation: portrait) {
+  .answer {
+    position: static;
+    order: -1;
+    align-content: center;
+    min-height: 3lh;
+    padding: 0 0.5rem;
+    font-size: 0.85rem;
+    line-height: 1rem;
+  }
+}
+
 /* On a wide screen the whole desk is in view, and only the roster scrolls. */
 @media (min-width: 1000px) {
   main {

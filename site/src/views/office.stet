@@ -9,7 +9,9 @@ import ./roster { Roster }
 pub view Office() {
   <main>
     <LineMap railroad={desk.shift.railroad} phase={desk.phase} is_playable={true}/>
-    <p class="answer" role="status" class.refusal={desk.answer is :refusal(_)}>{desk.answer_text}</p>
+    <p class="answer" role="status" class.refusal={desk.answer is :refusal(_)}>
+      {desk.answer_text}
+    </p>
     <aside>
       if desk.mode == :lesson { <Coach/> }
       <Roster/>

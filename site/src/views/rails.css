@@ -15,3 +15,5 @@ path { fill: none; stroke-linejoin: round }
   text-anchor: middle;
   dominant-baseline: central;
 }
+
+.name.tight { letter-spacing: 0.02em }

@@ -1,5 +1,5 @@
 // The track, with each switch as it lies and the routes that are locked.
-import ../geometry { beside, track_path }
+import ../geometry { beside, track_path, upright }
 import ../interlocking { Interlocking, Route }
 import ../line { Station, Switch, Track, line_length, switch_count, switch_post }
 
@@ -41,10 +41,20 @@ view Roadbed() {
   <Pair from={post_of(switch_count - 1) + blade_reach} to={south_end}/>
   for station in Station.all {
     (north, south) = (post_of(station.north_switch), post_of(station.south_switch))
-    sign = beside((north + south) / 2.0, -28.0)
     <Pair from={north + blade_reach} to={south - blade_reach} track={:siding}/>
-    <rect class="platform" x={sign.x - 56.0} y={sign.y - 11.0} width="112" height="22" rx="3"/>
-    <text class="name" x={sign.x} y={sign.y}>{station.title}</text>
+  }
+}
+
+// On a map that's turned, a station's sign sticks out from the track, so it has to be shorter.
+pub view Signs(is_turned: Bool) {
+  (width, offset) = if is_turned { (66.0, -48.0) } else { (112.0, -28.0) }
+
+  for station in Station.all {
+    spot = beside((post_of(station.north_switch) + post_of(station.south_switch)) / 2.0, offset)
+    <g transform={upright(spot.x, spot.y, is_turned)}>
+      <rect class="platform" x={-width / 2.0} y="-11" width={width} height="22" rx="3"/>
+      <text class="name" class.tight={is_turned}>{station.title}</text>
+    </g>
   }
 }
 

@@ -1,7 +1,7 @@
 // The country that the line runs through. None of it affects the trains.
 import math { tau }
 import random
-import ../geometry { Spot, beside, depth_in_station, map_height, map_width, path_through }
+import ../geometry { Spot, beside, depth_in_station, map_height, map_width, path_through, upright }
 import ../line { line_length }
 
 // A rounded patch of land. `twist` picks how its outline wobbles.
@@ -57,18 +57,24 @@ fn plant_trees() -> List<Spot> {
   trees
 }
 
-fn tree_at(spot: Spot) -> Text {
-  "M{spot.x.to_fixed(0)} {spot.y.to_fixed(0)}m0 -9l4 7h-2l4 7h-12l4 -7h-2Z"
+fn tree_at(spot: Spot, is_turned: Bool) -> Text {
+  outline = if is_turned {
+    "m-9 0l7 -4v2l7 -4v12l-7 -4v2Z"
+  } else {
+    "m0 -9l4 7h-2l4 7h-12l4 -7h-2Z"
+  }
+
+  "M{spot.x.to_fixed(0)} {spot.y.to_fixed(0)}{outline}"
 }
 
-pub view Landscape() {
-  live forest = plant_trees().map(tree_at).join("")
+pub view Landscape(is_turned: Bool) {
+  live forest = plant_trees().map(spot => tree_at(spot, is_turned)).join("")
 
   <g aria-hidden="true">
     for index, hill in hills key index { <Contours hill={hill}/> }
     <path class="shore" d={lake.outline(1.0)}/>
     <path class="water" d={lake.outline(0.72)}/>
-    <text class="lake" x={lake.x} y={lake.y + 5.0}>"Lake Tardy"</text>
+    <text class="lake" y="5" transform={upright(lake.x, lake.y, is_turned)}>"Lake Tardy"</text>
     <path class="trees" d={@forest}/>
   </g>
 }
@@ -80,7 +86,7 @@ view Contours(hill: Patch) {
 }
 
 // These go over the trains, which vanish beneath them.
-pub view Tunnels() {
+pub view Tunnels(is_turned: Bool) {
   portal = beside(-0.5, 0.0)
 
   for turn in [0, 180] {
@@ -90,6 +96,14 @@ pub view Tunnels() {
       <path class="portal" d="M10 -29L0 -16V16L10 29L2 33L-13 19V-19L2 -33Z"/>
     </g>
   }
-  <text class="compass" x={portal.x + 22.0} y={portal.y - 28.0}>"← North"</text>
-  <text class="compass" x={-portal.x - 22.0} y={-portal.y - 28.0} text-anchor="end">"South →"</text>
+  <text class="compass" transform={upright(portal.x + 22.0, portal.y - 28.0, is_turned)}>
+    if is_turned { <tspan dy="8">"↑ North"</tspan> } else { "← North" }
+  </text>
+  <text
+    class="compass"
+    transform={upright(-portal.x - 22.0, -portal.y - 28.0, is_turned)}
+    text-anchor={if is_turned { "start" } else { "end" }}
+  >
+    if is_turned { "↓ South" } else { "South →" }
+  </text>
 }
