@@ -52,10 +52,11 @@ These are only tested:
 - A train creeps up to cars that it's going to couple to. If its signal turns yellow too late for that, it stops first, and then couples.
 - A train that has passed a green signal has the route to itself until it stops or turns back, and a wait at a signal is blamed on a train that's in the way. Both are checked on 600 spells of random shunting.
 - A siding holds six cars, two overlong freights can saw by at each station, and a robot delivers every train of twelve sample shifts.
-- The meetings, the paths, and where each delay began and what it cost. Those are compared with a plain log of shifts that are worked at random, 200 for the meetings and 24 for the rest. The points have examples.
+- The meetings, the paths, and where each delay began and what it cost. Those are compared with a plain log of shifts that are worked at random, 202 for the meetings and 24 for the rest. The points have examples.
 - How waits and shunting are divided into delays, and the reason for each. Those are compared with a slow model on 150 random shifts.
 - An address keeps its trains, and a best score its meaning. The tests pin 2,000 timetables for each kind of traffic, three of the robot's scores, and how a score is saved.
-- All that the page draws, and which order each control gives.
+- The warning before a write-off, and that no two trains of a timetable look alike.
+- All that the page draws, including on four sizes of phone, and which order each control gives.
 
 ## Other rules that you'll notice
 
@@ -79,6 +80,6 @@ These are only tested:
 
 ## The code
 
-It's all in site/src. The rules have no vars or views: `line`, `train`, `interlocking`, `cut`, `crew`, `railroad` and `orders` move the trains, and `shift`, `run`, `delay` and `meetings` keep the record. `safety` has the words for their claims, and must never call the helpers that they decide by. `desk` holds the page's state, and views/ draws it.
+It's all in site/src. The rules have no vars or views: `line`, `train`, `interlocking`, `cut`, `crew`, `railroad` and `orders` move the trains, and `shift`, `run`, `delay` and `meetings` keep the record. `story` and `leftovers` word the report and the write-off's warning. `safety` has the words for the rules' claims, and must never call the helpers that they decide by. `desk` holds the page's state, and views/ draws it.
 
 The page uses Stet's look, icons, dialog, toasts, tabs, tooltips, shortcuts, data_table and, for the report's diagram, zoomable. The map leaves zoomable out, since that zooms on a double click, and two quick clicks on a signal are how a mistake is undone.

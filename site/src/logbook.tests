@@ -86,7 +86,9 @@ fn meetings_of(first: Train, trail: Trail, second: Train, other_trail: Trail) ->
 test "however a shift is worked, its meetings are those in the log" {
   set_time_limit(8m)
   var total = 0, on_the_way_out = 0
-  for seed in 1..=200 {
+
+  // Few shifts have a meeting with a train that's on its way out, so two that do are added.
+  for seed in List.filled_by(200, i => i + 1) + [248, 1261] {
     (shift, trails) = play(seed)
     var expected = List<Meeting>()
     for later, run in shift.runs {
