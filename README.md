@@ -11,11 +11,6 @@ Click a signal to clear it, a round lever to throw its switch, and between two c
 
 It's written in Stet, whose pages are experimental. This one has only been tried in Chromium.
 
-## Open questions about the spec
-
-- **Is a train that's parked at the next station in the way of one that's waiting to leave this one?** Here it isn't, on either track, since a route ends at the next signal. It could count if that station's switch lies toward it.
-- **Is a parked train in the way of one in a tunnel?** Here, only if the first switch lies toward it. Otherwise the wait is "Kept off the line", though the parked train is what keeps it there. It could count on either track.
-
 ## The rules that always hold
 
 These are proved of a whole shift, for any orders in any sequence. They're claimed of `Shift.give`, `Shift.tick`, `Shift.delays` and `Run.points`, which the page calls, or of the types that a shift holds.
@@ -69,14 +64,26 @@ These are only tested:
 - A train that can't be put right stops at the tunnel, and you may write it off for no points. Cars that it leaves stay on the line, and block it until another engine moves them. The question before a write-off says how many and where, for every train whose engine is going.
 - The diagram marks delays of a minute or more. Shorter ones still count toward a train's lateness.
 - In a wait at a signal or in a tunnel, each unbroken stretch of ten minutes or more with no train in the way is a delay of its own: "Signal left at stop", or "Kept off the line". Each part before, between or after those is one delay too. It's blamed on the train that was in its way for longest, a tie going to the first, and on nobody only if no train ever was.
-- A train is in the way if it's on the route ahead, as the switch lies, or on the switch at its far end. So is one that's bound the other way and no further off than the next station, unless it stands wholly between a station's switches, off that route. Each piece of a divided train is judged by itself.
+- A train is in the way if it's on the route ahead, as the switch lies, or on the switch at its far end. So is one that's bound the other way and no further off than the next station, unless it stands wholly between a station's switches, off that route. Each piece of a divided train is judged by itself, and the nearest train gets the blame.
+- So a train that's parked at the next station isn't in the way of one that's waiting to leave this one. But a train that keeps another in its tunnel by standing in the nearest station is in its way on either track, however the switch lies.
 - A train's shunting counts as one delay, until it's whole and at full speed again, or has stood whole for ten unbroken minutes, with no order or at a signal ahead. Such a stand is reported from its start, as if no shunting had come before it. A wait to back, or on a switch for the track beyond, is "Shunting", and a stand with no order is "Waited for orders".
 - A meeting is two engines changing places at a station. If the same two do that there again, as in a saw-by, it's still one meeting, marked at the last time.
 - A train's path on the diagram ends as it starts to leave. If it's written off, and passes another on its way out, that's still a meeting.
 - A delivery earns 100 points, less one for each minute late, or each three for a freight, but at least 25.
 - A shift starts at 06:00, and ends when its last train has gone, at 14:00, or when you say. Best scores are kept in the browser.
 - On an upright phone, the map is turned to fill the screen, with its lettering and trees upright, and the answer line above it.
-- Only the best scores survive a reload. The browser asks before you leave a shift that's under way, but not a lesson or a report.
+
+## Going back, and going on
+
+- "Take back", or Z, returns to the instant before the latest order that was carried out, of whatever kind, and the answer line names that order and its time.
+- "Rewind" stops the clock and opens the replay so far. There, and in the report, "Work from here" returns to the minute shown, before any order given in it, unless the shift was already over by itself. A delay's "Go back" returns to five minutes before the time that it shows, or to 06:00.
+- Going back leaves the shift paused, exactly as it was then, and forgets all that came after.
+- A shift that has gone back is practice from then on, and never changes a best score. The page asks before the first time. "Work it again" starts a shift that isn't practice.
+- The browser keeps one shift. It's saved as it starts, and at every order, whole minute, pause, going back and ending. The first screen offers it, or its report, and it comes back paused and exactly as it was saved.
+- Starting another shift replaces the saved one, and asks first if that's unfinished. With two tabs, the last to save wins whole, and neither changes the other's desk.
+- A saved shift that can't be read, or couldn't have been played, isn't offered, and the first screen says so. Best scores are kept apart from it.
+- If the browser won't save, the game plays on and says so once in a visit. Only while the latest save has failed does the browser ask before you leave a shift that's under way.
+- The lesson has no going back, isn't saved, and leaves the saved shift alone.
 
 ## The code
 
