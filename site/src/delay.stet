@@ -1,7 +1,7 @@
 // Why a train is losing time, and which other train is in its way.
 import ./crew
 import ./cut { Cut }
-import ./line { Cell, Track }
+import ./line { Cell, Track, is_in_tunnel, last_station }
 import ./railroad { Railroad }
 import ./run { Mark }
 import ./train { Train, ticks_per_minute }
@@ -57,13 +57,15 @@ pub fn cause_of(railroad: Railroad, cut: Cut, train: Train) -> Cause? {
 }
 
 // The nearest train that's on the rails ahead of this cell, as the switches lie, or is coming
-// toward it on either track. One that's parked only counts if the next switch leads to it.
+// toward it on either track. One that's parked only counts if the next switch leads to it, or
+// if it keeps this train in its tunnel.
 pub fn blocker_of(railroad: Railroad, train: Train, from: Cell) -> Train? {
   var cell = from, is_on_route = true, switches_passed = 0
   for distance in 1..=posts_to_next_meet {
     cell = railroad.interlocking.cell_after(cell, train.direction)
     for track in Track.all {
       cut = railroad.cut_at(Cell { ..cell, track }) else continue
+      if is_in_tunnel(from.post) and keeper_of(train, cut, cell) is some(keeper) { return keeper }
       other = cut.cars.get(cell.post - cut.cell_of(0).post)?.train else continue
       if is_parked(cut) and (track != cell.track or switches_passed > 1) { continue }
       if other.direction != train.direction { return other }
@@ -77,6 +79,14 @@ pub fn blocker_of(railroad: Railroad, train: Train, from: Cell) -> Train? {
   }
 
   none
+}
+
+// If the cut stands at this cell of the station by the train's tunnel, the train that's bound for
+// that tunnel and has its engine in the cut.
+fn keeper_of(train: Train, cut: Cut, cell: Cell) -> Train? {
+  end = train.direction.opposite()
+  if cut.is_rolling() or not last_station(end).spans(cell.post) { return none }
+  cut.cars.first_where(car => car.is_engine() and car.train.direction == end)?.train
 }
 
 // Whether the cut stands wholly between a station's switches.

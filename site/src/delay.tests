@@ -55,14 +55,33 @@ test "an oncoming train that's parked is only in the way if the next switch lead
   expect blocker_of(railroad, down_local, Cell { post: 69 }) is none
 }
 
-test "from a tunnel too, a parked train is only in the way if the next switch leads to it" {
-  var railroad = railroad_with([up_local])
-  for station in [Station.cedar, Station.birch] {
-    let_in(edit railroad, station, :north)
-    let_out(edit railroad, station, :north)
+// The train has come the length of the line, and stands in the station by its tunnel.
+fn at_the_last_station(train: Train, track: Track) -> Railroad {
+  var railroad = railroad_with([train])
+  last = last_station(train.direction)
+  for station in Station.all.filter(it => it != last) {
+    let_in(edit railroad, station, train.direction)
+    let_out(edit railroad, station, train.direction)
   }
 
-  let_in(edit railroad, :alder, :north)
+  let_in(edit railroad, last, train.direction, track: track)
+  settle(edit railroad)
+  railroad
+}
+
+test "a train that keeps another in its tunnel is in its way, however the switch lies" {
+  (parked, kept, post, switch) = each((up_local, down_local, -1, 0), (down_local, up_local, 96, 5))
+  var railroad = at_the_last_station(parked, each(Track.all))
+  if each(false, true) { railroad.throw(switch) }
+  expect not railroad.admit(kept) and blocker_of(railroad, kept, Cell { post }) == parked
+}
+
+test "cars with no engine keep nobody in a tunnel, so they only count if the switch leads to them" {
+  var railroad = at_the_last_station(up_local, :main)
+  railroad.uncouple(up_local.cars()[1])
+  let_out(edit railroad, :alder, :north)
+  settle(edit railroad)
+  railroad.send_away(up_local)
   settle(edit railroad)
   expect blocker_of(railroad, down_local, Cell { post: -1 }) == up_local
   railroad.throw(0)

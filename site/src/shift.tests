@@ -2,7 +2,7 @@ import ./delay { Cause }
 import ./helpers { down_freight, down_local, give_route, run_until, spans, up_freight, up_local }
 import ./interlocking { Signal }
 import ./status { status_of }
-import ./story { reason_for }
+import ./story { describe_delay, reason_for }
 import ./train { Car }
 
 fn give_whole_line(edit shift: Shift, train: Train) {
@@ -224,4 +224,15 @@ test "a train that was told to stop goes ahead when the signal at its nose clear
   give_route(edit shift, 1, :south)
   run_until(edit shift, 400)
   expect spans(shift.railroad) == [(38, 43)]
+}
+
+test "a train in Alder's siding is blamed by the one that it keeps in the tunnel" {
+  var shift = Shift([up_local, Train { ..down_local, length: 4, due: 400 }])
+  for switch in 2..6 { give_route(edit shift, switch, :north) }
+  give_route(edit shift, 1, :north, track: :siding)
+  run_until(edit shift, 600)
+  expect shift.delays().map(describe_delay) == [
+    "06:24, Alder: Passenger 12 lost 35 min. Signal left at stop.",
+    "06:40, North tunnel: Passenger 11 lost 20 min. Waited for Passenger 12.",
+  ]
 }

@@ -141,3 +141,33 @@ test "each tick at a signal is blamed on a train that's in the way, or on nobody
 
   expect blocked > 1000 and free > 1000
 }
+
+// The engine of a train that's bound for this one's tunnel is in a cut that stands in the nearest
+// station, or on one of its switches.
+fn is_kept_by_a_stand(train: Train, railroad: Railroad) -> Bool {
+  (from, to) = if train.direction == :south { (18, 25) } else { (70, 77) }
+  railroad.cuts.any(cut => {
+    cut.stride is none
+      and cut.cells.any(cell => from <= cell.post <= to)
+      and cut.cars.any(car => car.place == 0 and car.train.direction != train.direction)
+  })
+}
+
+test "no tick in a tunnel is blamed on nobody while a train in the nearest station keeps it there" {
+  var kept = 0
+  for seed in 0..seeds {
+    for tick in shunt(seed) {
+      for index, run in tick.runs {
+        if run.progress != :held_outside or not is_kept_by_a_stand(run.train, tick.after) {
+          continue
+        }
+
+        was = tick.runs_before[index]
+        expect tick.runs.any(it => ticks_against(run, it.train) == ticks_against(was, it.train) + 1)
+        kept += 1
+      }
+    }
+  }
+
+  expect kept > 1000
+}
