@@ -1,4 +1,5 @@
 import random
+import ./crew
 import ./interlocking { Route, Signal, signals_at }
 import ./line { Direction, Station, Switch, Track }
 import ./orders { Order }
@@ -76,5 +77,20 @@ pub fn random_order(edit rng: random.Rng, trains: [Train]) -> Order {
       :drive(train, if rng.below(3) == 0 { train.direction.opposite() } else { train.direction })
     10 => :halt(train)
     else => :uncouple(Car { train, place: rng.below(train.length) })
+  }
+}
+
+// Random clicks alone soon jam the line, so most of these go to a signal that a train is waiting
+// at.
+pub fn careless_order(edit rng: random.Rng, shift: Shift, trains: [Train]) -> Order? {
+  if rng.chance(0.1) { return random_order(edit rng, trains) }
+  cut = try rng.choice(shift.railroad.cuts)
+  :signal(signal) = try crew.waiting_for(shift.railroad, cut) else return none
+  if rng.chance(0.9) { return none }
+  route = shift.railroad.interlocking.route_from(signal) catch _ { return :throw(signal.switch) }
+  if shift.railroad.is_occupied(route.destination()) {
+    :throw(signal.switch)
+  } else {
+    :signal(signal)
   }
 }

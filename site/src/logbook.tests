@@ -1,10 +1,8 @@
 // Checks a shift's record against a plain log of where each engine was at every tick.
 import random
-import ./crew
-import ./helpers { random_order }
+import ./helpers { careless_order }
 import ./line { Station }
 import ./meetings { Meeting }
-import ./orders { Order }
 import ./run { Mark, Run }
 import ./shift { Shift }
 import ./timetable { timetable }
@@ -25,21 +23,6 @@ fn sighting(shift: Shift, train: Train) -> Sighting? {
   }
 
   none
-}
-
-// Random clicks alone soon jam the line, so most of these go to a signal that a train is waiting
-// at.
-fn careless_order(edit rng: random.Rng, shift: Shift, trains: [Train]) -> Order? {
-  if rng.chance(0.1) { return random_order(edit rng, trains) }
-  cut = try rng.choice(shift.railroad.cuts)
-  :signal(signal) = try crew.waiting_for(shift.railroad, cut) else return none
-  if rng.chance(0.9) { return none }
-  route = shift.railroad.interlocking.route_from(signal) catch _ { return :throw(signal.switch) }
-  if shift.railroad.is_occupied(route.destination()) {
-    :throw(signal.switch)
-  } else {
-    :signal(signal)
-  }
 }
 
 fn play(seed: Int) -> (Shift, List<Trail>) {

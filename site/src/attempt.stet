@@ -1,0 +1,83 @@
+// One try at a timetable, which can go back to any moment that it has been through.
+import ./history { History, Move }
+import ./orders { Order }
+import ./train { Train, ticks_per_minute }
+
+// Working a whole shift again can take most of a second, so it's done from the nearest bookmark.
+const ticks_between_bookmarks = 15 * ticks_per_minute
+
+// No shift could have been worked like that.
+pub data Unplayable {}
+
+pub type Attempt {
+  pub readonly history: History,
+  pub readonly is_practice: Bool = false,
+  has_ended_early: Bool = false,
+  bookmarks: List<History> = [],
+}
+
+pub fn Attempt.new(trains: [Train]) -> Attempt { Attempt { history: History(trains) } }
+
+pub fn Attempt.is_over(self) -> Bool { @has_ended_early or @history.shift.is_over() }
+
+pub fn Attempt.give(edit self, order: Order) {
+  require not @is_over()
+
+  @history.give(order)
+}
+
+pub fn Attempt.tick(edit self) {
+  require not @is_over()
+
+  @history.tick()
+  if @history.shift.now % ticks_between_bookmarks == 0 { @bookmarks.push(@history) }
+}
+
+pub fn Attempt.end_early(edit self) { @has_ended_early = true }
+
+// Returns to the instant before the latest order, and gives that move.
+pub fn Attempt.take_back(edit self) -> Move {
+  latest = copy @history.moves.last() else panic("There's no order to take back.")
+  @go_back(copy @history.moves[..@history.moves.size - 1], latest.tick)
+  latest
+}
+
+// The shift has reached this minute, and wasn't yet over by itself.
+pub fn Attempt.can_work_from(self, minute: Int) -> Bool {
+  (tick, shift) = (minute * ticks_per_minute, @history.shift)
+  0 <= tick < shift.now or (tick == shift.now and not shift.is_over())
+}
+
+// Returns to the start of this minute, before any order that was given in it.
+pub fn Attempt.work_from(edit self, minute: Int) {
+  require @can_work_from(minute)
+
+  tick = minute * ticks_per_minute
+  @go_back(@history.moves.filter(move => move.tick < tick), tick)
+}
+
+fn Attempt.go_back(edit self, moves: [Move], now: Int) {
+  @is_practice = true
+  @rework(moves, now) catch _ {
+    panic("The same orders at the same times work the same way.")
+  }
+}
+
+// Becomes the shift that these moves have made by `now`.
+fn Attempt.rework(edit self, moves: [Move], now: Int) {
+  @has_ended_early = false
+  @bookmarks.retain(bookmark => bookmark.leads_to(moves, now))
+  @history = @bookmarks.last() else History(@history.trains)
+  for move in moves[@history.moves.size..] {
+    @run_until(move.tick)
+    if @is_over() { fail Unplayable {} }
+    @give(move.order) catch _ { fail Unplayable {} }
+  }
+
+  @run_until(now)
+}
+
+fn Attempt.run_until(edit self, tick: Int) {
+  while @history.shift.now < tick and not @is_over() { @tick() }
+  if @history.shift.now != tick { fail Unplayable {} }
+}
