@@ -5,6 +5,7 @@ import ./desk
 import ./scores
 import ./views/clock { ShiftClock }
 import ./views/help { Help, press }
+import ./views/going_back { GoingBack }
 import ./views/office { Office }
 import ./views/report { Report }
 import ./views/welcome { Welcome }
@@ -38,10 +39,11 @@ view Page() {
 }
 
 view DuringShift() {
-  <p class="tally">
+  <Tally>
     "{desk.shift.delivered()} of {desk.shift.runs.size} delivered · {desk.shift.score()} points"
-  </p>
+  </Tally>
   <ShiftClock/>
+  if desk.may_go_back { <GoingBack/> }
   <button on.click={desk.show_help(true)}>"Help"</button>
   if desk.mode == :lesson {
     <button on.click={desk.begin(:welcome)}>"Leave lesson"</button>
@@ -52,10 +54,15 @@ view DuringShift() {
 
 view AfterShift() {
   if desk.mode is :shift(duty) {
-    <p class="tally">
-      "{duty.traffic.title} timetable {duty.seed} · your best is {scores.best(duty)}"
-    </p>
+    <Tally>"{duty.traffic.title} timetable {duty.seed} · your best is {scores.best(duty)}"</Tally>
   }
   <button on.click={desk.begin(desk.mode)}>"Work it again"</button>
   <button class="primary" on.click={desk.begin(:welcome)}>"Choose a shift"</button>
+}
+
+view Tally(children: view()) {
+  <p class="standing">
+    <span class="tally">children()</span>
+    if desk.attempt.is_practice { " " <strong class="badge warning">"Practice"</strong> }
+  </p>
 }

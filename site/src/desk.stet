@@ -2,13 +2,13 @@
 import router
 import widgets/dialog
 import widgets/toasts
+import ./attempt { Attempt }
 import ./interlocking { Locked }
 import ./leftovers
 import ./lesson
 import ./orders { Order }
 import ./railroad { Refusal }
 import ./scores
-import ./shift { Shift }
 import ./timetable { Duty, timetable }
 import ./train { Train }
 import ./words
@@ -24,7 +24,7 @@ pub type Answer = hint(Text) | refusal(Text) | done(Order)
 const greeting = Answer.hint("Click a signal to clear it, or a round lever to throw its switch.")
 
 pub var mode = Mode.welcome
-pub var shift = lesson.opening()
+pub var attempt = lesson.opening()
 pub var steps_done = 0
 pub var answer = greeting
 pub var speed = lesson_speed
@@ -34,7 +34,8 @@ pub var is_paused = false
 pub var phase = 0.0
 pub var shows_help = false
 var is_asking = false
-var has_ended_early = false
+
+pub live shift = @attempt.history.shift
 
 // An order is put into words afresh as the trains move, so the words can't contradict the map.
 pub live answer_text = match @answer {
@@ -42,7 +43,11 @@ pub live answer_text = match @answer {
   :done(order) => words.confirmation(@shift.railroad, order)
 }
 
-pub live is_over = @has_ended_early or @shift.is_over()
+pub live is_over = @attempt.is_over()
+
+// The lesson has no going back.
+pub live may_go_back = @mode is :shift(_)
+pub live can_take_back = @may_go_back and not @is_over and not @attempt.history.moves.is_empty()
 
 pub live next_step = if @mode is :shift(_) { none } else { lesson.steps.get(@steps_done) }
 
@@ -75,13 +80,13 @@ task keep_time {
     last_frame = frame
     while @phase >= 1.0 {
       @phase -= 1.0
-      if not @shift.is_over() { tick() }
+      if not @is_over { tick() }
     }
   }
 }
 
 fn tick() {
-  @shift.tick()
+  @attempt.tick()
   for run in @shift.runs {
     if run.progress == :delivered and run.marks.last()?.tick == @shift.now {
       toasts.show("{run.train.title()} is delivered, for {run.points()} points.", kind: :success)
@@ -92,7 +97,7 @@ fn tick() {
 task keep_score {
   run while @is_over
 
-  if @mode is :shift(duty) { scores.record(duty, @shift.score()) }
+  if @mode is :shift(duty) { scores.record(duty, @attempt) }
 }
 
 task guard_the_shift {
@@ -105,14 +110,13 @@ pub fn begin(next: Mode) {
   if next is :shift(duty) {
     // The address can then be sent to someone who wants to try the same trains.
     router.replace("?traffic={duty.traffic.name}&timetable={duty.seed}")
-    @shift = Shift(timetable(duty.traffic, duty.seed))
+    @attempt = Attempt(timetable(duty.traffic, duty.seed))
   } else {
-    @shift = lesson.opening()
+    @attempt = lesson.opening()
   }
 
   @mode = next
   @answer = if next == :lesson { :hint("Click inside the blue ring.") } else { greeting }
-  @has_ended_early = false
   @steps_done = 0
   set_speed(if next is :shift(_) { 1 } else { lesson_speed })
 }
@@ -132,7 +136,7 @@ pub fn give(order: Order) {
     return
   }
 
-  @shift.give(order) catch error {
+  @attempt.give(order) catch error {
     refuse(match error {
       Refusal(refusal) => words.why_refused(refusal)
       Locked(locked) => words.why_locked(locked)
@@ -156,7 +160,27 @@ pub fn write_off(train: Train) {
 
 pub fn end_early() {
   detail = "Trains that haven't been delivered will score nothing."
-  if await ask("End the shift now?", detail, "End it") { @has_ended_early = true }
+  if await ask("End the shift now?", detail, "End it") { @attempt.end_early() }
+}
+
+pub action take_back() {
+  skip if running
+
+  if not @can_take_back or not await agrees_to_practice() { return }
+  move = @attempt.take_back()
+  pause_with(words.taken_back(@shift.railroad, move))
+}
+
+fn agrees_to_practice() -> Bool {
+  detail = "A shift that has gone back is practice from then on. Its score is shown, but never "
+    + "becomes a best score. A best that you've already earned stands."
+  @attempt.is_practice or await ask("Go back, and make this practice?", detail, "Make it practice")
+}
+
+fn pause_with(hint: Str) {
+  @answer = :hint(hint)
+  @is_paused = true
+  @phase = 0.0
 }
 
 // The trains wait while the dispatcher makes up their mind.

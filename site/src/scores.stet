@@ -1,6 +1,7 @@
 // The best score so far for each timetable, kept in the browser.
 import json { Json }
 import storage
+import ./attempt { Attempt }
 import ./timetable { Duty }
 
 data Scores { best: Map<Text, Int> = Map() }
@@ -12,7 +13,11 @@ fn key_of(duty: Duty) -> Text { "{duty.traffic.name} {duty.seed}" }
 
 pub fn best(duty: Duty) -> Int { @scores.value.best.get(key_of(duty)) else 0 }
 
-pub fn record(duty: Duty, score: Int) {
+pub fn record(duty: Duty, attempt: Attempt) {
+  if not attempt.is_practice { raise(duty, attempt.history.shift.score()) }
+}
+
+fn raise(duty: Duty, score: Int) {
   key = key_of(duty)
   if score > 0 {
     @scores.change(it => it.best[key] = max(score, it.best.get(key) else 0))

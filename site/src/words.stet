@@ -1,4 +1,5 @@
 // How the page names things, and explains them.
+import ./history { Move }
 import ./interlocking { Aspect, Locked, Signal }
 import ./line { Switch, station_of }
 import ./orders { Order }
@@ -48,6 +49,32 @@ pub fn confirmation(railroad: Railroad, order: Order) -> Text {
     :uncouple(_) => "Uncoupled. To couple again, drive one piece up to the other."
     :send_away(train) => "{train.title()} is written off."
   }
+}
+
+// The railroad is as it was just before the move.
+pub fn taken_back(railroad: Railroad, move: Move) -> Text {
+  "Took back the order of {clock_time(move.tick)} to {task_of(railroad, move.order)}."
+}
+
+fn task_of(railroad: Railroad, order: Order) -> Text {
+  match order {
+    :throw(switch) => "throw {switch_name(switch)}"
+    :signal(signal) if railroad.interlocking.aspect(signal) == :stop => "clear {signal_name(signal)}"
+    :signal(signal) => "put {signal_name(signal)} back to stop"
+    :drive(train, direction) if direction == train.direction => "send {train.title()} ahead"
+    :drive(train, _) => "back {train.title()} up"
+    :halt(train) => "stop {train.title()}"
+    :uncouple(car) => "uncouple {car_name(car_north_of(railroad, car))} from {car_name(car)}"
+    :send_away(train) => "write off {train.title()}"
+  }
+}
+
+fn car_north_of(railroad: Railroad, car: Car) -> Car {
+  for cut in railroad.cuts {
+    if cut.cars.find(car) is some(index) { return cut.cars[index - 1] }
+  }
+
+  panic("Only a car on the line can be uncoupled.")
 }
 
 pub table why_refused(refusal: Refusal) -> Str {

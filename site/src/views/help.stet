@@ -4,15 +4,16 @@ import widgets/shortcuts { Command }
 import ../desk
 import ./guide { Guide }
 
-type Action = pause | speed(Int) | help
+type Action = pause | speed(Int) | take_back | help
 
 live commands = [
   Command { id: Action.pause, label: "Pause, or go on", keys: "p" },
   Command { id: Action.speed(1), label: "Normal speed", keys: "1" },
   Command { id: Action.speed(2), label: "Twice as fast", keys: "2" },
   Command { id: Action.speed(4), label: "Four times as fast", keys: "4" },
+  Command { id: Action.take_back, label: "Take back the latest order", keys: "z" },
   Command { id: Action.help, label: "Help", keys: "?" },
-]
+].filter(command => command.id != :take_back or desk.may_go_back)
 
 var listener = shortcuts.Listener()
 
@@ -21,6 +22,7 @@ pub fn press(key: KeyEvent) {
   match (@listener.press(key, @commands) else return) {
     :pause => desk.toggle_pause()
     :speed(times) => desk.set_speed(times)
+    :take_back => desk.take_back()
     :help => desk.show_help(true)
   }
 }
