@@ -5,7 +5,7 @@ import ./desk
 import ./scores
 import ./views/clock { ShiftClock }
 import ./views/help { Help, press }
-import ./views/going_back { GoingBack }
+import ./views/going_back { GoingBack, Rewind }
 import ./views/office { Office }
 import ./views/report { Report }
 import ./views/welcome { Welcome }
@@ -32,6 +32,7 @@ view Page() {
       <Office/>
     }
     if desk.shows_help { <Help/> }
+    if desk.shows_rewind { <Rewind/> }
     <dialog.ConfirmDialog/>
     <toasts.ToastList/>
     <tooltips.Tooltips delay={500ms}/>
@@ -40,7 +41,8 @@ view Page() {
 
 view DuringShift() {
   <Tally>
-    "{desk.shift.delivered()} of {desk.shift.runs.size} delivered · {desk.shift.score()} points"
+    "{desk.shift.delivered()} of {desk.shift.runs.size} delivered · "
+    <span class="points">"{desk.shift.score()} points"</span>
   </Tally>
   <ShiftClock/>
   if desk.may_go_back { <GoingBack/> }
@@ -61,7 +63,7 @@ view AfterShift() {
 }
 
 view Tally(children: view()) {
-  <p class="standing">
+  <p class="standing" class.beside-clock={not desk.is_over}>
     <span class="tally">children()</span>
     if desk.attempt.is_practice { " " <strong class="badge warning">"Practice"</strong> }
   </p>

@@ -198,8 +198,8 @@ test "the report adds up the shift, and says where each delay began" with test_t
   expect tab.texts(css(".stats dd")) == ["94 of 600", "1 of 6", "22 min", "1"]
   expect tab.count(css(".plot .delay")) == 2 and tab.count(css(".plot .meeting")) == 1
   expect rows(tab, "Delays") == [
-    "Freight 42 | 06:23 | Cedar | Signal left at stop | 16",
-    "Passenger 11 | 06:24 | Cedar | Signal left at stop | 6",
+    "Freight 42 | 06:23 | Cedar | Signal left at stop | 16 | Go back",
+    "Passenger 11 | 06:24 | Cedar | Signal left at stop | 6 | Go back",
   ]
   expect rows(tab, "Meetings") == ["Passenger 11 and Freight 42 | 06:23 | Cedar | Meet"]
   expect rows(tab, "Trains")[..3] == [
@@ -346,6 +346,8 @@ test "following the lesson's ring gets both freights by, and the shift then ends
   clear_through(tab, "northbound", ["Alder"])
   wait(15s)
   expect tab.texts(css(".stats dd"))[1] == "2 of 2" and tab.count(css(".plot .saw-by")) == 1
+  expect tab.count(css("tbody tr")) > 0
+  expect not tab.is_visible("Go back") and not tab.is_visible("Work from here")
 }
 
 test "the demonstration leaves nothing behind when a lesson starts" with test_tabs {

@@ -9,6 +9,8 @@ import ./train { Train, ticks_per_minute }
 // A train coming the other way is a reason to wait once it has reached the next station.
 const posts_to_next_meet = 27
 
+const minutes_of_warning = 5
+
 pub type Cause = outside | signal | halted | shunting
 
 pub data Delay {
@@ -21,6 +23,11 @@ pub data Delay {
 }
 
 pub fn Delay.minutes(self) -> Int { @lost / ticks_per_minute }
+
+// The minute to go back to, for time to do something about this delay.
+pub fn Delay.minute_to_retry(self) -> Int {
+  max(@began.tick / ticks_per_minute - minutes_of_warning, 0)
+}
 
 pub spec fn ticks_in_the_way(delay: Delay, blocker: Train) -> Int {
   delay.blockers.get(blocker) else 0

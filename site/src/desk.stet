@@ -33,6 +33,7 @@ pub var is_paused = false
 // How much of the next tick has passed, so that cars can glide between ticks.
 pub var phase = 0.0
 pub var shows_help = false
+pub var shows_rewind = false
 var is_asking = false
 
 pub live shift = @attempt.history.shift
@@ -69,7 +70,8 @@ task demonstrate {
 }
 
 task keep_time {
-  run while not (@is_paused or @shows_help or @is_asking or @is_over) and @wanted is none
+  run while not (@is_paused or @shows_help or @shows_rewind or @is_asking or @is_over)
+    and @wanted is none
 
   var last_frame = await Window.next_frame()
   loop {
@@ -123,6 +125,8 @@ pub fn begin(next: Mode) {
 
 pub fn show_help(is_shown: Bool) { @shows_help = is_shown }
 
+pub fn show_rewind(is_shown: Bool) { @shows_rewind = is_shown }
+
 pub fn toggle_pause() { @is_paused = not @is_paused }
 
 pub fn set_speed(times: Int) {
@@ -169,6 +173,15 @@ pub action take_back() {
   if not @can_take_back or not await agrees_to_practice() { return }
   move = @attempt.take_back()
   pause_with(words.taken_back(@shift.railroad, move))
+}
+
+pub action work_from(minute: Int) {
+  skip if running
+
+  if not await agrees_to_practice() { return }
+  @attempt.work_from(minute)
+  @shows_rewind = false
+  pause_with("Back at {words.clock_time(@shift.now)}, and paused. Later orders are forgotten.")
 }
 
 fn agrees_to_practice() -> Bool {

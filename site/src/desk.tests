@@ -1,5 +1,5 @@
 // Going back and going on, as the page shows them.
-import test_tabs { BrowserTab, css, open_tab, wait }
+import test_tabs { BrowserTab, css, in_row, open_tab, wait }
 
 with test_tabs
 
@@ -19,7 +19,7 @@ fn text(tab: BrowserTab, selector: Str) -> Text { tab.texts(css(selector)).join(
 // Runs a paused shift, and pauses it just as this minute begins.
 fn run_to(tab: BrowserTab, time: Str) {
   tab.click("4×")
-  while minutes(text(tab, ".clock")) < minutes(time) - 2 { wait(250ms) }
+  wait(375ms * (minutes(time) - minutes(text(tab, ".clock")) - 1))
   tab.set_frame_rate(10)
   tab.click("1×")
   while text(tab, ".clock") != time { wait(100ms) }
@@ -176,4 +176,194 @@ test "a shift that has taken an order back is practice, and sets no best score" 
   // The key does nothing once the shift is over.
   tab.press("z")
   expect tab.count(css(".report")) == 1 and tab.stored(:local, "scores") is none
+}
+
+fn work_from_minute(tab: BrowserTab, minute: Int) {
+  tab.type("Replay", "{minute}")
+  tab.click("Work from here")
+}
+
+fn delays(tab: BrowserTab) -> List<Text> {
+  tab.texts(css("tbody :is(th, td)")).chunks(6).map(row => row[..5].join(" | "))
+}
+
+test "a rewind forgets a meeting, which is then recorded once as it happens again" {
+  set_time_limit(180s)
+  into_birch = "Birch northbound home signal"
+  tab = start()
+  clear_through(tab, "southbound", ["Alder"])
+  tab.click("Birch north switch")
+  tab.click("Birch southbound home signal")
+  clear_through(tab, "northbound", ["Cedar"])
+  run_to(tab, "06:20")
+  tab.click(into_birch)
+  run_to(tab, "06:50")
+  meeting = "06:35, Birch: Meet of Passenger 11 and Freight 42."
+  expect tab.attribute(css(".plot .meeting"), "data-tip") == meeting
+  tab.click("Rewind")
+  work_from_minute(tab, 30)
+  tab.click("Make it practice")
+  expect is_paused_at(tab, "06:30") and tab.count(css(".plot .meeting")) == 0
+  run_to(tab, "06:50")
+  end_shift(tab)
+  expect tab.attribute(css(".plot .meeting"), "data-tip") == meeting
+  expect tab.texts(css(".stats dd"))[3] == "1"
+  expect delays(tab) == [
+    "Passenger 11 | 06:16 | Birch | Waited for Freight 42 | 20",
+    "Passenger 11 | 06:37 | Birch | Signal left at stop | 13",
+    "Freight 42 | 06:37 | Birch | Signal left at stop | 12",
+  ]
+  work_from_minute(tab, 21)
+  expect is_paused_at(tab, "06:21") and setting(tab, into_birch) == "clear"
+  tab.click("Rewind")
+  work_from_minute(tab, 20)
+  expect is_paused_at(tab, "06:20") and setting(tab, into_birch) == "stop"
+}
+
+test "the clock stops for a rewind, and closing it or declining changes nothing" {
+  tab = start()
+  tab.click("1×")
+  wait(8s)
+  tab.click("Rewind")
+  wait(30s)
+  expect tab.is_visible("The line at 06:05") and tab.count(css("dialog .car")) == 4
+  work_from_minute(tab, 0)
+  tab.click("Cancel")
+  wait(30s)
+  expect tab.is_visible("The line at 06:00") and tab.count(css("dialog .car")) == 0
+  tab.click("Close")
+  expect text(tab, ".clock") == "06:05"
+  wait(3s)
+  expect text(tab, ".clock") == "06:07" and not tab.is_visible("Practice")
+}
+
+test "going back from a delay leaves five minutes to put it right, for no best score" {
+  set_time_limit(180s)
+  tab = start()
+  tab.click(into_alder)
+  run_to(tab, "06:30")
+  end_shift(tab)
+  tab.click(in_row("06:08", "Go back"))
+  tab.click("Make it practice")
+  expect is_paused_at(tab, "06:03")
+  tab.click(out_of_alder)
+  clear_through(tab, "southbound", ["Birch", "Cedar"])
+  run_to(tab, "06:35")
+  end_shift(tab)
+
+  // It ran at one speed, and was delivered at tick 298, which is 06:29.
+  expect tab.attribute(css("[data-path='11']"), "points") == "10,-1 298,95"
+  expect not delays(tab).any(row => row.starts_with("Passenger 11"))
+  expect tab.texts(css(".stats dd"))[0] == "100 of 1000" and tab.is_visible("Practice")
+  expect text(tab, ".tally") == "Busy timetable 7 · your best is 0"
+}
+
+test "going back from a delay in the first five minutes gives the start of the shift" {
+  set_time_limit(120s)
+  tab = start()
+  run_to(tab, "06:03")
+  tab.click("Stop 11")
+  run_to(tab, "06:06")
+  end_shift(tab)
+  tab.click(in_row("06:03", "Go back"))
+  tab.click("Make it practice")
+  expect is_paused_at(tab, "06:00") and tab.is_disabled("Take back")
+}
+
+fn after_earning_100() -> BrowserTab {
+  tab = start()
+  clear_through(tab, "southbound", ["Alder", "Birch", "Cedar"])
+  run_to(tab, "06:35")
+  end_shift(tab)
+  expect text(tab, ".tally") == "Busy timetable 7 · your best is 100"
+  tab
+}
+
+test "going back forgets the points that came after, but a best that was earned stands" {
+  set_time_limit(180s)
+  tab = after_earning_100()
+  work_from_minute(tab, 20)
+  tab.click("Make it practice")
+  expect text(tab, ".tally") == "0 of 10 delivered · 0 points" and status(tab, 11) == "Running"
+  end_shift(tab)
+  expect tab.texts(css(".stats dd"))[0] == "0 of 1000" and tab.is_visible("Practice")
+  expect text(tab, ".tally") == "Busy timetable 7 · your best is 100"
+  tab.click("Work it again")
+  expect text(tab, ".clock") == "06:00" and not tab.is_visible("Practice")
+}
+
+test "the lesson has no going back" {
+  tab = open_tab("/")
+  tab.set_frame_rate(4)
+  tab.click("Learn how, step by step")
+  tab.click("Do it for me")
+  tab.press("z")
+  expect tab.count(css("dialog")) == 0 and tab.count(css(".coupler")) == 14
+  expect not tab.is_visible("Take back") and not tab.is_visible("Rewind")
+}
+
+test "every way of going back works by keyboard, and Help explains them" {
+  set_time_limit(120s)
+  tab = start()
+  tab.press("?")
+  for words in ["“Take back”", "“Rewind”", "“Work from here”", "“Go back”", "the latest order"] {
+    expect tab.has_text(css("dialog"), words)
+  }
+
+  tab.press("escape")
+  tab.click(into_alder)
+  run_to(tab, "06:12")
+  tab.press_in("Rewind", "enter")
+  for key in ["left", "tab", "enter"] { tab.press(key) }
+  tab.press_in("Make it practice", "enter")
+  expect is_paused_at(tab, "06:11") and tab.is_focused("Rewind")
+  end_shift(tab)
+  tab.press_in(in_row("06:08", "Go back"), "enter")
+  expect is_paused_at(tab, "06:03")
+
+  // The keys still work once the button that had the focus is disabled.
+  tab.press_in("Take back", "enter")
+  expect is_paused_at(tab, "06:00")
+  tab.press("2")
+  expect tab.attribute("2×", "aria-pressed") == "true"
+}
+
+test "on any upright phone, going back neither covers nor moves the map" {
+  set_time_limit(180s)
+  (width, height) = each((320, 568), (360, 740), (390, 800), (430, 932), (640, 700))
+  tab = start()
+  tab.resize(width, height)
+  tab.click(into_alder)
+  tab.click("Rewind")
+  wait(1s)
+  frame = tab.bounding_box(css("dialog .frame"))
+  expect frame.height > 0.7 * F64(height) and frame.y + frame.height <= F64(height)
+  for box in tab.bounding_boxes(css("dialog :is(label, .row > button)")) {
+    expect 0.0 <= box.y and box.y + box.height <= frame.y
+  }
+
+  for track in tab.bounding_boxes(css("dialog :is(.ballast, .portal)")) {
+    expect frame.y <= track.y and track.y + track.height <= frame.y + frame.height
+    expect frame.x <= track.x and track.x + track.width <= frame.x + frame.width
+  }
+
+  tab.click("Close")
+  map = tab.bounding_box(css(".frame"))
+  tab.click("Take back")
+  tab.click("Make it practice")
+  expect tab.bounding_box(css(".frame")) == map and not tab.overflows_horizontally(css("html"))
+  expect tab.bounding_boxes(css("header :is(button, .badge)")).all(box => not box.overlaps(map))
+}
+
+test "a delay's button is in sight without scrolling its table" {
+  set_time_limit(120s)
+  tab = start()
+  run_to(tab, "06:08")
+  end_shift(tab)
+  for width in [390, 800, 1200, 1280, 1600] {
+    tab.resize(width, 800)
+    wait(250ms)
+    button = tab.bounding_box("Go back")
+    expect button.x + button.width <= F64(width) - 8.0
+  }
 }

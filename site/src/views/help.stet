@@ -1,4 +1,5 @@
 // The keyboard's shortcuts, and the dialog that lists them with the rules.
+import icons { Icon }
 import widgets/dialog
 import widgets/shortcuts { Command }
 import ../desk
@@ -35,6 +36,14 @@ pub view Help() {
         "The shift ends when the last train has gone, or at 14:00. You can give orders during a "
         "pause. A train stays in its tunnel while the track outside is taken, so to keep room for "
         "shunting at Alder or Cedar, clear the signal that leads to the tunnel."
+      </p>
+      <p>
+        <Icon name={icons.undo_2}/>
+        " “Take back” returns to just before your latest order. "
+        <Icon name={icons.rewind}/>
+        " “Rewind” opens a replay, where “Work from here” returns to the minute shown. The report "
+        "has that too, and “Go back” returns to five minutes before a delay. A shift that has gone "
+        "back is practice, and never sets a best score. The lesson has no going back."
       </p>
       <shortcuts.Sheet commands={@commands}/>
       <button class="primary" on.click={desk.show_help(false)}>"Back to work"</button>

@@ -2,6 +2,7 @@
 import fields { Fields }
 import extra/data_table { column }
 import widgets/tabs
+import ../desk
 import ../run { Progress }
 import ../shift { Shift }
 import ../story { place_name, reason_for }
@@ -36,7 +37,15 @@ pub view Ledger(shift: Shift) {
   </div>
 }
 
-data DelayRow { tick: Int, began: Text, train: Text, place: Text, reason: Text, minutes: Int }
+data DelayRow {
+  tick: Int,
+  began: Text,
+  train: Text,
+  place: Text,
+  reason: Text,
+  minutes: Int,
+  retry: Int,
+}
 DelayRow is Fields
 
 view DelayTable(shift: Shift) {
@@ -47,6 +56,7 @@ view DelayTable(shift: Shift) {
     place: place_name(delay.began.post),
     reason: reason_for(delay),
     minutes: delay.minutes(),
+    retry: delay.minute_to_retry(),
   })
 
   live columns = [
@@ -55,14 +65,23 @@ view DelayTable(shift: Shift) {
     column("place", "Where"),
     column("reason", "Why", width: 200),
     column("minutes", "Minutes", width: 92, numeric: true),
-  ]
+    data_table.actions_column("Try again", width: 92),
+  ].filter(it => not it.is_actions or desk.may_go_back)
   live table = data_table.table(@rows, row => "{row.train} {row.tick}", @columns, is_paged: false)
 
   <data_table.Table
     table={@table}
     label="Delays"
     empty="No train was held up for as much as a minute."
-  />
+  >
+    view cell(row, field) {
+      if field == "actions" {
+        <button class="small" on.click={desk.work_from(row.retry)}>"Go back"</button>
+      } else {
+        {@table.cell_text(row, field)}
+      }
+    }
+  </data_table.Table>
 }
 
 data MeetingRow { time: Text, station: Text, kind: Text, trains: Text }

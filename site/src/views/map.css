@@ -20,6 +20,9 @@ svg { width: 100%; max-height: max(30rem, 100dvh - 16.5rem); overflow: visible; 
   container-type: size;
 }
 
+/* Nothing on a replay is tapped, so it shrinks to fit under its controls. */
+.turned[inert] { max-height: calc(100dvh - 8rem) }
+
 .turned svg {
   position: absolute;
   top: 50%;

@@ -5,11 +5,11 @@
 .picker button { border: 0; color: #fff; font-weight: 700 }
 .picker [aria-pressed="true"] { box-shadow: 0 0 0 2px var(--background), 0 0 0 4px var(--foreground) }
 
-.details {
-  display: grid;
-  grid-template-columns: repeat(auto-fit, minmax(min(36rem, 100%), 1fr));
-  gap: 1.5rem;
-  align-items: start;
+.details { display: grid; grid-template-columns: minmax(0, 1fr); gap: 1.5rem; align-items: start }
+
+/* Beside the replay, the table of delays still has room for its buttons. */
+@media (min-width: 1200px) {
+  .details { grid-template-columns: minmax(0, 1fr) minmax(44.5rem, 1fr) }
 }
 
 /* Where there's room, the legend goes beside the zoom buttons. */
