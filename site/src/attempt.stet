@@ -1,4 +1,5 @@
 // One try at a timetable, which can go back to any moment that it has been through.
+import json { Json }
 import ./history { History, Move }
 import ./orders { Order }
 import ./train { Train, ticks_per_minute }
@@ -8,6 +9,10 @@ const ticks_between_bookmarks = 15 * ticks_per_minute
 
 // No shift could have been worked like that.
 pub data Unplayable {}
+
+// All that it takes to bring an attempt back, given its trains.
+pub data Log { moves: List<Move>, now: Int, is_practice: Bool, is_over: Bool }
+Log is Json
 
 pub type Attempt {
   pub readonly history: History,
@@ -34,6 +39,25 @@ pub fn Attempt.tick(edit self) {
 }
 
 pub fn Attempt.end_early(edit self) { @has_ended_early = true }
+
+pub fn Attempt.log(self) -> Log {
+  Log {
+    moves: @history.moves,
+    now: @history.shift.now,
+    is_practice: @is_practice,
+    is_over: @is_over(),
+  }
+}
+
+// The attempt that wrote this log. `similar` is any attempt with the same trains, and the more of
+// the log it shares, the quicker this is.
+pub fn restore(log: Log, take similar: Attempt) -> Attempt {
+  similar.rework(log.moves, log.now)
+  if similar.is_over() and not log.is_over { fail Unplayable {} }
+  similar.has_ended_early = log.is_over and not similar.is_over()
+  similar.is_practice = log.is_practice
+  similar
+}
 
 // Returns to the instant before the latest order, and gives that move.
 pub fn Attempt.take_back(edit self) -> Move {

@@ -76,6 +76,27 @@ test "however a shift is worked and goes back, it's exactly as it was at that mo
   expect taken_back > 200
 }
 
+test "a log brings its attempt back exactly, whichever other attempt it's built from" {
+  set_time_limit(4m)
+  for seed in 1..=20 {
+    trains = timetable(:rush, seed)
+    var rng = random.new(seed), attempt = Attempt(trains), seen: List<Attempt> = [Attempt(trains)]
+    var album = Album { shift: Shift(trains), minutes: [Shift(trains)] }
+    for _ in 0..6 {
+      work(edit attempt, edit album, edit rng, rng.below(500))
+      if rng.chance(0.3) { attempt.end_early() }
+      restored = restore(attempt.log(), seen[rng.below(seen.size)])
+      expect restored == attempt and restored.history.shift == album.shift
+      seen.push(attempt)
+      if attempt.is_over() or rng.chance(0.3) {
+        minute = rng.below(album.minutes.size)
+        attempt.work_from(minute)
+        album.work_from(minute)
+      }
+    }
+  }
+}
+
 test "orders that were given in one instant are taken back one at a time, even at a bookmark" {
   now = each(0, 149, 150, 151)
   var attempt = Attempt([down_local])

@@ -1,10 +1,12 @@
 // A shift together with the orders that made it, from which it can be made again.
+import json { Json }
 import ./orders { Order }
 import ./shift { Shift }
 import ./train { Train }
 
 // An order that was carried out, and when.
 pub data Move { tick: Int, order: Order }
+Move is Json
 
 pub type History {
   pub readonly trains: List<Train>,

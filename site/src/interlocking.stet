@@ -1,11 +1,13 @@
 // The switches and signals, and the locks between them. Nothing here knows where the cars are:
 // railroad.stet adds the rules about those.
+import json { Json }
 import ./line { Block, Cell, Direction, Switch, Track, station_of, switch_count, switch_post }
 import ./safety { guards, runs_over }
 
 // Each switch has three signals. A home signal lets trains into the station, and each of the
 // station's tracks has an exit signal. `track` is the one that the signal stands beside.
 pub data Signal { switch: Switch, direction: Direction, track: Track = :main }
+Signal is Json
 
 pub fn Signal.is_exit(self) -> Bool { station_of(@switch).exit(@direction) == @switch }
 

@@ -4,6 +4,8 @@
 // Distance is counted in posts, one car apart, from 0 in the north. The track goes on into both
 // tunnels, so a post may be negative or past the end.
 
+import json { Json }
+
 pub const line_length = 96
 pub const siding_length = 6
 pub const switch_count = 6
@@ -13,11 +15,14 @@ pub table Direction | step: Int | bound: Str {
   south             | 1         | "southbound"
 }
 
+Direction is Json
+
 pub fn Direction.opposite(self) -> Direction {
   if self == :north { :south } else { :north }
 }
 
 pub type Track = main | siding
+Track is Json
 
 pub fn Track.other(self) -> Track {
   if self == :main { :siding } else { :main }

@@ -1,4 +1,5 @@
 // The things that a dispatcher can ask for with one click.
+import json { Json }
 import ./interlocking { Route, Signal }
 import ./line { Direction, Switch }
 import ./railroad { Railroad }
@@ -13,6 +14,7 @@ pub type Order =
   // The coupler is the one at the car's north end.
   | uncouple(Car)
   | send_away(Train)
+Order is Json
 
 // A switch moves if its lever was clicked while it was empty and unlocked, and not otherwise.
 pub spec fn throws_safely(before: Railroad, order: Order, after: Railroad) -> Bool {

@@ -1,4 +1,5 @@
 // The stream of trains that a seed stands for.
+import json { Json }
 import random { Rng }
 import ./line { Direction }
 import ./train { Kind, Train, ticks_per_minute }
@@ -10,10 +11,13 @@ pub table Traffic | title: Str | rounds: Int | headway: Int {
   rush            | "Rush"     | 7           | 42
 }
 
+Traffic is Json
+
 pub type Seed = Int where 1 <= it <= 999_999, "Give a number from 1 to 999999."
 
 // All that it takes to work the same shift again.
 pub data Duty { traffic: Traffic, seed: Seed }
+Duty is Json
 
 // The trains in the order that they're due.
 pub fn timetable(traffic: Traffic, seed: Seed) -> List<Train> {

@@ -1,4 +1,5 @@
 // Trains as the timetable lists them, their cars, and what counts as delivering one.
+import json { Json }
 import ./line { Direction, siding_length }
 
 // All times are in ticks, from the start of the shift.
@@ -13,10 +14,13 @@ pub table Kind | title: Str  | pace: Pace {
   freight      | "Freight"   | 5
 }
 
+Kind is Json
+
 // The length counts the engine as a car.
 pub type Length = Int where 1 <= it <= 2 * siding_length
 
 pub data Train { number: Int, kind: Kind, direction: Direction, length: Length, due: Int = 0 }
+Train is Json
 
 pub fn Train.is_overlong(self) -> Bool { @length > siding_length }
 
@@ -24,6 +28,7 @@ pub fn Train.title(self) -> Text { "{@kind.title} {@number}" }
 
 // `place` is where the car belongs in its train. The engine's is 0.
 pub data Car { train: Train, place: Int }
+Car is Json
 
 pub fn Car.id(self) -> (Int, Int) { (@train.number, @place) }
 
