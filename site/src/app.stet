@@ -56,7 +56,7 @@ view DuringShift() {
 
 view AfterShift() {
   if desk.mode is :shift(duty) {
-    <Tally>"{duty.traffic.title} timetable {duty.seed} · your best is {scores.best(duty)}"</Tally>
+    <Tally>"{duty.title()} · your best is {scores.best(duty)}"</Tally>
   }
   <button on.click={desk.begin(desk.mode)}>"Work it again"</button>
   <button class="primary" on.click={desk.begin(:welcome)}>"Choose a shift"</button>

@@ -8,9 +8,10 @@ import ./leftovers
 import ./lesson
 import ./orders { Order }
 import ./railroad { Refusal }
+import ./saves
 import ./scores
 import ./timetable { Duty, timetable }
-import ./train { Train }
+import ./train { Train, ticks_per_minute }
 import ./words
 
 const milliseconds_per_tick = 150.0
@@ -89,6 +90,7 @@ task keep_time {
 
 fn tick() {
   @attempt.tick()
+  if @shift.now % ticks_per_minute == 0 or @is_over { save() }
   for run in @shift.runs {
     if run.progress == :delivered and run.marks.last()?.tick == @shift.now {
       toasts.show("{run.train.title()} is delivered, for {run.points()} points.", kind: :success)
@@ -108,15 +110,39 @@ task guard_the_shift {
   await router.ask_before_leaving("Leave this shift? It won't be saved.")
 }
 
-pub fn begin(next: Mode) {
+fn save() {
+  if @mode is :shift(duty) { saves.save(duty, @attempt) }
+}
+
+pub action begin(next: Mode) {
+  skip if running
+
+  :shift(duty) = next else return sit_down(next, lesson.opening())
+  detail = "The browser keeps only one shift, and the one that's saved isn't finished."
+  if saves.has_unfinished_shift()
+      and not await ask("Replace the saved shift?", detail, "Replace it") {
+    return
+  }
+
+  sit_down(next, Attempt(timetable(duty.traffic, duty.seed)))
+  save()
+}
+
+pub fn go_on() {
+  // A tab that was asleep may not have heard of the latest save.
+  saves.look()
+  :shift(duty, saved) = saves.found else return
+  sit_down(:shift(duty), saved)
+  pause_with("Here's your shift as it was at {words.clock_time(@shift.now)}. It's paused.")
+}
+
+fn sit_down(next: Mode, take work: Attempt) {
   if next is :shift(duty) {
     // The address can then be sent to someone who wants to try the same trains.
     router.replace("?traffic={duty.traffic.name}&timetable={duty.seed}")
-    @attempt = Attempt(timetable(duty.traffic, duty.seed))
-  } else {
-    @attempt = lesson.opening()
   }
 
+  @attempt = work
   @mode = next
   @answer = if next == :lesson { :hint("Click inside the blue ring.") } else { greeting }
   @steps_done = 0
@@ -127,7 +153,10 @@ pub fn show_help(is_shown: Bool) { @shows_help = is_shown }
 
 pub fn show_rewind(is_shown: Bool) { @shows_rewind = is_shown }
 
-pub fn toggle_pause() { @is_paused = not @is_paused }
+pub fn toggle_pause() {
+  @is_paused = not @is_paused
+  if @is_paused and not @is_over { save() }
+}
 
 pub fn set_speed(times: Int) {
   @speed = times
@@ -151,6 +180,7 @@ pub fn give(order: Order) {
 
   if @next_step is not none { @steps_done += 1 }
   @answer = :done(order)
+  save()
 }
 
 fn refuse(reason: Str) { @answer = :refusal(reason) }
@@ -164,7 +194,10 @@ pub fn write_off(train: Train) {
 
 pub fn end_early() {
   detail = "Trains that haven't been delivered will score nothing."
-  if await ask("End the shift now?", detail, "End it") { @attempt.end_early() }
+  if await ask("End the shift now?", detail, "End it") {
+    @attempt.end_early()
+    save()
+  }
 }
 
 pub action take_back() {
@@ -173,6 +206,7 @@ pub action take_back() {
   if not @can_take_back or not await agrees_to_practice() { return }
   move = @attempt.take_back()
   pause_with(words.taken_back(@shift.railroad, move))
+  save()
 }
 
 pub action work_from(minute: Int) {
@@ -182,6 +216,7 @@ pub action work_from(minute: Int) {
   @attempt.work_from(minute)
   @shows_rewind = false
   pause_with("Back at {words.clock_time(@shift.now)}, and paused. Later orders are forgotten.")
+  save()
 }
 
 fn agrees_to_practice() -> Bool {

@@ -256,6 +256,12 @@ test "going back from a delay leaves five minutes to put it right, for no best s
   expect not delays(tab).any(row => row.starts_with("Passenger 11"))
   expect tab.texts(css(".stats dd"))[0] == "100 of 1000" and tab.is_visible("Practice")
   expect text(tab, ".tally") == "Busy timetable 7 · your best is 0"
+  report = text(tab, "header, .report")
+  tab.reload()
+  expect text(tab, ".outlook") == "10 trains. Same number, same trains."
+  tab.click("See the last report")
+  wait(1s)
+  expect text(tab, "header, .report") == report and tab.stored(:local, "scores") is none
 }
 
 test "going back from a delay in the first five minutes gives the start of the shift" {
@@ -365,5 +371,141 @@ test "a delay's button is in sight without scrolling its table" {
     wait(250ms)
     button = tab.bounding_box("Go back")
     expect button.x + button.width <= F64(width) - 8.0
+  }
+}
+
+// All that the map, the roster and the diagram say, and where 11's engine is.
+fn desk_as_seen(tab: BrowserTab) -> List<Text?> {
+  [
+    text(tab, "header, .roster, .diagram"),
+    tab.attribute(css(".car", text: "11"), "transform"),
+    tab.attribute(css("[data-path='11']"), "points"),
+    tab.attribute(css(".now"), "x1"),
+    tab.attribute(css(".plot .delay"), "data-tip"),
+    setting(tab, "Birch north switch"),
+  ]
+}
+
+test "a shift survives a reload, the lesson and another address, and can still go back" {
+  offer = "Go on with Busy timetable 7, 06:15"
+  tab = after_three_orders()
+  seen = desk_as_seen(tab)
+  tab.reload()
+  tab.click("Learn how, step by step")
+  tab.click("Do it for me")
+  wait(3s)
+  tab.click("Pause")
+  tab.click("Leave lesson")
+  tab.visit("/?traffic=quiet&timetable=3")
+  wait(5s)
+  tab.click("Start the shift")
+  expect tab.has_text(css("dialog"), "Replace the saved shift?")
+  tab.click("Cancel")
+  tab.click(offer)
+  expect is_paused_at(tab, "06:15") and not tab.is_visible("Practice")
+  expect desk_as_seen(tab) == seen and tab.address() == "/?traffic=busy&timetable=7"
+  tab.click("Take back")
+  tab.click("Make it practice")
+  expect_third_order_taken_back(tab)
+  tab.reload()
+  tab.click("Go on with Busy timetable 7, 06:12")
+  expect tab.is_visible("Practice")
+  for _ in 0..2 { tab.press("z") }
+  expect is_paused_at(tab, "06:00") and tab.is_disabled("Take back")
+}
+
+test "a shift is saved as it starts, at each minute and order, and on going back" {
+  tab = open_tab("/?traffic=busy&timetable=7")
+  onlooker = open_tab("/")
+  for each_tab in [tab, onlooker] { each_tab.set_frame_rate(4) }
+  expect onlooker.count(css(".offer, .alert")) == 0
+  tab.click("Start the shift")
+  expect text(onlooker, ".offer") == "Go on with Busy timetable 7, 06:00"
+  wait(5.5s)
+  expect text(onlooker, ".offer") == "Go on with Busy timetable 7, 06:03"
+  tab.click("Rewind")
+  work_from_minute(tab, 2)
+  tab.click("Make it practice")
+  expect text(onlooker, ".offer") == "Go on with Busy timetable 7, 06:02"
+  tab.click(into_alder)
+  onlooker.click(css(".offer"))
+  expect setting(onlooker, into_alder) == "clear" and onlooker.is_visible("Practice")
+}
+
+test "with two tabs, the last to save wins whole, and neither changes the other's desk" {
+  first = start()
+  first.click(into_alder)
+  second = open_tab("/?traffic=quiet&timetable=3")
+  second.set_frame_rate(4)
+  second.click("Start the shift")
+  second.click("Replace it")
+  second.click("Cedar north switch")
+  first.click("1×")
+  wait(4s)
+  second.click("Pause")
+  wait(4s)
+  first.click("Pause")
+  expect text(first, ".clock") == "06:05" and setting(first, "Cedar north switch") == "main"
+  expect text(second, ".clock") == "06:02" and setting(second, into_alder) == "stop"
+  third = open_tab("/")
+  expect text(third, ".offer") == "Go on with Busy timetable 7, 06:05"
+  second.click("Birch north switch")
+  third.click("Go on with Quiet timetable 3, 06:02")
+  expect third.count(css(".entry")) == 6 and setting(third, into_alder) == "stop"
+  expect ["Birch", "Cedar"].all(name => setting(third, "{name} north switch") == "siding")
+}
+
+test "starting again only asks if the saved shift is unfinished, as another tab's may be" {
+  set_time_limit(120s)
+  tab = start()
+  end_shift(tab)
+  other = start()
+  tab.click("Work it again")
+  tab.click("Cancel")
+  expect tab.count(css(".report")) == 1
+  end_shift(other)
+  tab.click("Work it again")
+  expect tab.count(css("dialog")) == 0 and text(tab, ".clock") == "06:00"
+}
+
+test "a shift that ends by itself is saved, and can't be worked from its last instant" {
+  set_time_limit(120s)
+  tab = start()
+  tab.store(:local, "shift", saved_text(tab).replace(`"now":0`, `"now":4790`))
+  tab.reload()
+  tab.click("Go on with Busy timetable 7, 13:59")
+  tab.click("1×")
+  wait(3s)
+  tab.reload()
+  tab.click("See the last report")
+  expect tab.is_visible("The line at 14:00") and tab.is_disabled("Work from here")
+  work_from_minute(tab, 479)
+  tab.click("Make it practice")
+  expect is_paused_at(tab, "13:59")
+}
+
+fn saved_text(tab: BrowserTab) -> Text {
+  tab.stored(:local, "shift") else panic("Nothing's saved.")
+}
+
+test "a saved shift that's damaged isn't offered, and costs no best score" {
+  set_time_limit(180s)
+  tab = after_earning_100()
+  for damage in 0..3 {
+    tab.click(if damage == 0 { "Work it again" } else { "Start the shift" })
+    wait(4s)
+    tab.click("Stop 11")
+    tab.reload()
+    expect text(tab, ".offer") == "Go on with Busy timetable 7, 06:02"
+    saved = saved_text(tab)
+    damaged = [
+      saved.first_bytes(saved.size / 2),
+      saved.replace(`"number":11`, `"number":13`),
+      saved.replace(`"now":`, `"now":48`),
+    ]
+    tab.store(:local, "shift", damaged[damage])
+    tab.reload()
+    expect text(tab, ".offer, .alert") == "The saved shift couldn't be read."
+    expect text(tab, ".outlook") == "10 trains. Your best is 100 points."
   }
 }

@@ -19,6 +19,8 @@ pub type Seed = Int where 1 <= it <= 999_999, "Give a number from 1 to 999999."
 pub data Duty { traffic: Traffic, seed: Seed }
 Duty is Json
 
+pub fn Duty.title(self) -> Text { "{@traffic.title} timetable {@seed}" }
+
 // The trains in the order that they're due.
 pub fn timetable(traffic: Traffic, seed: Seed) -> List<Train> {
   var rng = random.stream(seed, Int(traffic)), trains = List<Train>()

@@ -45,6 +45,7 @@ pub view Help() {
         "has that too, and “Go back” returns to five minutes before a delay. A shift that has gone "
         "back is practice, and never sets a best score. The lesson has no going back."
       </p>
+      <p>"The browser saves your shift as you go, and the first screen offers to go on with it."</p>
       <shortcuts.Sheet commands={@commands}/>
       <button class="primary" on.click={desk.show_help(false)}>"Back to work"</button>
     </div>

@@ -1,8 +1,11 @@
 // The first screen, where a shift is chosen.
 import router
+import storage
 import ../desk
+import ../saves
 import ../scores
 import ../timetable { Duty, Seed, Traffic }
+import ../words { clock_time }
 import ./guide { Guide }
 import ./map { LineMap }
 
@@ -16,11 +19,30 @@ pub view Welcome() {
         "are longer than that. When two of those meet, they can only get by in pieces, and the "
         "passenger trains keep coming."
       </p>
+      <SavedShift/>
       <button on.click={desk.begin(:lesson)}>"Learn how, step by step"</button>
       <SignOn/>
     </div>
     <div class="guide"><Guide/></div>
   </main>
+}
+
+view SavedShift() {
+  live other_tabs = storage.watch(saves.key, on.outside_change: saves.look())
+
+  task look { saves.look() }
+
+  match saves.found {
+    :nothing => {}
+    :unreadable => <p class="alert warning" role="status">"The saved shift couldn't be read."</p>
+    :shift(duty, attempt) => <button class="offer" on.click={desk.go_on()}>
+      if attempt.is_over() {
+        "See the last report"
+      } else {
+        "Go on with {duty.title()}, {clock_time(attempt.history.shift.now)}"
+      }
+    </button>
+  }
 }
 
 view SignOn() {
