@@ -448,14 +448,17 @@ test "after an hour and a half, the diagram scrolls to keep the present central"
 
 test "the browser asks before a reload throws a shift away" with test_tabs {
   tab = start()
+  tab.set_storage_full(true)
   tab.click(into_alder)
   wait(5s)
   tab.reload()
   expect tab.browser_messages() == ["Leave site?"]
 }
 
-test "the browser asks at every stage of a shift, and on no other screen" with test_tabs {
+test "the browser asks at every stage of a shift that it won't save, and at no other time"
+    with test_tabs {
   set_time_limit(180s)
+  is_full = each(false, true)
   (clicks, is_at_work) = each(
     ("Shuffle", false),
     ("Learn how, step by step", false),
@@ -467,13 +470,14 @@ test "the browser asks at every stage of a shift, and on no other screen" with t
   )
   tab = open_tab("/")
   tab.set_frame_rate(4)
+  tab.set_storage_full(is_full)
   for button in clicks.split('/') {
     tab.click(button)
     wait(1s)
   }
 
   tab.reload()
-  expect tab.browser_messages().has("Leave site?") == is_at_work
+  expect tab.browser_messages().has("Leave site?") == (is_at_work and is_full)
 }
 
 test "during a shift, the keyboard can find out why a train is late" with test_tabs {

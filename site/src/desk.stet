@@ -36,6 +36,7 @@ pub var phase = 0.0
 pub var shows_help = false
 pub var shows_rewind = false
 var is_asking = false
+var has_warned = false
 
 pub live shift = @attempt.history.shift
 
@@ -104,8 +105,19 @@ task keep_score {
   if @mode is :shift(duty) { scores.record(duty, @attempt) }
 }
 
+task warn_of_a_failed_save {
+  run while (saves.has_failed or scores.has_failed) and not @has_warned
+
+  toasts.show(
+    "This browser won't save. You can play on, but your shift and score may be lost when you leave.",
+    kind: :warning,
+    duration: 10s,
+  )
+  @has_warned = true
+}
+
 task guard_the_shift {
-  run while @mode is :shift(_) and not @is_over
+  run while saves.has_failed and @mode is :shift(_) and not @is_over
 
   await router.ask_before_leaving("Leave this shift? It won't be saved.")
 }

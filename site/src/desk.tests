@@ -1,5 +1,5 @@
 // Going back and going on, as the page shows them.
-import test_tabs { BrowserTab, css, in_row, open_tab, wait }
+import test_tabs { BrowserTab, css, in_row, open_tab, role, wait }
 
 with test_tabs
 
@@ -391,6 +391,7 @@ test "a shift survives a reload, the lesson and another address, and can still g
   tab = after_three_orders()
   seen = desk_as_seen(tab)
   tab.reload()
+  expect tab.browser_messages().is_empty()
   tab.click("Learn how, step by step")
   tab.click("Do it for me")
   wait(3s)
@@ -508,4 +509,33 @@ test "a saved shift that's damaged isn't offered, and costs no best score" {
     expect text(tab, ".offer, .alert") == "The saved shift couldn't be read."
     expect text(tab, ".outlook") == "10 trains. Your best is 100 points."
   }
+}
+
+fn warnings(tab: BrowserTab) -> Int { tab.screen().split_text("won't save").count(_ => true) - 1 }
+
+test "if the browser won't save, the game plays on and says so once" {
+  set_time_limit(180s)
+  tab = start()
+  tab.set_storage_full(true)
+  expect warnings(tab) == 0
+  clear_through(tab, "southbound", ["Alder", "Birch", "Cedar"])
+  expect warnings(tab) == 1
+  run_to(tab, "06:35")
+  expect warnings(tab) == 0 and status(tab, 11) == "Delivered, 100 points"
+  tab.set_storage_full(false)
+  tab.click("Alder north switch")
+  tab.set_storage_full(true)
+  end_shift(tab)
+  expect warnings(tab) == 0 and tab.count(role(:alert)) == 0
+  expect tab.texts(css(".stats dd"))[0] == "100 of 1000"
+}
+
+test "the browser stops asking before a reload once it saves again" {
+  tab = start()
+  tab.set_storage_full(true)
+  run_to(tab, "06:02")
+  tab.set_storage_full(false)
+  run_to(tab, "06:03")
+  tab.reload()
+  expect tab.browser_messages().is_empty() and tab.is_visible("Go on with Busy timetable 7, 06:03")
 }

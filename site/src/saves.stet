@@ -8,8 +8,11 @@ pub const key = "shift"
 // What was there at the last look.
 pub var found = Found.nothing
 
+// Whether the browser refused the latest save.
+pub var has_failed = false
+
 pub fn save(duty: Duty, attempt: Attempt) {
-  _ = Storage.set(:local, key, saved_shift.text_of(duty, attempt))
+  @has_failed = not Storage.set(:local, key, saved_shift.text_of(duty, attempt))
 }
 
 pub fn look() {

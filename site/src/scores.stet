@@ -7,7 +7,8 @@ import ./timetable { Duty }
 data Scores { best: Map<Text, Int> = Map() }
 Scores is Json
 
-live scores = storage.slot("scores", Scores {})
+live scores = storage.slot("scores", Scores {}, shows_notice: false)
+pub live has_failed = @scores.has_failed
 
 fn key_of(duty: Duty) -> Text { "{duty.traffic.name} {duty.seed}" }
 
