@@ -20,6 +20,17 @@ pub type Attempt {
   has_ended_early: Bool = false,
   bookmarks: List<History> = [],
 }
+  claim every bookmark in @bookmarks { bookmark.trains == @history.trains }
+  // The same trains are always due, and practice stays practice.
+  claim every method { @history.trains == old @history.trains }
+  claim every method { @is_practice or not old @is_practice }
+  // Outside practice, no order is ever forgotten, and neither the clock nor an ending is undone.
+  claim every pub method {
+    @is_practice
+      or (@history.moves.starts_with(old @history.moves)
+        and @history.shift.now >= old @history.shift.now
+        and (@has_ended_early or not old @has_ended_early))
+  }
 
 pub fn Attempt.new(trains: [Train]) -> Attempt { Attempt { history: History(trains) } }
 
@@ -27,12 +38,18 @@ pub fn Attempt.is_over(self) -> Bool { @has_ended_early or @history.shift.is_ove
 
 pub fn Attempt.give(edit self, order: Order) {
   require not @is_over()
+  claim if fails {
+    identical(self, old self)
+  } else {
+    @history.moves == old @history.moves + [Move { tick: @history.shift.now, order }]
+  }
 
   @history.give(order)
 }
 
 pub fn Attempt.tick(edit self) {
   require not @is_over()
+  claim @history.moves == old @history.moves and @history.shift.now == old @history.shift.now + 1
 
   @history.tick()
   if @history.shift.now % ticks_between_bookmarks == 0 { @bookmarks.push(@history) }
@@ -52,6 +69,10 @@ pub fn Attempt.log(self) -> Log {
 // The attempt that wrote this log. `similar` is any attempt with the same trains, and the more of
 // the log it shares, the quicker this is.
 pub fn restore(log: Log, take similar: Attempt) -> Attempt {
+  claim if succeeds {
+    result.log() == log and result.history.trains == (old similar).history.trains
+  }
+
   similar.rework(log.moves, log.now)
   if similar.is_over() and not log.is_over { fail Unplayable {} }
   similar.has_ended_early = log.is_over and not similar.is_over()
@@ -61,6 +82,9 @@ pub fn restore(log: Log, take similar: Attempt) -> Attempt {
 
 // Returns to the instant before the latest order, and gives that move.
 pub fn Attempt.take_back(edit self) -> Move {
+  claim @history.moves + [result] == old @history.moves and @history.shift.now == result.tick
+  claim @is_practice and not @has_ended_early
+
   latest = copy @history.moves.last() else panic("There's no order to take back.")
   @go_back(copy @history.moves[..@history.moves.size - 1], latest.tick)
   latest
@@ -75,12 +99,18 @@ pub fn Attempt.can_work_from(self, minute: Int) -> Bool {
 // Returns to the start of this minute, before any order that was given in it.
 pub fn Attempt.work_from(edit self, minute: Int) {
   require @can_work_from(minute)
+  claim @history.shift.now == minute * ticks_per_minute
+  claim @history.moves == (old @history.moves).filter(move => move.tick < @history.shift.now)
+  claim @is_practice and not @has_ended_early
 
   tick = minute * ticks_per_minute
   @go_back(@history.moves.filter(move => move.tick < tick), tick)
 }
 
 fn Attempt.go_back(edit self, moves: [Move], now: Int) {
+  claim @history.moves == moves and @history.shift.now == now
+  claim @is_practice and not @has_ended_early
+
   @is_practice = true
   @rework(moves, now) catch _ {
     panic("The same orders at the same times work the same way.")
@@ -89,6 +119,8 @@ fn Attempt.go_back(edit self, moves: [Move], now: Int) {
 
 // Becomes the shift that these moves have made by `now`.
 fn Attempt.rework(edit self, moves: [Move], now: Int) {
+  claim if succeeds { @history.moves == moves and @history.shift.now == now }
+
   @has_ended_early = false
   @bookmarks.retain(bookmark => bookmark.leads_to(moves, now))
   @history = @bookmarks.last() else History(@history.trains)

@@ -13,6 +13,39 @@ pub type History {
   pub readonly moves: List<Move> = [],
   pub readonly shift: Shift,
 }
+  // The same orders at the same times always give the same shift, down to its whole record.
+  claim identical(played(@trains, @moves, @shift.now), some(@shift))
+  claim @shift.now >= 0 and every move in @moves { move.tick <= @shift.now }
+
+// The shift that comes of giving each order at its time, from the start until `now`.
+spec fn played(trains: [Train], moves: [Move], now: Int) -> Shift? {
+  decreases moves.size + max(now, 0)
+
+  if moves.last() is some(latest) and latest.tick == now {
+    return after_order(try played(trains, moves[..moves.size - 1], now), latest.order)
+  }
+
+  if now > 0 { after_tick(try played(trains, moves, now - 1)) } else { at_start(trains) }
+}
+
+fn at_start(trains: [Train]) -> Shift? { Shift(trains) }
+
+fn after_order(take shift: Shift, order: Order) -> Shift? {
+  shift.give(order) catch _ { return none }
+  shift
+}
+
+fn after_tick(take shift: Shift) -> Shift? {
+  shift.tick()
+  shift
+}
+
+// Two histories with the same trains, moves and time are alike in every way.
+pub proof fn is_made_by_its_moves(one: History, other: History) {
+  require one.trains == other.trains and one.moves == other.moves
+  require one.shift.now == other.shift.now
+  claim identical(one.shift, other.shift)
+}
 
 pub fn History.new(trains: [Train]) -> History { History { trains, shift: Shift(trains) } }
 

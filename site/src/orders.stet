@@ -14,6 +14,7 @@ pub type Order =
   // The coupler is the one at the car's north end.
   | uncouple(Car)
   | send_away(Train)
+
 Order is Json
 
 // A switch moves if its lever was clicked while it was empty and unlocked, and not otherwise.

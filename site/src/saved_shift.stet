@@ -10,15 +10,23 @@ Saved is Json { is_saved = true }
 pub type Found = nothing | unreadable | shift(Duty, Attempt)
 
 pub fn text_of(duty: Duty, attempt: Attempt) -> Text {
+  claim json.try_decode<Saved>(result) == Saved { duty, log: attempt.log() }
+
   json.encode(Saved { duty, log: attempt.log() })
 }
 
 // What was found the last time only saves work, when another tab keeps adding to the same shift.
 pub fn read(text: Str, earlier: Found = :nothing) -> Found {
+  claim if result is :shift(duty, attempt) {
+    json.try_decode<Saved>(text) == Saved { duty, log: attempt.log() }
+      and attempt.history.trains == timetable(duty.traffic, duty.seed)
+  }
+
   Saved { duty, log } = json.try_decode<Saved>(text) else return :unreadable
+  trains = timetable(duty.traffic, duty.seed)
   similar = match earlier {
-    :shift(other, attempt) if other == duty => attempt
-    else => Attempt(timetable(duty.traffic, duty.seed))
+    :shift(_, attempt) if attempt.history.trains == trains => attempt
+    else => Attempt(trains)
   }
 
   :shift(duty, restore(log, similar) catch _ { return :unreadable })

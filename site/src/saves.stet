@@ -16,7 +16,8 @@ pub fn save(duty: Duty, attempt: Attempt) {
 }
 
 pub fn look() {
-  @found = Storage.get(:local, key).map(text => saved_shift.read(text, earlier: @found)) else :nothing
+  @found =
+    Storage.get(:local, key).map(text => saved_shift.read(text, earlier: @found)) else :nothing
 }
 
 pub fn has_unfinished_shift() -> Bool {

@@ -15,11 +15,14 @@ fn key_of(duty: Duty) -> Text { "{duty.traffic.name} {duty.seed}" }
 pub fn best(duty: Duty) -> Int { @scores.value.best.get(key_of(duty)) else 0 }
 
 pub fn record(duty: Duty, attempt: Attempt) {
-  if not attempt.is_practice { raise(duty, attempt.history.shift.score()) }
+  if not attempt.is_practice { raise(duty, attempt) }
 }
 
-fn raise(duty: Duty, score: Int) {
-  key = key_of(duty)
+// Nothing else changes a best score.
+fn raise(duty: Duty, attempt: Attempt) {
+  proved require not attempt.is_practice
+
+  (key, score) = (key_of(duty), attempt.history.shift.score())
   if score > 0 {
     @scores.change(it => it.best[key] = max(score, it.best.get(key) else 0))
   }

@@ -59,7 +59,8 @@ pub fn taken_back(railroad: Railroad, move: Move) -> Text {
 fn task_of(railroad: Railroad, order: Order) -> Text {
   match order {
     :throw(switch) => "throw {switch_name(switch)}"
-    :signal(signal) if railroad.interlocking.aspect(signal) == :stop => "clear {signal_name(signal)}"
+    :signal(signal) if railroad.interlocking.aspect(signal) == :stop =>
+      "clear {signal_name(signal)}"
     :signal(signal) => "put {signal_name(signal)} back to stop"
     :drive(train, direction) if direction == train.direction => "send {train.title()} ahead"
     :drive(train, _) => "back {train.title()} up"

@@ -5,11 +5,7 @@ import ../desk
 import ./replay { Replay }
 
 pub view GoingBack() {
-  <button
-    aria-label="Take back"
-    disabled={not desk.can_take_back}
-    on.click={desk.take_back()}
-  >
+  <button aria-label="Take back" disabled={not desk.can_take_back} on.click={desk.take_back()}>
     <Icon name={icons.undo_2}/>
     <span class="word">"Take back"</span>
   </button>

@@ -46,6 +46,7 @@ data DelayRow {
   minutes: Int,
   retry: Int,
 }
+
 DelayRow is Fields
 
 view DelayTable(shift: Shift) {

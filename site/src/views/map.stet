@@ -17,7 +17,12 @@ task follow_the_screen {
   }
 }
 
-pub view LineMap(railroad: Railroad, phase: F64 = 0.0, is_playable: Bool = false, may_turn: Bool = false) {
+pub view LineMap(
+  railroad: Railroad,
+  phase: F64 = 0.0,
+  is_playable: Bool = false,
+  may_turn: Bool = false,
+) {
   // On a phone that's held upright, the map is turned on its side to keep it big enough to tap.
   is_turned = (is_playable or may_turn) and @is_upright_phone
 
