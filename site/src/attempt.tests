@@ -126,4 +126,11 @@ test "the last train's going ends a shift, so its last minute only counts if it 
   for switch in 0..6 { attempt.give(:signal(Signal { switch, direction: :south })) }
   attempt.run_until(end)
   expect attempt.is_over() and attempt.can_work_from(30) and attempt.can_work_from(31) == is_open
+
+  // No log goes on past that end.
+  log = attempt.log()
+  expect restore(log, Attempt(attempt.history.trains)) == attempt
+  expect restore(Log { ..log, now: end + 1 }, attempt) fails Unplayable {}
+  late = Move { tick: end, order: :throw(0) }
+  expect restore(Log { ..log, moves: log.moves + [late] }, attempt) fails Unplayable {}
 }

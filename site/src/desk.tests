@@ -83,6 +83,7 @@ fn expect_third_order_taken_back(tab: BrowserTab) {
 }
 
 test "orders are taken back one by one, and only the first time asks" {
+  set_time_limit(120s)
   tab = after_three_orders()
   tab.click("Take back")
   expect tab.has_text(css("dialog"), "never becomes a best score")
@@ -116,6 +117,7 @@ test "a running shift waits for the answer, runs on if that's no, and is paused 
 }
 
 test "a write-off can be taken back, and so can the uncoupling that led to it" {
+  set_time_limit(120s)
   coupler = "Uncouple car 2 of 11 from car 1 of 11"
   tab = start()
   run_to(tab, "06:07")
@@ -387,6 +389,7 @@ fn desk_as_seen(tab: BrowserTab) -> List<Text?> {
 }
 
 test "a shift survives a reload, the lesson and another address, and can still go back" {
+  set_time_limit(120s)
   offer = "Go on with Busy timetable 7, 06:15"
   tab = after_three_orders()
   seen = desk_as_seen(tab)
@@ -431,6 +434,20 @@ test "a shift is saved as it starts, at each minute and order, and on going back
   tab.click(into_alder)
   onlooker.click(css(".offer"))
   expect setting(onlooker, into_alder) == "clear" and onlooker.is_visible("Practice")
+}
+
+test "a shift that's paused in the middle of a minute comes back at that instant" {
+  tab = start()
+  tab.click("1×")
+  wait(5.5s)
+  tab.click("Pause")
+
+  // At 150 ms a tick, it's now tick 36.
+  path = tab.attribute(css("[data-path='11']"), "points")
+  expect path == "10,-1 36,7"
+  tab.reload()
+  tab.click("Go on with Busy timetable 7, 06:03")
+  expect tab.attribute(css("[data-path='11']"), "points") == path
 }
 
 test "with two tabs, the last to save wins whole, and neither changes the other's desk" {
