@@ -2,7 +2,7 @@
 
 A dispatching game. One track runs between two tunnels, with three sidings that hold six cars each. Some of the freights are longer than that, so when two of them meet, you have to saw them past each other in pieces while the passenger trains keep coming.
 
-Click a signal to clear it, a round lever to throw its switch, and between two cars to uncouple them. The arrows beside a standing train drive it either way. A lesson walks you through the double saw-by. Each shift ends with a time-and-distance diagram of its meetings and delays, and a replay. A shift's address holds its timetable, so you can send a friend the same trains.
+Click a signal to clear it, a round lever to throw its switch, and between two cars to uncouple them. The arrows beside a standing train drive it either way. A lesson walks you through the double saw-by. Each shift ends with a time-and-distance diagram of its meetings and delays, and a replay. You can take an order back or rewind, for practice, and a reload doesn't lose the shift. A shift's address holds its timetable, so you can send a friend the same trains.
 
     stet run --watch    # serves the page, and needs Node 22.15 or later
     stet test           # some of the page's tests need Chromium
@@ -29,6 +29,14 @@ These are proved of a whole shift, for any orders in any sequence. They're claim
 - However its delays are divided, a train's lost time is counted once. A delay never changes once another has followed it. From the first one on, they add up to how far the train is behind its plan, whenever it's in its tunnel or right at a post. That it loses nothing before the first, and that each gets the right share, is only tested.
 - Every recorded delay of a minute or more is listed, and no other, in the order that they began. Recording them is only tested.
 
+These are proved of `Attempt`, which is the shift on the desk with its orders, and of the text that it's saved as.
+
+- The same trains, with the same orders at the same times, always give exactly the same shift and record. So one that has gone back, or been read from its saved text, is exactly as it was at that moment.
+- Taking back forgets just the latest order, and returns to its time. Working from a minute forgets just the orders from that minute on. Neither changes the trains.
+- Going back makes a shift practice, and it stays so. Outside practice, no order is forgotten and the clock never runs back.
+- A shift that's read from its saved text has the timetable, orders and time that were saved, and is practice, or over, exactly if it was. That a good text is always accepted, and that the page saves at the right times, are only tested.
+- The one function that changes a best score is never called for a practice shift.
+
 These are proved of the function that decides. That the rest of the game asks it at the right time is only tested.
 
 - A signal does turn green if its switch lies for it, and its route is empty and unlocked, with no train rolling toward it over the far switch.
@@ -39,7 +47,7 @@ These are proved of the function that decides. That the rest of the game asks it
 
 The claims about track are written in posts, in safety.stet, while the code decides by blocks, and the two are proved to agree. Both take the switches' posts, the line's length and the pace of a creep as given. The proofs say nothing about a call that panics, or that a train ever moves.
 
-One thing is checked at run time, as a shift begins: that no two of its trains have the same number.
+These are checked at run time: that no two of a shift's trains have the same number, that a shift which is over takes no order or tick, and that each order is carried out again when a shift goes back.
 
 These are only tested:
 
@@ -50,6 +58,8 @@ These are only tested:
 - The meetings, the paths, and where each delay began and what it cost. Those are compared with a plain log of shifts that are worked at random, 202 for the meetings and 24 for the rest. The points have examples.
 - How waits and shunting are divided into delays, and the reason for each. Those are compared with a slow model on 150 random shifts.
 - An address keeps its trains, and a best score its meaning. The tests pin 2,000 timetables for each kind of traffic, three of the robot's scores, and how a score is saved.
+- That going back never fails, on 30 random shifts, which are compared with a model that keeps a copy of every moment. Which saved shifts are refused, the questions, two tabs, and a browser that won't save have examples.
+- A train in a tunnel blames somebody at every tick that a train standing in the nearest station keeps it there, on the same 600 spells of shunting.
 - The warning before a write-off, and that no two trains of a timetable look alike.
 - All that the page draws, including on four sizes of phone, and which order each control gives.
 
@@ -79,14 +89,19 @@ These are only tested:
 - "Rewind" stops the clock and opens the replay so far. There, and in the report, "Work from here" returns to the minute shown, before any order given in it, unless the shift was already over by itself. A delay's "Go back" returns to five minutes before the time that it shows, or to 06:00.
 - Going back leaves the shift paused, exactly as it was then, and forgets all that came after.
 - A shift that has gone back is practice from then on, and never changes a best score. The page asks before the first time. "Work it again" starts a shift that isn't practice.
-- The browser keeps one shift. It's saved as it starts, and at every order, whole minute, pause, going back and ending. The first screen offers it, or its report, and it comes back paused and exactly as it was saved.
+- The browser keeps one shift. It's saved as it starts, and at every order, whole minute, pause, going back and ending. The first screen offers it, or its report, and it comes back paused, at the tenth of a minute when it was saved.
 - Starting another shift replaces the saved one, and asks first if that's unfinished. With two tabs, the last to save wins whole, and neither changes the other's desk.
 - A saved shift that can't be read, or couldn't have been played, isn't offered, and the first screen says so. Best scores are kept apart from it.
 - If the browser won't save, the game plays on and says so once in a visit. Only while the latest save has failed does the browser ask before you leave a shift that's under way.
+- In a window under 1,200 pixels wide, "Take back" and "Rewind" show only their icons. On an upright phone, the rewind's replay fills the screen.
 - The lesson has no going back, isn't saved, and leaves the saved shift alone.
 
 ## The code
 
-It's all in site/src. The rules have no vars or views: `line`, `train`, `interlocking`, `cut`, `crew`, `railroad` and `orders` move the trains, and `shift`, `run`, `delay` and `meetings` keep the record. `story` and `leftovers` word the report and the write-off's warning. `safety` has the words for the rules' claims, and must never call the helpers that they decide by. `desk` holds the page's state, and views/ draws it.
+It's all in site/src. The rules have no vars or views: `line`, `train`, `interlocking`, `cut`, `crew`, `railroad` and `orders` move the trains, and `shift`, `run`, `delay` and `meetings` keep the record. `history` pairs a shift with its orders, `attempt` goes back by playing them again from a bookmark, and `saved_shift` is their text. `story` and `leftovers` word the report and the write-off's warning. `safety` has the words for the rules' claims, and must never call the helpers that they decide by. `desk` holds the page's state, `saves` and `scores` keep it in the browser, and views/ draws it.
+
+A saved shift is only its orders, so a change to the timetables or to how trains move also changes the shifts that people have saved, or makes them unreadable.
+
+The speed of going back is measured by hand. At 13:59 in a jammed Rush shift with 4,000 orders, Chromium took 0.1 s to go back, 0.2 s to go on, and 0.7 s to load the first screen, which plays the saved shift through to check it.
 
 The page uses Stet's look, icons, dialog, toasts, tabs, tooltips, shortcuts, data_table and, for the report's diagram, zoomable. The map leaves zoomable out, since that zooms on a double click, and two quick clicks on a signal are how a mistake is undone.
