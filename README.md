@@ -2,7 +2,7 @@
 
 A dispatching game. One track runs between two tunnels, with three sidings that hold six cars each. Some of the freights are longer than that, so when two of them meet, you have to saw them past each other in pieces while the passenger trains keep coming.
 
-Click a signal to clear it, a round lever to throw its switch, and between two cars to uncouple them. The arrows beside a standing train drive it either way. A lesson walks you through the double saw-by. Each shift ends with a time-and-distance diagram of its meetings and delays, and a replay. You can take an order back or rewind, for practice, and a reload doesn't lose the shift. A shift's address holds its timetable, so you can send a friend the same trains.
+Click a signal to clear it, a round lever to throw its switch, and between two cars to uncouple them. An exit signal sets its own switch. The arrows beside a standing train drive it either way. A lesson walks you through the double saw-by. Each shift ends with a time-and-distance diagram of its meetings and delays, and a replay. You can take an order back or rewind, for practice, and a reload doesn't lose the shift. A shift's address holds its timetable, so you can send a friend the same trains.
 
     stet run --watch    # serves the page, and needs Node 22.15 or later
     stet test           # some of the page's tests need Chromium
@@ -66,6 +66,9 @@ These are only tested:
 ## Other rules that you'll notice
 
 - A route runs from one signal to the next, and its signal goes back to stop as a train passes it in either direction, or couples across it.
+- One click on an exit signal that's at stop sets its switch for that signal's track, and clears it, just as the lever and then the signal would. It's one order, which "Take back" names as the order to clear that signal.
+- If the lever or the signal would be refused, so is that click, in the same words, and the switch stays where it was.
+- A click on a signal moves no switch but its own. Putting a signal back to stop moves none, and nor does a home signal, which leads to whichever track the switch lies for.
 - A slow move may go onto a route that isn't free whenever all the cars on it are standing. The same click then gives yellow in place of green.
 - What the answer line says of a signal follows its lamp, so it changes to "is at stop" when the signal drops.
 - Each train of a shift has a color of its own.
@@ -91,6 +94,7 @@ These are only tested:
 - A shift that has gone back is practice from then on, and never changes a best score. The page asks before the first time. "Work it again" starts a shift that isn't practice.
 - The browser keeps one shift. It's saved as it starts, and at every order, whole minute, pause, going back and ending. The first screen offers it, or its report, and it comes back paused, at the tenth of a minute when it was saved.
 - Starting another shift replaces the saved one, and asks first if that's unfinished. With two tabs, the last to save wins whole, and neither changes the other's desk.
+- Two tabs that go on with one saved shift are two shifts from then on, so going back in one doesn't make the other practice.
 - A saved shift that can't be read, or couldn't have been played, isn't offered, and the first screen says so. Best scores are kept apart from it.
 - If the browser won't save, the game plays on and says so once in a visit. Only while the latest save has failed does the browser ask before you leave a shift that's under way.
 - In a window under 1,200 pixels wide, "Take back" and "Rewind" show only their icons. On an upright phone, the rewind's replay fills the screen.
@@ -104,4 +108,4 @@ A saved shift is only its orders, so a change to the timetables or to how trains
 
 The speed of going back is measured by hand. At 13:59 in a jammed Rush shift with 4,000 orders, Chromium took 0.1 s to go back, 0.2 s to go on, and 0.7 s to load the first screen, which plays the saved shift through to check it.
 
-The page uses Stet's look, icons, dialog, toasts, tabs, tooltips, shortcuts, data_table and, for the report's diagram, zoomable. The map leaves zoomable out, since that zooms on a double click, and two quick clicks on a signal are how a mistake is undone.
+The page uses Stet's look, icons, dialog, toasts, tabs, tooltips, shortcuts, data_table and, for the report's diagram, zoomable. The map leaves zoomable out, since that zooms on a double click, and two quick clicks on a signal are how one that's cleared by mistake is put back to stop.
