@@ -473,6 +473,22 @@ test "with two tabs, the last to save wins whole, and neither changes the other'
   expect ["Birch", "Cedar"].all(name => setting(third, "{name} north switch") == "siding")
 }
 
+test "two tabs that go on with one saved shift are two shifts, and only one that goes back is practice" {
+  set_time_limit(180s)
+  first = start()
+  clear_through(first, "southbound", ["Alder", "Birch", "Cedar"])
+  first.reload()
+  second = open_tab("/")
+  for tab in [first, second] { tab.click("Go on with Busy timetable 7, 06:00") }
+  first.click("Take back")
+  first.click("Make it practice")
+  expect first.is_visible("Practice") and not second.is_visible("Practice")
+  run_to(second, "06:35")
+  end_shift(second)
+  expect text(second, ".tally") == "Busy timetable 7 · your best is 100"
+  expect first.is_visible("Practice") and not second.is_visible("Practice")
+}
+
 test "starting again only asks if the saved shift is unfinished, as another tab's may be" {
   set_time_limit(120s)
   tab = start()
@@ -555,4 +571,47 @@ test "the browser stops asking before a reload once it saves again" {
   run_to(tab, "06:03")
   tab.reload()
   expect tab.browser_messages().is_empty() and tab.is_visible("Go on with Busy timetable 7, 06:03")
+}
+
+// The page wrote this before exit signals set their switches. Passenger 11 and Freight 42 have met
+// at Birch, and each was let out at 06:40 by a lever and then a signal.
+const saved_with_levers = `{"duty":{"traffic":"busy","seed":7},"log":{"moves":[`
+  + `{"tick":0,"order":{"signal":{"switch":0,"direction":"south","track":"main"}}},`
+  + `{"tick":0,"order":{"signal":{"switch":1,"direction":"south","track":"main"}}},`
+  + `{"tick":0,"order":{"throw":2}},`
+  + `{"tick":0,"order":{"signal":{"switch":2,"direction":"south","track":"main"}}},`
+  + `{"tick":0,"order":{"signal":{"switch":5,"direction":"north","track":"main"}}},`
+  + `{"tick":0,"order":{"signal":{"switch":4,"direction":"north","track":"main"}}},`
+  + `{"tick":0,"order":{"signal":{"switch":3,"direction":"north","track":"main"}}},`
+  + `{"tick":400,"order":{"throw":3}},`
+  + `{"tick":400,"order":{"signal":{"switch":3,"direction":"south","track":"siding"}}},`
+  + `{"tick":400,"order":{"throw":2}},`
+  + `{"tick":400,"order":{"signal":{"switch":2,"direction":"north","track":"main"}}},`
+  + `{"tick":400,"order":{"signal":{"switch":4,"direction":"south","track":"main"}}},`
+  + `{"tick":400,"order":{"signal":{"switch":5,"direction":"south","track":"main"}}},`
+  + `{"tick":400,"order":{"signal":{"switch":1,"direction":"north","track":"main"}}},`
+  + `{"tick":400,"order":{"signal":{"switch":0,"direction":"north","track":"main"}}}`
+  + `],"now":450,"is_practice":false,"is_over":false}}`
+
+// Passenger 11 is delivered during 06:53, and Freight 42 during 07:02.
+fn expect_deliveries_after_the_meeting(tab: BrowserTab) {
+  for (time, number, expected) in [
+    ("06:53", 11, "+23 min | Running"),
+    ("06:54", 11, "+23 min | Delivered, 77 points"),
+    ("07:02", 42, "+2 min | Running"),
+    ("07:03", 42, "+2 min | Delivered, 100 points"),
+  ] {
+    run_to(tab, time)
+    expect status(tab, number) == expected
+  }
+}
+
+test "a shift that was saved with a lever before each exit signal comes back as it was" {
+  set_time_limit(180s)
+  tab = open_tab("/")
+  tab.set_frame_rate(4)
+  tab.store(:local, "shift", saved_with_levers)
+  tab.reload()
+  tab.click("Go on with Busy timetable 7, 06:45")
+  expect_deliveries_after_the_meeting(tab)
 }
