@@ -1,4 +1,4 @@
-// Going back and going on, as the page shows them.
+// Giving orders, going back and going on, as the page shows them.
 import test_tabs { BrowserTab, css, in_row, open_tab, role, wait }
 
 with test_tabs
@@ -614,4 +614,135 @@ test "a shift that was saved with a lever before each exit signal comes back as 
   tab.reload()
   tab.click("Go on with Busy timetable 7, 06:45")
   expect_deliveries_after_the_meeting(tab)
+}
+
+const out_of_birch_siding = "Birch southbound siding exit signal"
+const north_out_of_birch = "Birch northbound main exit signal"
+
+// The switches that lie for the siding, whether or not they're locked. The others lie for the main.
+fn set_for_siding(tab: BrowserTab) -> List<Text> {
+  ["Alder", "Birch", "Cedar"]
+    .flat_map(station => ["{station} north switch", "{station} south switch"])
+    .filter(switch => tab.attribute(switch, "data-tip")?.contains("set for the siding") == true)
+}
+
+test "an exit signal sets its own switch as it clears, and leaves it as it goes back to stop" {
+  main_exit = "Birch southbound main exit signal"
+  tab = start()
+  tab.click(out_of_birch_siding)
+  expect setting(tab, out_of_birch_siding) == "clear"
+  expect set_for_siding(tab) == ["Birch south switch"]
+  expect text(tab, ".answer") == "{out_of_birch_siding} is clear, and its route is locked."
+  tab.click(out_of_birch_siding)
+  expect setting(tab, out_of_birch_siding) == "stop"
+  expect set_for_siding(tab) == ["Birch south switch"]
+  tab.click(main_exit)
+  expect setting(tab, main_exit) == "clear" and set_for_siding(tab).is_empty()
+}
+
+test "an exit signal that's refused says why, moves no switch, and is no order" {
+  (earlier, reason) = each(
+    ("Birch northbound home signal", "That switch is locked in a route. Put its signal"),
+    ("Cedar northbound main exit signal", "Another signal has that track locked. Put it"),
+  )
+  tab = start()
+  tab.click(earlier)
+  saved = saved_text(tab)
+  tab.click(out_of_birch_siding)
+  expect text(tab, ".answer") == "{reason} back to stop first."
+  expect setting(tab, out_of_birch_siding) == "stop" and set_for_siding(tab).is_empty()
+  expect saved_text(tab) == saved
+}
+
+// It's 06:40, paused. 11 is in Birch's siding and 42 on its main, and one click has let each out.
+fn after_a_meeting() -> BrowserTab {
+  tab = start()
+  clear_through(tab, "southbound", ["Alder"])
+  tab.click("Birch north switch")
+  tab.click("Birch southbound home signal")
+  clear_through(tab, "northbound", ["Cedar"])
+  tab.click("Birch northbound home signal")
+  run_to(tab, "06:40")
+  expect [11, 42].all(number => status(tab, number).ends_with("Waiting to leave Birch"))
+  expect set_for_siding(tab) == ["Birch north switch"]
+  tab.click(out_of_birch_siding)
+  tab.click(north_out_of_birch)
+  tab
+}
+
+fn expect_both_let_out(tab: BrowserTab) {
+  expect [out_of_birch_siding, north_out_of_birch].all(signal => setting(tab, signal) == "clear")
+  expect set_for_siding(tab) == ["Birch south switch"]
+}
+
+test "after a meeting, each train is let out with one click and no lever" {
+  set_time_limit(180s)
+  tab = after_a_meeting()
+  expect_both_let_out(tab)
+  clear_through(tab, "southbound", ["Cedar"])
+  clear_through(tab, "northbound", ["Alder"])
+  expect_deliveries_after_the_meeting(tab)
+}
+
+test "a click that sets a switch and clears a signal is saved, and taken back, as one order" {
+  set_time_limit(180s)
+  tab = after_a_meeting()
+  tab.reload()
+  tab.click("Go on with Busy timetable 7, 06:40")
+  expect is_paused_at(tab, "06:40")
+  expect_both_let_out(tab)
+  tab.click("Take back")
+  tab.click("Make it practice")
+  expect text(tab, ".answer") == "Took back the order of 06:40 to clear {north_out_of_birch}."
+  expect setting(tab, north_out_of_birch) == "stop" and setting(tab, out_of_birch_siding) == "clear"
+  expect set_for_siding(tab) == ["Birch north switch", "Birch south switch"]
+  tab.click("Take back")
+  expect setting(tab, out_of_birch_siding) == "stop"
+  expect set_for_siding(tab) == ["Birch north switch"]
+}
+
+test "a home signal follows its switch, and an exit signal that sets its own starts a halted train" {
+  set_time_limit(120s)
+  tab = start()
+  tab.click("Alder north switch")
+  tab.click(into_alder)
+  expect set_for_siding(tab) == ["Alder north switch"]
+  run_to(tab, "06:10")
+  tab.click("Stop 11")
+  run_to(tab, "06:15")
+  expect status(tab, 11).ends_with("Waiting for orders")
+  tab.click("Alder southbound siding exit signal")
+  expect set_for_siding(tab) == ["Alder north switch", "Alder south switch"]
+  run_to(tab, "06:21")
+  expect status(tab, 11).ends_with("Waiting to enter Birch")
+}
+
+test "an exit signal that sets its switch shows yellow if cars are standing on its route" {
+  set_time_limit(120s)
+  tab = start()
+  clear_through(tab, "southbound", ["Alder", "Birch"])
+  run_to(tab, "06:30")
+  expect status(tab, 11).ends_with("Waiting to enter Cedar")
+  tab.click(out_of_birch_siding)
+  expect set_for_siding(tab) == ["Birch south switch"]
+  expect setting(tab, out_of_birch_siding) == "slow"
+}
+
+test "the lesson doesn't take an exit signal in place of the lever that it asks for" {
+  set_time_limit(120s)
+  tab = open_tab("/")
+  tab.set_frame_rate(4)
+  tab.click("Learn how, step by step")
+  for step in 1..=4 {
+    if step == 4 { expect text(tab, ".advice") == "Now let 44 in on the main." }
+    tab.click("Do it for me")
+    while tab.count(css(".marker")) != 1 { wait(1s) }
+  }
+
+  tab.click(north_out_of_birch)
+  expect text(tab, ".answer")
+    == "In the lesson, wait for the blue ring, and click what's inside it."
+  expect text(tab, ".advice") == "Throw the switch back for the main."
+  expect setting(tab, north_out_of_birch) == "stop"
+  expect set_for_siding(tab) == ["Birch north switch"]
 }

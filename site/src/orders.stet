@@ -3,7 +3,7 @@ import json { Json }
 import ./interlocking { Route, Signal }
 import ./line { Direction, Switch }
 import ./railroad { Railroad }
-import ./safety { guards, has_car_on, has_nose_at, is_on_route, moves_no_car }
+import ./safety { guards, has_car_on, has_nose_at, is_exit_signal, is_on_route, moves_no_car }
 import ./train { Car, Train }
 
 pub type Order =
@@ -17,11 +17,17 @@ pub type Order =
 
 Order is Json
 
-// A switch moves if its lever was clicked while it was empty and unlocked, and not otherwise.
+// A switch moves only while it's empty and unlocked. Then it does if its lever was clicked, or if a
+// click cleared its exit signal for the other track, and not otherwise.
 pub spec fn throws_safely(before: Railroad, order: Order, after: Railroad) -> Bool {
   every switch: Switch {
+    is_set_by_signal = order is :signal(signal)
+      and is_exit_signal(signal)
+      and signal.switch == switch
+      and signal.track != before.interlocking.lies[switch]
+      and after.interlocking.aspect(signal) != :stop
     (after.interlocking.lies[switch] != before.interlocking.lies[switch])
-      == (order == :throw(switch)
+      == ((order == :throw(switch) or is_set_by_signal)
         and not has_car_on(before.cuts, switch)
         and every route in before.interlocking.routes { route.switch != switch })
   }
@@ -86,7 +92,7 @@ fn toggle(edit railroad: Railroad, signal: Signal) {
     return
   }
 
-  railroad.clear(signal)
+  set_and_clear(edit railroad, signal)
 
   // No train is across a signal that has cleared, so one that's in its berth ends there.
   prove every other in railroad.cuts {
@@ -98,4 +104,18 @@ fn toggle(edit railroad: Railroad, signal: Signal) {
   if cut.heading is none and not cut.is_rolling() and not cut.is_backing(signal.direction) {
     railroad.drive(cut.leading_car(signal.direction).train, signal.direction)
   }
+}
+
+// An exit signal stands beside only one track, so it sets its switch for that.
+fn set_and_clear(edit railroad: Railroad, signal: Signal) {
+  if not signal.is_exit() or railroad.interlocking.lies[signal.switch] == signal.track {
+    railroad.clear(signal)
+    return
+  }
+
+  // This works on a copy, so that the switch stays where it was if the signal is refused.
+  var trial = copy railroad
+  trial.throw(signal.switch)
+  trial.clear(signal)
+  railroad = trial
 }

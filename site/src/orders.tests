@@ -1,8 +1,10 @@
 import random
 import ./helpers {
-  down_freight, down_local, railroad_with, random_order, run, settle, spans, up_freight, up_local,
+  down_freight, down_local, let_in, railroad_with, random_order, run, settle, spans, up_freight,
+  up_local,
 }
-import ./interlocking { signal_ahead }
+import ./interlocking { Locked, signal_ahead, signals_at }
+import ./railroad { Refusal }
 import ./train { slow_pace }
 
 const into_alder = Order.signal(Signal { switch: 0, direction: :south })
@@ -28,6 +30,58 @@ test "clearing a signal doesn't turn back a train that's rolling away from it" {
   railroad.tick()
   carry_out(edit railroad, into_alder)
   expect railroad.cuts[0].heading == :north
+}
+
+test "on an empty line, an exit signal sets its own switch, and a home signal sets none" {
+  (switch, index, is_thrown) = (each(0..6), each(0..3), each(false, true))
+  signal = signals_at(switch)[index]
+  var railroad = Railroad()
+  if is_thrown { carry_out(edit railroad, :throw(switch)) }
+  var lies = copy railroad.interlocking.lies
+
+  // The home signal comes first, then the main's exit signal, and then the siding's.
+  lies[switch] = [lies[switch], :main, :siding][index]
+  for is_green in [true, false] {
+    carry_out(edit railroad, :signal(signal))
+    expect railroad.interlocking.aspect(signal) == (if is_green { :clear } else { :stop })
+    expect railroad.interlocking.lies == lies
+  }
+}
+
+const out_of_alder = Order.signal(Signal { switch: 1, direction: :south })
+const out_of_siding = Order.signal(Signal { switch: 1, direction: :south, track: :siding })
+
+test "an exit signal doesn't take its switch from another route" {
+  var railroad = Railroad()
+  carry_out(edit railroad, each(out_of_alder, :signal(Signal { switch: 1, direction: :north })))
+  before = copy railroad
+  expect carry_out(edit railroad, out_of_siding) fails Locked.switch_in_route
+  expect railroad == before
+}
+
+test "an exit signal that faces another's route is refused, and leaves its switch" {
+  var railroad = Railroad()
+  carry_out(edit railroad, :signal(Signal { switch: 2, direction: :north }))
+  before = copy railroad
+  expect carry_out(edit railroad, out_of_siding) fails Locked.opposing_route
+  expect railroad == before
+}
+
+test "behind a train that's leaving, an exit signal is refused, and leaves its switch" {
+  var railroad = railroad_with([down_local])
+  let_in(edit railroad, :alder, :south)
+  settle(edit railroad)
+  carry_out(edit railroad, out_of_alder)
+
+  // Its last car is on the switch for twelve ticks, and then it's rolling on the single line.
+  run(edit railroad, 12)
+  on_the_switch = copy railroad
+  expect carry_out(edit railroad, out_of_siding) fails Refusal.car_on_switch
+  expect railroad == on_the_switch
+  railroad.tick()
+  beyond_it = copy railroad
+  expect carry_out(edit railroad, out_of_siding) fails Refusal.route_in_use
+  expect railroad == beyond_it
 }
 
 const trains = [down_freight, up_freight, down_local, up_local]

@@ -44,7 +44,7 @@ pub type Railroad {
   }
   // A cut only leaves by a tunnel, and only goes into a tunnel to leave.
   claim every cut in @cuts { respects_tunnels(cut) }
-  // Nothing but its lever moves a switch.
+  // A switch only moves by being thrown.
   claim every method except [throw] { @interlocking.lies == old @interlocking.lies }
   // Cars only come, go or move as time passes.
   claim every pub method except [admit, tick] { moves_no_car(old @cuts, @cuts) }

@@ -59,6 +59,11 @@ pub spec fn guards(signal: Signal, route: Route) -> Bool {
     and signal.track == (if is_double_track(post) { route.track } else { :main })
 }
 
+// The signal stands between a station's switches, and so beside just one of its tracks.
+pub spec fn is_exit_signal(signal: Signal) -> Bool {
+  is_double_track(switch_post(signal.switch) + (if signal.direction == :north { 1 } else { -1 }))
+}
+
 pub spec fn is_on_switch(cut: Cut, switch: Switch) -> Bool {
   any cell in cut.cells { cell.post == switch_post(switch) }
 }
