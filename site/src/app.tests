@@ -620,3 +620,13 @@ test "the trees stand up again whenever a phone is turned" with test_tabs {
     expect tab.count(css(".trees[d*='{tip}']")) == 1
   }
 }
+
+test "the first screen and Help both say that an exit signal sets its own switch" with test_tabs {
+  rule = "An exit signal sets its own switch."
+  tab = open_tab("/")
+  tab.set_frame_rate(4)
+  expect tab.has_text(css(".guide"), rule)
+  tab.click("Start the shift")
+  tab.click("Help")
+  expect tab.has_text(css("dialog"), rule)
+}

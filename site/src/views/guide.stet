@@ -3,7 +3,7 @@ pub view Guide() {
     <Rule title="Signals">
       "Click a signal to clear it for the way that it points. It turns green if the route is "
       "empty, and locks it. If cars are standing there, it turns yellow, and the train creeps up "
-      "and couples."
+      "and couples. An exit signal sets its own switch."
     </Rule>
     <Rule title="Switches">
       "Click a round lever to choose the main or the siding. Each holds six cars, counting the "
