@@ -1,6 +1,8 @@
 // A shift together with the orders that made it, from which it can be made again.
 import json { Json }
+import ./interlocking { Signal }
 import ./orders { Order }
+import ./safety { is_exit_signal }
 import ./shift { Shift }
 import ./train { Train }
 
@@ -45,6 +47,17 @@ pub proof fn is_made_by_its_moves(one: History, other: History) {
   require one.trains == other.trains and one.moves == other.moves
   require one.shift.now == other.shift.now
   claim identical(one.shift, other.shift)
+}
+
+// A click on an exit signal whose switch lies for the other track leaves the shift just as the
+// lever and then the signal would, and is refused exactly if one of those would be.
+pub proof fn is_lever_then_signal(shift: Shift, signal: Signal) {
+  require is_exit_signal(signal) and shift.railroad.interlocking.lies[signal.switch] != signal.track
+  claim match after_order(shift, :throw(signal.switch)) {
+    some(thrown) =>
+      identical(after_order(shift, :signal(signal)), after_order(thrown, :signal(signal)))
+    none => after_order(shift, :signal(signal)) is none
+  }
 }
 
 pub fn History.new(trains: [Train]) -> History { History { trains, shift: Shift(trains) } }

@@ -1,9 +1,11 @@
 // The things that a dispatcher can ask for with one click.
 import json { Json }
 import ./interlocking { Route, Signal }
-import ./line { Direction, Switch }
-import ./railroad { Railroad }
-import ./safety { guards, has_car_on, has_nose_at, is_exit_signal, is_on_route, moves_no_car }
+import ./line { Cell, Direction, Switch, switch_post }
+import ./railroad { Railroad, is_open }
+import ./safety {
+  guards, has_car_on, has_nose_at, is_exit_signal, is_on_route, moves_no_car, runs_over,
+}
 import ./train { Car, Train }
 
 pub type Order =
@@ -30,6 +32,29 @@ pub spec fn throws_safely(before: Railroad, order: Order, after: Railroad) -> Bo
       == ((order == :throw(switch) or is_set_by_signal)
         and not has_car_on(before.cuts, switch)
         and every route in before.interlocking.routes { route.switch != switch })
+  }
+}
+
+// A click on a signal moves no switch but its own, and none if it's a home signal or isn't at stop.
+pub spec fn moves_no_other_switch(before: Railroad, order: Order, after: Railroad) -> Bool {
+  :signal(signal) = order else return true
+  every switch: Switch {
+    if after.interlocking.lies[switch] != before.interlocking.lies[switch] {
+      switch == signal.switch
+        and is_exit_signal(signal)
+        and before.interlocking.aspect(signal) == :stop
+    }
+  }
+}
+
+// One click turns an exit signal green if its route is open, whichever way its switch lay.
+pub spec fn clears_an_open_exit(before: Railroad, order: Order, after: Railroad) -> Bool {
+  :signal(signal) = order else return true
+  every route: Route {
+    if is_exit_signal(signal) and guards(signal, route) and is_open(before, route) {
+      after.interlocking.aspect(signal) == :clear
+        and after.interlocking.lies[signal.switch] == signal.track
+    }
   }
 }
 
@@ -69,6 +94,8 @@ pub spec fn starts_the_right_train(before: Railroad, order: Order, after: Railro
 
 pub fn carry_out(edit railroad: Railroad, order: Order) {
   claim throws_safely(old railroad, order, railroad)
+  claim moves_no_other_switch(old railroad, order, railroad)
+  claim clears_an_open_exit(old railroad, order, railroad)
   claim locks_safely(old railroad, order, railroad)
   claim turns_no_train(old railroad, order, railroad)
   claim starts_the_right_train(old railroad, order, railroad)
@@ -87,6 +114,9 @@ pub fn carry_out(edit railroad: Railroad, order: Order) {
 
 // A crew that has no order, and is facing a signal, takes its clearing as the order to go.
 fn toggle(edit railroad: Railroad, signal: Signal) {
+  claim clears_an_open_exit(old railroad, :signal(signal), railroad)
+
+  proof routes_share_their_switch(signal.switch)
   if railroad.interlocking.aspect(signal) != :stop {
     railroad.cancel(signal)
     return
@@ -108,6 +138,10 @@ fn toggle(edit railroad: Railroad, signal: Signal) {
 
 // An exit signal stands beside only one track, so it sets its switch for that.
 fn set_and_clear(edit railroad: Railroad, signal: Signal) {
+  claim clears_an_open_exit(old railroad, :signal(signal), railroad)
+  claim railroad.cuts == old railroad.cuts
+
+  proof routes_share_their_switch(signal.switch)
   if not signal.is_exit() or railroad.interlocking.lies[signal.switch] == signal.track {
     railroad.clear(signal)
     return
@@ -118,4 +152,11 @@ fn set_and_clear(edit railroad: Railroad, signal: Signal) {
   trial.throw(signal.switch)
   trial.clear(signal)
   railroad = trial
+}
+
+// All the routes over a switch have its post in common, so none is open while one is locked.
+proof fn routes_share_their_switch(switch: Switch) {
+  claim every route: Route {
+    if route.switch == switch { runs_over(route, Cell { post: switch_post(switch) }) }
+  }
 }

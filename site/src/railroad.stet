@@ -92,14 +92,16 @@ pub fn Railroad.throw(edit self, switch: Switch) {
   @interlocking.throw(switch)
 }
 
-// The switch lies for the route, none of it is locked, and no car is on it or about to roll onto it
-// from the switch at its far end.
 spec fn is_ready(railroad: Railroad, route: Route) -> Bool {
-  railroad.interlocking.lies[route.switch] == route.track
-    and (every other in railroad.interlocking.routes {
-      every cell: Cell { not (runs_over(route, cell) and runs_over(other, cell)) }
-    })
-    and every cut in railroad.cuts { not is_on_route(cut, route) and not is_bound_for(cut, route) }
+  railroad.interlocking.lies[route.switch] == route.track and is_open(railroad, route)
+}
+
+// None of the route is locked, and no car is on it or about to roll onto it from the switch at its
+// far end.
+pub spec fn is_open(railroad: Railroad, route: Route) -> Bool {
+  (every other in railroad.interlocking.routes {
+    every cell: Cell { not (runs_over(route, cell) and runs_over(other, cell)) }
+  }) and every cut in railroad.cuts { not is_on_route(cut, route) and not is_bound_for(cut, route) }
 }
 
 spec fn is_bound_for(cut: Cut, route: Route) -> Bool {

@@ -4,7 +4,8 @@ import ./delay { Delay }
 import ./line { line_length }
 import ./meetings { Meetings, forgets_none }
 import ./orders {
-  Order, carry_out, locks_safely, starts_the_right_train, throws_safely, turns_no_train,
+  Order, carry_out, clears_an_open_exit, locks_safely, moves_no_other_switch,
+  starts_the_right_train, throws_safely, turns_no_train,
 }
 import ./railroad { Railroad }
 import ./run { Run, counts_time_once, keeps_up }
@@ -83,6 +84,8 @@ pub fn Shift.delays(self) -> List<Delay> {
 
 pub fn Shift.give(edit self, order: Order) {
   claim throws_safely(old @railroad, order, @railroad)
+  claim moves_no_other_switch(old @railroad, order, @railroad)
+  claim clears_an_open_exit(old @railroad, order, @railroad)
   claim locks_safely(old @railroad, order, @railroad)
   claim turns_no_train(old @railroad, order, @railroad)
   claim starts_the_right_train(old @railroad, order, @railroad)
