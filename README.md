@@ -21,7 +21,10 @@ These are proved of a whole shift, for any orders in any sequence. They're claim
 - Clearing a signal never changes an order that a train has, and never gives one to back. It gives the order to go exactly when a train is standing with no order, and an engine's nose is at that signal.
 - The front of a train never passes a signal at stop, whichever way it's going.
 - Nothing couples while it's going faster than a creep.
-- A switch never moves under a car. It moves when its lever is clicked while it's empty and unlocked, and at no other time.
+- A switch never moves under a car. It moves only while it's empty and unlocked, when its lever is clicked or a click clears its exit signal for the other track, and at no other time.
+- A click on an exit signal whose switch lies for the other track leaves the shift exactly as the lever and then the signal would, and is refused exactly if one of those would be.
+- A click on a signal moves no switch but its own. One on a home signal moves none, and nor does putting a signal back to stop.
+- One click turns an exit signal green, whichever way its switch lay, if its route is empty and unlocked, with no train rolling toward it over the far switch.
 - Two cars are never in the same place, and no car is on the line twice. Coupled cars always stand on rails that join up, as the switches lie.
 - A car only appears with a train that's due and hasn't come yet, and only goes by leaving through a tunnel. No click moves or loses one, and one that's refused leaves the shift as it was.
 - A train counts as delivered exactly when it starts to leave by its own end of the line with all its own cars, in their original order, and no others. Only a delivered train earns points. Adding up a shift's deliveries and points is only tested.
@@ -58,7 +61,7 @@ These are only tested:
 - The meetings, the paths, and where each delay began and what it cost. Those are compared with a plain log of shifts that are worked at random, 202 for the meetings and 24 for the rest. The points have examples.
 - How waits and shunting are divided into delays, and the reason for each. Those are compared with a slow model on 150 random shifts.
 - An address keeps its trains, and a best score its meaning. The tests pin 2,000 timetables for each kind of traffic, three of the robot's scores, and how a score is saved.
-- That going back never fails, on 30 random shifts, which are compared with a model that keeps a copy of every moment. Which saved shifts are refused, the questions, two tabs, and a browser that won't save have examples.
+- That going back never fails, on 30 random shifts, which are compared with a model that keeps a copy of every moment. Which saved shifts are refused, one that was saved before exit signals set their switches, the questions, two tabs, and a browser that won't save have examples.
 - A train in a tunnel blames somebody at every tick that a train standing in the nearest station keeps it there, on the same 600 spells of shunting.
 - The warning before a write-off, and that no two trains of a timetable look alike.
 - All that the page draws, including on four sizes of phone, and which order each control gives.
@@ -66,9 +69,8 @@ These are only tested:
 ## Other rules that you'll notice
 
 - A route runs from one signal to the next, and its signal goes back to stop as a train passes it in either direction, or couples across it.
-- One click on an exit signal that's at stop sets its switch for that signal's track, and clears it, just as the lever and then the signal would. It's one order, which "Take back" names as the order to clear that signal.
-- If the lever or the signal would be refused, so is that click, in the same words, and the switch stays where it was.
-- A click on a signal moves no switch but its own. Putting a signal back to stop moves none, and nor does a home signal, which leads to whichever track the switch lies for.
+- One click on an exit signal that's at stop sets its switch for that signal's track, and clears it. It's one order, which "Take back" names as the order to clear that signal. A home signal leads to whichever track the switch lies for.
+- If the lever or the signal would be refused, that click is refused in the same words, and the switch stays where it was.
 - A slow move may go onto a route that isn't free whenever all the cars on it are standing. The same click then gives yellow in place of green.
 - What the answer line says of a signal follows its lamp, so it changes to "is at stop" when the signal drops.
 - Each train of a shift has a color of its own.
