@@ -13,7 +13,11 @@ It's written in Stet, whose pages are experimental. This one has only been tried
 
 ## The rules that always hold
 
-These are proved of a whole shift, for any orders in any sequence. They're claimed of `Shift.give`, `Shift.tick`, `Shift.delays` and `Run.points`, which the page calls, or of the types that a shift holds.
+The proofs cover the game's rules, and not the page. That a click gives the right order, and that the page shows the result, are only tested. The proofs also say nothing about a call that panics, or that a train ever moves.
+
+A route is the track from one signal to the next. A tick is a tenth of a minute, and posts are one car apart.
+
+These are proved of a whole shift, for any orders in any sequence:
 
 - While a signal is green, there's no car on its route. No signal can be cleared while a car is rolling on its route.
 - A signal shows green or yellow only while its route is locked, and only a click on it locks that. A locked route has its switch lying for it, and shares no track with another.
@@ -21,7 +25,7 @@ These are proved of a whole shift, for any orders in any sequence. They're claim
 - Clearing a signal never changes an order that a train has, and never gives one to back. It gives the order to go exactly when a train is standing with no order, and an engine's nose is at that signal.
 - The front of a train never passes a signal at stop, whichever way it's going.
 - Nothing couples while it's going faster than a creep.
-- A switch never moves under a car. It moves only while it's empty and unlocked, when its lever is clicked or a click clears its exit signal for the other track, and at no other time.
+- A switch never moves under a car. It moves only while it's empty and unlocked, and only for a click on its lever, or one that clears its exit signal for the other track.
 - A click on an exit signal whose switch lies for the other track leaves the shift exactly as the lever and then the signal would, and is refused exactly if one of those would be.
 - A click on a signal moves no switch but its own. One on a home signal moves none, and nor does putting a signal back to stop.
 - One click turns an exit signal green, whichever way its switch lay, if its route is empty and unlocked, with no train rolling toward it over the far switch.
@@ -29,26 +33,26 @@ These are proved of a whole shift, for any orders in any sequence. They're claim
 - A car only appears with a train that's due and hasn't come yet, and only goes by leaving through a tunnel. No click moves or loses one, and one that's refused leaves the shift as it was.
 - A train counts as delivered exactly when it starts to leave by its own end of the line with all its own cars, in their original order, and no others. Only a delivered train earns points. Adding up a shift's deliveries and points is only tested.
 - A meeting that's been recorded is never dropped or listed twice. Noticing it is only tested.
-- However its delays are divided, a train's lost time is counted once. A delay never changes once another has followed it. From the first one on, they add up to how far the train is behind its plan, whenever it's in its tunnel or right at a post. That it loses nothing before the first, and that each gets the right share, is only tested.
+- A train's lost time is counted once: its delays add up to how late it is, whenever it's waiting in its tunnel or is right at a post. A delay never changes once another has followed it. That no time is lost before the first delay, and that each gets the right share, are only tested.
 - Every recorded delay of a minute or more is listed, and no other, in the order that they began. Recording them is only tested.
 
-These are proved of `Attempt`, which is the shift on the desk with its orders, and of the text that it's saved as.
+These are proved of going back and saving:
 
-- The same trains, with the same orders at the same times, always give exactly the same shift and record. So one that has gone back, or been read from its saved text, is exactly as it was at that moment.
+- The same trains, with the same orders at the same times, always give exactly the same shift and record. So one that has gone back, or been read from its saved text, is exactly as it was at that moment. That a save from an earlier version of the game comes back the same is only tested.
 - Taking back forgets just the latest order, and returns to its time. Working from a minute forgets just the orders from that minute on. Neither changes the trains.
-- Going back makes a shift practice, and it stays so. Outside practice, no order is forgotten and the clock never runs back.
+- Going back makes a shift practice, and it stays so. Outside practice, no order is forgotten and the clock never runs back. That holds while the shift stays on the desk. A reload returns to the latest save that worked, which may be from before it went back.
 - A shift that's read from its saved text has the timetable, orders and time that were saved, and is practice, or over, exactly if it was. That a good text is always accepted, and that the page saves at the right times, are only tested.
-- The one function that changes a best score is never called for a practice shift.
+- A practice shift is never entered for a best score. That the page has no other way to change one, and keeps the higher score, are only tested.
 
-These are proved of the function that decides. That the rest of the game asks it at the right time is only tested.
+Each of these is proved of the one function that decides it. That the rest of the game asks that function at the right time is only tested.
 
 - A signal does turn green if its switch lies for it, and its route is empty and unlocked, with no train rolling toward it over the far switch.
 - A train whose front is on a switch waits there while the track beyond is locked, or has a train that's rolling the other way along it, or onto it over the far switch.
-- Short of coupling, a train only drops its order as it's carrying that out over a switch. That it's backing then, and has got clear, is only tested.
-- A train is kept in its tunnel for the reasons that are given below, and no others.
-- Of the ticks that were counted against each train, the most gets the blame for a wait, however long it lasts, and nobody does only if none were counted. Ties, and finding which train is in the way at each tick, are only tested.
+- A train only drops its order by itself when it couples, or as it moves over a switch. That it's backing then, and has got clear, is only tested. Uncoupling it can also cancel its order.
+- A train is kept in its tunnel for the reasons under "Other rules that you'll notice", and no others.
+- A wait is blamed on the train that was found in the way for longest, and on nobody only if none was found. Finding which train is in the way, and settling a tie, are only tested.
 
-The claims about track are written in posts, in safety.stet, while the code decides by blocks, and the two are proved to agree. Both take the switches' posts, the line's length and the pace of a creep as given. The proofs say nothing about a call that panics, or that a train ever moves.
+The claims describe the track in their own words, in safety.stet, and the code is proved to agree with them. Both take as given where the switches are, how long the line is, and how slow a creep is.
 
 These are checked at run time: that no two of a shift's trains have the same number, that a shift which is over takes no order or tick, and that each order is carried out again when a shift goes back.
 
@@ -104,7 +108,7 @@ These are only tested:
 
 ## The code
 
-It's all in site/src. The rules have no vars or views: `line`, `train`, `interlocking`, `cut`, `crew`, `railroad` and `orders` move the trains, and `shift`, `run`, `delay` and `meetings` keep the record. `history` pairs a shift with its orders, `attempt` goes back by playing them again from a bookmark, and `saved_shift` is their text. `story` and `leftovers` word the report and the write-off's warning. `safety` has the words for the rules' claims, and must never call the helpers that they decide by. `desk` holds the page's state, `saves` and `scores` keep it in the browser, and views/ draws it.
+It's all in site/src. The rules have no vars or views: `line`, `train`, `interlocking`, `cut`, `crew`, `railroad` and `orders` move the trains, and `shift`, `run`, `delay` and `meetings` keep the record. `history` pairs a shift with its orders, `attempt` goes back by playing them again from a bookmark, and `saved_shift` is their text. `story` and `leftovers` word the report and the write-off's warning. `safety` has the words for the rules' claims, and must never call the helpers that they decide by. The claims about a whole shift are on `Shift.give`, `Shift.tick`, `Shift.delays`, `Run.points` and the types that a shift holds, and those about going back are on `History` and `Attempt`. `desk` holds the page's state, `saves` and `scores` keep it in the browser, and views/ draws it.
 
 A saved shift is only its orders, so a change to the timetables or to how trains move also changes the shifts that people have saved, or makes them unreadable.
 
