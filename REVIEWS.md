@@ -45,3 +45,49 @@ Each of these was seen. They may be deliberate, but could hurt a player.
 - **Uncoupling can cancel an order.** With 11 waiting at a signal to back, uncouple its last car. It's then "Waiting for orders", and the answer line only says "Uncoupled".
 - **An engine that's pushing is said to be "Backing up".** Couple 11 and 42 nose to nose at Birch, clear the way north, and click "Ahead" for 42. The answer is that it "will go ahead", but the roster says "Backing up", and it stops by itself past the switch.
 - **One engine's arrows can hide another's.** With engines 11 and 42 uncoupled and standing nose to nose, 11's arrows cover 42's "Stop" and "Drive". The roster's buttons aren't covered.
+
+## 2027-01-08, a second look, at adfd684
+
+Four more bugs, all in what the page shows. None breaks a safety rule, a score or a saved shift. The code hasn't changed since the review above, so its four still stand.
+
+### What was tried
+
+- The report in Chromium, from 320 to 2,560 pixels wide: its three tables, "Go back" from a sorted table, zooming, swiping, and whether each mark of nine full shifts can be reached.
+- All 21 steps of the lesson at seven window sizes, including phones on their sides.
+- 280 loads of moments from saw-bys and jams, on a laptop and a phone, looking for a control that another covers. The only one was the pair of engines' arrows that's listed above.
+- Held keys, double clicks, toasts, dark mode, and a processor slowed four times, on which a jammed Rush shift kept time at 4×.
+- The robot on 900 more timetables, up to number 999999. It delivered every train by 12:47, and each one's delays added up.
+
+### Bugs, worst first
+
+The shifts use Busy timetable 7.
+
+1. **On a laptop or a desktop, the table of meetings doesn't say which train was met.**
+   - Input: in a window of 1366 by 768, at 06:00, route 11 through Alder into Birch's siding, and 42 through Cedar into Birch's main. End the shift at 06:40, and click "Meetings".
+   - Right: "Passenger 11 and Freight 42", as narrower windows show. Naming the two trains is what the table is for.
+   - Seen: "Passenger 11 and Freig…", beside three columns that are mostly empty. Hovering over it shows nothing more. In a full Rush shift, 15 of 17 rows were cut short, which was every one with a passenger train. That held at each width tried from 1,200 to 2,560.
+
+2. **On a phone that's on its side, the lesson's advice is out of sight, and one step's ring is covered.**
+   - Input: at 844 by 390, tap "Learn how, step by step", and tap inside each ring.
+   - Right: each step's advice and ring can be seen, as on an upright phone. README.md says that the lesson "walks you through" the saw-by.
+   - Seen: the advice is below the screen at all 21 steps, unless you scroll to look for it. So is the closing "signal each one to its tunnel". At step 20, "Back 43 up until it couples", the ring is behind the answer line, and a tap there does nothing. Both also happen at 667 by 375, and the advice is out of sight in a desktop window of 960 by 540.
+
+3. **The answer line says "There are cars ahead" of an empty route.**
+   - Input: at 06:00, clear Alder's southbound home signal. At 06:10, pause, clear Alder's southbound main exit signal, and then the home signal again, which turns yellow. Run on to 06:17.
+   - Right: once 11 has left Alder, it stops saying that there are cars to couple to. The lamp may fairly stay yellow.
+   - Seen: with 11 "Waiting to enter Birch" and Alder empty, it still says "There are cars ahead, and the train will couple to them."
+
+4. **A train that's written off in a pause isn't reported as written off.**
+   - Input: at 06:07, uncouple 11 behind car 1, and clear all six southbound signals on the main. At 06:40, pause, write 11 off, end the shift, and click "Trains".
+   - Right: "Written off", since the answer line has said "Passenger 11 is written off."
+   - Seen: the roster says "Starting", and the report says "Left on the line". It earns no points either way.
+
+### For the owner to decide
+
+Each of these was seen. They may be deliberate.
+
+- **The saw-by can be skipped, and that paid better.** At 07:03, clear all six southbound signals on the main. That keeps Freight 44 in its tunnel while 43 runs through. They were delivered for 99 and 83 points with no uncoupling, and the robot's saw-by earns 76 and 77. It follows from README.md's rule for tunnels, but the spec builds the game on that meeting. Should holding a freight out cost more?
+- **A whole train is offered for writing off.** Click "Back" for 11 at 06:01, while its tail is in the tunnel. The roster says "Can't be delivered like this" and offers "Write off", though it has all its cars and only needs "Ahead".
+- **Holding Z takes back order after order.** In practice, holding it for under a second forgot 11 orders and 19 minutes, and nothing brings them back. Holding Enter on a signal likewise clears it and puts it back, over and over.
+- **On some upright phones, a delivery's toast covers signals.** At 360 by 740 it's over both of Alder's southbound exit signals, and at 390 by 800 it takes the tap meant for Alder's northbound home signal. It goes after five seconds.
+- **On a phone, one delay's mark can cover another's.** At 390 by 800, a freight's short wait was wholly under the mark for its shunting in two of nine shifts. Zooming enlarges the marks too, and a tap on a saw-by's mark showed no tooltip. The table has both delays.
