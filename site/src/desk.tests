@@ -1,64 +1,11 @@
 // Giving orders, going back and going on, as the page shows them.
 import test_tabs { BrowserTab, css, in_row, open_tab, role, wait }
+import ./playing {
+  arrange_a_meeting, clear_through, end_shift, into_alder, is_paused_at, out_of_alder, run_to,
+  saved_text, setting, start, status, text,
+}
 
 with test_tabs
-
-const into_alder = "Alder southbound home signal"
-const out_of_alder = "Alder southbound main exit signal"
-
-fn start() -> BrowserTab {
-  tab = open_tab("/?traffic=busy&timetable=7")
-  tab.set_frame_rate(4)
-  tab.click("Start the shift")
-  tab.click("Pause")
-  tab
-}
-
-fn text(tab: BrowserTab, selector: Str) -> Text { tab.texts(css(selector)).join(" | ") }
-
-// Runs a paused shift, and pauses it just as this minute begins.
-fn run_to(tab: BrowserTab, time: Str) {
-  tab.click("4×")
-  wait(375ms * (minutes(time) - minutes(text(tab, ".clock")) - 1))
-  tab.set_frame_rate(10)
-  tab.click("1×")
-  while text(tab, ".clock") != time { wait(100ms) }
-  tab.click("Pause")
-  tab.set_frame_rate(4)
-}
-
-fn minutes(time: Str) -> Int {
-  (some(hour), some(minute)) = (time[..2].to_int(), time[3..].to_int()) else panic("It's no time.")
-  60 * hour + minute
-}
-
-fn is_paused_at(tab: BrowserTab, time: Str) -> Bool {
-  wait(3s)
-  text(tab, ".clock") == time and tab.attribute("Pause", "aria-pressed") == "true"
-}
-
-fn status(tab: BrowserTab, number: Int) -> Text {
-  text(tab, "[data-train='{number}'] :is(.late, .doing, .problem)")
-}
-
-// How a switch lies, or what a signal shows.
-fn setting(tab: BrowserTab, control: Str) -> Text {
-  tip = tab.attribute(control, "data-tip") else panic("Every control has a tip.")
-  tip.cut_last(' ').1 else panic("Its tip ends with its setting.")
-}
-
-fn clear_through(tab: BrowserTab, bound: Str, stations: [Str]) {
-  for station in stations {
-    tab.click("{station} {bound} home signal")
-    tab.click("{station} {bound} main exit signal")
-  }
-}
-
-fn end_shift(tab: BrowserTab) {
-  tab.click("End shift")
-  tab.click("End it")
-  wait(1s)
-}
 
 // It's 06:15, paused.
 fn after_three_orders() -> BrowserTab {
@@ -518,10 +465,6 @@ test "a shift that ends by itself is saved, and can't be worked from its last in
   expect is_paused_at(tab, "13:59")
 }
 
-fn saved_text(tab: BrowserTab) -> Text {
-  tab.stored(:local, "shift") else panic("Nothing's saved.")
-}
-
 test "a saved shift that's damaged isn't offered, and costs no best score" {
   set_time_limit(180s)
   tab = after_earning_100()
@@ -657,11 +600,7 @@ test "an exit signal that's refused says why, moves no switch, and is no order" 
 // It's 06:40, paused. 11 is in Birch's siding and 42 on its main, and one click has let each out.
 fn after_a_meeting() -> BrowserTab {
   tab = start()
-  clear_through(tab, "southbound", ["Alder"])
-  tab.click("Birch north switch")
-  tab.click("Birch southbound home signal")
-  clear_through(tab, "northbound", ["Cedar"])
-  tab.click("Birch northbound home signal")
+  arrange_a_meeting(tab)
   run_to(tab, "06:40")
   expect [11, 42].all(number => status(tab, number).ends_with("Waiting to leave Birch"))
   expect set_for_siding(tab) == ["Birch north switch"]

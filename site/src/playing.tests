@@ -1,0 +1,72 @@
+// The steps that the page's tests share, for working Busy timetable 7.
+import test_tabs { BrowserTab, css, open_tab, wait }
+
+pub const into_alder = "Alder southbound home signal"
+pub const out_of_alder = "Alder southbound main exit signal"
+
+pub fn start() -> BrowserTab {
+  tab = open_tab("/?traffic=busy&timetable=7")
+  tab.set_frame_rate(4)
+  tab.click("Start the shift")
+  tab.click("Pause")
+  tab
+}
+
+pub fn text(tab: BrowserTab, selector: Str) -> Text { tab.texts(css(selector)).join(" | ") }
+
+// Runs a paused shift, and pauses it just as this minute begins.
+pub fn run_to(tab: BrowserTab, time: Str) {
+  tab.click("4×")
+  wait(375ms * (minutes(time) - minutes(text(tab, ".clock")) - 1))
+  tab.set_frame_rate(10)
+  tab.click("1×")
+  while text(tab, ".clock") != time { wait(100ms) }
+  tab.click("Pause")
+  tab.set_frame_rate(4)
+}
+
+fn minutes(time: Str) -> Int {
+  (some(hour), some(minute)) = (time[..2].to_int(), time[3..].to_int()) else panic("It's no time.")
+  60 * hour + minute
+}
+
+pub fn is_paused_at(tab: BrowserTab, time: Str) -> Bool {
+  wait(3s)
+  text(tab, ".clock") == time and tab.attribute("Pause", "aria-pressed") == "true"
+}
+
+pub fn status(tab: BrowserTab, number: Int) -> Text {
+  text(tab, "[data-train='{number}'] :is(.late, .doing, .problem)")
+}
+
+// How a switch lies, or what a signal shows.
+pub fn setting(tab: BrowserTab, control: Str) -> Text {
+  tip = tab.attribute(control, "data-tip") else panic("Every control has a tip.")
+  tip.cut_last(' ').1 else panic("Its tip ends with its setting.")
+}
+
+pub fn clear_through(tab: BrowserTab, bound: Str, stations: [Str]) {
+  for station in stations {
+    tab.click("{station} {bound} home signal")
+    tab.click("{station} {bound} main exit signal")
+  }
+}
+
+pub fn end_shift(tab: BrowserTab) {
+  tab.click("End shift")
+  tab.click("End it")
+  wait(1s)
+}
+
+pub fn saved_text(tab: BrowserTab) -> Text {
+  tab.stored(:local, "shift") else panic("Nothing's saved.")
+}
+
+// Routes 11 into Birch's siding, and 42 into its main.
+pub fn arrange_a_meeting(tab: BrowserTab) {
+  clear_through(tab, "southbound", ["Alder"])
+  tab.click("Birch north switch")
+  tab.click("Birch southbound home signal")
+  clear_through(tab, "northbound", ["Cedar"])
+  tab.click("Birch northbound home signal")
+}
