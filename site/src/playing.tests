@@ -1,5 +1,5 @@
 // The steps that the page's tests share, for working Busy timetable 7.
-import test_tabs { BrowserTab, css, open_tab, wait }
+import test_tabs { BoundingBox, BrowserTab, css, open_tab, wait }
 
 pub const into_alder = "Alder southbound home signal"
 pub const out_of_alder = "Alder southbound main exit signal"
@@ -69,4 +69,8 @@ pub fn arrange_a_meeting(tab: BrowserTab) {
   tab.click("Birch southbound home signal")
   clear_through(tab, "northbound", ["Cedar"])
   tab.click("Birch northbound home signal")
+}
+
+pub fn middle(box: BoundingBox) -> (F64, F64) {
+  (box.x + box.width / 2.0, box.y + box.height / 2.0)
 }
