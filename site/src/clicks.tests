@@ -1,6 +1,15 @@
 // Presses on a train, which moves on while the button or the finger is down.
-import test_tabs { BrowserTab, css, wait }
-import ./playing { middle, run_to, start, status, text }
+import random
+import test_tabs { BrowserTab, css, open_tab, wait }
+import ./attempt { Attempt }
+import ./cut { Cut }
+import ./geometry { Spot, beside, offset_of }
+import ./line { line_length }
+import ./orders { Order }
+import ./playing { go_on_with, middle, run_to, saved_text, start, status, text, worked_carelessly }
+import ./saved_shift
+import ./timetable { Duty, timetable }
+import ./views/cars { track_under, travel }
 
 with test_tabs
 
@@ -68,4 +77,96 @@ test "a finger that scrolls the page from a running train gives no order" {
   expect tab.bounding_box(css(".frame")).y < top
   run_to(tab, "06:07")
   expect status(tab, 11) == "Waiting to enter Alder" and tab.is_disabled("Take back")
+}
+
+const duty = Duty { traffic: :rush, seed: 3 }
+const map = css("[aria-label='Map of the line']")
+
+// A moment of a shift, and a cut that's moving then. It's too far from the tunnels to be out of
+// reach by the end of a press.
+fn on_the_move(edit rng: random.Rng) -> (Attempt, Cut) {
+  loop {
+    attempt = worked_carelessly(edit rng, duty, 20 + rng.below(600))
+    cut = rng.choice(attempt.history.shift.railroad.cuts) else continue
+    if cut.is_rolling() and cut.cells.all(cell => 8 <= cell.post < line_length - 8) {
+      return (attempt, cut)
+    }
+  }
+}
+
+// Anywhere on any of its cars, right up to the couplings.
+fn spot_on(edit rng: random.Rng, attempt: Attempt, cut: Cut) -> Spot {
+  cell = cut.cell_of(rng.below(cut.cars.size))
+  post = F64(cell.post) + travel(cut, 0.0) + 0.9 * (rng.float() - 0.5)
+  track = track_under(attempt.history.shift.railroad, cell)
+  beside(post, offset_of(track, post) + 12.0 * (rng.float() - 0.5))
+}
+
+fn orders_since(tab: BrowserTab, before: Attempt) -> List<Order> {
+  :shift(_, after) = saved_shift.read(saved_text(tab)) else panic("The shift can't be read.")
+  after.history.moves[before.history.moves.size..].map(move => move.order)
+}
+
+type Gesture = click | drag_to_a_signal | drag_off_the_map | tap | swipe | right_click
+
+test "any click or tap that begins on a moving train gives the one order to stop it" {
+  set_time_limit(300s)
+  gesture = each(Gesture.all)
+  var rng = random.new(Int(gesture))
+  tab = open_tab("/")
+  tab.set_frame_rate(10)
+  for speed in ["paused", "1×", "2×", "4×", "4×", "4×"] {
+    (attempt, cut) = on_the_move(edit rng)
+    (spot, held) = (spot_on(edit rng, attempt, cut), 100ms * rng.below(8))
+    go_on_with(tab, duty, attempt)
+    if speed != "paused" { tab.click(speed) }
+    tab.point_at(map, spot.x, spot.y)
+    match gesture {
+      :click | :drag_to_a_signal | :drag_off_the_map => {
+        tab.pointer_down()
+        wait(held)
+        if gesture == :drag_to_a_signal { tab.hover("Birch southbound home signal") }
+        if gesture == :drag_off_the_map { tab.hover("End shift") }
+        tab.pointer_up()
+      }
+      :tap | :swipe => {
+        tab.finger_down(map, spot.x, spot.y)
+        wait(held)
+        if gesture == :swipe { tab.finger_move(map, spot.x, spot.y - 80.0) }
+        tab.finger_up()
+      }
+      :right_click => tab.right_click(map)
+    }
+
+    train = cut.driver() else panic("It's moving with no engine.")
+    expected: List<Order> = if gesture is :swipe | :right_click { [] } else { [:halt(train)] }
+    expect orders_since(tab, attempt) == expected
+  }
+}
+
+// At 06:06, 11 is about to stop at Alder. Its couplers then come up along the whole train.
+test "a press on a moving train never uncouples it, wherever along it the train comes to rest" {
+  set_time_limit(300s)
+  is_finger = each(true, false)
+  busy = Duty { traffic: :busy, seed: 7 }
+  var attempt = Attempt(timetable(busy.traffic, busy.seed))
+  for _ in 0..60 { attempt.tick() }
+  tab = open_tab("/")
+  tab.set_frame_rate(10)
+  for post in [13.5, 14.0, 14.5, 15.0, 15.5] {
+    spot = beside(post, 0.0)
+    go_on_with(tab, busy, attempt)
+    tab.click("4×")
+    tab.point_at(map, spot.x, spot.y)
+    if is_finger { tab.finger_down(map, spot.x, spot.y) } else { tab.pointer_down() }
+    wait(300ms)
+    expect tab.count(css(".coupler")) == 3
+    if is_finger { tab.finger_up() } else { tab.pointer_up() }
+    expect orders_since(tab, attempt) == [:halt(attempt.history.trains[0])]
+
+    // The next one begins on a standing train.
+    coupler = "Uncouple car 2 of 11 from car 1 of 11"
+    if is_finger { tab.tap(coupler) } else { tab.click(coupler) }
+    expect tab.count(css(".coupler")) == 2
+  }
 }

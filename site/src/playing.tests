@@ -1,9 +1,15 @@
-// The steps that the page's tests share, for working Busy timetable 7.
+// The steps that the page's tests share.
+import random
 import test_tabs { BoundingBox, BrowserTab, css, open_tab, wait }
+import ./attempt { Attempt }
+import ./helpers { careless_order }
+import ./saved_shift
+import ./timetable { Duty, timetable }
 
 pub const into_alder = "Alder southbound home signal"
 pub const out_of_alder = "Alder southbound main exit signal"
 
+// Busy timetable 7, paused at 06:00.
 pub fn start() -> BrowserTab {
   tab = open_tab("/?traffic=busy&timetable=7")
   tab.set_frame_rate(4)
@@ -73,4 +79,26 @@ pub fn arrange_a_meeting(tab: BrowserTab) {
 
 pub fn middle(box: BoundingBox) -> (F64, F64) {
   (box.x + box.width / 2.0, box.y + box.height / 2.0)
+}
+
+// Loads the page with this shift saved, and goes on with it.
+pub fn go_on_with(tab: BrowserTab, duty: Duty, attempt: Attempt) {
+  tab.store(:local, "shift", saved_shift.text_of(duty, attempt))
+  tab.reload()
+  tab.click(css(".offer"))
+}
+
+// A shift that has been worked at random until this tick, or until it's over.
+pub fn worked_carelessly(edit rng: random.Rng, duty: Duty, until: Int) -> Attempt {
+  trains = timetable(duty.traffic, duty.seed)
+  var attempt = Attempt(trains)
+  while attempt.history.shift.now < until and not attempt.is_over() {
+    if careless_order(edit rng, attempt.history.shift, trains) is some(order) {
+      attempt.give(order) catch _ {}
+    }
+
+    attempt.tick()
+  }
+
+  attempt
 }
