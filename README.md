@@ -76,6 +76,7 @@ These are only tested:
 - One click on an exit signal that's at stop sets its switch for that signal's track, and clears it. It's one order, which "Take back" names as the order to clear that signal. A home signal leads to whichever track the switch lies for.
 - If the lever or the signal would be refused, that click is refused in the same words, and the switch stays where it was.
 - A slow move may go onto a route that isn't free whenever all the cars on it are standing. The same click then gives yellow in place of green.
+- A click or tap that begins on a moving train stops it, wherever it ends, and gives no other order. A mouse stops it as the button goes down, and a finger as it lifts. A finger that scrolls gives no order, and nor does the right button.
 - What the answer line says of a signal follows its lamp, so it changes to "is at stop" when the signal drops.
 - Each train of a shift has a color of its own.
 - A train's length counts its engine. Backing is slow, and stops by itself once it's clear of a switch.

@@ -153,8 +153,12 @@ test "a press on a moving train never uncouples it, wherever along it the train 
   for _ in 0..60 { attempt.tick() }
   tab = open_tab("/")
   tab.set_frame_rate(10)
-  for post in [13.5, 14.0, 14.5, 15.0, 15.5] {
-    spot = beside(post, 0.0)
+
+  // The last is between two cars, and beside their drawbars.
+  for (post, offset) in [
+    (13.5, 0.0), (14.0, 0.0), (14.5, 0.0), (15.0, 0.0), (15.5, 0.0), (15.17, 6.0),
+  ] {
+    spot = beside(post, offset)
     go_on_with(tab, busy, attempt)
     tab.click("4×")
     tab.point_at(map, spot.x, spot.y)

@@ -1,4 +1,8 @@
 .car { cursor: pointer }
+
+/* This fills the gaps between cars, so that no press falls through a train. */
+.reach { fill: transparent }
+
 .drawbar { stroke: var(--ink); stroke-width: 3.5 }
 .hull { stroke: light-dark(#0008, #fff7); stroke-width: 1 }
 .cab { fill: var(--ink) }

@@ -13,17 +13,37 @@ data Placed { car: Car, spot: Spot, to_halt: Train? }
 pub view Cars(railroad: Railroad, phase: F64, is_turned: Bool) {
   <g aria-hidden="true">
     for placed in railroad.cuts.flat_map(cut => place(railroad, cut, phase)) key placed.car.id() {
-      <g
-        class="car"
-        role="presentation"
-        transform={placed.spot.transform()}
-        on.click={desk.give(:halt(placed.to_halt else return))}
-      >
-        <Body car={placed.car} text_transform={placed.spot.text_transform(is_turned)}/>
-      </g>
+      <DrawnCar placed={placed} is_turned={is_turned}/>
     }
   </g>
 }
+
+// A moving car rolls out from under the pointer, so it's where a press begins that counts. A mouse
+// stops the train at once. A finger does as it lifts, since until then it may be about to scroll.
+view DrawnCar(placed: Placed, is_turned: Bool) {
+  // The train that was moving this car as the press began.
+  var caught: Train? = none
+
+  <g
+    class="car"
+    role="presentation"
+    transform={placed.spot.transform()}
+    on.pointerdown={
+      @caught = if event.button == 0 { placed.to_halt } else { none }
+      if not event.touch { halt(@caught) }
+    }
+    on.pointerup={if event.touch { halt(@caught) }}
+    on.pointercancel={@caught = none}
+    // The browser would go on to click whatever has come under the finger, which may be a coupler.
+    on.touchend={if @caught.take() is not none { event.prevent_default() }}
+    // This is for a train that set off while it was pressed.
+    on.click={if @caught.take() is none { halt(placed.to_halt) }}
+  >
+    <Body car={placed.car} text_transform={placed.spot.text_transform(is_turned)}/>
+  </g>
+}
+
+fn halt(train: Train?) { desk.give(:halt(train else return)) }
 
 fn place(railroad: Railroad, cut: Cut, phase: F64) -> List<Placed> {
   to_halt = if cut.is_rolling() { cut.driver() } else { none }
@@ -58,6 +78,7 @@ pub fn track_under(railroad: Railroad, cell: Cell) -> Track {
 
 view Body(car: Car, text_transform: Str) {
   <g fill={color_of(car.train)} transform="scale({car.train.direction.step} 1)">
+    <rect class="reach" x="-21" y="-10.5" width="42" height="21"/>
     <path class="drawbar" d="M-19 0H19"/>
     if car.is_engine() {
       <path class="beam" d="M16 -3L44 -11V11L16 3Z"/>
