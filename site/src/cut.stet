@@ -1,5 +1,6 @@
 // A cut is any string of coupled cars: a whole train, a piece of one, or pieces of several.
 import ./line { Block, Cell, Direction, is_in_tunnel, tunnel_post }
+import ./safety { is_clearing_a_switch, is_led_by_a_nose }
 import ./train { Car, Pace, Train, delivered_train, slow_pace }
 
 // A move of one post that's under way.
@@ -85,6 +86,10 @@ pub fn Cut.begin_stride(edit self, direction: Direction, cell: Cell, pace: Pace)
 pub fn Cut.roll(edit self) {
   claim every held in @cells { (old @cells).has(held) }
   claim @cars == old @cars
+  claim if old @heading is some(direction) and not @is_leaving {
+    stops = is_clearing_a_switch(old self) and not is_led_by_a_nose(old self, direction)
+    @heading == (if stops { none } else { some(direction) })
+  }
 
   stride = @stride else return
   if stride.ticks_done + 1 < stride.pace {

@@ -95,13 +95,26 @@ spec fn end_cell(cut: Cut, end: Direction) -> Cell {
   cut.cells[if end == :north { 0 } else { cut.cells.size - 1 }]
 }
 
+// The car at this end is an engine, and faces this way.
+pub spec fn is_led_by_a_nose(cut: Cut, direction: Direction) -> Bool {
+  car = cut.cars[if direction == :north { 0 } else { cut.cars.size - 1 }]
+  car.place == 0 and car.train.direction == direction
+}
+
+// The cut is carrying out its order, and its last car comes off a switch in the next tick.
+pub spec fn is_clearing_a_switch(cut: Cut) -> Bool {
+  stride = cut.stride else return false
+  last = cut.cells[if stride.direction == :north { cut.cells.size - 1 } else { 0 }]
+  cut.heading == stride.direction
+    and stride.ticks_done + 1 >= stride.pace
+    and any switch: Switch { last.post == switch_post(switch) }
+}
+
 // The car that's next to the signal is an engine, and faces it.
 pub spec fn has_nose_at(cut: Cut, signal: Signal) -> Bool {
   is_north = signal.direction == :north
-  car = cut.cars[if is_north { 0 } else { cut.cars.size - 1 }]
   cell = end_cell(cut, signal.direction)
-  car.place == 0
-    and car.train.direction == signal.direction
+  is_led_by_a_nose(cut, signal.direction)
     and cell.track == signal.track
     and cell.post == switch_post(signal.switch) + (if is_north { 1 } else { -1 })
 }

@@ -2,12 +2,13 @@
 import random
 import ./helpers { down_freight, down_local, give_route, run_until, up_freight, up_local }
 import ./interlocking { Route, signals_at }
-import ./line { Station, Switch, switch_post }
+import ./line { Direction, Station, Switch, switch_post }
 import ./orders { Order }
 import ./railroad { Railroad }
 import ./run { Run }
 import ./shift { Shift }
 import ./train { Car, Train }
+import ./words
 
 const seeds = 600
 
@@ -170,4 +171,44 @@ test "no tick in a tunnel is blamed on nobody while a train in the nearest stati
   }
 
   expect kept > 1000
+}
+
+// Runs until the train's last car has come off a switch, if it gets that far without coupling, and
+// says whether it has stopped there.
+fn stops_at_a_switch(take railroad: Railroad, train: Train, direction: Direction) -> Bool? {
+  for _ in 0..120 {
+    was = copy try railroad.cut_of(train)
+    railroad.tick()
+    cut = try railroad.cut_of(train)
+    if cut.cars != was.cars { return none }
+    tail = was.front(direction.opposite())
+    if was.stride?.direction == direction
+        and tail.block() is :switch(_)
+        and not cut.cells.has(tail) {
+      return cut.heading is none
+    }
+  }
+
+  none
+}
+
+test "the answer to Back or Ahead promises a stop at a switch exactly when the move makes one" {
+  set_time_limit(120s)
+  var seen = Set<(Bool, Bool)>()
+  for seed in 0..seeds {
+    last = shunt(seed).last() else panic("Every spell has its ticks.")
+    for run in last.runs {
+      for direction in Direction.all {
+        var railroad = copy last.after
+        railroad.drive(run.train, direction) catch _ { continue }
+        answer = words.confirmation(railroad, :drive(run.train, direction))
+        stops = stops_at_a_switch(railroad, run.train, direction) else continue
+        expect answer.contains("stop when it's clear of a switch") == stops
+        _ = seen.add((direction == run.train.direction, stops))
+      }
+    }
+  }
+
+  // Both ways, there were moves that stopped and moves that didn't.
+  expect seen.size == 4
 }

@@ -4,6 +4,7 @@ import ./interlocking { Aspect, Locked, Signal }
 import ./line { Switch, station_of }
 import ./orders { Order }
 import ./railroad { Railroad, Refusal }
+import ./safety { is_led_by_a_nose }
 import ./train { Car, ticks_per_minute }
 
 const first_hour = 6
@@ -39,6 +40,14 @@ table meaning(aspect: Aspect) -> Str {
 
 // What to say once the order has been carried out.
 pub fn confirmation(railroad: Railroad, order: Order) -> Text {
+  // It promises a stop for just the moves that `Cut.roll` stops.
+  claim every cut in railroad.cuts {
+    if order is :drive(train, direction) and cut.cars.has(train.engine()) {
+      result.ends_with("and stop when it's clear of a switch.")
+        == not is_led_by_a_nose(cut, direction)
+    }
+  }
+
   match order {
     :throw(switch) =>
       "{switch_name(switch)} is set for the {railroad.interlocking.lies[switch].name}."
