@@ -48,7 +48,8 @@ Each of these is proved of the one function that decides it. That the rest of th
 
 - A signal does turn green if its switch lies for it, and its route is empty and unlocked, with no train rolling toward it over the far switch.
 - A train whose front is on a switch waits there while the track beyond is locked, or has a train that's rolling the other way along it, or onto it over the far switch.
-- A train only drops its order by itself when it couples, or as it moves over a switch. That it's backing then, and has got clear, is only tested. Uncoupling it can also cancel its order.
+- A train only drops its order by itself when it couples, or as it moves over a switch. Unless it's leaving by a tunnel, it does so there exactly if its last car is coming off the switch and no engine's nose is leading. Uncoupling it can also cancel its order.
+- The answer to "Back" or "Ahead" ends by promising that stop exactly if no engine's nose is leading. The rest of its words are only tested.
 - A train is kept in its tunnel for the reasons under "Other rules that you'll notice", and no others.
 - A wait is blamed on the train that was found in the way for longest, and on nobody only if none was found. Finding which train is in the way, and settling a tie, are only tested.
 
@@ -79,7 +80,8 @@ These are only tested:
 - A click or tap that begins on a moving train stops it, wherever it ends, and gives no other order. A mouse stops it as the button goes down, and a finger as it lifts. A finger that scrolls gives no order, and nor does the right button.
 - What the answer line says of a signal follows its lamp, so it changes to "is at stop" when the signal drops.
 - Each train of a shift has a color of its own.
-- A train's length counts its engine. Backing is slow, and stops by itself once it's clear of a switch.
+- A train's length counts its engine.
+- A move that isn't led by an engine's nose is slow, and stops by itself once it's clear of a switch, whether its order was "Back" or "Ahead". One that is, as when another engine hauls a train back, won't stop at a switch. The answer to the order says which, as the cars stand when it's given. The roster calls the first kind "Backing up".
 - A train waits in its tunnel while there's a car anywhere from there to the first switch, while a route to that tunnel is locked, or while a train that's bound for that tunnel is in the nearest station.
 - A train that can't be put right stops at the tunnel, and you may write it off for no points. Cars that it leaves stay on the line, and block it until another engine moves them. The question before a write-off says how many and where, for every train whose engine is going.
 - The diagram marks delays of a minute or more. Shorter ones still count toward a train's lateness.

@@ -1,5 +1,5 @@
 // What the answer line says of a move, and of a pause.
-import test_tabs { BrowserTab }
+import test_tabs { BrowserTab, open_tab }
 import ./playing { arrange_a_meeting, clear_through, run_to, start, status, text }
 
 with test_tabs
@@ -43,4 +43,10 @@ test "an engine that's coupled nose to nose is told that it'll push ahead, and s
   expect answer(tab) == "Freight 42 will push ahead, and stop when it's clear of a switch."
   run_to(tab, "07:16")
   expect [11, 42].all(number => status(tab, number).contains("Waiting for orders"))
+}
+
+test "the guide says which moves stop at a switch" {
+  guide = text(open_tab("/"), ".guide")
+  expect guide.contains("If an engine's nose is leading, it won't stop at a switch.")
+  expect guide.contains("If not, backing up or pushing ahead, it stops by itself")
 }

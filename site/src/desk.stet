@@ -3,7 +3,7 @@ import router
 import widgets/dialog
 import widgets/toasts
 import ./attempt { Attempt }
-import ./interlocking { Locked }
+import ./interlocking { Locked, Signal }
 import ./leftovers
 import ./lesson
 import ./orders { Order }
@@ -20,7 +20,7 @@ const lesson_speed = 4
 // Behind the welcome screen, the lesson plays by itself.
 pub type Mode = welcome | lesson | shift(Duty)
 
-pub type Answer = hint(Text) | refusal(Text) | done(Order)
+pub type Answer = hint(Text) | refusal(Text) | signal(Signal)
 
 const greeting = Answer.hint("Click a signal to clear it, or a round lever to throw its switch.")
 
@@ -40,10 +40,11 @@ var has_warned = false
 
 pub live shift = @attempt.history.shift
 
-// An order is put into words afresh as the trains move, so the words can't contradict the map.
+// A signal is put into words afresh as the trains move, so the words can't contradict its lamp. Any
+// other order is answered once, as the cars stand when it's given.
 pub live answer_text = match @answer {
   :hint(text) | :refusal(text) => text
-  :done(order) => words.confirmation(@shift.railroad, order)
+  :signal(signal) => words.confirmation(@shift.railroad, :signal(signal))
 }
 
 pub live is_over = @attempt.is_over()
@@ -191,7 +192,11 @@ pub fn give(order: Order) {
   }
 
   if @next_step is not none { @steps_done += 1 }
-  @answer = :done(order)
+  @answer = match order {
+    :signal(signal) => :signal(signal)
+    else => :hint(words.confirmation(@shift.railroad, order))
+  }
+
   save()
 }
 

@@ -1,11 +1,11 @@
 // How the page names things, and explains them.
 import ./history { Move }
 import ./interlocking { Aspect, Locked, Signal }
-import ./line { Switch, station_of }
+import ./line { Direction, Switch, station_of }
 import ./orders { Order }
 import ./railroad { Railroad, Refusal }
-import ./safety { is_led_by_a_nose }
-import ./train { Car, ticks_per_minute }
+import ./safety { counts_each_cut, is_led_by_a_nose }
+import ./train { Car, Train, ticks_per_minute }
 
 const first_hour = 6
 
@@ -52,11 +52,23 @@ pub fn confirmation(railroad: Railroad, order: Order) -> Text {
     :throw(switch) =>
       "{switch_name(switch)} is set for the {railroad.interlocking.lies[switch].name}."
     :signal(signal) => "{signal_name(signal)} {meaning(railroad.interlocking.aspect(signal))}"
-    :drive(train, direction) if direction == train.direction => "{train.title()} will go ahead."
-    :drive(train, _) => "{train.title()} will back up, and stop when it's clear of a switch."
+    :drive(train, direction) => describe_move(railroad, train, direction)
     :halt(train) => "{train.title()} will stop."
     :uncouple(_) => "Uncoupled. To couple again, drive one piece up to the other."
     :send_away(train) => "{train.title()} is written off."
+  }
+}
+
+fn describe_move(railroad: Railroad, train: Train, direction: Direction) -> Text {
+  proof counts_each_cut(railroad.cuts, train.engine())
+  cut = railroad.cut_of(train) else panic("Only a train on the line can be driven.")
+  prove every other in railroad.cuts { other == cut or not other.cars.has(train.engine()) }
+  (name, leader) = (train.title(), car_name(cut.leading_car(direction)))
+  match (direction == train.direction, cut.is_backing(direction)) {
+    (true, false) => "{name} will go ahead."
+    (true, true) => "{name} will push ahead, and stop when it's clear of a switch."
+    (false, true) => "{name} will back up, and stop when it's clear of a switch."
+    (false, false) => "{name} will be hauled back by {leader}, and won't stop at a switch."
   }
 }
 

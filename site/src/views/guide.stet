@@ -11,7 +11,8 @@ pub view Guide() {
     </Rule>
     <Rule title="Shunting">
       "Click a train to stop it, and between two cars to uncouple them. The arrows beside it drive "
-      "it either way. When it's backing, it stops by itself once it's clear of a switch."
+      "it either way. If an engine's nose is leading, it won't stop at a switch. If not, backing up "
+      "or pushing ahead, it stops by itself once it's clear of one."
     </Rule>
     <Rule title="Delivery">
       "A train counts only if it reaches the far tunnel with all its own cars, in order. It earns "
