@@ -50,3 +50,25 @@ test "the guide says which moves stop at a switch" {
   expect guide.contains("If an engine's nose is leading, it won't stop at a switch.")
   expect guide.contains("If not, backing up or pushing ahead, it stops by itself")
 }
+
+const greeting = "Click a signal to clear it, or a round lever to throw its switch."
+
+test "the answer line stops saying that the shift is paused once the clock is started" {
+  set_time_limit(120s)
+  tab = start()
+  run_to(tab, "06:02")
+  tab.reload()
+  tab.click("Go on with Busy timetable 7, 06:02")
+  expect answer(tab) == "Here's your shift as it was at 06:02. It's paused."
+  tab.click("1×")
+  expect answer(tab) == greeting
+  run_to(tab, "06:05")
+  expect answer(tab) == greeting
+  tab.click("Rewind")
+  tab.type("Replay", "3")
+  tab.click("Work from here")
+  tab.click("Make it practice")
+  expect answer(tab) == "Back at 06:03, and paused. Later orders are forgotten."
+  tab.press("p")
+  expect answer(tab) == greeting
+}
