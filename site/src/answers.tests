@@ -1,6 +1,8 @@
 // What the answer line says of a move, and of a pause.
-import test_tabs { BrowserTab, open_tab }
-import ./playing { arrange_a_meeting, clear_through, run_to, start, status, text }
+import test_tabs { BrowserTab, css, open_tab }
+import ./playing {
+  arrange_a_meeting, clear_through, end_shift, into_alder, run_to, start, status, text,
+}
 
 with test_tabs
 
@@ -71,4 +73,42 @@ test "the answer line stops saying that the shift is paused once the clock is st
   expect answer(tab) == "Back at 06:03, and paused. Later orders are forgotten."
   tab.press("p")
   expect answer(tab) == greeting
+}
+
+type Return = go_on | rewind | from_the_report | take_back | go_on_and_give_an_order
+
+// Each of these leaves the shift paused.
+fn come_back(tab: BrowserTab, way: Return) {
+  match way {
+    :go_on | :go_on_and_give_an_order => {
+      tab.reload()
+      tab.click(css(".offer"))
+      if way != :go_on { tab.click(into_alder) }
+    }
+    :rewind | :from_the_report => {
+      if way == :rewind { tab.click("Rewind") } else { end_shift(tab) }
+      tab.click("Work from here")
+    }
+    :take_back => {
+      tab.click(into_alder)
+      tab.click("Take back")
+    }
+  }
+
+  if tab.is_visible("Make it practice") { tab.click("Make it practice") }
+}
+
+test "however the clock is started, an answer that speaks of a pause gives way, and no other" {
+  set_time_limit(180s)
+  way = each(Return.all)
+  tab = start()
+  for starter in ["Pause", "1×", "2×", "4×", "p", "1", "2", "4"] {
+    come_back(tab, way)
+    said = answer(tab)
+    expected = if said.contains("paused") { greeting } else { said }
+    if starter.size == 1 { tab.press(starter) } else { tab.click(starter) }
+    expect tab.attribute("Pause", "aria-pressed") == "false" and answer(tab) == expected
+    tab.click("Pause")
+    expect answer(tab) == expected
+  }
 }
