@@ -100,6 +100,7 @@ These are only tested:
 - "Take back", or Z, returns to the instant before the latest order that was carried out, of whatever kind, and the answer line names that order and its time.
 - "Rewind" stops the clock and opens the replay so far. There, and in the report, "Work from here" returns to the minute shown, before any order given in it, unless the shift was already over by itself. A delay's "Go back" returns to five minutes before the time that it shows, or to 06:00.
 - Going back leaves the shift paused, exactly as it was then, and forgets all that came after.
+- Once the clock is started, an answer that says that the shift is paused gives way to the words that a shift opens with. Pausing again doesn't bring it back.
 - A shift that has gone back is practice from then on, and never changes a best score. The page asks before the first time. "Work it again" starts a shift that isn't practice.
 - The browser keeps one shift. It's saved as it starts, and at every order, whole minute, pause, going back and ending. The first screen offers it, or its report, and it comes back paused, at the tenth of a minute when it was saved.
 - Starting another shift replaces the saved one, and asks first if that's unfinished. With two tabs, the last to save wins whole, and neither changes the other's desk.

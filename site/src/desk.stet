@@ -20,7 +20,8 @@ const lesson_speed = 4
 // Behind the welcome screen, the lesson plays by itself.
 pub type Mode = welcome | lesson | shift(Duty)
 
-pub type Answer = hint(Text) | refusal(Text) | signal(Signal)
+// A `paused` answer says that the shift is paused, so it only lasts until the clock is started.
+pub type Answer = hint(Text) | paused(Text) | refusal(Text) | signal(Signal)
 
 const greeting = Answer.hint("Click a signal to clear it, or a round lever to throw its switch.")
 
@@ -43,7 +44,7 @@ pub live shift = @attempt.history.shift
 // A signal is put into words afresh as the trains move, so the words can't contradict its lamp. Any
 // other order is answered once, as the cars stand when it's given.
 pub live answer_text = match @answer {
-  :hint(text) | :refusal(text) => text
+  :hint(text) | :paused(text) | :refusal(text) => text
   :signal(signal) => words.confirmation(@shift.railroad, :signal(signal))
 }
 
@@ -146,7 +147,7 @@ pub fn go_on() {
   saves.look()
   :shift(duty, saved) = saves.found else return
   sit_down(:shift(duty), saved)
-  pause_with("Here's your shift as it was at {words.clock_time(@shift.now)}. It's paused.")
+  pause_with(:paused("Here's your shift as it was at {words.clock_time(@shift.now)}. It's paused."))
 }
 
 fn sit_down(next: Mode, take work: Attempt) {
@@ -167,13 +168,19 @@ pub fn show_help(is_shown: Bool) { @shows_help = is_shown }
 pub fn show_rewind(is_shown: Bool) { @shows_rewind = is_shown }
 
 pub fn toggle_pause() {
-  @is_paused = not @is_paused
-  if @is_paused and not @is_over { save() }
+  if @is_paused { return start_clock() }
+  @is_paused = true
+  if not @is_over { save() }
 }
 
 pub fn set_speed(times: Int) {
   @speed = times
+  start_clock()
+}
+
+fn start_clock() {
   @is_paused = false
+  if @answer is :paused(_) { @answer = greeting }
 }
 
 pub fn give(order: Order) {
@@ -222,7 +229,7 @@ pub action take_back() {
 
   if not @can_take_back or not await agrees_to_practice() { return }
   move = @attempt.take_back()
-  pause_with(words.taken_back(@shift.railroad, move))
+  pause_with(:hint(words.taken_back(@shift.railroad, move)))
   save()
 }
 
@@ -232,7 +239,8 @@ pub action work_from(minute: Int) {
   if not await agrees_to_practice() { return }
   @attempt.work_from(minute)
   @shows_rewind = false
-  pause_with("Back at {words.clock_time(@shift.now)}, and paused. Later orders are forgotten.")
+  time = words.clock_time(@shift.now)
+  pause_with(:paused("Back at {time}, and paused. Later orders are forgotten."))
   save()
 }
 
@@ -242,8 +250,8 @@ fn agrees_to_practice() -> Bool {
   @attempt.is_practice or await ask("Go back, and make this practice?", detail, "Make it practice")
 }
 
-fn pause_with(hint: Str) {
-  @answer = :hint(hint)
+fn pause_with(take said: Answer) {
+  @answer = said
   @is_paused = true
   @phase = 0.0
 }
