@@ -1,6 +1,6 @@
 // What can be seen of the page, in windows of many sizes.
 import test_tabs { BoundingBox, BrowserTab, css, role, wait }
-import ./playing { start }
+import ./playing { clear_through, run_to, start }
 
 with test_tabs
 
@@ -31,4 +31,24 @@ test "Help opens at its top every time, by the button or by the key" {
   tab.press("?")
   wait(1s)
   expect is_in_dialog(tab, signals)
+}
+
+test "in any window, every dialog of a shift opens with its first words in view" {
+  set_time_limit(240s)
+  tab = start()
+  run_to(tab, "06:07")
+  tab.click("Uncouple car 2 of 11 from car 1 of 11")
+  clear_through(tab, "southbound", ["Alder", "Birch", "Cedar"])
+  run_to(tab, "06:32")
+  for (width, height) in [(320, 568), (568, 320), (667, 375), (844, 390), (1366, 650)] {
+    tab.resize(width, height)
+    for opener in ["Help", "Rewind", "Take back", "End shift", "Write off"] {
+      tab.click(opener)
+      wait(500ms)
+      first_words = tab.bounding_boxes(css("dialog :is(h2, h3, p, label)"))[0]
+      expect is_within(first_words, tab.bounding_box(css("dialog")))
+      tab.press("escape")
+      wait(500ms)
+    }
+  }
 }
