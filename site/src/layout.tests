@@ -31,6 +31,9 @@ test "Help opens at its top every time, by the button or by the key" {
   tab.press("?")
   wait(1s)
   expect is_in_dialog(tab, signals)
+  tab.press("enter")
+  wait(1s)
+  expect tab.count(css("dialog")) == 0
 }
 
 test "in any window, every dialog of a shift opens with its first words in view" {

@@ -30,7 +30,14 @@ pub fn press(key: KeyEvent) {
 
 pub view Help() {
   <dialog.Dialog aria-label="Help" style.width="44rem" on.close={desk.show_help(false)}>
-    <div class="stack">
+    <div
+      class="stack"
+      // The focus would otherwise start on the button, and scroll the dialog to its end.
+      autofocus
+      tabindex="-1"
+      style.outline="none"
+      on.keydown.enter.prevent={desk.show_help(false)}
+    >
       <Guide/>
       <p>
         "The shift ends when the last train has gone, or at 14:00. You can give orders during a "
