@@ -1,6 +1,6 @@
 // What can be seen of the page, in windows of many sizes.
 import test_tabs { BoundingBox, BrowserTab, css, role, wait }
-import ./playing { clear_through, run_to, start }
+import ./playing { arrange_a_meeting, clear_through, end_shift, run_to, start }
 
 with test_tabs
 
@@ -53,5 +53,24 @@ test "in any window, every dialog of a shift opens with its first words in view"
       tab.press("escape")
       wait(500ms)
     }
+  }
+}
+
+// All that holds a table's words, and the box that it would scroll sideways in.
+const cells = css("tbody :is(th, td), table button, table button *, :has(> table)")
+
+test "the table of meetings names both trains in full" {
+  set_time_limit(240s)
+  tab = start()
+  arrange_a_meeting(tab)
+  run_to(tab, "06:40")
+  end_shift(tab)
+  tab.click(role(:tab, "Meetings"))
+  for width in [320, 800, 1200, 1366, 2560] {
+    tab.resize(width, 768)
+    wait(250ms)
+    expect tab.texts(css("tbody :is(th, td)"))
+      == ["Passenger 11 and Freight 42", "06:35", "Birch", "Meet"]
+    expect not tab.overflows_horizontally(cells)
   }
 }
