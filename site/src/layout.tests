@@ -1,6 +1,10 @@
 // What can be seen of the page, in windows of many sizes.
-import test_tabs { BoundingBox, BrowserTab, css, role, wait }
-import ./playing { arrange_a_meeting, clear_through, end_shift, run_to, start }
+import random
+import test_tabs { BoundingBox, BrowserTab, css, open_tab, role, wait }
+import ./playing {
+  arrange_a_meeting, clear_through, end_shift, go_on_with, run_to, start, worked_carelessly,
+}
+import ./timetable { Duty }
 
 with test_tabs
 
@@ -72,5 +76,36 @@ test "the table of meetings names both trains in full" {
     expect tab.texts(css("tbody :is(th, td)"))
       == ["Passenger 11 and Freight 42", "06:35", "Birch", "Meet"]
     expect not tab.overflows_horizontally(cells)
+  }
+}
+
+test "no words in the report's tables are cut short, in any window and however they're sorted" {
+  set_time_limit(300s)
+
+  // This shift has 51 delays, of every reason and at all sorts of places.
+  duty = Duty { traffic: :rush, seed: 3 }
+  var rng = random.new(4)
+  tab = open_tab("/")
+  tab.set_frame_rate(4)
+  go_on_with(tab, duty, worked_carelessly(edit rng, duty, 4800))
+  for (sheet, rows) in [("Delays", 51), ("Meetings", 2), ("Trains", 14)] {
+    tab.click(role(:tab, sheet))
+    expect tab.count(css("tbody tr")) == rows
+
+    // The layout changes at some of these, and the rest are drawn.
+    edges = [320, 640, 641, 767, 768, 769, 1199, 1200, 2560]
+    for width in List.filled_by(8, _ => 320 + rng.below(1200)) + edges {
+      tab.resize(width, 768)
+      wait(250ms)
+      expect not tab.overflows_horizontally(cells) and not tab.overflows_horizontally(css("html"))
+    }
+
+    tab.key_down("shift")
+    for heading in tab.texts(css("thead button")) {
+      tab.click(css("thead button", text: heading))
+      expect not tab.overflows_horizontally(cells)
+    }
+
+    tab.key_up("shift")
   }
 }
