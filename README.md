@@ -93,6 +93,8 @@ These are only tested:
 - A train's path on the diagram ends as it starts to leave. If it's written off, and passes another on its way out, that's still a meeting.
 - A delivery earns 100 points, less one for each minute late, or each three for a freight, but at least 25.
 - A shift starts at 06:00, and ends when its last train has gone, at 14:00, or when you say. Best scores are kept in the browser.
+- In any window from 320 to 2,560 pixels wide, the words in the report's tables wrap, and none is cut short.
+- Help always opens at its top.
 - On an upright phone, the map is turned to fill the screen, with its lettering and trees upright, and the answer line above it.
 
 ## Going back, and going on

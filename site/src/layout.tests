@@ -1,6 +1,6 @@
 // What can be seen of the page, in windows of many sizes.
 import random
-import test_tabs { BoundingBox, BrowserTab, css, open_tab, role, wait }
+import test_tabs { BoundingBox, BrowserTab, css, open_blank_tab, role, wait }
 import ./playing {
   arrange_a_meeting, clear_through, end_shift, go_on_with, run_to, start, worked_carelessly,
 }
@@ -85,7 +85,11 @@ test "no words in the report's tables are cut short, in any window and however t
   // This shift has 51 delays, of every reason and at all sorts of places.
   duty = Duty { traffic: :rush, seed: 3 }
   var rng = random.new(4)
-  tab = open_tab("/")
+  tab = open_blank_tab()
+
+  // A touch screen has larger lettering.
+  if each(false, true) { tab.add_touch_screen() }
+  tab.visit("/")
   tab.set_frame_rate(4)
   go_on_with(tab, duty, worked_carelessly(edit rng, duty, 4800))
   for (sheet, rows) in [("Delays", 51), ("Meetings", 2), ("Trains", 14)] {

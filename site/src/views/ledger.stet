@@ -1,6 +1,6 @@
 // The diagram's contents again, as tables.
 import fields { Fields }
-import extra/data_table { column }
+import extra/data_table { Column, Width }
 import widgets/tabs
 import ../desk
 import ../run { Progress }
@@ -37,6 +37,11 @@ pub view Ledger(shift: Shift) {
   </div>
 }
 
+// A plain column would cut its words short where they don't fit.
+fn wrapping(field: Str, label: Str, width: Width? = none, numeric: Bool = false) -> Column {
+  data_table.column(field, label, width: width, numeric: numeric, cell_class: "wrap")
+}
+
 data DelayRow {
   tick: Int,
   began: Text,
@@ -61,11 +66,11 @@ view DelayTable(shift: Shift) {
   })
 
   live columns = [
-    column("train", "Train"),
-    column("began", "Began", width: 84),
-    column("place", "Where"),
-    column("reason", "Why", width: 200),
-    column("minutes", "Minutes", width: 92, numeric: true),
+    wrapping("train", "Train", width: 108),
+    wrapping("began", "Began", width: 98),
+    wrapping("place", "Where"),
+    wrapping("reason", "Why", width: 188),
+    wrapping("minutes", "Minutes", width: 106, numeric: true),
     data_table.actions_column("Try again", width: 92),
   ].filter(it => not it.is_actions or desk.may_go_back)
   live table = data_table.table(@rows, row => "{row.train} {row.tick}", @columns, is_paged: false)
@@ -97,8 +102,10 @@ view MeetingTable(shift: Shift) {
   })
 
   live columns = [
-    column("trains", "Between"), column("time", "Time"), column("station", "Where"),
-    column("kind", "Kind"),
+    wrapping("trains", "Between", width: 260),
+    wrapping("time", "Time"),
+    wrapping("station", "Where"),
+    wrapping("kind", "Kind"),
   ]
   live table =
     data_table.table(@rows, row => "{row.trains} {row.station}", @columns, is_paged: false)
@@ -126,10 +133,10 @@ view TrainTable(shift: Shift) {
   })
 
   live columns = [
-    column("train", "Train"),
-    column("outcome", "Outcome"),
-    column("minutes_late", "Minutes late", numeric: true),
-    column("points", "Points", numeric: true),
+    wrapping("train", "Train"),
+    wrapping("outcome", "Outcome"),
+    wrapping("minutes_late", "Minutes late", numeric: true),
+    wrapping("points", "Points", numeric: true),
   ]
   live table = data_table.table(@rows, row => row.train, @columns, is_paged: false)
 
