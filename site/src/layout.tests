@@ -1,10 +1,14 @@
 // What can be seen of the page, in windows of many sizes.
 import random
 import test_tabs { BoundingBox, BrowserTab, css, open_blank_tab, role, wait }
+import ./interlocking { signals_at }
+import ./line { switch_count }
 import ./playing {
-  arrange_a_meeting, clear_through, end_shift, go_on_with, run_to, start, worked_carelessly,
+  arrange_a_meeting, clear_through, end_shift, go_on_with, middle, run_to, start, text,
+  worked_carelessly,
 }
 import ./timetable { Duty }
+import ./words
 
 with test_tabs
 
@@ -112,4 +116,68 @@ test "no words in the report's tables are cut short, in any window and however t
 
     tab.key_up("shift")
   }
+}
+
+const sideways = [(844, 390), (800, 390), (667, 375), (960, 540)]
+
+// The first screen of a phone of this size, and its window.
+fn phone(size: (Int, Int)) -> (BrowserTab, BoundingBox) {
+  tab = open_blank_tab()
+  tab.add_touch_screen()
+  tab.resize(size.0, size.1)
+  tab.visit("/?traffic=busy&timetable=7")
+  tab.set_frame_rate(4)
+  (tab, BoundingBox { x: 0.0, y: 0.0, width: F64(size.0), height: F64(size.1) })
+}
+
+// Unlike `tap`, this never scrolls to its target.
+fn tap_where_it_is(tab: BrowserTab, target: Str, window: BoundingBox) {
+  (box, frame) = (tab.bounding_box(target), tab.bounding_box(css(".frame")))
+  expect is_within(box, window)
+  (x, y) = middle(box)
+  tab.finger_down(css(".frame"), x - frame.x, y - frame.y)
+  tab.finger_up()
+}
+
+test "on a phone on its side, the whole line is in view, and every signal and lever can be tapped" {
+  set_time_limit(240s)
+  (tab, window) = phone(each(sideways))
+  tab.click("Start the shift")
+  tab.press("p")
+  for target in [css(".portal"), "End shift", css(".answer")] {
+    expect tab.bounding_boxes(target).all(box => is_within(box, window))
+  }
+
+  for switch in 0..switch_count {
+    signals = signals_at(switch).map(signal => words.signal_name(signal))
+    for control in signals.flat_map(name => [name, name]) + [words.switch_name(switch)] {
+      tap_where_it_is(tab, control, window)
+      expect text(tab, ".answer").starts_with("{control} is ")
+    }
+  }
+}
+
+fn expect_advice_in_view(tab: BrowserTab, window: BoundingBox) {
+  advice = tab.bounding_box(css(".advice"))
+  expect is_within(advice, window)
+    and is_within(advice, tab.bounding_box(css("[aria-label='Lesson']")))
+  expect not tab.bounding_boxes(css(".answer, .frame")).any(box => box.overlaps(advice))
+}
+
+test "on a phone on its side, each step of the lesson has its advice and its ring in view" {
+  set_time_limit(300s)
+  (tab, window) = phone(each(sideways))
+  tab.click("Learn how, step by step")
+  for step in 0..21 {
+    while tab.count(css(".marker")) != 1 { wait(1s) }
+    expect tab.attribute(css("progress"), "value") == "{step}"
+    expect_advice_in_view(tab, window)
+    ring = tab.bounding_box(css(".marker"))
+    expect not tab.bounding_boxes(css(".answer, [aria-label='Lesson']"))
+      .any(it => it.overlaps(ring))
+    tap_where_it_is(tab, css(".marker"), window)
+  }
+
+  expect text(tab, ".advice").ends_with("signal each one to its tunnel.")
+  expect_advice_in_view(tab, window)
 }
