@@ -181,3 +181,64 @@ test "on a phone on its side, each step of the lesson has its advice and its rin
   expect text(tab, ".advice").ends_with("signal each one to its tunnel.")
   expect_advice_in_view(tab, window)
 }
+
+// Gives the tab the shape of some phone on its side, or of a small window that's as low.
+fn turn_sideways(edit rng: random.Rng, tab: BrowserTab) -> BoundingBox {
+  width = 568 + rng.below(432)
+  height = 320 + rng.below(min(width, 641) - 320)
+  tab.resize(width, height)
+  wait(250ms)
+  BoundingBox { x: 0.0, y: 0.0, width: F64(width), height: F64(height) }
+}
+
+// The header, the map, the answer line and any advice are in view, and none covers another.
+fn expect_desk_in_view(tab: BrowserTab, window: BoundingBox) {
+  parts = tab.bounding_boxes(
+    css("header > :not(h1), .frame, .answer, .advice, [aria-label='Lesson'] button")
+  )
+  for index, part in parts {
+    expect is_within(part, window) and not parts[..index].any(other => other.overlaps(part))
+  }
+
+  frame = tab.bounding_box(css(".frame"))
+  expect tab.bounding_boxes(css(".ballast, .portal, .halo")).all(box => is_within(box, frame))
+  expect frame.height > 0.5 * window.height
+  expect not tab.overflows_horizontally(css("html, header button, .answer, .advice"))
+}
+
+test "in any low window, the whole desk is in view, and no answer moves the map" {
+  set_time_limit(300s)
+  (tab, _) = phone((844, 390))
+  tab.click("Start the shift")
+  tab.click("Alder southbound home signal")
+  run_to(tab, "06:10")
+  var rng = random.new(1)
+  for _ in 0..12 {
+    window = turn_sideways(edit rng, tab)
+    map = tab.bounding_boxes(css(".frame, .ballast, .answer"))
+
+    // These give the longest answer, a refusal, and going back, which adds a badge to the header.
+    for control in ["Alder northbound home signal", "Alder south switch", "Take back"] {
+      tab.click(control)
+      if tab.is_visible("Make it practice") { tab.click("Make it practice") }
+      expect_desk_in_view(tab, window)
+      expect tab.bounding_boxes(css(".frame, .ballast, .answer")) == map
+    }
+  }
+}
+
+test "in any low window, the whole desk is in view at each step of the lesson" {
+  set_time_limit(300s)
+  (tab, _) = phone((844, 390))
+  tab.click("Learn how, step by step")
+  var rng = random.new(2)
+  for _ in 0..21 {
+    while tab.count(css(".marker")) != 1 { wait(1s) }
+    window = turn_sideways(edit rng, tab)
+    expect_desk_in_view(tab, window)
+    map = tab.bounding_box(css(".ballast"))
+    tab.click("Do it for me")
+    expect_desk_in_view(tab, window)
+    expect tab.bounding_box(css(".ballast")) == map
+  }
+}
