@@ -96,6 +96,7 @@ These are only tested:
 - In any window from 320 to 2,560 pixels wide, the words in the report's tables wrap, and none is cut short.
 - Help always opens at its top.
 - On an upright phone, the map is turned to fill the screen, with its lettering and trees upright, and the answer line above it.
+- On a phone on its side, or in any window that's wider than it's high, under 1,000 pixels wide and at most 640 high, a shift shows the header's controls, the whole line, the answer line and the lesson's advice at once. No answer moves the map. The roster and the diagram are below, and under 760 pixels the title is left out.
 
 ## Going back, and going on
 

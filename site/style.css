@@ -22,7 +22,7 @@
 
 h2, h3 { font-family: var(--font-heading) }
 
-/* On a phone, the lesson's advice covers the foot of the screen. */
-@media (max-width: 640px) {
+/* On an upright phone, the lesson's advice covers the foot of the screen. */
+@media (max-width: 640px) and (orientation: portrait) {
   html:has([aria-label="Lesson"]) { scroll-padding-block: 3rem 12rem }
 }

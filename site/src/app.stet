@@ -18,7 +18,7 @@ view Page() {
   }
 
   <div id="top" class="page" on.keydown={press(event)}>
-    <header class="row">
+    <header class="row" class.at-work={desk.mode != :welcome and not desk.is_over}>
       <h1>"Too Long for the Loop"</h1>
       if desk.mode != :welcome {
         if desk.is_over { <AfterShift/> } else { <DuringShift/> }

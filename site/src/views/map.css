@@ -8,7 +8,7 @@
   user-select: none;
 }
 
-svg { width: 100%; max-height: max(30rem, 100dvh - 16.5rem); overflow: visible; touch-action: manipulation }
+svg { width: 100%; max-height: var(--map-height, max(30rem, 100dvh - 16.5rem)); overflow: visible; touch-action: manipulation }
 
 /* A map that's turned loses some of the land at each end, so that it fits under the answer line.
    On a short screen it scrolls, since it would be too small to tap. */

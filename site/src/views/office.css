@@ -16,6 +16,23 @@ main { display: grid; grid-template-columns: minmax(0, 1fr); gap: 0.4rem 0.8rem 
   }
 }
 
+/* On a phone that's on its side, the map has all the height that's left by the header, the answer
+   and any advice. The answer has room for the longest here too. */
+@media (max-width: 999px) and (max-height: 640px) and (orientation: landscape) {
+  main { --map-height: calc(100dvh - 5rem); row-gap: 0 }
+  .lesson { --map-height: calc(100dvh - 7.875rem) }
+
+  .answer {
+    position: static;
+    align-content: center;
+    min-height: 2lh;
+    margin: 2px 0;
+    padding: 0 0.5rem;
+    font-size: 0.85rem;
+    line-height: 1rem;
+  }
+}
+
 /* On a wide screen the whole desk is in view, and only the roster scrolls. */
 @media (min-width: 1000px) {
   main {
