@@ -44,8 +44,9 @@ test "Help opens at its top every time, by the button or by the key" {
   expect tab.count(css("dialog")) == 0
 }
 
-test "in any window, every dialog of a shift opens with its first words in view" {
+test "in any window, every dialog of a shift opens at its top, with its first words in view" {
   set_time_limit(240s)
+  texts = css("dialog :is(h2, h3, p, label)")
   tab = start()
   run_to(tab, "06:07")
   tab.click("Uncouple car 2 of 11 from car 1 of 11")
@@ -56,8 +57,10 @@ test "in any window, every dialog of a shift opens with its first words in view"
     for opener in ["Help", "Rewind", "Take back", "End shift", "Write off"] {
       tab.click(opener)
       wait(500ms)
-      first_words = tab.bounding_boxes(css("dialog :is(h2, h3, p, label)"))[0]
+      first_words = tab.bounding_boxes(texts)[0]
       expect is_within(first_words, tab.bounding_box(css("dialog")))
+      tab.scroll_by(css("dialog"), 0.0, -500.0)
+      expect tab.bounding_boxes(texts)[0] == first_words
       tab.press("escape")
       wait(500ms)
     }

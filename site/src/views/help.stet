@@ -36,6 +36,7 @@ pub view Help() {
       autofocus
       tabindex="-1"
       style.outline="none"
+      style.scroll-margin="4rem"
       on.keydown.enter.prevent={desk.show_help(false)}
     >
       <Guide/>
