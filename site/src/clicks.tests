@@ -79,6 +79,24 @@ test "a finger that scrolls the page from a running train gives no order" {
   expect status(tab, 11) == "Waiting to enter Alder" and tab.is_disabled("Take back")
 }
 
+test "a click that begins on a standing train only stops it if it has set off by the end" {
+  set_time_limit(120s)
+  tab = start()
+  run_to(tab, "06:03")
+  tab.click("Stop 11")
+  run_to(tab, "06:04")
+  tab.click("Ahead 11")
+  press_mouse(tab, place_of(tab, car("11")))
+  tab.pointer_up()
+  tab.pointer_down()
+  expect text(tab, ".answer") == "Passenger 11 will go ahead."
+  tab.set_frame_rate(20)
+  tab.press("1")
+  wait(300ms)
+  tab.pointer_up()
+  expect text(tab, ".answer") == "Passenger 11 will stop."
+}
+
 const duty = Duty { traffic: :rush, seed: 3 }
 const map = css("[aria-label='Map of the line']")
 
