@@ -69,7 +69,9 @@ These are only tested:
 - That going back never fails, on 30 random shifts, which are compared with a model that keeps a copy of every moment. Which saved shifts are refused, one that was saved before exit signals set their switches, the questions, two tabs, and a browser that won't save have examples.
 - A train in a tunnel blames somebody at every tick that a train standing in the nearest station keeps it there, on the same 600 spells of shunting.
 - The warning before a write-off, and that no two trains of a timetable look alike.
-- All that the page draws, including on four sizes of phone, and which order each control gives.
+- A press on a moving train gives the one order to stop it, or none for a swipe or the right button. That's tried in Chromium on 36 random presses, and on 12 that end where the train has come to rest.
+- The page shows the answer that was worded as the order was given. What that promises is also compared with what the train does, after the same 600 spells of shunting.
+- All that the page draws, including on upright phones, phones on their sides and windows of random sizes, and which order each control gives.
 
 ## Other rules that you'll notice
 
