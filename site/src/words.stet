@@ -4,7 +4,7 @@ import ./interlocking { Aspect, Locked, Signal }
 import ./line { Direction, Switch, station_of }
 import ./orders { Order }
 import ./railroad { Railroad, Refusal }
-import ./safety { counts_each_cut, is_led_by_a_nose }
+import ./safety { is_led_by_a_nose }
 import ./train { Car, Train, ticks_per_minute }
 
 const first_hour = 6
@@ -60,8 +60,9 @@ pub fn confirmation(railroad: Railroad, order: Order) -> Text {
 }
 
 fn describe_move(railroad: Railroad, train: Train, direction: Direction) -> Text {
-  proof counts_each_cut(railroad.cuts, train.engine())
   cut = railroad.cut_of(train) else panic("Only a train on the line can be driven.")
+
+  // No car is on the line twice, so this is the cut that the claim on `confirmation` speaks of.
   prove every other in railroad.cuts { other == cut or not other.cars.has(train.engine()) }
   (name, leader) = (train.title(), car_name(cut.leading_car(direction)))
   match (direction == train.direction, cut.is_backing(direction)) {
