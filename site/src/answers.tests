@@ -1,7 +1,8 @@
 // What the answer line says of a move, and of a pause.
 import test_tabs { BrowserTab, css, open_tab }
 import ./playing {
-  arrange_a_meeting, clear_through, end_shift, into_alder, run_to, start, status, text,
+  answer, arrange_a_meeting, busy_7, clear_through, end_shift, into_alder, run_to, start_paused,
+  status, text,
 }
 
 with test_tabs
@@ -9,12 +10,10 @@ with test_tabs
 const into_birch = "Birch northbound home signal"
 const out_of_birch = "Birch northbound main exit signal"
 
-fn answer(tab: BrowserTab) -> Text { text(tab, ".answer") }
-
 test "a train that's coupled tail to tail is told that it'll be hauled back, and won't stop" {
   set_time_limit(240s)
   backing = "Passenger 11 will back up, and stop when it's clear of a switch."
-  tab = start()
+  tab = start_paused(busy_7)
   arrange_a_meeting(tab)
   run_to(tab, "06:40")
   tab.click("Birch southbound siding exit signal")
@@ -33,7 +32,7 @@ test "a train that's coupled tail to tail is told that it'll be hauled back, and
 
 test "an engine that's coupled nose to nose is told that it'll push ahead, and stop" {
   set_time_limit(240s)
-  tab = start()
+  tab = start_paused(busy_7)
   clear_through(tab, "southbound", ["Alder"])
   tab.click("Birch southbound home signal")
   clear_through(tab, "northbound", ["Cedar"])
@@ -57,7 +56,7 @@ const greeting = "Click a signal to clear it, or a round lever to throw its swit
 
 test "the answer line stops saying that the shift is paused once the clock is started" {
   set_time_limit(120s)
-  tab = start()
+  tab = start_paused(busy_7)
   run_to(tab, "06:02")
   tab.reload()
   tab.click("Go on with Busy timetable 7, 06:02")
@@ -101,7 +100,7 @@ fn come_back(tab: BrowserTab, way: Return) {
 test "however the clock is started, an answer that speaks of a pause gives way, and no other" {
   set_time_limit(180s)
   way = each(Return.all)
-  tab = start()
+  tab = start_paused(busy_7)
   for starter in ["Pause", "1×", "2×", "4×", "p", "1", "2", "4"] {
     come_back(tab, way)
     said = answer(tab)

@@ -1,22 +1,16 @@
 import test_tabs { BrowserTab, becomes_true, css, open_tab, wait }
-
-const into_alder = "Alder southbound home signal"
-
-fn start(traffic: Str = "quiet", timetable: Int = 1) -> BrowserTab {
-  tab = open_tab("/?traffic={traffic}&timetable={timetable}")
-  tab.set_frame_rate(4)
-  tab.click("Start the shift")
-  tab
+import ./playing {
+  answer, begin_lesson, busy_7, clear_through, end_shift, first_screen, into_alder, open_lesson,
+  quiet_1, setting, start_running, status, wait_for_ring,
 }
-
-fn answer(tab: BrowserTab) -> Text { tab.texts(css(".answer")).join("") }
+import ./timetable { Duty }
 
 test "the map names its stations" with test_tabs {
-  expect start().texts(css("text.name")) == ["Alder", "Birch", "Cedar"]
+  expect start_running(quiet_1).texts(css("text.name")) == ["Alder", "Birch", "Cedar"]
 }
 
 test "a signal locks its switch, and a second click frees it" with test_tabs {
-  tab = start()
+  tab = start_running(quiet_1)
   tab.click(into_alder)
   expect tab.count(css(".signal.clear")) == 1 and tab.count(css(".route")) == 1
   tab.click("Alder north switch")
@@ -30,7 +24,7 @@ test "a signal locks its switch, and a second click frees it" with test_tabs {
 test "each lamp shows its own signal's aspect, which is yellow for a route with cars on it"
     with test_tabs {
   from_the_south = "Alder northbound home signal"
-  tab = start()
+  tab = start_running(quiet_1)
   tab.click(into_alder)
   expect tab.attribute(css(".control:has(.signal.clear)"), "aria-label") == into_alder
   wait(14s)
@@ -41,7 +35,7 @@ test "each lamp shows its own signal's aspect, which is yellow for a route with 
 
 // At normal speed, a minute on the railroad takes a second and a half.
 test "the clock keeps to the chosen speed, and stops for a pause" with test_tabs {
-  tab = start()
+  tab = start_running(quiet_1)
   wait(4s)
   expect tab.texts(css(".clock")) == ["06:02"]
   tab.click("Pause")
@@ -54,7 +48,7 @@ test "the clock keeps to the chosen speed, and stops for a pause" with test_tabs
 
 test "a click between two cars uncouples them, and backing up couples them again" with test_tabs {
   coupler = "Uncouple car 2 of 11 from car 1 of 11"
-  tab = start()
+  tab = start_running(quiet_1)
   wait(12s)
   tab.click(coupler)
   expect not tab.is_visible(coupler) and tab.count(css(".coupler")) == 2
@@ -64,7 +58,7 @@ test "a click between two cars uncouples them, and backing up couples them again
 }
 
 test "a click on a moving train stops it" with test_tabs {
-  tab = start()
+  tab = start_running(quiet_1)
   wait(5s)
   expect tab.count(css(".coupler")) == 0
   tab.click(css(".car", text: "11"))
@@ -72,19 +66,8 @@ test "a click on a moving train stops it" with test_tabs {
   expect tab.count(css(".coupler")) == 3
 }
 
-fn status(tab: BrowserTab, number: Int) -> Text {
-  tab.texts(css("[data-train='{number}'] :is(.late, .doing, .problem)")).join(" | ")
-}
-
-fn clear_through(tab: BrowserTab, bound: Str, stations: [Str]) {
-  for station in stations {
-    tab.click("{station} {bound} main exit signal")
-    tab.click("{station} {bound} home signal")
-  }
-}
-
 test "the roster follows a train from its tunnel to its delivery" with test_tabs {
-  tab = start()
+  tab = start_running(quiet_1)
   expect status(tab, 11) == "Due at 06:01" and status(tab, 44) == "Due at 07:07"
   expect tab.texts(css("[data-train='44'] .consist")) == ["11 cars, too long"]
   wait(5s)
@@ -104,7 +87,7 @@ test "the roster follows a train from its tunnel to its delivery" with test_tabs
 }
 
 test "a train that has lost a car can only be written off, and the page asks first" with test_tabs {
-  tab = start()
+  tab = start_running(quiet_1)
   wait(10.5s)
   tab.click("Uncouple car 3 of 11 from car 2 of 11")
   clear_through(tab, "southbound", ["Cedar", "Birch", "Alder"])
@@ -125,7 +108,7 @@ test "a train that has lost a car can only be written off, and the page asks fir
 }
 
 test "the question says nothing of cars left if a train has all its own" with test_tabs {
-  tab = start()
+  tab = start_running(quiet_1)
   wait(4s)
   tab.click("Back 11")
   wait(6s)
@@ -135,7 +118,7 @@ test "the question says nothing of cars left if a train has all its own" with te
 }
 
 test "the roster's buttons stop a train, back it up and send it on" with test_tabs {
-  tab = start()
+  tab = start_running(quiet_1)
   wait(8s)
   for (button, doing) in [
     ("Stop 11", "Waiting for orders"), ("Back 11", "Backing up"), ("Ahead 11", "Running"),
@@ -159,7 +142,7 @@ fn meet_at_cedar(tab: BrowserTab) {
 
 test "the diagram draws each path, where the trains met and where they began to wait"
     with test_tabs {
-  tab = start()
+  tab = start_running(quiet_1)
   meet_at_cedar(tab)
 
   // 11 is due at tick 10 and takes 3 ticks a post. 42 is due at 110 and takes 5.
@@ -176,12 +159,6 @@ test "the diagram draws each path, where the trains met and where they began to 
     == "06:24, Cedar: Passenger 11 lost 6 min. Signal left at stop."
 }
 
-fn end_shift(tab: BrowserTab) {
-  tab.click("End shift")
-  tab.click("End it")
-  wait(1s)
-}
-
 fn rows(tab: BrowserTab, sheet: Str) -> List<Text> {
   tab.click(css("[role=tab]", text: sheet))
   tab.texts(css("tbody :is(th, td)")).chunks(tab.count(css("thead th"))).map(row => row.join(" | "))
@@ -189,7 +166,7 @@ fn rows(tab: BrowserTab, sheet: Str) -> List<Text> {
 
 test "the report adds up the shift, and says where each delay began" with test_tabs {
   set_time_limit(120s)
-  tab = start()
+  tab = start_running(quiet_1)
   meet_at_cedar(tab)
   tab.click("Cedar south switch")
   tab.click("Cedar southbound siding exit signal")
@@ -221,7 +198,7 @@ test "the report adds up the shift, and says where each delay began" with test_t
 
 test "the report of a full shift marks every meeting and delay, from first to last" with test_tabs {
   set_time_limit(300s)
-  tab = start()
+  tab = start_running(quiet_1)
   tab.click("Alder north switch")
   tab.click(into_alder)
   tab.click("4×")
@@ -263,7 +240,7 @@ test "the report of a full shift marks every meeting and delay, from first to la
 }
 
 test "time stands still while the page asks, and goes on if the answer is no" with test_tabs {
-  tab = start()
+  tab = start_running(quiet_1)
   tab.click("End shift")
   wait(30s)
   tab.click("Cancel")
@@ -273,7 +250,7 @@ test "time stands still while the page asks, and goes on if the answer is no" wi
 
 test "a shift that's ended at once has an empty report, and can be worked again" with test_tabs {
   set_time_limit(120s)
-  tab = start()
+  tab = start_running(quiet_1)
   tab.click(into_alder)
   end_shift(tab)
   expect tab.is_visible("No train was held up for as much as a minute.")
@@ -305,7 +282,7 @@ test "a shift needs a timetable number, and its address brings the same trains a
 
 test "a timetable's best score is kept, and a worse one doesn't replace it" with test_tabs {
   set_time_limit(120s)
-  tab = start()
+  tab = start_running(quiet_1)
   clear_through(tab, "southbound", ["Cedar", "Birch", "Alder"])
   tab.click("4×")
   wait(13s)
@@ -331,13 +308,11 @@ test "a best score that was saved by an earlier version of the page is still fou
 
 test "following the lesson's ring gets both freights by, and the shift then ends" with test_tabs {
   set_time_limit(180s)
-  tab = open_tab("/")
-  tab.set_frame_rate(4)
-  tab.click("Learn how, step by step")
+  tab = open_lesson()
   tab.click("Birch south switch")
   expect answer(tab).starts_with("In the lesson, wait for the blue ring")
   for _ in 0..21 {
-    while tab.count(css(".marker")) != 1 { wait(1s) }
+    wait_for_ring(tab)
     tab.click(css(".control:has(.marker)"))
   }
 
@@ -351,11 +326,10 @@ test "following the lesson's ring gets both freights by, and the shift then ends
 }
 
 test "the demonstration leaves nothing behind when a lesson starts" with test_tabs {
-  tab = open_tab("/")
-  tab.set_frame_rate(4)
+  tab = first_screen()
   mixed = css("[aria-label='Uncouple car 6 of 43 from engine 44']")
   expect becomes_true(20s, () => tab.count(mixed) == 1)
-  tab.click("Learn how, step by step")
+  begin_lesson(tab)
   wait(3s)
   expect tab.count(css(".coupler")) == 15
   tab.click("Do it for me")
@@ -363,15 +337,13 @@ test "the demonstration leaves nothing behind when a lesson starts" with test_ta
 }
 
 test "the lesson waits for a slow reader" with test_tabs {
-  tab = open_tab("/")
-  tab.set_frame_rate(4)
-  tab.click("Learn how, step by step")
+  tab = open_lesson()
   wait(5m)
   expect tab.texts(css(".clock")) == ["06:22"] and tab.count(css(".marker")) == 1
 }
 
 test "keys pause the shift and open the help, and orders work during a pause" with test_tabs {
-  tab = start()
+  tab = start_running(quiet_1)
   tab.press("?")
   wait(10s)
   tab.click("Back to work")
@@ -385,7 +357,7 @@ test "keys pause the shift and open the help, and orders work during a pause" wi
 
 test "the page fits a phone, where the map can still be tapped" with test_tabs {
   set_time_limit(120s)
-  tab = start()
+  tab = start_running(quiet_1)
   tab.resize(390, 800)
   tab.click(into_alder)
   expect tab.count(css(".route")) == 1 and not tab.overflows_horizontally(css("html"))
@@ -395,17 +367,16 @@ test "the page fits a phone, where the map can still be tapped" with test_tabs {
 
 test "no run of clicks and keys breaks the page" with test_tabs {
   set_time_limit(180s)
-  tab = start()
+  tab = start_running(quiet_1)
   wait(12s)
   tab.run_random_steps(30)
 }
 
 test "on a phone, the lesson's ring isn't hidden by its advice" with test_tabs {
   set_time_limit(120s)
-  tab = open_tab("/")
-  tab.set_frame_rate(4)
+  tab = first_screen()
   tab.resize(390, 700)
-  tab.click("Learn how, step by step")
+  begin_lesson(tab)
   wait(1s)
   (ring, advice) =
     (tab.bounding_box(css("#marker")), tab.bounding_box(css("[aria-label='Lesson']")))
@@ -414,7 +385,7 @@ test "on a phone, the lesson's ring isn't hidden by its advice" with test_tabs {
 
 // On the top row, post p is at x = 38p - 550.8. The main is at y = -200, and the siding at -234.
 test "the map draws a route, a switch and an engine where they are" with test_tabs {
-  tab = start()
+  tab = start_running(quiet_1)
   wait(11s)
   expect tab.attribute(css(".car", text: "11"), "transform") == "translate(95.2 -200.0) rotate(0.0)"
   tab.click("Pause")
@@ -426,7 +397,7 @@ test "the map draws a route, a switch and an engine where they are" with test_ta
 }
 
 test "a northbound train glides north from each frame to the next" with test_tabs {
-  tab = start()
+  tab = start_running(quiet_1)
   wait(18s)
   var last_x = 600.0
   for _ in 0..8 {
@@ -439,7 +410,7 @@ test "a northbound train glides north from each frame to the next" with test_tab
 }
 
 test "after an hour and a half, the diagram scrolls to keep the present central" with test_tabs {
-  tab = start()
+  tab = start_running(quiet_1)
   tab.click("4×")
   wait(40s)
   expect tab.attribute(css(".now"), "x1") == "50.00%"
@@ -447,7 +418,7 @@ test "after an hour and a half, the diagram scrolls to keep the present central"
 }
 
 test "the browser asks before a reload throws a shift away" with test_tabs {
-  tab = start()
+  tab = start_running(quiet_1)
   tab.set_storage_full(true)
   tab.click(into_alder)
   wait(5s)
@@ -468,8 +439,7 @@ test "the browser asks at every stage of a shift that it won't save, and at no o
     ("Start the shift/End shift/End it", false),
     ("Start the shift/End shift/End it/Work it again", true),
   )
-  tab = open_tab("/")
-  tab.set_frame_rate(4)
+  tab = first_screen()
   tab.set_storage_full(is_full)
   for button in clicks.split('/') {
     tab.click(button)
@@ -482,7 +452,7 @@ test "the browser asks at every stage of a shift that it won't save, and at no o
 
 test "during a shift, the keyboard can find out why a train is late" with test_tabs {
   set_time_limit(120s)
-  tab = start()
+  tab = start_running(quiet_1)
   wait(12s)
   tab.click("Pause")
   tab.press_in("Ahead 11", "tab")
@@ -491,7 +461,7 @@ test "during a shift, the keyboard can find out why a train is late" with test_t
 }
 
 test "everything on the desk that has a tooltip can be reached by the keyboard" with test_tabs {
-  tab = start()
+  tab = start_running(quiet_1)
   meet_at_cedar(tab)
   expect tab.count(css(".plot [data-tip]")) == 3
   expect tab.count(css("[data-tip]:not(button, [tabindex='0'])")) == 0
@@ -499,7 +469,7 @@ test "everything on the desk that has a tooltip can be reached by the keyboard" 
 
 test "the answer line stops saying that a signal is clear once a train has passed it"
     with test_tabs {
-  tab = start(traffic: "busy", timetable: 7)
+  tab = start_running(busy_7)
   tab.click(into_alder)
   wait(6s)
   expect answer(tab) == "{into_alder} is clear, and its route is locked."
@@ -516,17 +486,14 @@ table wording(aspect: Str) -> Str {
 test "all through a saw-by, what the answer line says of a signal is what its lamp shows"
     with test_tabs {
   set_time_limit(180s)
-  tab = open_tab("/")
-  tab.set_frame_rate(4)
-  tab.click("Learn how, step by step")
+  tab = open_lesson()
   var seen = Set<(Text, Text)>()
   for _ in 0..21 {
     tab.click("Do it for me")
     var at_click: Text? = none
     loop {
       if answer(tab).cut_text(" signal ") is (name, some(said)) {
-        tip = tab.attribute("{name} signal", "data-tip") else panic("Every signal has a tip.")
-        aspect: Text = tip.cut_last(' ').1 else panic("Its tip ends with its aspect.")
+        aspect = setting(tab, "{name} signal")
         expect said.starts_with(wording(aspect))
         if at_click is some(first) { _ = seen.add((first, aspect)) } else { at_click = aspect }
       }
@@ -540,8 +507,8 @@ test "all through a saw-by, what the answer line says of a signal is what its la
 }
 
 test "the roster paints each train in a color of its own" with test_tabs {
-  (traffic, trains) = each(("busy", 10), ("rush", 14))
-  tab = start(traffic: traffic, timetable: 7)
+  (duty, trains) = each((busy_7, 10), (Duty { traffic: :rush, seed: 7 }, 14))
+  tab = start_running(duty)
   colors = List.filled_by(trains, i => {
     tab.attribute(css(".entry:nth-child({i + 1}) .consist"), "style") else panic("It has no color.")
   })
@@ -551,7 +518,7 @@ test "the roster paints each train in a color of its own" with test_tabs {
 
 // It's 06:16, and Passenger 11 stands at Alder.
 fn on_a_phone(size: (Int, Int)) -> BrowserTab {
-  tab = start(traffic: "busy", timetable: 7)
+  tab = start_running(busy_7)
   tab.resize(size.0, size.1)
   tab.click(into_alder)
   tab.click("4×")
@@ -611,7 +578,7 @@ test "on any upright phone, no answer covers the map or moves it, wherever it's 
 
 test "the trees stand up again whenever a phone is turned" with test_tabs {
   set_time_limit(120s)
-  tab = start()
+  tab = start_running(quiet_1)
 
   // Each tree is drawn from its tip, which on a map that's turned is to the left.
   for (width, height, tip) in [(390, 800, "m-9 0"), (800, 390, "m0 -9")] {
@@ -623,8 +590,7 @@ test "the trees stand up again whenever a phone is turned" with test_tabs {
 
 test "the first screen and Help both say that an exit signal sets its own switch" with test_tabs {
   rule = "An exit signal sets its own switch."
-  tab = open_tab("/")
-  tab.set_frame_rate(4)
+  tab = first_screen()
   expect tab.has_text(css(".guide"), rule)
   tab.click("Start the shift")
   tab.click("Help")

@@ -6,7 +6,10 @@ import ./cut { Cut }
 import ./geometry { Spot, beside, offset_of }
 import ./line { line_length }
 import ./orders { Order }
-import ./playing { go_on_with, middle, run_to, saved_text, start, status, text, worked_carelessly }
+import ./playing {
+  answer, busy_7, go_on_with, middle, run_to, saved_text, start_paused, status, text,
+  worked_carelessly,
+}
 import ./saved_shift
 import ./timetable { Duty, timetable }
 import ./views/cars { track_under, travel }
@@ -15,7 +18,7 @@ with test_tabs
 
 // The shift is running at this speed, and the minute has just begun.
 fn running_at(time: Str, speed: Int, size: (Int, Int) = (1280, 800)) -> BrowserTab {
-  tab = start()
+  tab = start_paused(busy_7)
   tab.resize(size.0, size.1)
   run_to(tab, time)
   tab.click("{speed}×")
@@ -47,12 +50,12 @@ test "an ordinary click on a train that's running at 4× stops it, and is one or
   press_mouse(tab, place_of(tab, car(number)))
   wait(held)
   tab.pointer_up()
-  expect text(tab, ".answer") == "Passenger 11 will stop."
+  expect answer(tab) == "Passenger 11 will stop."
   wait(375ms)
   expect_stopped_whole(tab)
   tab.click("Take back")
   tab.click("Make it practice")
-  expect text(tab, ".answer").ends_with("to stop Passenger 11.") and tab.is_disabled("Take back")
+  expect answer(tab).ends_with("to stop Passenger 11.") and tab.is_disabled("Take back")
 }
 
 test "a press that's held for three minutes stops the train, and uncouples nothing" {
@@ -81,7 +84,7 @@ test "a finger that scrolls the page from a running train gives no order" {
 
 test "a click that begins on a standing train only stops it if it has set off by the end" {
   set_time_limit(120s)
-  tab = start()
+  tab = start_paused(busy_7)
   run_to(tab, "06:03")
   tab.click("Stop 11")
   run_to(tab, "06:04")
@@ -89,12 +92,12 @@ test "a click that begins on a standing train only stops it if it has set off by
   press_mouse(tab, place_of(tab, car("11")))
   tab.pointer_up()
   tab.pointer_down()
-  expect text(tab, ".answer") == "Passenger 11 will go ahead."
+  expect answer(tab) == "Passenger 11 will go ahead."
   tab.set_frame_rate(20)
   tab.press("1")
   wait(300ms)
   tab.pointer_up()
-  expect text(tab, ".answer") == "Passenger 11 will stop."
+  expect answer(tab) == "Passenger 11 will stop."
 }
 
 const duty = Duty { traffic: :rush, seed: 3 }
@@ -166,8 +169,7 @@ test "any click or tap that begins on a moving train gives the one order to stop
 test "a press on a moving train never uncouples it, wherever along it the train comes to rest" {
   set_time_limit(300s)
   is_finger = each(true, false)
-  busy = Duty { traffic: :busy, seed: 7 }
-  var attempt = Attempt(timetable(busy.traffic, busy.seed))
+  var attempt = Attempt(timetable(busy_7.traffic, busy_7.seed))
   for _ in 0..60 { attempt.tick() }
   tab = open_tab("/")
   tab.set_frame_rate(10)
@@ -177,7 +179,7 @@ test "a press on a moving train never uncouples it, wherever along it the train 
     (13.5, 0.0), (14.0, 0.0), (14.5, 0.0), (15.0, 0.0), (15.5, 0.0), (15.17, 6.0),
   ] {
     spot = beside(post, offset)
-    go_on_with(tab, busy, attempt)
+    go_on_with(tab, busy_7, attempt)
     tab.click("4×")
     tab.point_at(map, spot.x, spot.y)
     if is_finger { tab.finger_down(map, spot.x, spot.y) } else { tab.pointer_down() }

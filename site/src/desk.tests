@@ -1,15 +1,16 @@
 // Giving orders, going back and going on, as the page shows them.
 import test_tabs { BrowserTab, css, in_row, open_tab, role, wait }
 import ./playing {
-  arrange_a_meeting, clear_through, end_shift, into_alder, is_paused_at, out_of_alder, run_to,
-  saved_text, setting, start, status, text,
+  address_of, answer, arrange_a_meeting, begin_lesson, busy_7, clear_through, end_shift,
+  first_screen, into_alder, is_paused_at, open_lesson, out_of_alder, run_to, saved_text, setting,
+  start_paused, status, text, wait_for_ring,
 }
 
 with test_tabs
 
 // It's 06:15, paused.
 fn after_three_orders() -> BrowserTab {
-  tab = start()
+  tab = start_paused(busy_7)
   tab.click(into_alder)
   run_to(tab, "06:10")
   tab.click("Birch north switch")
@@ -26,7 +27,7 @@ fn expect_third_order_taken_back(tab: BrowserTab) {
   expect is_paused_at(tab, "06:12") and tab.is_visible("Practice")
   expect status(tab, 11) == "+3 min | Waiting to leave Alder"
   expect setting(tab, out_of_alder) == "stop" and setting(tab, "Birch north switch") == "siding"
-  expect text(tab, ".answer") == "Took back the order of 06:12 to clear {out_of_alder}."
+  expect answer(tab) == "Took back the order of 06:12 to clear {out_of_alder}."
 }
 
 test "orders are taken back one by one, and only the first time asks" {
@@ -41,16 +42,16 @@ test "orders are taken back one by one, and only the first time asks" {
   expect_third_order_taken_back(tab)
   tab.press("z")
   expect is_paused_at(tab, "06:10") and setting(tab, "Birch north switch") == "main"
-  expect text(tab, ".answer") == "Took back the order of 06:10 to throw Birch north switch."
+  expect answer(tab) == "Took back the order of 06:10 to throw Birch north switch."
   tab.click("Take back")
   expect is_paused_at(tab, "06:00") and tab.is_disabled("Take back")
   expect tab.count(css(".car")) == 0 and tab.count(css(".signal.stop")) == 18
   tab.press("z")
-  expect text(tab, ".answer") == "Took back the order of 06:00 to clear {into_alder}."
+  expect answer(tab) == "Took back the order of 06:00 to clear {into_alder}."
 }
 
 test "a running shift waits for the answer, runs on if that's no, and is paused if it's yes" {
-  tab = start()
+  tab = start_paused(busy_7)
   tab.click(into_alder)
   tab.click("1×")
   tab.press("z")
@@ -66,7 +67,7 @@ test "a running shift waits for the answer, runs on if that's no, and is paused 
 test "a write-off can be taken back, and so can the uncoupling that led to it" {
   set_time_limit(120s)
   coupler = "Uncouple car 2 of 11 from car 1 of 11"
-  tab = start()
+  tab = start_paused(busy_7)
   run_to(tab, "06:07")
   tab.click(coupler)
   clear_through(tab, "southbound", ["Alder", "Birch", "Cedar"])
@@ -78,20 +79,19 @@ test "a write-off can be taken back, and so can the uncoupling that led to it" {
   tab.click("Take back")
   tab.click("Make it practice")
   expect is_paused_at(tab, "06:32")
-  expect text(tab, ".answer") == "Took back the order of 06:32 to write off Passenger 11."
+  expect answer(tab) == "Took back the order of 06:32 to write off Passenger 11."
   expect status(tab, 11).ends_with("Can't be delivered like this | 2 cars missing")
   tab.click("Write off")
   tab.click("Send it away")
-  expect text(tab, ".answer") == "Passenger 11 is written off."
+  expect answer(tab) == "Passenger 11 is written off."
   for _ in 0..8 { tab.click("Take back") }
   expect is_paused_at(tab, "06:07") and tab.is_disabled("Take back")
   expect status(tab, 11) == "Waiting to enter Alder" and tab.is_visible(coupler)
-  expect text(tab, ".answer")
-    == "Took back the order of 06:07 to uncouple car 2 of 11 from car 1 of 11."
+  expect answer(tab) == "Took back the order of 06:07 to uncouple car 2 of 11 from car 1 of 11."
 }
 
 test "the answer line names each of the other kinds of order as it's taken back" {
-  tab = start()
+  tab = start_paused(busy_7)
   run_to(tab, "06:03")
   for control in [into_alder, into_alder, "Stop 11", "Back 11", "Ahead 11", "Ahead 11"] {
     tab.click(control)
@@ -106,13 +106,13 @@ test "the answer line names each of the other kinds of order as it's taken back"
     "put {into_alder} back to stop",
   ] {
     tab.click("Take back")
-    expect text(tab, ".answer") == "Took back the order of 06:03 to {order}."
+    expect answer(tab) == "Took back the order of 06:03 to {order}."
   }
 }
 
 test "a shift that has taken an order back is practice, and sets no best score" {
   set_time_limit(120s)
-  tab = start()
+  tab = start_paused(busy_7)
   clear_through(tab, "southbound", ["Alder", "Birch", "Cedar"])
   tab.click("Cedar southbound main exit signal")
   tab.click("Take back")
@@ -139,7 +139,7 @@ fn delays(tab: BrowserTab) -> List<Text> {
 test "a rewind forgets a meeting, which is then recorded once as it happens again" {
   set_time_limit(180s)
   into_birch = "Birch northbound home signal"
-  tab = start()
+  tab = start_paused(busy_7)
   clear_through(tab, "southbound", ["Alder"])
   tab.click("Birch north switch")
   tab.click("Birch southbound home signal")
@@ -170,7 +170,7 @@ test "a rewind forgets a meeting, which is then recorded once as it happens agai
 }
 
 test "the clock stops for a rewind, and closing it or declining changes nothing" {
-  tab = start()
+  tab = start_paused(busy_7)
   tab.click("1×")
   wait(8s)
   tab.click("Rewind")
@@ -188,7 +188,7 @@ test "the clock stops for a rewind, and closing it or declining changes nothing"
 
 test "going back from a delay leaves five minutes to put it right, for no best score" {
   set_time_limit(180s)
-  tab = start()
+  tab = start_paused(busy_7)
   tab.click(into_alder)
   run_to(tab, "06:30")
   end_shift(tab)
@@ -215,7 +215,7 @@ test "going back from a delay leaves five minutes to put it right, for no best s
 
 test "going back from a delay in the first five minutes gives the start of the shift" {
   set_time_limit(120s)
-  tab = start()
+  tab = start_paused(busy_7)
   run_to(tab, "06:03")
   tab.click("Stop 11")
   run_to(tab, "06:06")
@@ -226,7 +226,7 @@ test "going back from a delay in the first five minutes gives the start of the s
 }
 
 fn after_earning_100() -> BrowserTab {
-  tab = start()
+  tab = start_paused(busy_7)
   clear_through(tab, "southbound", ["Alder", "Birch", "Cedar"])
   run_to(tab, "06:35")
   end_shift(tab)
@@ -248,9 +248,7 @@ test "going back forgets the points that came after, but a best that was earned 
 }
 
 test "the lesson has no going back" {
-  tab = open_tab("/")
-  tab.set_frame_rate(4)
-  tab.click("Learn how, step by step")
+  tab = open_lesson()
   tab.click("Do it for me")
   tab.press("z")
   expect tab.count(css("dialog")) == 0 and tab.count(css(".coupler")) == 14
@@ -259,7 +257,7 @@ test "the lesson has no going back" {
 
 test "every way of going back works by keyboard, and Help explains them" {
   set_time_limit(120s)
-  tab = start()
+  tab = start_paused(busy_7)
   tab.press("?")
   for words in ["“Take back”", "“Rewind”", "“Work from here”", "“Go back”", "the latest order"] {
     expect tab.has_text(css("dialog"), words)
@@ -286,7 +284,7 @@ test "every way of going back works by keyboard, and Help explains them" {
 test "on any upright phone, going back neither covers nor moves the map" {
   set_time_limit(180s)
   (width, height) = each((320, 568), (360, 740), (390, 800), (430, 932), (640, 700))
-  tab = start()
+  tab = start_paused(busy_7)
   tab.resize(width, height)
   tab.click(into_alder)
   tab.click("Rewind")
@@ -312,7 +310,7 @@ test "on any upright phone, going back neither covers nor moves the map" {
 
 test "a delay's button is in sight without scrolling its table" {
   set_time_limit(120s)
-  tab = start()
+  tab = start_paused(busy_7)
   run_to(tab, "06:08")
   end_shift(tab)
   for width in [390, 800, 1200, 1280, 1600] {
@@ -342,7 +340,7 @@ test "a shift survives a reload, the lesson and another address, and can still g
   seen = desk_as_seen(tab)
   tab.reload()
   expect tab.browser_messages().is_empty()
-  tab.click("Learn how, step by step")
+  begin_lesson(tab)
   tab.click("Do it for me")
   wait(3s)
   tab.click("Pause")
@@ -366,9 +364,8 @@ test "a shift survives a reload, the lesson and another address, and can still g
 }
 
 test "a shift is saved as it starts, at each minute and order, and on going back" {
-  tab = open_tab("/?traffic=busy&timetable=7")
-  onlooker = open_tab("/")
-  for each_tab in [tab, onlooker] { each_tab.set_frame_rate(4) }
+  tab = first_screen(address: address_of(busy_7))
+  onlooker = first_screen()
   expect onlooker.count(css(".offer, .alert")) == 0
   tab.click("Start the shift")
   expect text(onlooker, ".offer") == "Go on with Busy timetable 7, 06:00"
@@ -384,7 +381,7 @@ test "a shift is saved as it starts, at each minute and order, and on going back
 }
 
 test "a shift that's paused in the middle of a minute comes back at that instant" {
-  tab = start()
+  tab = start_paused(busy_7)
   tab.click("1×")
   wait(5.5s)
   tab.click("Pause")
@@ -398,10 +395,9 @@ test "a shift that's paused in the middle of a minute comes back at that instant
 }
 
 test "with two tabs, the last to save wins whole, and neither changes the other's desk" {
-  first = start()
+  first = start_paused(busy_7)
   first.click(into_alder)
-  second = open_tab("/?traffic=quiet&timetable=3")
-  second.set_frame_rate(4)
+  second = first_screen(address: "/?traffic=quiet&timetable=3")
   second.click("Start the shift")
   second.click("Replace it")
   second.click("Cedar north switch")
@@ -422,7 +418,7 @@ test "with two tabs, the last to save wins whole, and neither changes the other'
 
 test "two tabs that go on with one saved shift are two shifts, and only one that goes back is practice" {
   set_time_limit(180s)
-  first = start()
+  first = start_paused(busy_7)
   clear_through(first, "southbound", ["Alder", "Birch", "Cedar"])
   first.reload()
   second = open_tab("/")
@@ -438,9 +434,9 @@ test "two tabs that go on with one saved shift are two shifts, and only one that
 
 test "starting again only asks if the saved shift is unfinished, as another tab's may be" {
   set_time_limit(120s)
-  tab = start()
+  tab = start_paused(busy_7)
   end_shift(tab)
-  other = start()
+  other = start_paused(busy_7)
   tab.click("Work it again")
   tab.click("Cancel")
   expect tab.count(css(".report")) == 1
@@ -451,7 +447,7 @@ test "starting again only asks if the saved shift is unfinished, as another tab'
 
 test "a shift that ends by itself is saved, and can't be worked from its last instant" {
   set_time_limit(120s)
-  tab = start()
+  tab = start_paused(busy_7)
   tab.store(:local, "shift", saved_text(tab).replace(`"now":0`, `"now":4790`))
   tab.reload()
   tab.click("Go on with Busy timetable 7, 13:59")
@@ -491,7 +487,7 @@ fn warnings(tab: BrowserTab) -> Int { tab.screen().split_text("won't save").coun
 
 test "if the browser won't save, the game plays on and says so once" {
   set_time_limit(180s)
-  tab = start()
+  tab = start_paused(busy_7)
   tab.set_storage_full(true)
   expect warnings(tab) == 0
   clear_through(tab, "southbound", ["Alder", "Birch", "Cedar"])
@@ -507,7 +503,7 @@ test "if the browser won't save, the game plays on and says so once" {
 }
 
 test "the browser stops asking before a reload once it saves again" {
-  tab = start()
+  tab = start_paused(busy_7)
   tab.set_storage_full(true)
   run_to(tab, "06:02")
   tab.set_storage_full(false)
@@ -551,8 +547,7 @@ fn expect_deliveries_after_the_meeting(tab: BrowserTab) {
 
 test "a shift that was saved with a lever before each exit signal comes back as it was" {
   set_time_limit(180s)
-  tab = open_tab("/")
-  tab.set_frame_rate(4)
+  tab = first_screen()
   tab.store(:local, "shift", saved_with_levers)
   tab.reload()
   tab.click("Go on with Busy timetable 7, 06:45")
@@ -571,11 +566,11 @@ fn set_for_siding(tab: BrowserTab) -> List<Text> {
 
 test "an exit signal sets its own switch as it clears, and leaves it as it goes back to stop" {
   main_exit = "Birch southbound main exit signal"
-  tab = start()
+  tab = start_paused(busy_7)
   tab.click(out_of_birch_siding)
   expect setting(tab, out_of_birch_siding) == "clear"
   expect set_for_siding(tab) == ["Birch south switch"]
-  expect text(tab, ".answer") == "{out_of_birch_siding} is clear, and its route is locked."
+  expect answer(tab) == "{out_of_birch_siding} is clear, and its route is locked."
   tab.click(out_of_birch_siding)
   expect setting(tab, out_of_birch_siding) == "stop"
   expect set_for_siding(tab) == ["Birch south switch"]
@@ -588,18 +583,18 @@ test "an exit signal that's refused says why, moves no switch, and is no order" 
     ("Birch northbound home signal", "That switch is locked in a route. Put its signal"),
     ("Cedar northbound main exit signal", "Another signal has that track locked. Put it"),
   )
-  tab = start()
+  tab = start_paused(busy_7)
   tab.click(earlier)
   saved = saved_text(tab)
   tab.click(out_of_birch_siding)
-  expect text(tab, ".answer") == "{reason} back to stop first."
+  expect answer(tab) == "{reason} back to stop first."
   expect setting(tab, out_of_birch_siding) == "stop" and set_for_siding(tab).is_empty()
   expect saved_text(tab) == saved
 }
 
 // It's 06:40, paused. 11 is in Birch's siding and 42 on its main, and one click has let each out.
 fn after_a_meeting() -> BrowserTab {
-  tab = start()
+  tab = start_paused(busy_7)
   arrange_a_meeting(tab)
   run_to(tab, "06:40")
   expect [11, 42].all(number => status(tab, number).ends_with("Waiting to leave Birch"))
@@ -632,7 +627,7 @@ test "a click that sets a switch and clears a signal is saved, and taken back, a
   expect_both_let_out(tab)
   tab.click("Take back")
   tab.click("Make it practice")
-  expect text(tab, ".answer") == "Took back the order of 06:40 to clear {north_out_of_birch}."
+  expect answer(tab) == "Took back the order of 06:40 to clear {north_out_of_birch}."
   expect setting(tab, north_out_of_birch) == "stop" and setting(tab, out_of_birch_siding) == "clear"
   expect set_for_siding(tab) == ["Birch north switch", "Birch south switch"]
   tab.click("Take back")
@@ -642,7 +637,7 @@ test "a click that sets a switch and clears a signal is saved, and taken back, a
 
 test "a home signal follows its switch, and an exit signal that sets its own starts a halted train" {
   set_time_limit(120s)
-  tab = start()
+  tab = start_paused(busy_7)
   tab.click("Alder north switch")
   tab.click(into_alder)
   expect set_for_siding(tab) == ["Alder north switch"]
@@ -658,7 +653,7 @@ test "a home signal follows its switch, and an exit signal that sets its own sta
 
 test "an exit signal that sets its switch shows yellow if cars are standing on its route" {
   set_time_limit(120s)
-  tab = start()
+  tab = start_paused(busy_7)
   clear_through(tab, "southbound", ["Alder", "Birch"])
   run_to(tab, "06:30")
   expect status(tab, 11).ends_with("Waiting to enter Cedar")
@@ -669,18 +664,15 @@ test "an exit signal that sets its switch shows yellow if cars are standing on i
 
 test "the lesson doesn't take an exit signal in place of the lever that it asks for" {
   set_time_limit(120s)
-  tab = open_tab("/")
-  tab.set_frame_rate(4)
-  tab.click("Learn how, step by step")
+  tab = open_lesson()
   for step in 1..=4 {
     if step == 4 { expect text(tab, ".advice") == "Now let 44 in on the main." }
     tab.click("Do it for me")
-    while tab.count(css(".marker")) != 1 { wait(1s) }
+    wait_for_ring(tab)
   }
 
   tab.click(north_out_of_birch)
-  expect text(tab, ".answer")
-    == "In the lesson, wait for the blue ring, and click what's inside it."
+  expect answer(tab) == "In the lesson, wait for the blue ring, and click what's inside it."
   expect text(tab, ".advice") == "Throw the switch back for the main."
   expect setting(tab, north_out_of_birch) == "stop"
   expect set_for_siding(tab) == ["Birch north switch"]

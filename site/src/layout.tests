@@ -4,8 +4,8 @@ import test_tabs { BoundingBox, BrowserTab, css, open_blank_tab, role, wait }
 import ./interlocking { signals_at }
 import ./line { switch_count }
 import ./playing {
-  arrange_a_meeting, clear_through, end_shift, go_on_with, middle, run_to, start, text,
-  worked_carelessly,
+  address_of, answer, arrange_a_meeting, begin_lesson, busy_7, clear_through, end_shift, go_on_with,
+  middle, run_to, start_paused, text, wait_for_ring, worked_carelessly,
 }
 import ./timetable { Duty }
 import ./words
@@ -27,7 +27,7 @@ test "Help opens at its top every time, by the button or by the key" {
   set_time_limit(120s)
   (width, height) = each((1366, 650), (390, 800))
   signals = role(:heading, "Signals")
-  tab = start()
+  tab = start_paused(busy_7)
   tab.resize(width, height)
   tab.click("Help")
   wait(1s)
@@ -47,7 +47,7 @@ test "Help opens at its top every time, by the button or by the key" {
 test "in any window, every dialog of a shift opens at its top, with its first words in view" {
   set_time_limit(240s)
   texts = css("dialog :is(h2, h3, p, label)")
-  tab = start()
+  tab = start_paused(busy_7)
   run_to(tab, "06:07")
   tab.click("Uncouple car 2 of 11 from car 1 of 11")
   clear_through(tab, "southbound", ["Alder", "Birch", "Cedar"])
@@ -72,7 +72,7 @@ const cells = css("tbody :is(th, td), table button, table button *, :has(> table
 
 test "the table of meetings names both trains in full" {
   set_time_limit(240s)
-  tab = start()
+  tab = start_paused(busy_7)
   arrange_a_meeting(tab)
   run_to(tab, "06:40")
   end_shift(tab)
@@ -128,7 +128,7 @@ fn phone(size: (Int, Int)) -> (BrowserTab, BoundingBox) {
   tab = open_blank_tab()
   tab.add_touch_screen()
   tab.resize(size.0, size.1)
-  tab.visit("/?traffic=busy&timetable=7")
+  tab.visit(address_of(busy_7))
   tab.set_frame_rate(4)
   (tab, BoundingBox { x: 0.0, y: 0.0, width: F64(size.0), height: F64(size.1) })
 }
@@ -155,7 +155,7 @@ test "on a phone on its side, the whole line is in view, and every signal and le
     signals = signals_at(switch).map(signal => words.signal_name(signal))
     for control in signals.flat_map(name => [name, name]) + [words.switch_name(switch)] {
       tap_where_it_is(tab, control, window)
-      expect text(tab, ".answer").starts_with("{control} is ")
+      expect answer(tab).starts_with("{control} is ")
     }
   }
 }
@@ -170,9 +170,9 @@ fn expect_advice_in_view(tab: BrowserTab, window: BoundingBox) {
 test "on a phone on its side, each step of the lesson has its advice and its ring in view" {
   set_time_limit(300s)
   (tab, window) = phone(each(sideways))
-  tab.click("Learn how, step by step")
+  begin_lesson(tab)
   for step in 0..21 {
-    while tab.count(css(".marker")) != 1 { wait(1s) }
+    wait_for_ring(tab)
     expect tab.attribute(css("progress"), "value") == "{step}"
     expect_advice_in_view(tab, window)
     ring = tab.bounding_box(css(".marker"))
@@ -233,10 +233,10 @@ test "in any low window, the whole desk is in view, and no answer moves the map"
 test "in any low window, the whole desk is in view at each step of the lesson" {
   set_time_limit(300s)
   (tab, _) = phone((844, 390))
-  tab.click("Learn how, step by step")
+  begin_lesson(tab)
   var rng = random.new(2)
   for _ in 0..21 {
-    while tab.count(css(".marker")) != 1 { wait(1s) }
+    wait_for_ring(tab)
     window = turn_sideways(edit rng, tab)
     expect_desk_in_view(tab, window)
     map = tab.bounding_box(css(".ballast"))

@@ -9,16 +9,47 @@ import ./timetable { Duty, timetable }
 pub const into_alder = "Alder southbound home signal"
 pub const out_of_alder = "Alder southbound main exit signal"
 
-// Busy timetable 7, paused at 06:00.
-pub fn start() -> BrowserTab {
-  tab = open_tab("/?traffic=busy&timetable=7")
+pub const quiet_1 = Duty { traffic: :quiet, seed: 1 }
+pub const busy_7 = Duty { traffic: :busy, seed: 7 }
+
+pub fn address_of(duty: Duty) -> Text { "/?traffic={duty.traffic.name}&timetable={duty.seed}" }
+
+// Every frame of a wait has to be run, so the tab draws only a few.
+pub fn first_screen(address: Str = "/") -> BrowserTab {
+  tab = open_tab(address)
   tab.set_frame_rate(4)
+  tab
+}
+
+// It's 06:00, and the clock is running at normal speed.
+pub fn start_running(duty: Duty) -> BrowserTab {
+  tab = first_screen(address: address_of(duty))
   tab.click("Start the shift")
+  tab
+}
+
+pub fn start_paused(duty: Duty) -> BrowserTab {
+  tab = start_running(duty)
   tab.click("Pause")
   tab
 }
 
+// The tab is at the first screen.
+pub fn begin_lesson(tab: BrowserTab) { tab.click("Learn how, step by step") }
+
+pub fn open_lesson() -> BrowserTab {
+  tab = first_screen()
+  begin_lesson(tab)
+  tab
+}
+
+pub fn wait_for_ring(tab: BrowserTab) {
+  while tab.count(css(".marker")) != 1 { wait(1s) }
+}
+
 pub fn text(tab: BrowserTab, selector: Str) -> Text { tab.texts(css(selector)).join(" | ") }
+
+pub fn answer(tab: BrowserTab) -> Text { text(tab, ".answer") }
 
 // Runs a paused shift, and pauses it just as this minute begins.
 pub fn run_to(tab: BrowserTab, time: Str) {
