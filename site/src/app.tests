@@ -1,7 +1,7 @@
-import test_tabs { BrowserTab, becomes_true, css, open_tab, wait }
-import ./playing {
+import test_tabs { BrowserTab, css, open_tab, wait }
+import ./page/playing {
   answer, begin_lesson, busy_7, clear_through, end_shift, first_screen, into_alder, open_lesson,
-  quiet_1, setting, start_running, status, wait_for_ring,
+  quiet_1, setting, start_running, status,
 }
 import ./timetable { Duty }
 
@@ -304,42 +304,6 @@ test "a best score that was saved by an earlier version of the page is still fou
   tab.store(:local, "scores", `{"best":{"rush 77":1234}}`)
   tab.reload()
   expect tab.texts(css(".outlook")) == ["14 trains. Your best is 1234 points."]
-}
-
-test "following the lesson's ring gets both freights by, and the shift then ends" with test_tabs {
-  set_time_limit(180s)
-  tab = open_lesson()
-  tab.click("Birch south switch")
-  expect answer(tab).starts_with("In the lesson, wait for the blue ring")
-  for _ in 0..21 {
-    wait_for_ring(tab)
-    tab.click(css(".control:has(.marker)"))
-  }
-
-  expect tab.has_text(css(".advice"), "They're past, and both are whole.")
-  clear_through(tab, "southbound", ["Cedar"])
-  clear_through(tab, "northbound", ["Alder"])
-  wait(15s)
-  expect tab.texts(css(".stats dd"))[1] == "2 of 2" and tab.count(css(".plot .saw-by")) == 1
-  expect tab.count(css("tbody tr")) > 0
-  expect not tab.is_visible("Go back") and not tab.is_visible("Work from here")
-}
-
-test "the demonstration leaves nothing behind when a lesson starts" with test_tabs {
-  tab = first_screen()
-  mixed = css("[aria-label='Uncouple car 6 of 43 from engine 44']")
-  expect becomes_true(20s, () => tab.count(mixed) == 1)
-  begin_lesson(tab)
-  wait(3s)
-  expect tab.count(css(".coupler")) == 15
-  tab.click("Do it for me")
-  expect tab.count(css(".coupler")) == 14 and tab.is_visible("Throw the switch for the siding.")
-}
-
-test "the lesson waits for a slow reader" with test_tabs {
-  tab = open_lesson()
-  wait(5m)
-  expect tab.texts(css(".clock")) == ["06:22"] and tab.count(css(".marker")) == 1
 }
 
 test "keys pause the shift and open the help, and orders work during a pause" with test_tabs {

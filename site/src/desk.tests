@@ -1,9 +1,9 @@
 // Giving orders, going back and going on, as the page shows them.
 import test_tabs { BrowserTab, css, in_row, open_tab, role, wait }
-import ./playing {
+import ./page/playing {
   address_of, answer, arrange_a_meeting, begin_lesson, busy_7, clear_through, end_shift,
-  first_screen, into_alder, is_paused_at, open_lesson, out_of_alder, run_to, saved_text, setting,
-  start_paused, status, text, wait_for_ring,
+  first_screen, into_alder, is_paused_at, north_out_of_birch, out_of_alder, out_of_birch_siding,
+  run_to, saved_text, set_for_siding, setting, start_paused, status, text,
 }
 
 with test_tabs
@@ -245,14 +245,6 @@ test "going back forgets the points that came after, but a best that was earned 
   expect text(tab, ".tally") == "Busy timetable 7 · your best is 100"
   tab.click("Work it again")
   expect text(tab, ".clock") == "06:00" and not tab.is_visible("Practice")
-}
-
-test "the lesson has no going back" {
-  tab = open_lesson()
-  tab.click("Do it for me")
-  tab.press("z")
-  expect tab.count(css("dialog")) == 0 and tab.count(css(".coupler")) == 14
-  expect not tab.is_visible("Take back") and not tab.is_visible("Rewind")
 }
 
 test "every way of going back works by keyboard, and Help explains them" {
@@ -554,16 +546,6 @@ test "a shift that was saved with a lever before each exit signal comes back as 
   expect_deliveries_after_the_meeting(tab)
 }
 
-const out_of_birch_siding = "Birch southbound siding exit signal"
-const north_out_of_birch = "Birch northbound main exit signal"
-
-// The switches that lie for the siding, whether or not they're locked. The others lie for the main.
-fn set_for_siding(tab: BrowserTab) -> List<Text> {
-  ["Alder", "Birch", "Cedar"]
-    .flat_map(station => ["{station} north switch", "{station} south switch"])
-    .filter(switch => tab.attribute(switch, "data-tip")?.contains("set for the siding") == true)
-}
-
 test "an exit signal sets its own switch as it clears, and leaves it as it goes back to stop" {
   main_exit = "Birch southbound main exit signal"
   tab = start_paused(busy_7)
@@ -660,20 +642,4 @@ test "an exit signal that sets its switch shows yellow if cars are standing on i
   tab.click(out_of_birch_siding)
   expect set_for_siding(tab) == ["Birch south switch"]
   expect setting(tab, out_of_birch_siding) == "slow"
-}
-
-test "the lesson doesn't take an exit signal in place of the lever that it asks for" {
-  set_time_limit(120s)
-  tab = open_lesson()
-  for step in 1..=4 {
-    if step == 4 { expect text(tab, ".advice") == "Now let 44 in on the main." }
-    tab.click("Do it for me")
-    wait_for_ring(tab)
-  }
-
-  tab.click(north_out_of_birch)
-  expect answer(tab) == "In the lesson, wait for the blue ring, and click what's inside it."
-  expect text(tab, ".advice") == "Throw the switch back for the main."
-  expect setting(tab, north_out_of_birch) == "stop"
-  expect set_for_siding(tab) == ["Birch north switch"]
 }

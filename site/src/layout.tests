@@ -3,7 +3,7 @@ import random
 import test_tabs { BoundingBox, BrowserTab, css, open_blank_tab, role, wait }
 import ./interlocking { signals_at }
 import ./line { switch_count }
-import ./playing {
+import ./page/playing {
   address_of, answer, arrange_a_meeting, begin_lesson, busy_7, clear_through, end_shift, go_on_with,
   middle, run_to, start_paused, text, wait_for_ring, worked_carelessly,
 }

@@ -1,14 +1,11 @@
 // What the answer line says of a move, and of a pause.
 import test_tabs { BrowserTab, css, open_tab }
 import ./playing {
-  answer, arrange_a_meeting, busy_7, clear_through, end_shift, into_alder, run_to, start_paused,
-  status, text,
+  answer, arrange_a_meeting, busy_7, clear_through, end_shift, into_alder, north_into_birch,
+  north_out_of_birch, run_to, start_paused, status, text,
 }
 
 with test_tabs
-
-const into_birch = "Birch northbound home signal"
-const out_of_birch = "Birch northbound main exit signal"
 
 test "a train that's coupled tail to tail is told that it'll be hauled back, and won't stop" {
   set_time_limit(240s)
@@ -18,12 +15,12 @@ test "a train that's coupled tail to tail is told that it'll be hauled back, and
   run_to(tab, "06:40")
   tab.click("Birch southbound siding exit signal")
   run_to(tab, "06:46")
-  for control in ["Birch south switch", into_birch, "Back 11"] { tab.click(control) }
+  for control in ["Birch south switch", north_into_birch, "Back 11"] { tab.click(control) }
   expect answer(tab) == backing
   run_to(tab, "07:05")
   expect status(tab, 11).ends_with("Waiting for orders | 5 cars too many")
   expect answer(tab) == backing
-  tab.click(out_of_birch)
+  tab.click(north_out_of_birch)
   tab.click("Back 11")
   expect answer(tab) == "Passenger 11 will be hauled back by engine 42, and won't stop at a switch."
   run_to(tab, "07:15")
@@ -37,9 +34,9 @@ test "an engine that's coupled nose to nose is told that it'll push ahead, and s
   tab.click("Birch southbound home signal")
   clear_through(tab, "northbound", ["Cedar"])
   run_to(tab, "06:40")
-  tab.click(into_birch)
+  tab.click(north_into_birch)
   run_to(tab, "06:48")
-  tab.click(out_of_birch)
+  tab.click(north_out_of_birch)
   tab.click("Ahead 42")
   expect answer(tab) == "Freight 42 will push ahead, and stop when it's clear of a switch."
   run_to(tab, "07:16")

@@ -1,13 +1,16 @@
 // The steps that the page's tests share.
 import random
 import test_tabs { BoundingBox, BrowserTab, css, open_tab, wait }
-import ./attempt { Attempt }
-import ./helpers { careless_order }
-import ./saved_shift
-import ./timetable { Duty, timetable }
+import ../attempt { Attempt }
+import ../helpers { careless_order }
+import ../saved_shift
+import ../timetable { Duty, timetable }
 
 pub const into_alder = "Alder southbound home signal"
 pub const out_of_alder = "Alder southbound main exit signal"
+pub const north_into_birch = "Birch northbound home signal"
+pub const out_of_birch_siding = "Birch southbound siding exit signal"
+pub const north_out_of_birch = "Birch northbound main exit signal"
 
 pub const quiet_1 = Duty { traffic: :quiet, seed: 1 }
 pub const busy_7 = Duty { traffic: :busy, seed: 7 }
@@ -82,6 +85,13 @@ pub fn setting(tab: BrowserTab, control: Str) -> Text {
   tip.cut_last(' ').1 else panic("Its tip ends with its setting.")
 }
 
+// The switches that lie for the siding, whether or not they're locked. The others lie for the main.
+pub fn set_for_siding(tab: BrowserTab) -> List<Text> {
+  ["Alder", "Birch", "Cedar"]
+    .flat_map(station => ["{station} north switch", "{station} south switch"])
+    .filter(switch => tab.attribute(switch, "data-tip")?.contains("set for the siding") == true)
+}
+
 pub fn clear_through(tab: BrowserTab, bound: Str, stations: [Str]) {
   for station in stations {
     tab.click("{station} {bound} home signal")
@@ -105,7 +115,7 @@ pub fn arrange_a_meeting(tab: BrowserTab) {
   tab.click("Birch north switch")
   tab.click("Birch southbound home signal")
   clear_through(tab, "northbound", ["Cedar"])
-  tab.click("Birch northbound home signal")
+  tab.click(north_into_birch)
 }
 
 pub fn middle(box: BoundingBox) -> (F64, F64) {

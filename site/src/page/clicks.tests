@@ -1,18 +1,18 @@
 // Presses on a train, which moves on while the button or the finger is down.
 import random
 import test_tabs { BrowserTab, css, open_tab, wait }
-import ./attempt { Attempt }
-import ./cut { Cut }
-import ./geometry { Spot, beside, offset_of }
-import ./line { line_length }
-import ./orders { Order }
+import ../attempt { Attempt }
+import ../cut { Cut }
+import ../geometry { Spot, beside, offset_of }
+import ../line { line_length }
+import ../orders { Order }
 import ./playing {
   answer, busy_7, go_on_with, middle, run_to, saved_text, start_paused, status, text,
   worked_carelessly,
 }
-import ./saved_shift
-import ./timetable { Duty, timetable }
-import ./views/cars { track_under, travel }
+import ../saved_shift
+import ../timetable { Duty, timetable }
+import ../views/cars { track_under, travel }
 
 with test_tabs
 
