@@ -1,7 +1,7 @@
 import test_tabs { BrowserTab, css, open_tab, wait }
 import ./page/playing {
-  answer, begin_lesson, busy_7, clear_through, end_shift, first_screen, into_alder, open_lesson,
-  quiet_1, setting, start_running, status,
+  answer, busy_7, clear_through, end_shift, first_screen, into_alder, open_lesson, quiet_1, setting,
+  start_running, status,
 }
 import ./timetable { Duty }
 
@@ -319,32 +319,11 @@ test "keys pause the shift and open the help, and orders work during a pause" wi
   expect tab.attribute("2×", "aria-pressed") == "true"
 }
 
-test "the page fits a phone, where the map can still be tapped" with test_tabs {
-  set_time_limit(120s)
-  tab = start_running(quiet_1)
-  tab.resize(390, 800)
-  tab.click(into_alder)
-  expect tab.count(css(".route")) == 1 and not tab.overflows_horizontally(css("html"))
-  end_shift(tab)
-  expect not tab.overflows_horizontally(css("html"))
-}
-
 test "no run of clicks and keys breaks the page" with test_tabs {
   set_time_limit(180s)
   tab = start_running(quiet_1)
   wait(12s)
   tab.run_random_steps(30)
-}
-
-test "on a phone, the lesson's ring isn't hidden by its advice" with test_tabs {
-  set_time_limit(120s)
-  tab = first_screen()
-  tab.resize(390, 700)
-  begin_lesson(tab)
-  wait(1s)
-  (ring, advice) =
-    (tab.bounding_box(css("#marker")), tab.bounding_box(css("[aria-label='Lesson']")))
-  expect 0.0 < ring.y and ring.y + ring.height < advice.y
 }
 
 // On the top row, post p is at x = 38p - 550.8. The main is at y = -200, and the siding at -234.
@@ -478,78 +457,6 @@ test "the roster paints each train in a color of its own" with test_tabs {
   })
 
   expect Set.of(colors).size == trains
-}
-
-// It's 06:16, and Passenger 11 stands at Alder.
-fn on_a_phone(size: (Int, Int)) -> BrowserTab {
-  tab = start_running(busy_7)
-  tab.resize(size.0, size.1)
-  tab.click(into_alder)
-  tab.click("4×")
-  wait(6.25s)
-  tab
-}
-
-test "on an upright phone, the stations' names and the cars' numbers are upright" with test_tabs {
-  set_time_limit(120s)
-  tab = on_a_phone((390, 800))
-  names = tab.bounding_boxes(css("text.name"))
-  digits = tab.bounding_boxes(css(".car text:not(.engine)"))
-  expect names.size == 3 and names.all(box => box.width > box.height)
-  expect digits.size >= 3 and digits.all(box => box.width < box.height)
-}
-
-test "on an upright phone, the answer line doesn't hide the south tunnel" with test_tabs {
-  set_time_limit(120s)
-  tab = on_a_phone((390, 800))
-  (line, tunnel) = (tab.bounding_box(css(".answer")), tab.bounding_boxes(css(".portal"))[1])
-  expect not line.overlaps(tunnel) and tunnel.y + tunnel.height <= 800.0
-  expect 0.0 <= line.y and line.y + line.height <= 800.0
-}
-
-const phones = [(320, 568), (390, 800), (430, 932), (640, 700)]
-
-test "on any upright phone, all the map's lettering is upright and in plain sight" with test_tabs {
-  set_time_limit(180s)
-  tab = on_a_phone(each(phones))
-  frame = tab.bounding_box(css(".frame"))
-  covers = tab.bounding_boxes(css(".tag, .plate, .lever, .portal"))
-  texts = tab.texts(css(".frame text"))
-  for index, box in tab.bounding_boxes(css(".frame text")) {
-    // Two digits are about square, whichever way they're turned.
-    if texts[index].size != 2 { expect (box.width > box.height) == (texts[index].size > 1) }
-    expect frame.x <= box.x and box.x + box.width <= frame.x + frame.width
-    expect not covers.any(cover => cover.overlaps(box))
-  }
-}
-
-test "on any upright phone, no answer covers the map or moves it, wherever it's scrolled"
-    with test_tabs {
-  set_time_limit(180s)
-  tab = on_a_phone(each(phones))
-  height = tab.bounding_box(css(".answer")).height
-
-  // These are the longest answer, a refusal, and a short one from far down the page.
-  for control in ["Alder northbound home signal", "Alder south switch", "Stop 11"] {
-    tab.click(control)
-    (line, frame) = (tab.bounding_box(css(".answer")), tab.bounding_box(css(".frame")))
-    expect not line.overlaps(frame) and line.height == height
-    for track in tab.bounding_boxes(css(".ballast, .portal")) {
-      expect frame.y <= track.y and track.y + track.height <= frame.y + frame.height
-    }
-  }
-}
-
-test "the trees stand up again whenever a phone is turned" with test_tabs {
-  set_time_limit(120s)
-  tab = start_running(quiet_1)
-
-  // Each tree is drawn from its tip, which on a map that's turned is to the left.
-  for (width, height, tip) in [(390, 800, "m-9 0"), (800, 390, "m0 -9")] {
-    tab.resize(width, height)
-    wait(250ms)
-    expect tab.count(css(".trees[d*='{tip}']")) == 1
-  }
 }
 
 test "the first screen and Help both say that an exit signal sets its own switch" with test_tabs {

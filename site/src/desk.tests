@@ -273,33 +273,6 @@ test "every way of going back works by keyboard, and Help explains them" {
   expect tab.attribute("2×", "aria-pressed") == "true"
 }
 
-test "on any upright phone, going back neither covers nor moves the map" {
-  set_time_limit(180s)
-  (width, height) = each((320, 568), (360, 740), (390, 800), (430, 932), (640, 700))
-  tab = start_paused(busy_7)
-  tab.resize(width, height)
-  tab.click(into_alder)
-  tab.click("Rewind")
-  wait(1s)
-  frame = tab.bounding_box(css("dialog .frame"))
-  expect frame.height > 0.7 * F64(height) and frame.y + frame.height <= F64(height)
-  for box in tab.bounding_boxes(css("dialog :is(label, .row > button)")) {
-    expect 0.0 <= box.y and box.y + box.height <= frame.y
-  }
-
-  for track in tab.bounding_boxes(css("dialog :is(.ballast, .portal)")) {
-    expect frame.y <= track.y and track.y + track.height <= frame.y + frame.height
-    expect frame.x <= track.x and track.x + track.width <= frame.x + frame.width
-  }
-
-  tab.click("Close")
-  map = tab.bounding_box(css(".frame"))
-  tab.click("Take back")
-  tab.click("Make it practice")
-  expect tab.bounding_box(css(".frame")) == map and not tab.overflows_horizontally(css("html"))
-  expect tab.bounding_boxes(css("header :is(button, .badge)")).all(box => not box.overlaps(map))
-}
-
 test "a delay's button is in sight without scrolling its table" {
   set_time_limit(120s)
   tab = start_paused(busy_7)

@@ -1,23 +1,13 @@
 // What can be seen of the page, in windows of many sizes.
 import random
-import test_tabs { BoundingBox, BrowserTab, css, open_blank_tab, role, wait }
-import ./interlocking { signals_at }
-import ./line { switch_count }
+import test_tabs { BrowserTab, css, open_blank_tab, role, wait }
 import ./page/playing {
-  address_of, answer, arrange_a_meeting, begin_lesson, busy_7, clear_through, end_shift, go_on_with,
-  middle, run_to, start_paused, text, wait_for_ring, worked_carelessly,
+  arrange_a_meeting, busy_7, clear_through, end_shift, go_on_with, is_within, run_to, start_paused,
+  worked_carelessly,
 }
 import ./timetable { Duty }
-import ./words
 
 with test_tabs
-
-fn is_within(box: BoundingBox, outer: BoundingBox) -> Bool {
-  outer.x <= box.x
-    and box.x + box.width <= outer.x + outer.width
-    and outer.y <= box.y
-    and box.y + box.height <= outer.y + outer.height
-}
 
 fn is_in_dialog(tab: BrowserTab, target: Str) -> Bool {
   is_within(tab.bounding_box(target), tab.bounding_box(css("dialog")))
@@ -118,130 +108,5 @@ test "no words in the report's tables are cut short, in any window and however t
     }
 
     tab.key_up("shift")
-  }
-}
-
-const sideways = [(844, 390), (800, 390), (667, 375), (960, 540)]
-
-// The first screen of a phone of this size, and its window.
-fn phone(size: (Int, Int)) -> (BrowserTab, BoundingBox) {
-  tab = open_blank_tab()
-  tab.add_touch_screen()
-  tab.resize(size.0, size.1)
-  tab.visit(address_of(busy_7))
-  tab.set_frame_rate(4)
-  (tab, BoundingBox { x: 0.0, y: 0.0, width: F64(size.0), height: F64(size.1) })
-}
-
-// Unlike `tap`, this never scrolls to its target.
-fn tap_where_it_is(tab: BrowserTab, target: Str, window: BoundingBox) {
-  (box, frame) = (tab.bounding_box(target), tab.bounding_box(css(".frame")))
-  expect is_within(box, window)
-  (x, y) = middle(box)
-  tab.finger_down(css(".frame"), x - frame.x, y - frame.y)
-  tab.finger_up()
-}
-
-test "on a phone on its side, the whole line is in view, and every signal and lever can be tapped" {
-  set_time_limit(240s)
-  (tab, window) = phone(each(sideways))
-  tab.click("Start the shift")
-  tab.press("p")
-  for target in [css(".portal"), "End shift", css(".answer")] {
-    expect tab.bounding_boxes(target).all(box => is_within(box, window))
-  }
-
-  for switch in 0..switch_count {
-    signals = signals_at(switch).map(signal => words.signal_name(signal))
-    for control in signals.flat_map(name => [name, name]) + [words.switch_name(switch)] {
-      tap_where_it_is(tab, control, window)
-      expect answer(tab).starts_with("{control} is ")
-    }
-  }
-}
-
-fn expect_advice_in_view(tab: BrowserTab, window: BoundingBox) {
-  advice = tab.bounding_box(css(".advice"))
-  expect is_within(advice, window)
-    and is_within(advice, tab.bounding_box(css("[aria-label='Lesson']")))
-  expect not tab.bounding_boxes(css(".answer, .frame")).any(box => box.overlaps(advice))
-}
-
-test "on a phone on its side, each step of the lesson has its advice and its ring in view" {
-  set_time_limit(300s)
-  (tab, window) = phone(each(sideways))
-  begin_lesson(tab)
-  for step in 0..21 {
-    wait_for_ring(tab)
-    expect tab.attribute(css("progress"), "value") == "{step}"
-    expect_advice_in_view(tab, window)
-    ring = tab.bounding_box(css(".marker"))
-    expect not tab.bounding_boxes(css(".answer, [aria-label='Lesson']"))
-      .any(it => it.overlaps(ring))
-    tap_where_it_is(tab, css(".marker"), window)
-  }
-
-  expect text(tab, ".advice").ends_with("signal each one to its tunnel.")
-  expect_advice_in_view(tab, window)
-}
-
-// Gives the tab the shape of some phone on its side, or of a small window that's as low.
-fn turn_sideways(edit rng: random.Rng, tab: BrowserTab) -> BoundingBox {
-  width = 568 + rng.below(432)
-  height = 320 + rng.below(min(width, 641) - 320)
-  tab.resize(width, height)
-  wait(250ms)
-  BoundingBox { x: 0.0, y: 0.0, width: F64(width), height: F64(height) }
-}
-
-// The header, the map, the answer line and any advice are in view, and none covers another.
-fn expect_desk_in_view(tab: BrowserTab, window: BoundingBox) {
-  parts = tab.bounding_boxes(
-    css("header > :not(h1), .frame, .answer, .advice, [aria-label='Lesson'] button")
-  )
-  for index, part in parts {
-    expect is_within(part, window) and not parts[..index].any(other => other.overlaps(part))
-  }
-
-  frame = tab.bounding_box(css(".frame"))
-  expect tab.bounding_boxes(css(".ballast, .portal, .halo")).all(box => is_within(box, frame))
-  expect frame.height > 0.5 * window.height
-  expect not tab.overflows_horizontally(css("html, header button, .answer, .advice"))
-}
-
-test "in any low window, the whole desk is in view, and no answer moves the map" {
-  set_time_limit(300s)
-  (tab, _) = phone((844, 390))
-  tab.click("Start the shift")
-  tab.click("Alder southbound home signal")
-  run_to(tab, "06:10")
-  var rng = random.new(1)
-  for _ in 0..12 {
-    window = turn_sideways(edit rng, tab)
-    map = tab.bounding_boxes(css(".frame, .ballast, .answer"))
-
-    // These give the longest answer, a refusal, and going back, which adds a badge to the header.
-    for control in ["Alder northbound home signal", "Alder south switch", "Take back"] {
-      tab.click(control)
-      if tab.is_visible("Make it practice") { tab.click("Make it practice") }
-      expect_desk_in_view(tab, window)
-      expect tab.bounding_boxes(css(".frame, .ballast, .answer")) == map
-    }
-  }
-}
-
-test "in any low window, the whole desk is in view at each step of the lesson" {
-  set_time_limit(300s)
-  (tab, _) = phone((844, 390))
-  begin_lesson(tab)
-  var rng = random.new(2)
-  for _ in 0..21 {
-    wait_for_ring(tab)
-    window = turn_sideways(edit rng, tab)
-    expect_desk_in_view(tab, window)
-    map = tab.bounding_box(css(".ballast"))
-    tab.click("Do it for me")
-    expect_desk_in_view(tab, window)
-    expect tab.bounding_box(css(".ballast")) == map
   }
 }

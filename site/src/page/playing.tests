@@ -122,6 +122,13 @@ pub fn middle(box: BoundingBox) -> (F64, F64) {
   (box.x + box.width / 2.0, box.y + box.height / 2.0)
 }
 
+pub fn is_within(box: BoundingBox, outer: BoundingBox) -> Bool {
+  outer.x <= box.x
+    and box.x + box.width <= outer.x + outer.width
+    and outer.y <= box.y
+    and box.y + box.height <= outer.y + outer.height
+}
+
 // Loads the page with this shift saved, and goes on with it.
 pub fn go_on_with(tab: BrowserTab, duty: Duty, attempt: Attempt) {
   tab.store(:local, "shift", saved_shift.text_of(duty, attempt))
