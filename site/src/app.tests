@@ -1,7 +1,7 @@
-import test_tabs { BrowserTab, css, open_tab, wait }
+import test_tabs { css, open_tab, wait }
 import ./page/playing {
-  answer, busy_7, clear_through, end_shift, first_screen, into_alder, open_lesson, quiet_1, setting,
-  start_running, status,
+  answer, busy_7, clear_through, end_shift, first_screen, into_alder, meet_at_cedar, open_lesson,
+  quiet_1, setting, start_running, status,
 }
 import ./timetable { Duty }
 
@@ -129,116 +129,6 @@ test "the roster's buttons stop a train, back it up and send it on" with test_ta
   }
 }
 
-// Passenger 11 waits in Cedar's siding until Freight 42 has come in beside it.
-fn meet_at_cedar(tab: BrowserTab) {
-  clear_through(tab, "southbound", ["Birch", "Alder"])
-  tab.click("Cedar north switch")
-  tab.click("Cedar southbound home signal")
-  tab.click("Cedar northbound home signal")
-
-  // This ends at about tick 304, which is well inside a minute.
-  wait(45.75s)
-}
-
-test "the diagram draws each path, where the trains met and where they began to wait"
-    with test_tabs {
-  tab = start_running(quiet_1)
-  meet_at_cedar(tab)
-
-  // 11 is due at tick 10 and takes 3 ticks a post. 42 is due at 110 and takes 5.
-  expect tab.attribute(css("[data-path='11']"), "points")?.starts_with("10,-1 241,76 ") == true
-  expect tab.attribute(css("[data-path='42']"), "points")?.starts_with("110,96 235,71 ") == true
-  expect tab.attribute(css(".plot .meeting"), "data-tip")
-    == "06:23, Cedar: Meet of Passenger 11 and Freight 42."
-
-  // 11 gets beyond 42 at post 73. That's tick 232 of the 1800 shown, and 74 posts down out of 97.
-  expect tab.attribute(css(".anchor"), "x") == "12.89%"
-    and tab.attribute(css(".anchor"), "y") == "76.29%"
-  expect tab.count(css(".plot .delay")) == 2
-  expect tab.attribute(css(".delay[cx='13.39%'][cy='79.38%']"), "data-tip")
-    == "06:24, Cedar: Passenger 11 lost 6 min. Signal left at stop."
-}
-
-fn rows(tab: BrowserTab, sheet: Str) -> List<Text> {
-  tab.click(css("[role=tab]", text: sheet))
-  tab.texts(css("tbody :is(th, td)")).chunks(tab.count(css("thead th"))).map(row => row.join(" | "))
-}
-
-test "the report adds up the shift, and says where each delay began" with test_tabs {
-  set_time_limit(120s)
-  tab = start_running(quiet_1)
-  meet_at_cedar(tab)
-  tab.click("Cedar south switch")
-  tab.click("Cedar southbound siding exit signal")
-  wait(14.5s)
-  end_shift(tab)
-  expect tab.texts(css(".stats dd")) == ["94 of 600", "1 of 6", "22 min", "1"]
-  expect tab.count(css(".plot .delay")) == 2 and tab.count(css(".plot .meeting")) == 1
-  expect rows(tab, "Delays") == [
-    "Freight 42 | 06:23 | Cedar | Signal left at stop | 16 | Go back",
-    "Passenger 11 | 06:24 | Cedar | Signal left at stop | 6 | Go back",
-  ]
-  expect rows(tab, "Meetings") == ["Passenger 11 and Freight 42 | 06:23 | Cedar | Meet"]
-  expect rows(tab, "Trains")[..3] == [
-    "Passenger 11 | Delivered | 6 | 94",
-    "Freight 42 | Left on the line | 16 | 0",
-    "Freight 44 | Not yet due | 0 | 0",
-  ]
-
-  // By the end only the freight is left. Early on, there was only the passenger train.
-  expect tab.texts(css(".car")) == ["42", "1", "2", "3", "4", "5"]
-  tab.type("Replay", "5")
-  expect tab.is_visible("The line at 06:05") and tab.texts(css(".car")) == ["3", "2", "1", "11"]
-  tab.hover(css(".plot .meeting"))
-  wait(1s)
-  expect tab.is_visible("06:23, Cedar: Meet of Passenger 11 and Freight 42.")
-  tab.click("Pick out Freight 42")
-  expect tab.count(css(".picking .picked [data-path='42']")) == 1 and tab.count(css(".picked")) == 3
-}
-
-test "the report of a full shift marks every meeting and delay, from first to last" with test_tabs {
-  set_time_limit(300s)
-  tab = start_running(quiet_1)
-  tab.click("Alder north switch")
-  tab.click(into_alder)
-  tab.click("4×")
-  wait(4s)
-
-  // Passenger 11 stays in Alder's siding, while Freight 42 and then Freight 44 go by.
-  tab.click("Alder north switch")
-  for _ in 0..2 {
-    clear_through(tab, "northbound", ["Cedar", "Birch", "Alder"])
-    wait(20s)
-  }
-
-  // Passenger 16 stops at Cedar at tick 1604. It's now about 1619.
-  wait(16.75s)
-  expect tab.count(css(".delay[data-tip*='Passenger 16 lost 1 min.']")) == 1
-  wait(2m)
-  meetings = [
-    "06:47, Alder: Meet of Passenger 11 and Freight 42.",
-    "07:43, Alder: Meet of Passenger 11 and Freight 44.",
-  ]
-
-  // At 5 ticks a post, 42 is within 27 posts of 11 from tick 335 to 495, and 44 from 895 to 1080.
-  delays = [
-    "06:08, Alder: Passenger 11 lost 25 min. Signal left at stop.",
-    "06:33, Alder: Passenger 11 lost 16 min. Waited for Freight 42.",
-    "06:49, Alder: Passenger 11 lost 40 min. Signal left at stop.",
-    "07:10, North tunnel: Freight 43 lost 32 min. Kept off the line.",
-    "07:29, Alder: Passenger 11 lost 18 min. Waited for Freight 44.",
-    "07:42, North tunnel: Freight 43 lost 18 min. Waited for Freight 44.",
-    "07:48, Alder: Passenger 11 lost 372 min. Signal left at stop.",
-    "08:09, North of Alder: Freight 43 lost 350 min. Signal left at stop.",
-    "08:18, North tunnel: Passenger 15 lost 342 min. Waited for Freight 43.",
-    "08:40, South of Cedar: Passenger 16 lost 319 min. Signal left at stop.",
-  ]
-  expect tab.texts(css(".stats dd")) == ["200 of 600", "2 of 6", "1533 min", "2"]
-  expect tab.count(css(".plot .meeting")) == 2 and tab.count(css(".plot .delay")) == 10
-  for tip in meetings[..] + delays { expect tab.count(css(".plot [data-tip='{tip}']")) == 1 }
-  expect rows(tab, "Meetings").size == 2 and rows(tab, "Delays").size == 10
-}
-
 test "time stands still while the page asks, and goes on if the answer is no" with test_tabs {
   tab = start_running(quiet_1)
   tab.click("End shift")
@@ -246,17 +136,6 @@ test "time stands still while the page asks, and goes on if the answer is no" wi
   tab.click("Cancel")
   wait(4s)
   expect tab.texts(css(".clock")) == ["06:02"]
-}
-
-test "a shift that's ended at once has an empty report, and can be worked again" with test_tabs {
-  set_time_limit(120s)
-  tab = start_running(quiet_1)
-  tab.click(into_alder)
-  end_shift(tab)
-  expect tab.is_visible("No train was held up for as much as a minute.")
-  tab.click("Work it again")
-  wait(4s)
-  expect tab.texts(css(".clock")) == ["06:02"] and tab.count(css(".route")) == 0
 }
 
 test "a shift needs a timetable number, and its address brings the same trains again"
@@ -350,14 +229,6 @@ test "a northbound train glides north from each frame to the next" with test_tab
     expect x < last_x
     last_x = x
   }
-}
-
-test "after an hour and a half, the diagram scrolls to keep the present central" with test_tabs {
-  tab = start_running(quiet_1)
-  tab.click("4×")
-  wait(40s)
-  expect tab.attribute(css(".now"), "x1") == "50.00%"
-  expect tab.texts(css(".hour")) == ["07:00", "08:00", "09:00"]
 }
 
 test "the browser asks before a reload throws a shift away" with test_tabs {
@@ -457,13 +328,4 @@ test "the roster paints each train in a color of its own" with test_tabs {
   })
 
   expect Set.of(colors).size == trains
-}
-
-test "the first screen and Help both say that an exit signal sets its own switch" with test_tabs {
-  rule = "An exit signal sets its own switch."
-  tab = first_screen()
-  expect tab.has_text(css(".guide"), rule)
-  tab.click("Start the shift")
-  tab.click("Help")
-  expect tab.has_text(css("dialog"), rule)
 }

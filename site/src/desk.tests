@@ -273,19 +273,6 @@ test "every way of going back works by keyboard, and Help explains them" {
   expect tab.attribute("2×", "aria-pressed") == "true"
 }
 
-test "a delay's button is in sight without scrolling its table" {
-  set_time_limit(120s)
-  tab = start_paused(busy_7)
-  run_to(tab, "06:08")
-  end_shift(tab)
-  for width in [390, 800, 1200, 1280, 1600] {
-    tab.resize(width, 800)
-    wait(250ms)
-    button = tab.bounding_box("Go back")
-    expect button.x + button.width <= F64(width) - 8.0
-  }
-}
-
 // All that the map, the roster and the diagram say, and where 11's engine is.
 fn desk_as_seen(tab: BrowserTab) -> List<Text?> {
   [

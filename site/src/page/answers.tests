@@ -1,8 +1,8 @@
 // What the answer line says of a move, and of a pause.
-import test_tabs { BrowserTab, css, open_tab }
+import test_tabs { BrowserTab, css }
 import ./playing {
   answer, arrange_a_meeting, busy_7, clear_through, end_shift, into_alder, north_into_birch,
-  north_out_of_birch, run_to, start_paused, status, text,
+  north_out_of_birch, run_to, start_paused, status,
 }
 
 with test_tabs
@@ -41,12 +41,6 @@ test "an engine that's coupled nose to nose is told that it'll push ahead, and s
   expect answer(tab) == "Freight 42 will push ahead, and stop when it's clear of a switch."
   run_to(tab, "07:16")
   expect [11, 42].all(number => status(tab, number).contains("Waiting for orders"))
-}
-
-test "the guide says which moves stop at a switch" {
-  guide = text(open_tab("/"), ".guide")
-  expect guide.contains("If an engine's nose is leading, it won't stop at a switch.")
-  expect guide.contains("If not, backing up or pushing ahead, it stops by itself")
 }
 
 const greeting = "Click a signal to clear it, or a round lever to throw its switch."

@@ -105,17 +105,34 @@ pub fn end_shift(tab: BrowserTab) {
   wait(1s)
 }
 
+// Opens one of the report's tables, and reads it.
+pub fn rows(tab: BrowserTab, sheet: Str) -> List<Text> {
+  tab.click(css("[role=tab]", text: sheet))
+  tab.texts(css("tbody :is(th, td)")).chunks(tab.count(css("thead th"))).map(row => row.join(" | "))
+}
+
 pub fn saved_text(tab: BrowserTab) -> Text {
   tab.stored(:local, "shift") else panic("Nothing's saved.")
 }
 
-// Routes 11 into Birch's siding, and 42 into its main.
+// In Busy 7, routes 11 into Birch's siding, and 42 into its main.
 pub fn arrange_a_meeting(tab: BrowserTab) {
   clear_through(tab, "southbound", ["Alder"])
   tab.click("Birch north switch")
   tab.click("Birch southbound home signal")
   clear_through(tab, "northbound", ["Cedar"])
   tab.click(north_into_birch)
+}
+
+// In Quiet 1, Passenger 11 waits in Cedar's siding until Freight 42 has come in beside it.
+pub fn meet_at_cedar(tab: BrowserTab) {
+  clear_through(tab, "southbound", ["Birch", "Alder"])
+  tab.click("Cedar north switch")
+  tab.click("Cedar southbound home signal")
+  tab.click("Cedar northbound home signal")
+
+  // This ends at about tick 304, which is well inside a minute.
+  wait(45.75s)
 }
 
 pub fn middle(box: BoundingBox) -> (F64, F64) {
