@@ -1,251 +1,14 @@
 // Giving orders, going back and going on, as the page shows them.
 import test_tabs { BrowserTab, css, in_row, open_tab, role, wait }
 import ./page/playing {
-  address_of, answer, arrange_a_meeting, begin_lesson, busy_7, clear_through, end_shift,
-  first_screen, into_alder, is_paused_at, north_out_of_birch, out_of_alder, out_of_birch_siding,
-  run_to, saved_text, set_for_siding, setting, start_paused, status, text,
+  address_of, after_earning_100, after_three_orders, answer, arrange_a_meeting, begin_lesson,
+  busy_7, clear_through, end_shift, expect_deliveries_after_the_meeting,
+  expect_third_order_taken_back, first_screen, into_alder, is_paused_at, north_out_of_birch,
+  out_of_birch_siding, run_to, saved_text, set_for_siding, setting, start_paused, status, text,
+  work_from_minute,
 }
 
 with test_tabs
-
-// It's 06:15, paused.
-fn after_three_orders() -> BrowserTab {
-  tab = start_paused(busy_7)
-  tab.click(into_alder)
-  run_to(tab, "06:10")
-  tab.click("Birch north switch")
-  run_to(tab, "06:12")
-  tab.click(out_of_alder)
-  run_to(tab, "06:13")
-  tab.click("Alder south switch")
-  expect tab.count(css(".refusal")) == 1
-  run_to(tab, "06:15")
-  tab
-}
-
-fn expect_third_order_taken_back(tab: BrowserTab) {
-  expect is_paused_at(tab, "06:12") and tab.is_visible("Practice")
-  expect status(tab, 11) == "+3 min | Waiting to leave Alder"
-  expect setting(tab, out_of_alder) == "stop" and setting(tab, "Birch north switch") == "siding"
-  expect answer(tab) == "Took back the order of 06:12 to clear {out_of_alder}."
-}
-
-test "orders are taken back one by one, and only the first time asks" {
-  set_time_limit(120s)
-  tab = after_three_orders()
-  tab.click("Take back")
-  expect tab.has_text(css("dialog"), "never becomes a best score")
-  tab.click("Cancel")
-  expect is_paused_at(tab, "06:15") and not tab.is_visible("Practice")
-  tab.click("Take back")
-  tab.click("Make it practice")
-  expect_third_order_taken_back(tab)
-  tab.press("z")
-  expect is_paused_at(tab, "06:10") and setting(tab, "Birch north switch") == "main"
-  expect answer(tab) == "Took back the order of 06:10 to throw Birch north switch."
-  tab.click("Take back")
-  expect is_paused_at(tab, "06:00") and tab.is_disabled("Take back")
-  expect tab.count(css(".car")) == 0 and tab.count(css(".signal.stop")) == 18
-  tab.press("z")
-  expect answer(tab) == "Took back the order of 06:00 to clear {into_alder}."
-}
-
-test "a running shift waits for the answer, runs on if that's no, and is paused if it's yes" {
-  tab = start_paused(busy_7)
-  tab.click(into_alder)
-  tab.click("1×")
-  tab.press("z")
-  wait(30s)
-  tab.press("escape")
-  wait(4s)
-  expect text(tab, ".clock") == "06:02"
-  tab.press("z")
-  tab.click("Make it practice")
-  expect is_paused_at(tab, "06:00")
-}
-
-test "a write-off can be taken back, and so can the uncoupling that led to it" {
-  set_time_limit(120s)
-  coupler = "Uncouple car 2 of 11 from car 1 of 11"
-  tab = start_paused(busy_7)
-  run_to(tab, "06:07")
-  tab.click(coupler)
-  clear_through(tab, "southbound", ["Alder", "Birch", "Cedar"])
-  run_to(tab, "06:32")
-  tab.click("Write off")
-  tab.click("Send it away")
-  run_to(tab, "06:35")
-  expect status(tab, 11).ends_with("Written off")
-  tab.click("Take back")
-  tab.click("Make it practice")
-  expect is_paused_at(tab, "06:32")
-  expect answer(tab) == "Took back the order of 06:32 to write off Passenger 11."
-  expect status(tab, 11).ends_with("Can't be delivered like this | 2 cars missing")
-  tab.click("Write off")
-  tab.click("Send it away")
-  expect answer(tab) == "Passenger 11 is written off."
-  for _ in 0..8 { tab.click("Take back") }
-  expect is_paused_at(tab, "06:07") and tab.is_disabled("Take back")
-  expect status(tab, 11) == "Waiting to enter Alder" and tab.is_visible(coupler)
-  expect answer(tab) == "Took back the order of 06:07 to uncouple car 2 of 11 from car 1 of 11."
-}
-
-test "the answer line names each of the other kinds of order as it's taken back" {
-  tab = start_paused(busy_7)
-  run_to(tab, "06:03")
-  for control in [into_alder, into_alder, "Stop 11", "Back 11", "Ahead 11", "Ahead 11"] {
-    tab.click(control)
-  }
-
-  tab.click("Take back")
-  tab.click("Make it practice")
-  for order in [
-    "send Passenger 11 ahead",
-    "back Passenger 11 up",
-    "stop Passenger 11",
-    "put {into_alder} back to stop",
-  ] {
-    tab.click("Take back")
-    expect answer(tab) == "Took back the order of 06:03 to {order}."
-  }
-}
-
-test "a shift that has taken an order back is practice, and sets no best score" {
-  set_time_limit(120s)
-  tab = start_paused(busy_7)
-  clear_through(tab, "southbound", ["Alder", "Birch", "Cedar"])
-  tab.click("Cedar southbound main exit signal")
-  tab.click("Take back")
-  tab.click("Make it practice")
-  run_to(tab, "06:35")
-  end_shift(tab)
-  expect tab.texts(css(".stats dd"))[0] == "100 of 1000" and tab.is_visible("Practice")
-  expect text(tab, ".tally") == "Busy timetable 7 · your best is 0"
-
-  // The key does nothing once the shift is over.
-  tab.press("z")
-  expect tab.count(css(".report")) == 1 and tab.stored(:local, "scores") is none
-}
-
-fn work_from_minute(tab: BrowserTab, minute: Int) {
-  tab.type("Replay", "{minute}")
-  tab.click("Work from here")
-}
-
-fn delays(tab: BrowserTab) -> List<Text> {
-  tab.texts(css("tbody :is(th, td)")).chunks(6).map(row => row[..5].join(" | "))
-}
-
-test "a rewind forgets a meeting, which is then recorded once as it happens again" {
-  set_time_limit(180s)
-  into_birch = "Birch northbound home signal"
-  tab = start_paused(busy_7)
-  clear_through(tab, "southbound", ["Alder"])
-  tab.click("Birch north switch")
-  tab.click("Birch southbound home signal")
-  clear_through(tab, "northbound", ["Cedar"])
-  run_to(tab, "06:20")
-  tab.click(into_birch)
-  run_to(tab, "06:50")
-  meeting = "06:35, Birch: Meet of Passenger 11 and Freight 42."
-  expect tab.attribute(css(".plot .meeting"), "data-tip") == meeting
-  tab.click("Rewind")
-  work_from_minute(tab, 30)
-  tab.click("Make it practice")
-  expect is_paused_at(tab, "06:30") and tab.count(css(".plot .meeting")) == 0
-  run_to(tab, "06:50")
-  end_shift(tab)
-  expect tab.attribute(css(".plot .meeting"), "data-tip") == meeting
-  expect tab.texts(css(".stats dd"))[3] == "1"
-  expect delays(tab) == [
-    "Passenger 11 | 06:16 | Birch | Waited for Freight 42 | 20",
-    "Passenger 11 | 06:37 | Birch | Signal left at stop | 13",
-    "Freight 42 | 06:37 | Birch | Signal left at stop | 12",
-  ]
-  work_from_minute(tab, 21)
-  expect is_paused_at(tab, "06:21") and setting(tab, into_birch) == "clear"
-  tab.click("Rewind")
-  work_from_minute(tab, 20)
-  expect is_paused_at(tab, "06:20") and setting(tab, into_birch) == "stop"
-}
-
-test "the clock stops for a rewind, and closing it or declining changes nothing" {
-  tab = start_paused(busy_7)
-  tab.click("1×")
-  wait(8s)
-  tab.click("Rewind")
-  wait(30s)
-  expect tab.is_visible("The line at 06:05") and tab.count(css("dialog .car")) == 4
-  work_from_minute(tab, 0)
-  tab.click("Cancel")
-  wait(30s)
-  expect tab.is_visible("The line at 06:00") and tab.count(css("dialog .car")) == 0
-  tab.click("Close")
-  expect text(tab, ".clock") == "06:05"
-  wait(3s)
-  expect text(tab, ".clock") == "06:07" and not tab.is_visible("Practice")
-}
-
-test "going back from a delay leaves five minutes to put it right, for no best score" {
-  set_time_limit(180s)
-  tab = start_paused(busy_7)
-  tab.click(into_alder)
-  run_to(tab, "06:30")
-  end_shift(tab)
-  tab.click(in_row("06:08", "Go back"))
-  tab.click("Make it practice")
-  expect is_paused_at(tab, "06:03")
-  tab.click(out_of_alder)
-  clear_through(tab, "southbound", ["Birch", "Cedar"])
-  run_to(tab, "06:35")
-  end_shift(tab)
-
-  // It ran at one speed, and was delivered at tick 298, which is 06:29.
-  expect tab.attribute(css("[data-path='11']"), "points") == "10,-1 298,95"
-  expect not delays(tab).any(row => row.starts_with("Passenger 11"))
-  expect tab.texts(css(".stats dd"))[0] == "100 of 1000" and tab.is_visible("Practice")
-  expect text(tab, ".tally") == "Busy timetable 7 · your best is 0"
-  report = text(tab, "header, .report")
-  tab.reload()
-  expect text(tab, ".outlook") == "10 trains. Same number, same trains."
-  tab.click("See the last report")
-  wait(1s)
-  expect text(tab, "header, .report") == report and tab.stored(:local, "scores") is none
-}
-
-test "going back from a delay in the first five minutes gives the start of the shift" {
-  set_time_limit(120s)
-  tab = start_paused(busy_7)
-  run_to(tab, "06:03")
-  tab.click("Stop 11")
-  run_to(tab, "06:06")
-  end_shift(tab)
-  tab.click(in_row("06:03", "Go back"))
-  tab.click("Make it practice")
-  expect is_paused_at(tab, "06:00") and tab.is_disabled("Take back")
-}
-
-fn after_earning_100() -> BrowserTab {
-  tab = start_paused(busy_7)
-  clear_through(tab, "southbound", ["Alder", "Birch", "Cedar"])
-  run_to(tab, "06:35")
-  end_shift(tab)
-  expect text(tab, ".tally") == "Busy timetable 7 · your best is 100"
-  tab
-}
-
-test "going back forgets the points that came after, but a best that was earned stands" {
-  set_time_limit(180s)
-  tab = after_earning_100()
-  work_from_minute(tab, 20)
-  tab.click("Make it practice")
-  expect text(tab, ".tally") == "0 of 10 delivered · 0 points" and status(tab, 11) == "Running"
-  end_shift(tab)
-  expect tab.texts(css(".stats dd"))[0] == "0 of 1000" and tab.is_visible("Practice")
-  expect text(tab, ".tally") == "Busy timetable 7 · your best is 100"
-  tab.click("Work it again")
-  expect text(tab, ".clock") == "06:00" and not tab.is_visible("Practice")
-}
 
 test "every way of going back works by keyboard, and Help explains them" {
   set_time_limit(120s)
@@ -483,19 +246,6 @@ const saved_with_levers = `{"duty":{"traffic":"busy","seed":7},"log":{"moves":[`
   + `{"tick":400,"order":{"signal":{"switch":1,"direction":"north","track":"main"}}},`
   + `{"tick":400,"order":{"signal":{"switch":0,"direction":"north","track":"main"}}}`
   + `],"now":450,"is_practice":false,"is_over":false}}`
-
-// Passenger 11 is delivered during 06:53, and Freight 42 during 07:02.
-fn expect_deliveries_after_the_meeting(tab: BrowserTab) {
-  for (time, number, expected) in [
-    ("06:53", 11, "+23 min | Running"),
-    ("06:54", 11, "+23 min | Delivered, 77 points"),
-    ("07:02", 42, "+2 min | Running"),
-    ("07:03", 42, "+2 min | Delivered, 100 points"),
-  ] {
-    run_to(tab, time)
-    expect status(tab, number) == expected
-  }
-}
 
 test "a shift that was saved with a lever before each exit signal comes back as it was" {
   set_time_limit(180s)

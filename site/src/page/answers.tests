@@ -2,7 +2,7 @@
 import test_tabs { BrowserTab, css }
 import ./playing {
   answer, arrange_a_meeting, busy_7, clear_through, end_shift, into_alder, north_into_birch,
-  north_out_of_birch, run_to, start_paused, status,
+  north_out_of_birch, run_to, start_paused, status, work_from_minute,
 }
 
 with test_tabs
@@ -57,8 +57,7 @@ test "the answer line stops saying that the shift is paused once the clock is st
   run_to(tab, "06:05")
   expect answer(tab) == greeting
   tab.click("Rewind")
-  tab.type("Replay", "3")
-  tab.click("Work from here")
+  work_from_minute(tab, 3)
   tab.click("Make it practice")
   expect answer(tab) == "Back at 06:03, and paused. Later orders are forgotten."
   tab.press("p")

@@ -111,6 +111,11 @@ pub fn rows(tab: BrowserTab, sheet: Str) -> List<Text> {
   tab.texts(css("tbody :is(th, td)")).chunks(tab.count(css("thead th"))).map(row => row.join(" | "))
 }
 
+pub fn work_from_minute(tab: BrowserTab, minute: Int) {
+  tab.type("Replay", "{minute}")
+  tab.click("Work from here")
+}
+
 pub fn saved_text(tab: BrowserTab) -> Text {
   tab.stored(:local, "shift") else panic("Nothing's saved.")
 }
@@ -133,6 +138,51 @@ pub fn meet_at_cedar(tab: BrowserTab) {
 
   // This ends at about tick 304, which is well inside a minute.
   wait(45.75s)
+}
+
+// It's 06:15 in Busy 7, paused. A fourth order was refused.
+pub fn after_three_orders() -> BrowserTab {
+  tab = start_paused(busy_7)
+  tab.click(into_alder)
+  run_to(tab, "06:10")
+  tab.click("Birch north switch")
+  run_to(tab, "06:12")
+  tab.click(out_of_alder)
+  run_to(tab, "06:13")
+  tab.click("Alder south switch")
+  expect tab.count(css(".refusal")) == 1
+  run_to(tab, "06:15")
+  tab
+}
+
+pub fn expect_third_order_taken_back(tab: BrowserTab) {
+  expect is_paused_at(tab, "06:12") and tab.is_visible("Practice")
+  expect status(tab, 11) == "+3 min | Waiting to leave Alder"
+  expect setting(tab, out_of_alder) == "stop" and setting(tab, "Birch north switch") == "siding"
+  expect answer(tab) == "Took back the order of 06:12 to clear {out_of_alder}."
+}
+
+// The report of Busy 7, in which only 11 was delivered.
+pub fn after_earning_100() -> BrowserTab {
+  tab = start_paused(busy_7)
+  clear_through(tab, "southbound", ["Alder", "Birch", "Cedar"])
+  run_to(tab, "06:35")
+  end_shift(tab)
+  expect text(tab, ".tally") == "Busy timetable 7 · your best is 100"
+  tab
+}
+
+// Once they've been let out of Birch at 06:40, 11 is delivered during 06:53, and 42 during 07:02.
+pub fn expect_deliveries_after_the_meeting(tab: BrowserTab) {
+  for (time, number, expected) in [
+    ("06:53", 11, "+23 min | Running"),
+    ("06:54", 11, "+23 min | Delivered, 77 points"),
+    ("07:02", 42, "+2 min | Running"),
+    ("07:03", 42, "+2 min | Delivered, 100 points"),
+  ] {
+    run_to(tab, time)
+    expect status(tab, number) == expected
+  }
 }
 
 pub fn middle(box: BoundingBox) -> (F64, F64) {
