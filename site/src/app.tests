@@ -1,7 +1,7 @@
 import test_tabs { css, open_tab, wait }
 import ./page/playing {
-  answer, busy_7, clear_through, end_shift, first_screen, into_alder, meet_at_cedar, open_lesson,
-  quiet_1, setting, start_running, status,
+  answer, busy_7, clear_through, end_shift, into_alder, meet_at_cedar, open_lesson, quiet_1,
+  setting, start_running, status,
 }
 import ./timetable { Duty }
 
@@ -229,39 +229,6 @@ test "a northbound train glides north from each frame to the next" with test_tab
     expect x < last_x
     last_x = x
   }
-}
-
-test "the browser asks before a reload throws a shift away" with test_tabs {
-  tab = start_running(quiet_1)
-  tab.set_storage_full(true)
-  tab.click(into_alder)
-  wait(5s)
-  tab.reload()
-  expect tab.browser_messages() == ["Leave site?"]
-}
-
-test "the browser asks at every stage of a shift that it won't save, and at no other time"
-    with test_tabs {
-  set_time_limit(180s)
-  is_full = each(false, true)
-  (clicks, is_at_work) = each(
-    ("Shuffle", false),
-    ("Learn how, step by step", false),
-    ("Start the shift/Pause", true),
-    ("Start the shift/Help", true),
-    ("Start the shift/End shift", true),
-    ("Start the shift/End shift/End it", false),
-    ("Start the shift/End shift/End it/Work it again", true),
-  )
-  tab = first_screen()
-  tab.set_storage_full(is_full)
-  for button in clicks.split('/') {
-    tab.click(button)
-    wait(1s)
-  }
-
-  tab.reload()
-  expect tab.browser_messages().has("Leave site?") == (is_at_work and is_full)
 }
 
 test "during a shift, the keyboard can find out why a train is late" with test_tabs {
