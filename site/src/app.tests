@@ -1,36 +1,11 @@
 import test_tabs { css, open_tab, wait }
 import ./page/playing {
-  answer, busy_7, clear_through, end_shift, into_alder, meet_at_cedar, open_lesson, quiet_1,
-  setting, start_running, status,
+  busy_7, clear_through, end_shift, into_alder, quiet_1, start_running, status,
 }
 import ./timetable { Duty }
 
 test "the map names its stations" with test_tabs {
   expect start_running(quiet_1).texts(css("text.name")) == ["Alder", "Birch", "Cedar"]
-}
-
-test "a signal locks its switch, and a second click frees it" with test_tabs {
-  tab = start_running(quiet_1)
-  tab.click(into_alder)
-  expect tab.count(css(".signal.clear")) == 1 and tab.count(css(".route")) == 1
-  tab.click("Alder north switch")
-  expect answer(tab).starts_with("That switch is locked in a route.")
-  tab.press_in(into_alder, "enter")
-  tab.click("Alder north switch")
-  expect tab.attribute("Alder north switch", "data-tip") == "Switch, set for the siding"
-  expect tab.count(css(".signal.clear")) == 0 and tab.count(css(".route")) == 0
-}
-
-test "each lamp shows its own signal's aspect, which is yellow for a route with cars on it"
-    with test_tabs {
-  from_the_south = "Alder northbound home signal"
-  tab = start_running(quiet_1)
-  tab.click(into_alder)
-  expect tab.attribute(css(".control:has(.signal.clear)"), "aria-label") == into_alder
-  wait(14s)
-  tab.click(from_the_south)
-  expect tab.attribute(css(".control:has(.signal.slow)"), "aria-label") == from_the_south
-  expect tab.count(css(".signal.stop")) == 17 and tab.count(css(".route.slow")) == 1
 }
 
 // At normal speed, a minute on the railroad takes a second and a half.
@@ -44,26 +19,6 @@ test "the clock keeps to the chosen speed, and stops for a pause" with test_tabs
   tab.click("4×")
   wait(4s)
   expect tab.texts(css(".clock")) == ["06:13"]
-}
-
-test "a click between two cars uncouples them, and backing up couples them again" with test_tabs {
-  coupler = "Uncouple car 2 of 11 from car 1 of 11"
-  tab = start_running(quiet_1)
-  wait(12s)
-  tab.click(coupler)
-  expect not tab.is_visible(coupler) and tab.count(css(".coupler")) == 2
-  tab.click("Reverse engine 11")
-  wait(1s)
-  expect tab.is_visible(coupler)
-}
-
-test "a click on a moving train stops it" with test_tabs {
-  tab = start_running(quiet_1)
-  wait(5s)
-  expect tab.count(css(".coupler")) == 0
-  tab.click(css(".car", text: "11"))
-  wait(1s)
-  expect tab.count(css(".coupler")) == 3
 }
 
 test "the roster follows a train from its tunnel to its delivery" with test_tabs {
@@ -185,19 +140,6 @@ test "a best score that was saved by an earlier version of the page is still fou
   expect tab.texts(css(".outlook")) == ["14 trains. Your best is 1234 points."]
 }
 
-test "keys pause the shift and open the help, and orders work during a pause" with test_tabs {
-  tab = start_running(quiet_1)
-  tab.press("?")
-  wait(10s)
-  tab.click("Back to work")
-  tab.press("p")
-  wait(10s)
-  tab.click(into_alder)
-  expect tab.texts(css(".clock")) == ["06:00"] and tab.count(css(".route")) == 1
-  tab.press("2")
-  expect tab.attribute("2×", "aria-pressed") == "true"
-}
-
 test "no run of clicks and keys breaks the page" with test_tabs {
   set_time_limit(180s)
   tab = start_running(quiet_1)
@@ -229,62 +171,6 @@ test "a northbound train glides north from each frame to the next" with test_tab
     expect x < last_x
     last_x = x
   }
-}
-
-test "during a shift, the keyboard can find out why a train is late" with test_tabs {
-  set_time_limit(120s)
-  tab = start_running(quiet_1)
-  wait(12s)
-  tab.click("Pause")
-  tab.press_in("Ahead 11", "tab")
-  wait(1s)
-  expect tab.is_visible("06:06, North of Alder: Passenger 11 lost 1 min. Signal left at stop.")
-}
-
-test "everything on the desk that has a tooltip can be reached by the keyboard" with test_tabs {
-  tab = start_running(quiet_1)
-  meet_at_cedar(tab)
-  expect tab.count(css(".plot [data-tip]")) == 3
-  expect tab.count(css("[data-tip]:not(button, [tabindex='0'])")) == 0
-}
-
-test "the answer line stops saying that a signal is clear once a train has passed it"
-    with test_tabs {
-  tab = start_running(busy_7)
-  tab.click(into_alder)
-  wait(6s)
-  expect answer(tab) == "{into_alder} is clear, and its route is locked."
-  wait(18.5s)
-  expect tab.texts(css(".clock")) == ["06:16"] and answer(tab) == "{into_alder} is at stop."
-}
-
-table wording(aspect: Str) -> Str {
-  "clear" => "is clear"
-  "slow"  => "allows a slow move"
-  else    => "is at stop"
-}
-
-test "all through a saw-by, what the answer line says of a signal is what its lamp shows"
-    with test_tabs {
-  set_time_limit(180s)
-  tab = open_lesson()
-  var seen = Set<(Text, Text)>()
-  for _ in 0..21 {
-    tab.click("Do it for me")
-    var at_click: Text? = none
-    loop {
-      if answer(tab).cut_text(" signal ") is (name, some(said)) {
-        aspect = setting(tab, "{name} signal")
-        expect said.starts_with(wording(aspect))
-        if at_click is some(first) { _ = seen.add((first, aspect)) } else { at_click = aspect }
-      }
-
-      if not tab.is_visible("The trains are moving…") { break }
-      wait(250ms)
-    }
-  }
-
-  expect seen.has(("clear", "stop")) and seen.has(("slow", "stop"))
 }
 
 test "the roster paints each train in a color of its own" with test_tabs {

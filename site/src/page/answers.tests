@@ -1,11 +1,49 @@
-// What the answer line says of a move, and of a pause.
-import test_tabs { BrowserTab, css }
+// What the answer line says of a signal, a move and a pause.
+import test_tabs { BrowserTab, css, wait }
 import ./playing {
   answer, arrange_a_meeting, busy_7, clear_through, end_shift, into_alder, north_into_birch,
-  north_out_of_birch, run_to, start_paused, status, work_from_minute,
+  north_out_of_birch, open_lesson, run_to, setting, start_paused, start_running, status,
+  work_from_minute,
 }
 
 with test_tabs
+
+test "the answer line stops saying that a signal is clear once a train has passed it" {
+  tab = start_running(busy_7)
+  tab.click(into_alder)
+  wait(6s)
+  expect answer(tab) == "{into_alder} is clear, and its route is locked."
+  wait(18.5s)
+  expect tab.texts(css(".clock")) == ["06:16"] and answer(tab) == "{into_alder} is at stop."
+}
+
+table wording(aspect: Str) -> Str {
+  "clear" => "is clear"
+  "slow"  => "allows a slow move"
+  else    => "is at stop"
+}
+
+test "all through a saw-by, what the answer line says of a signal is what its lamp shows" {
+  set_time_limit(180s)
+  tab = open_lesson()
+  var seen = Set<(Text, Text)>()
+  for _ in 0..21 {
+    tab.click("Do it for me")
+    var at_click: Text? = none
+    loop {
+      if answer(tab).cut_text(" signal ") is (name, some(said)) {
+        aspect = setting(tab, "{name} signal")
+        expect said.starts_with(wording(aspect))
+        if at_click is some(first) { _ = seen.add((first, aspect)) } else { at_click = aspect }
+      }
+
+      if not tab.is_visible("The trains are moving…") { break }
+      wait(250ms)
+    }
+  }
+
+  expect seen.has(("clear", "stop")) and seen.has(("slow", "stop"))
+}
 
 test "a train that's coupled tail to tail is told that it'll be hauled back, and won't stop" {
   set_time_limit(240s)

@@ -1,4 +1,4 @@
-// Presses on a train, which moves on while the button or the finger is down.
+// Clicks on a train, which may move on while the button or the finger is down.
 import random
 import test_tabs { BrowserTab, css, open_tab, wait }
 import ../attempt { Attempt }
@@ -7,14 +7,34 @@ import ../geometry { Spot, beside, offset_of }
 import ../line { line_length }
 import ../orders { Order }
 import ./playing {
-  answer, busy_7, go_on_with, middle, run_to, saved_text, start_paused, status, text,
-  worked_carelessly,
+  answer, busy_7, go_on_with, middle, quiet_1, run_to, saved_text, start_paused, start_running,
+  status, text, worked_carelessly,
 }
 import ../saved_shift
 import ../timetable { Duty, timetable }
 import ../views/cars { track_under, travel }
 
 with test_tabs
+
+test "a click between two cars uncouples them, and backing up couples them again" {
+  coupler = "Uncouple car 2 of 11 from car 1 of 11"
+  tab = start_running(quiet_1)
+  wait(12s)
+  tab.click(coupler)
+  expect not tab.is_visible(coupler) and tab.count(css(".coupler")) == 2
+  tab.click("Reverse engine 11")
+  wait(1s)
+  expect tab.is_visible(coupler)
+}
+
+test "a click on a moving train stops it" {
+  tab = start_running(quiet_1)
+  wait(5s)
+  expect tab.count(css(".coupler")) == 0
+  tab.click(css(".car", text: "11"))
+  wait(1s)
+  expect tab.count(css(".coupler")) == 3
+}
 
 // The shift is running at this speed, and the minute has just begun.
 fn running_at(time: Str, speed: Int, size: (Int, Int) = (1280, 800)) -> BrowserTab {

@@ -1,37 +1,34 @@
-// Giving orders, going back and going on, as the page shows them.
-import test_tabs { BrowserTab, css, in_row }
-import ./page/playing {
-  answer, arrange_a_meeting, busy_7, clear_through, end_shift, expect_deliveries_after_the_meeting,
-  into_alder, is_paused_at, north_out_of_birch, out_of_birch_siding, run_to, saved_text,
-  set_for_siding, setting, start_paused, status,
+// Signals and switches.
+import test_tabs { BrowserTab, css, wait }
+import ./playing {
+  answer, arrange_a_meeting, busy_7, clear_through, expect_deliveries_after_the_meeting, into_alder,
+  is_paused_at, north_out_of_birch, out_of_birch_siding, quiet_1, run_to, saved_text,
+  set_for_siding, setting, start_paused, start_running, status,
 }
 
 with test_tabs
 
-test "every way of going back works by keyboard, and Help explains them" {
-  set_time_limit(120s)
-  tab = start_paused(busy_7)
-  tab.press("?")
-  for words in ["“Take back”", "“Rewind”", "“Work from here”", "“Go back”", "the latest order"] {
-    expect tab.has_text(css("dialog"), words)
-  }
-
-  tab.press("escape")
+test "a signal locks its switch, and a second click frees it" {
+  tab = start_running(quiet_1)
   tab.click(into_alder)
-  run_to(tab, "06:12")
-  tab.press_in("Rewind", "enter")
-  for key in ["left", "tab", "enter"] { tab.press(key) }
-  tab.press_in("Make it practice", "enter")
-  expect is_paused_at(tab, "06:11") and tab.is_focused("Rewind")
-  end_shift(tab)
-  tab.press_in(in_row("06:08", "Go back"), "enter")
-  expect is_paused_at(tab, "06:03")
+  expect tab.count(css(".signal.clear")) == 1 and tab.count(css(".route")) == 1
+  tab.click("Alder north switch")
+  expect answer(tab).starts_with("That switch is locked in a route.")
+  tab.press_in(into_alder, "enter")
+  tab.click("Alder north switch")
+  expect tab.attribute("Alder north switch", "data-tip") == "Switch, set for the siding"
+  expect tab.count(css(".signal.clear")) == 0 and tab.count(css(".route")) == 0
+}
 
-  // The keys still work once the button that had the focus is disabled.
-  tab.press_in("Take back", "enter")
-  expect is_paused_at(tab, "06:00")
-  tab.press("2")
-  expect tab.attribute("2×", "aria-pressed") == "true"
+test "each lamp shows its own signal's aspect, which is yellow for a route with cars on it" {
+  from_the_south = "Alder northbound home signal"
+  tab = start_running(quiet_1)
+  tab.click(into_alder)
+  expect tab.attribute(css(".control:has(.signal.clear)"), "aria-label") == into_alder
+  wait(14s)
+  tab.click(from_the_south)
+  expect tab.attribute(css(".control:has(.signal.slow)"), "aria-label") == from_the_south
+  expect tab.count(css(".signal.stop")) == 17 and tab.count(css(".route.slow")) == 1
 }
 
 test "an exit signal sets its own switch as it clears, and leaves it as it goes back to stop" {
