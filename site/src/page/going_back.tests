@@ -3,7 +3,7 @@ import test_tabs { css, in_row, wait }
 import ./playing {
   after_earning_100, after_three_orders, answer, busy_7, clear_through, end_shift,
   expect_third_order_taken_back, into_alder, is_paused_at, north_into_birch, out_of_alder, rows,
-  run_to, setting, start_paused, status, text, work_from_minute,
+  run_to, setting, start_paused, status, text, with_half_of_11_at_the_tunnel, work_from_minute,
 }
 
 with test_tabs
@@ -45,11 +45,7 @@ test "a running shift waits for the answer, runs on if that's no, and is paused 
 test "a write-off can be taken back, and so can the uncoupling that led to it" {
   set_time_limit(120s)
   coupler = "Uncouple car 2 of 11 from car 1 of 11"
-  tab = start_paused(busy_7)
-  run_to(tab, "06:07")
-  tab.click(coupler)
-  clear_through(tab, "southbound", ["Alder", "Birch", "Cedar"])
-  run_to(tab, "06:32")
+  tab = with_half_of_11_at_the_tunnel()
   tab.click("Write off")
   tab.click("Send it away")
   run_to(tab, "06:35")

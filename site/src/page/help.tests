@@ -1,6 +1,8 @@
 // Help, the guide that it shares with the first screen, and how dialogs open.
 import test_tabs { BrowserTab, css, open_tab, role, wait }
-import ./playing { busy_7, clear_through, first_screen, is_within, run_to, start_paused, text }
+import ./playing {
+  busy_7, first_screen, is_within, start_paused, text, with_half_of_11_at_the_tunnel,
+}
 
 with test_tabs
 
@@ -47,11 +49,7 @@ test "Help opens at its top every time, by the button or by the key" {
 test "in any window, every dialog of a shift opens at its top, with its first words in view" {
   set_time_limit(240s)
   texts = css("dialog :is(h2, h3, p, label)")
-  tab = start_paused(busy_7)
-  run_to(tab, "06:07")
-  tab.click("Uncouple car 2 of 11 from car 1 of 11")
-  clear_through(tab, "southbound", ["Alder", "Birch", "Cedar"])
-  run_to(tab, "06:32")
+  tab = with_half_of_11_at_the_tunnel()
   for (width, height) in [(320, 568), (568, 320), (667, 375), (844, 390), (1366, 650)] {
     tab.resize(width, height)
     for opener in ["Help", "Rewind", "Take back", "End shift", "Write off"] {

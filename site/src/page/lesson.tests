@@ -1,7 +1,7 @@
 // The lesson. How it fits a phone is in phones.tests.
 import test_tabs { becomes_true, css, wait }
 import ./playing {
-  answer, begin_lesson, clear_through, first_screen, north_out_of_birch, open_lesson,
+  answer, begin_lesson, clear_through, first_screen, north_out_of_birch, open_lesson, rows,
   set_for_siding, setting, text, wait_for_ring,
 }
 
@@ -10,6 +10,7 @@ with test_tabs
 test "following the lesson's ring gets both freights by, and the shift then ends" {
   set_time_limit(180s)
   tab = open_lesson()
+  expect answer(tab) == "Click inside the blue ring."
   tab.click("Birch south switch")
   expect answer(tab).starts_with("In the lesson, wait for the blue ring")
   for _ in 0..21 {
@@ -24,6 +25,11 @@ test "following the lesson's ring gets both freights by, and the shift then ends
   expect tab.texts(css(".stats dd"))[1] == "2 of 2" and tab.count(css(".plot .saw-by")) == 1
   expect tab.count(css("tbody tr")) > 0
   expect not tab.is_visible("Go back") and not tab.is_visible("Work from here")
+
+  // The replay opens at the saw-by, and not at the end of the shift.
+  expect rows(tab, "Meetings") == ["Freight 43 and Freight 44 | 06:27 | Birch | Saw-by"]
+  expect tab.is_visible("The line at 06:27")
+    and tab.value("Replay") != tab.attribute("Replay", "max")
 }
 
 test "the demonstration leaves nothing behind when a lesson starts" {

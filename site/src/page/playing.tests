@@ -79,6 +79,11 @@ pub fn status(tab: BrowserTab, number: Int) -> Text {
   text(tab, "[data-train='{number}'] :is(.late, .doing, .problem)")
 }
 
+// The status, without the minutes late.
+pub fn doing(tab: BrowserTab, number: Int) -> Text {
+  text(tab, "[data-train='{number}'] :is(.doing, .problem)")
+}
+
 // How a switch lies, or what a signal shows.
 pub fn setting(tab: BrowserTab, control: Str) -> Text {
   tip = tab.attribute(control, "data-tip") else panic("Every control has a tip.")
@@ -160,6 +165,16 @@ pub fn expect_third_order_taken_back(tab: BrowserTab) {
   expect status(tab, 11) == "+3 min | Waiting to leave Alder"
   expect setting(tab, out_of_alder) == "stop" and setting(tab, "Birch north switch") == "siding"
   expect answer(tab) == "Took back the order of 06:12 to clear {out_of_alder}."
+}
+
+// It's 06:32 in Busy 7, paused. 11 has left two cars north of Alder, and can be written off.
+pub fn with_half_of_11_at_the_tunnel() -> BrowserTab {
+  tab = start_paused(busy_7)
+  run_to(tab, "06:07")
+  tab.click("Uncouple car 2 of 11 from car 1 of 11")
+  clear_through(tab, "southbound", ["Alder", "Birch", "Cedar"])
+  run_to(tab, "06:32")
+  tab
 }
 
 // The report of Busy 7, in which only 11 was delivered.

@@ -4,7 +4,8 @@ import test_tabs { css, open_blank_tab, role, wait }
 import ../timetable { Duty }
 import ./playing {
   arrange_a_meeting, busy_7, clear_through, end_shift, go_on_with, into_alder, meet_at_cedar,
-  quiet_1, rows, run_to, start_paused, start_running, worked_carelessly,
+  quiet_1, rows, run_to, start_paused, start_running, with_half_of_11_at_the_tunnel,
+  worked_carelessly,
 }
 
 with test_tabs
@@ -93,6 +94,40 @@ test "a shift that's ended at once has an empty report, and can be worked again"
   tab.click("Work it again")
   wait(4s)
   expect tab.texts(css(".clock")) == ["06:02"] and tab.count(css(".route")) == 0
+}
+
+test "the report says what became of trains that weren't delivered, and that none met" {
+  set_time_limit(180s)
+  tab = with_half_of_11_at_the_tunnel()
+  tab.click("Write off")
+  tab.click("Send it away")
+  run_to(tab, "07:05")
+  end_shift(tab)
+  trains = rows(tab, "Trains")
+  for outcome in [
+    "Passenger 11 | Written off |",
+    "Freight 42 | Left on the line |",
+    "Freight 43 | Left in the tunnel |",
+    "Freight 44 | Left in the tunnel |",
+  ] {
+    expect trains.any(row => row.starts_with(outcome))
+  }
+
+  tab.click(role(:tab, "Meetings"))
+  expect tab.is_visible("No two trains got past each other.")
+}
+
+test "the table of meetings lists an overtake" {
+  set_time_limit(180s)
+  tab = start_paused(busy_7)
+  tab.click("Cedar south switch")
+  tab.click("Cedar northbound home signal")
+  run_to(tab, "06:30")
+  tab.click("Cedar south switch")
+  clear_through(tab, "northbound", ["Cedar"])
+  run_to(tab, "07:20")
+  end_shift(tab)
+  expect rows(tab, "Meetings") == ["Freight 42 and Freight 44 | 07:17 | Cedar | Overtake"]
 }
 
 // All that holds a table's words, and the box that it would scroll sideways in.

@@ -1,7 +1,10 @@
 // The roster: what it says of each train, its orders, and writing a train off.
 import test_tabs { css, wait }
 import ../timetable { Duty }
-import ./playing { busy_7, clear_through, into_alder, quiet_1, start_running, status }
+import ./playing {
+  answer, busy_7, clear_through, doing, into_alder, quiet_1, run_to, start_paused, start_running,
+  status,
+}
 
 with test_tabs
 
@@ -38,13 +41,56 @@ test "the roster paints each train in a color of its own" {
 test "the roster's buttons stop a train, back it up and send it on" {
   tab = start_running(quiet_1)
   wait(8s)
-  for (button, doing) in [
+  for (button, activity) in [
     ("Stop 11", "Waiting for orders"), ("Back 11", "Backing up"), ("Ahead 11", "Running"),
   ] {
     tab.click(button)
     wait(1.5s)
-    expect status(tab, 11).ends_with(doing) and tab.attribute(button, "aria-pressed") == "true"
+    expect status(tab, 11).ends_with(activity) and tab.attribute(button, "aria-pressed") == "true"
   }
+}
+
+test "the roster follows a train that's stopped, uncoupled and driven by its arrows" {
+  tab = start_paused(busy_7)
+  run_to(tab, "06:03")
+  tab.click("Stop 11")
+  expect doing(tab, 11) == "Stopping"
+  run_to(tab, "06:04")
+  tab.click("Uncouple car 2 of 11 from car 1 of 11")
+  expect answer(tab) == "Uncoupled. To couple again, drive one piece up to the other."
+  tab.click("Drive engine 11")
+  expect doing(tab, 11) == "Starting | 2 cars missing"
+  tab.click("Stop engine 11")
+  expect doing(tab, 11) == "Waiting for orders | 2 cars missing"
+}
+
+test "the roster says that a train on a switch is waiting for the track ahead" {
+  set_time_limit(120s)
+  from_the_north = "Cedar southbound home signal"
+  tab = start_paused(busy_7)
+  tab.click("Cedar northbound home signal")
+  run_to(tab, "06:21")
+  tab.click("Stop 42")
+  run_to(tab, "06:22")
+  tab.click(from_the_north)
+  tab.click("Ahead 42")
+  run_to(tab, "06:23")
+  expect doing(tab, 42) == "Waiting: the track ahead is taken"
+  tab.click(from_the_north)
+  run_to(tab, "06:27")
+  expect doing(tab, 42) == "Waiting to leave Cedar"
+}
+
+test "a delivered train is last in the roster, and out of reach while it's still in sight" {
+  set_time_limit(120s)
+  tab = start_paused(busy_7)
+  clear_through(tab, "southbound", ["Alder", "Birch", "Cedar"])
+  run_to(tab, "06:30")
+  expect doing(tab, 11) == "Delivered, 100 points"
+  titles = tab.texts(css(".entry strong"))
+  expect titles.first() == "Freight 42" and titles.last() == "Passenger 11"
+  tab.click(css(".car", text: "3"))
+  expect answer(tab) == "That's out of reach, in the tunnel."
 }
 
 test "a train that has lost a car can only be written off, and the page asks first" {

@@ -1,9 +1,9 @@
 // Signals and switches.
 import test_tabs { BrowserTab, css, wait }
 import ./playing {
-  answer, arrange_a_meeting, busy_7, clear_through, expect_deliveries_after_the_meeting, into_alder,
-  is_paused_at, north_out_of_birch, out_of_birch_siding, quiet_1, run_to, saved_text,
-  set_for_siding, setting, start_paused, start_running, status,
+  answer, arrange_a_meeting, busy_7, clear_through, doing, expect_deliveries_after_the_meeting,
+  into_alder, is_paused_at, north_into_birch, north_out_of_birch, out_of_birch_siding, quiet_1,
+  run_to, saved_text, set_for_siding, setting, start_paused, start_running, status,
 }
 
 with test_tabs
@@ -29,6 +29,39 @@ test "each lamp shows its own signal's aspect, which is yellow for a route with 
   tab.click(from_the_south)
   expect tab.attribute(css(".control:has(.signal.slow)"), "aria-label") == from_the_south
   expect tab.count(css(".signal.stop")) == 17 and tab.count(css(".route.slow")) == 1
+}
+
+test "a lever says that it's locked, and neither it nor its signal works under a passing train" {
+  lever = "Alder north switch"
+  tab = start_paused(busy_7)
+  tab.click(lever)
+  expect answer(tab) == "Alder north switch is set for the siding."
+  tab.press_in(into_alder, "space")
+  expect setting(tab, into_alder) == "clear"
+  expect tab.attribute(lever, "data-tip") == "Switch, set for the siding and locked"
+  run_to(tab, "06:07")
+  tab.click(lever)
+  expect answer(tab) == "A switch can't move while there's a car on it."
+  tab.click(into_alder)
+  expect answer(tab) == "There's a train across that signal."
+}
+
+test "a signal is refused while a train moves on its route, and lets one couple once it stands" {
+  set_time_limit(120s)
+  tab = start_paused(busy_7)
+  clear_through(tab, "southbound", ["Alder"])
+  clear_through(tab, "northbound", ["Cedar"])
+  tab.click(north_into_birch)
+  run_to(tab, "06:11")
+  tab.click(north_out_of_birch)
+  expect answer(tab) == "A train is moving on the route ahead."
+  run_to(tab, "06:20")
+  tab.click(north_out_of_birch)
+  expect setting(tab, north_out_of_birch) == "slow"
+  run_to(tab, "06:36")
+  expect doing(tab, 42) == "Creeping up to couple"
+  run_to(tab, "06:42")
+  expect doing(tab, 42) == "Waiting for orders | 4 cars too many"
 }
 
 test "an exit signal sets its own switch as it clears, and leaves it as it goes back to stop" {
