@@ -1,4 +1,6 @@
-import ./helpers { down_freight, down_local, let_in, let_out, railroad_with, run, settle, spans }
+import ./helpers {
+  down_freight, down_local, let_in, let_out, let_through, railroad_with, run, settle, spans,
+}
 import ./train { Train }
 
 const short_freight = Train { ..down_freight, length: 3 }
@@ -6,8 +8,7 @@ const short_freight = Train { ..down_freight, length: 3 }
 // The leader is waiting to enter Birch, and the follower to enter Alder.
 fn one_behind_another(leader: Train, follower: Train) -> Railroad {
   var railroad = railroad_with([leader])
-  let_in(edit railroad, :alder, :south)
-  let_out(edit railroad, :alder, :south)
+  let_through(edit railroad, [:alder], :south)
   settle(edit railroad)
   expect railroad.admit(follower)
   settle(edit railroad)
@@ -37,15 +38,13 @@ test "a train creeps all the way from a yellow signal to a car at the far end of
 
 test "a train keeps its speed past a green signal, and slows once the next one is yellow" {
   var railroad = one_behind_another(down_freight, down_local)
-  let_in(edit railroad, :alder, :south)
-  let_out(edit railroad, :alder, :south)
+  let_through(edit railroad, [:alder], :south)
   expect paces(edit railroad, down_local) == [3] + List.filled(16, 8)
 }
 
 test "a passenger engine that's pulling freight cars goes at a freight's pace" {
   var railroad = one_behind_another(down_local, short_freight)
-  let_in(edit railroad, :alder, :south)
-  let_out(edit railroad, :alder, :south)
+  let_through(edit railroad, [:alder], :south)
   settle(edit railroad)
   let_in(edit railroad, :birch, :south)
   railroad.drive(down_local, :south)

@@ -1,5 +1,6 @@
 import ./helpers {
-  down_freight, down_local, let_in, let_out, railroad_with, settle, up_freight, up_local,
+  down_freight, down_local, let_in, let_out, let_through, railroad_with, settle, up_freight,
+  up_local,
 }
 import ./line { Station }
 
@@ -59,11 +60,7 @@ test "an oncoming train that's parked is only in the way if the next switch lead
 fn at_the_last_station(train: Train, track: Track) -> Railroad {
   var railroad = railroad_with([train])
   last = last_station(train.direction)
-  for station in Station.all.filter(it => it != last) {
-    let_in(edit railroad, station, train.direction)
-    let_out(edit railroad, station, train.direction)
-  }
-
+  let_through(edit railroad, Station.all.filter(it => it != last), train.direction)
   let_in(edit railroad, last, train.direction, track: track)
   settle(edit railroad)
   railroad

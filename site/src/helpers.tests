@@ -1,6 +1,6 @@
 import random
 import ./crew
-import ./interlocking { Route, Signal, signals_at }
+import ./interlocking { Route, signals_at }
 import ./line { Direction, Station, Switch, Track }
 import ./orders { Order }
 import ./railroad { Railroad }
@@ -12,27 +12,26 @@ pub const up_local = Train { number: 12, kind: :passenger, direction: :north, le
 pub const down_freight = Train { number: 41, kind: :freight, direction: :south, length: 9, due: 10 }
 pub const up_freight = Train { number: 42, kind: :freight, direction: :north, length: 8, due: 10 }
 
-// Sets the switch for this track of the station, and clears the signal into it.
-pub fn let_in(
-  edit railroad: Railroad,
-  station: Station,
-  direction: Direction,
-  track: Track = :main,
-) {
-  switch = station.exit(direction.opposite())
-  if railroad.interlocking.lies[switch] != track { railroad.throw(switch) }
-  railroad.clear(Signal { switch, direction })
+// Sets the switch for the route, and clears its signal.
+fn set_route(edit railroad: Railroad, route: Route) {
+  if railroad.interlocking.lies[route.switch] != route.track { railroad.throw(route.switch) }
+  railroad.clear(route.signal())
 }
 
-pub fn let_out(
-  edit railroad: Railroad,
-  station: Station,
-  direction: Direction,
-  track: Track = :main,
-) {
-  switch = station.exit(direction)
-  if railroad.interlocking.lies[switch] != track { railroad.throw(switch) }
-  railroad.clear(Signal { switch, direction, track })
+pub fn let_in(edit railroad: Railroad, station: Station, direction: Direction, track: Track = :main) {
+  set_route(edit railroad, Route { switch: station.exit(direction.opposite()), direction, track })
+}
+
+pub fn let_out(edit railroad: Railroad, station: Station, direction: Direction, track: Track = :main) {
+  set_route(edit railroad, Route { switch: station.exit(direction), direction, track })
+}
+
+// Clears the way into and out of each of these stations, on the main.
+pub fn let_through(edit railroad: Railroad, stations: [Station], direction: Direction) {
+  for station in stations {
+    let_in(edit railroad, station, direction)
+    let_out(edit railroad, station, direction)
+  }
 }
 
 pub fn run(edit railroad: Railroad, ticks: Int) {

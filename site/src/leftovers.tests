@@ -1,23 +1,17 @@
-import ./helpers { down_freight, down_local, let_in, let_out, railroad_with, settle, up_local }
+import ./helpers {
+  down_freight, down_local, let_in, let_out, let_through, railroad_with, settle, up_local,
+}
 import ./line { Station }
 import ./train { Car }
 
 const blocking = ", and will block the track until another engine moves them."
 
-fn run_south(edit railroad: Railroad, stations: [Station]) {
-  for station in stations {
-    let_in(edit railroad, station, :south)
-    let_out(edit railroad, station, :south)
-  }
-
-  settle(edit railroad)
-}
-
 test "the warning says how many cars will be left, and where" {
   train = Train { ..down_local, length: 4 }
   var railroad = railroad_with([train])
   railroad.uncouple(Car { train, place: 1 })
-  run_south(edit railroad, Station.all)
+  let_through(edit railroad, Station.all, :south)
+  settle(edit railroad)
   expect warning(railroad, train) == "2 cars will be left north of Alder{blocking}"
 }
 
@@ -35,7 +29,8 @@ test "cars that reach out of a station are counted in both places" {
   settle(edit railroad)
   railroad.uncouple(Car { train: down_freight, place: 2 })
   let_out(edit railroad, :alder, :south)
-  run_south(edit railroad, [:birch, :cedar])
+  let_through(edit railroad, [:birch, :cedar], :south)
+  settle(edit railroad)
   expect warning(railroad, down_freight)
     == "6 cars will be left (2 north of Alder, 4 at Alder){blocking}"
 }
@@ -44,7 +39,8 @@ test "the warning covers every train whose engine is going" {
   // The engine of 11 leaves its cars at Alder, and couples to 12, south of Cedar.
   var railroad = railroad_with([down_local, up_local])
   railroad.uncouple(down_local.engine())
-  run_south(edit railroad, Station.all)
+  let_through(edit railroad, Station.all, :south)
+  settle(edit railroad)
   railroad.drive(up_local, :south)
   settle(edit railroad)
   expect warning(railroad, each(down_local, up_local))
@@ -57,11 +53,7 @@ test "cars that another train is taking away, or has taken, won't be left" {
   railroad.uncouple(down_local.engine())
   let_in(edit railroad, :alder, :south, track: :siding)
   settle(edit railroad)
-  for station in Station.all {
-    let_in(edit railroad, station, :north)
-    let_out(edit railroad, station, :north)
-  }
-
+  let_through(edit railroad, Station.all, :north)
   settle(edit railroad)
   for _ in 0..2 {
     railroad.drive(up_local, :north)

@@ -1,7 +1,7 @@
 import ./helpers {
-  down_freight, down_local, let_in, let_out, railroad_with, run, settle, spans, up_local,
+  down_freight, down_local, let_in, let_out, let_through, railroad_with, run, settle, spans,
+  up_local,
 }
-
 import ./line { Station }
 
 const into_alder = Signal { switch: 0, direction: :south }
@@ -64,20 +64,16 @@ test "standing cars turn a signal yellow, and the train creeps past it" {
 
 test "two short trains pass at a siding, and both leave" {
   var railroad = railroad_with([down_local, up_local])
-  let_in(edit railroad, :alder, :south)
-  let_out(edit railroad, :alder, :south)
+  let_through(edit railroad, [:alder], :south)
   let_in(edit railroad, :birch, :south, track: :siding)
-  let_in(edit railroad, :cedar, :north)
-  let_out(edit railroad, :cedar, :north)
+  let_through(edit railroad, [:cedar], :north)
   let_in(edit railroad, :birch, :north)
   settle(edit railroad)
   expect spans(railroad) == [(45, 48), (48, 50)]
   let_out(edit railroad, :birch, :south, track: :siding)
-  let_in(edit railroad, :cedar, :south)
-  let_out(edit railroad, :cedar, :south)
+  let_through(edit railroad, [:cedar], :south)
   let_out(edit railroad, :birch, :north)
-  let_in(edit railroad, :alder, :north)
-  let_out(edit railroad, :alder, :north)
+  let_through(edit railroad, [:alder], :north)
   settle(edit railroad)
   expect railroad.cuts.is_empty()
 }
@@ -151,11 +147,7 @@ test "part of a train stops at the tunnel until it's sent away" {
   var railroad = freight_in_two()
   expect railroad.send_away(down_freight) fails Refusal.not_at_tunnel
   let_out(edit railroad, :alder, :south, track: :siding)
-  for station in [Station.birch, Station.cedar] {
-    let_in(edit railroad, station, :south)
-    let_out(edit railroad, station, :south)
-  }
-
+  let_through(edit railroad, [:birch, :cedar], :south)
   settle(edit railroad)
   expect spans(railroad) == [(9, 11), (90, 95)]
   railroad.send_away(down_freight)
@@ -182,8 +174,7 @@ test "a train that stopped on a switch doesn't go on into another's route" {
 test "a train that stopped on a switch waits for one that's rolling toward it" {
   var railroad = railroad_with([down_local, up_local])
   let_in(edit railroad, :alder, :south)
-  let_in(edit railroad, :cedar, :north)
-  let_out(edit railroad, :cedar, :north)
+  let_through(edit railroad, [:cedar], :north)
   let_in(edit railroad, :birch, :north)
   settle(edit railroad)
 
@@ -221,8 +212,7 @@ test "a train can't be sent away before it has come out of its tunnel" {
 test "a route stays a train's own as it passes the green signal" {
   var railroad = railroad_with([down_local, up_local])
   let_in(edit railroad, :alder, :south)
-  let_in(edit railroad, :cedar, :north)
-  let_out(edit railroad, :cedar, :north)
+  let_through(edit railroad, [:cedar], :north)
   let_in(edit railroad, :birch, :north)
   settle(edit railroad)
   let_out(edit railroad, :alder, :south)
