@@ -67,6 +67,11 @@ pub fn run_until(edit shift: Shift, tick: Int) {
   while shift.now < tick { shift.tick() }
 }
 
+pub fn run_until_still(edit shift: Shift) {
+  shift.tick()
+  while not shift.railroad.is_still() { shift.tick() }
+}
+
 pub fn random_order(edit rng: random.Rng, trains: [Train]) -> Order {
   train = trains[rng.below(trains.size)]
   match rng.below(12) {

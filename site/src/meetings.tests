@@ -1,4 +1,6 @@
-import ./helpers { down_freight, down_local, give_route, run_until, up_freight, up_local }
+import ./helpers {
+  down_freight, down_local, give_route, run_until, run_until_still, up_freight, up_local,
+}
 import ./shift { Shift }
 
 test "a meet is recorded where and when the engines pass" {
@@ -61,7 +63,7 @@ test "two trains that overtake each other at two stations have met twice" {
     if switch == 2 { give_route(edit shift, 1, :south, track: :siding) }
     give_route(edit shift, switch, :south)
     give_route(edit shift, switch + 1, :south)
-    shift.settle()
+    run_until_still(edit shift)
   }
 
   expect met(shift) == [(11, 13, :alder), (11, 13, :birch)]
@@ -83,13 +85,13 @@ test "a train that has been written off still meets those that it passes on its 
   // The local goes into Alder's siding, and the three freights couple up outside.
   for last_switch in [2, 2, 2, 3] {
     for switch in last_switch..6 { give_route(edit shift, switch, :north) }
-    shift.settle()
+    run_until_still(edit shift)
   }
 
   for switch in 0..2 { give_route(edit shift, switch, :north) }
-  shift.settle()
+  run_until_still(edit shift)
   expect met(shift) == [(12, 42, :alder), (12, 44, :alder)]
   shift.give(:send_away(lead))
-  shift.settle()
+  run_until_still(edit shift)
   expect met(shift) == [(12, 42, :alder), (12, 44, :alder), (12, 46, :alder)]
 }

@@ -1,5 +1,5 @@
 // A slow but sure dispatcher, which shows that whole shifts can be worked.
-import ./helpers { give_route }
+import ./helpers { give_route, run_until_still }
 import ./interlocking { Signal }
 import ./line { Direction, Station }
 import ./saw_by { saw_by }
@@ -29,7 +29,7 @@ fn pass(edit shift: Shift, stations: [Station]) {
     }
   }
 
-  if not pairs.is_empty() { shift.settle() }
+  if not pairs.is_empty() { run_until_still(edit shift) }
   for (station, _, longer) in pairs {
     give_route(edit shift, station.exit(longer.direction), longer.direction)
   }
@@ -40,7 +40,7 @@ fn pass(edit shift: Shift, stations: [Station]) {
     give_route(edit shift, switch, shorter.direction, track: :siding)
   }
 
-  shift.settle()
+  run_until_still(edit shift)
 }
 
 fn run_through(edit shift: Shift, station: Station, train: Train) {
@@ -55,7 +55,7 @@ fn saw(edit shift: Shift, station: Station, southbound: Train, northbound: Train
 
   for step in saw_by(station, southbound, northbound) {
     shift.give(step.order)
-    shift.settle()
+    run_until_still(edit shift)
   }
 }
 

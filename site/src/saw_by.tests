@@ -1,4 +1,4 @@
-import ./helpers { down_freight, give_route, run_until, up_freight }
+import ./helpers { down_freight, give_route, run, run_until, run_until_still, up_freight }
 import ./shift { Shift }
 
 test "any two overlong freights can saw by at any station, and both be delivered" {
@@ -11,12 +11,12 @@ test "any two overlong freights can saw by at any station, and both be delivered
   run_until(edit shift, 400)
   for step in saw_by(station, southbound, northbound) {
     shift.give(step.order)
-    shift.settle()
+    run_until_still(edit shift)
   }
 
   for switch in 0..station.north_switch { give_route(edit shift, switch, :north) }
   for switch in station.south_switch + 1..6 { give_route(edit shift, switch, :south) }
-  shift.settle()
+  run_until_still(edit shift)
   expect shift.runs.all(run => run.progress == :delivered)
   expect shift.meetings.all.map(meeting => (meeting.kind(), meeting.station))
     == [(:saw_by, station)]

@@ -193,9 +193,3 @@ spec fn only_due_cars_appear(before: [Cut], after: [Cut], runs: [Run], now: Int)
     }
   }
 }
-
-// Runs until every train has stopped or gone.
-pub fn Shift.settle(edit self) {
-  @tick()
-  while not @railroad.is_still() { @tick() }
-}

@@ -1,5 +1,7 @@
 import ./delay { Cause }
-import ./helpers { down_freight, down_local, give_route, run_until, spans, up_freight, up_local }
+import ./helpers {
+  down_freight, down_local, give_route, run_until, run_until_still, spans, up_freight, up_local,
+}
 import ./interlocking { Signal }
 import ./status { status_of }
 import ./story { describe_delay, reason_for }
@@ -151,7 +153,7 @@ test "a whole train that backs out by the tunnel that it came from isn't deliver
   run_until(edit shift, 49)
   expect shift.runs[0].losses() == [(:shunting, 19, 2, 30, none)]
   shift.give(:send_away(down_local))
-  shift.settle()
+  run_until_still(edit shift)
   expect shift.is_over() and shift.runs[0].progress == :written_off
 }
 

@@ -1,6 +1,8 @@
 // Shunts at random around one station, and checks each tick for the harms that must never happen.
 import random
-import ./helpers { down_freight, down_local, give_route, run_until, up_freight, up_local }
+import ./helpers {
+  down_freight, down_local, give_route, run_until, run_until_still, up_freight, up_local,
+}
 import ./interlocking { Route, signals_at }
 import ./line { Direction, Station, Switch, switch_post }
 import ./orders { Order }
@@ -42,7 +44,7 @@ fn shunt(seed: Int) -> List<Tick> {
   for switch in 0..station.north_switch { give_route(edit shift, switch, :south) }
   for switch in station.south_switch + 1..6 { give_route(edit shift, switch, :north) }
   run_until(edit shift, 10)
-  shift.settle()
+  run_until_still(edit shift)
   for _ in 0..150 {
     // During a pause, any number of orders can be given between two ticks.
     while rng.chance(0.6) {
