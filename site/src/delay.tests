@@ -1,8 +1,10 @@
 import ./helpers {
-  down_freight, down_local, let_in, let_out, let_through, railroad_with, settle, up_freight,
-  up_local,
+  down_freight, down_local, give_route, let_in, let_out, let_through, losses, railroad_with,
+  run_until, settle, up_freight, up_local,
 }
 import ./line { Station }
+import ./shift { Shift }
+import ./story { describe_delay, reason_for }
 
 // Each spell is a train that was in the way, and for how many ticks.
 fn blamed_after(spells: [(Train, Int)]) -> Train? {
@@ -90,4 +92,65 @@ test "an oncoming train that's too long for the siding is still in the way" {
   let_in(edit railroad, :cedar, :north, track: :siding)
   settle(edit railroad)
   expect blocker_of(railroad, down_local, Cell { post: each(50, 69) }) == up_freight
+}
+
+test "a wait in a siding is put down to the train that's coming the other way" {
+  var shift = Shift([down_local, Train { ..up_local, due: 100 }])
+  for switch in 0..2 { give_route(edit shift, switch, :south) }
+  give_route(edit shift, 2, :south, track: :siding)
+  for switch in 3..6 { give_route(edit shift, switch, :north) }
+  run_until(edit shift, 243)
+  expect losses(shift.runs[0]) == [(:signal, 163, 50, 80, 12)]
+}
+
+test "a train in the siding isn't blamed for a wait to enter the empty main" {
+  var shift = Shift([down_local, Train { ..down_freight, due: 100 }])
+  give_route(edit shift, 0, :south, track: :siding)
+  run_until(edit shift, 99)
+  shift.give(:throw(0))
+  run_until(edit shift, 400)
+  expect shift.runs[1].delays.map(reason_for) == ["Signal left at stop"]
+}
+
+test "an oncoming train is blamed even if there's another beside it" {
+  leader = Train { ..down_freight, length: 6 }
+  var shift = Shift([leader, up_local, Train { ..down_local, due: 300 }])
+  for switch in 0..2 { give_route(edit shift, switch, :south) }
+  give_route(edit shift, 2, :south, track: :siding)
+  for switch in 3..6 { give_route(edit shift, switch, :north) }
+  run_until(edit shift, 299)
+  for switch in 0..2 { give_route(edit shift, switch, :south) }
+  shift.give(:throw(2))
+  run_until(edit shift, 600)
+  expect shift.runs[2].delays.map(reason_for) == ["Waited for Passenger 12"]
+}
+
+test "a train that's waiting to back up doesn't blame one that's in front of it" {
+  freight = Train { ..down_freight, length: 6 }
+  var shift = Shift([freight, Train { ..up_local, length: 7 }])
+  give_route(edit shift, 0, :south)
+  for switch in 3..6 { give_route(edit shift, switch, :north) }
+  run_until(edit shift, 299)
+  shift.give(:drive(freight, :north))
+  run_until(edit shift, 600)
+  expect shift.runs[0].delays.map(reason_for) == ["Waited for Passenger 12", "Shunting"]
+}
+
+test "a train that can't get onto the line blames the one ahead" {
+  var shift = Shift([down_local, down_freight])
+  run_until(edit shift, 110)
+  expect shift.runs[1].progress == :held_outside
+  expect losses(shift.runs[1]) == [(:outside, 10, -1, 100, 11)]
+  expect shift.runs[1].delays.map(reason_for) == ["Waited for Passenger 11"]
+}
+
+test "a train in Alder's siding is blamed by the one that it keeps in the tunnel" {
+  var shift = Shift([up_local, Train { ..down_local, length: 4, due: 400 }])
+  for switch in 2..6 { give_route(edit shift, switch, :north) }
+  give_route(edit shift, 1, :north, track: :siding)
+  run_until(edit shift, 600)
+  expect shift.delays().map(describe_delay) == [
+    "06:24, Alder: Passenger 12 lost 35 min. Signal left at stop.",
+    "06:40, North tunnel: Passenger 11 lost 20 min. Waited for Passenger 12.",
+  ]
 }

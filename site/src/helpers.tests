@@ -1,9 +1,11 @@
 import random
 import ./crew
+import ./delay { Cause }
 import ./interlocking { Route, signals_at }
 import ./line { Direction, Station, Switch, Track }
 import ./orders { Order }
 import ./railroad { Railroad }
+import ./run { Run }
 import ./shift { Shift }
 import ./train { Car, Train }
 
@@ -70,6 +72,11 @@ pub fn run_until(edit shift: Shift, tick: Int) {
 pub fn run_until_still(edit shift: Shift) {
   shift.tick()
   while not shift.railroad.is_still() { shift.tick() }
+}
+
+// Each delay's cause, first tick, post, ticks lost and the number of the train to blame.
+pub fn losses(run: Run) -> List<(Cause, Int, Int, Int, Int?)> {
+  run.delays.map(it => (it.cause, it.began.tick, it.began.post, it.lost, it.blocker()?.number))
 }
 
 pub fn random_order(edit rng: random.Rng, trains: [Train]) -> Order {

@@ -1,10 +1,12 @@
 import random
 import ./helpers {
-  down_freight, down_local, let_in, railroad_with, random_order, run, settle, spans, up_freight,
-  up_local,
+  down_freight, down_local, give_route, let_in, railroad_with, random_order, run, run_until, settle,
+  spans, up_freight, up_local,
 }
 import ./interlocking { Locked, signal_ahead, signals_at }
 import ./railroad { Refusal }
+import ./shift { Shift }
+import ./status { status_of }
 import ./train { slow_pace }
 
 const into_alder = Order.signal(Signal { switch: 0, direction: :south })
@@ -30,6 +32,44 @@ test "clearing a signal doesn't turn back a train that's rolling away from it" {
   railroad.tick()
   carry_out(edit railroad, into_alder)
   expect railroad.cuts[0].heading == :north
+}
+
+const six_cars = Train { ..down_freight, length: 6 }
+
+// It's 06:20, and the freight fills Alder's main, with a signal at each end of it.
+fn filling_alder() -> Shift {
+  var shift = Shift([six_cars])
+  give_route(edit shift, 0, :south)
+  run_until(edit shift, 200)
+  shift
+}
+
+test "clearing the signal behind a train doesn't back it out" {
+  (is_stopped, status) = each((false, "Waiting to leave Alder"), (true, "Waiting for orders"))
+  var shift = filling_alder()
+  if is_stopped { shift.give(:halt(six_cars)) }
+  give_route(edit shift, 0, :north)
+  run_until(edit shift, 400)
+  expect spans(shift.railroad) == [(19, 24)]
+  expect status_of(shift.runs[0], shift.railroad) == status
+  expect shift.railroad.interlocking.aspect(Signal { switch: 0, direction: :north }) == :clear
+}
+
+test "a train that's told to back goes when the signal behind it clears" {
+  var shift = filling_alder()
+  shift.give(:drive(six_cars, :north))
+  give_route(edit shift, 0, :north)
+  if each(false, true) { give_route(edit shift, 1, :south) }
+  run_until(edit shift, 400)
+  expect spans(shift.railroad) == [(12, 17)]
+}
+
+test "a train that was told to stop goes ahead when the signal at its nose clears" {
+  var shift = filling_alder()
+  shift.give(:halt(six_cars))
+  give_route(edit shift, 1, :south)
+  run_until(edit shift, 400)
+  expect spans(shift.railroad) == [(38, 43)]
 }
 
 test "on an empty line, an exit signal sets its own switch, and a home signal sets none" {

@@ -1,5 +1,5 @@
 // Works short shifts, and reads their delays as the report words them.
-import ./helpers { down_local, give_route, run_until, up_local }
+import ./helpers { down_freight, down_local, give_route, losses, run_until, up_local }
 import ./orders { Order }
 import ./shift { Shift }
 import ./train { Car, Train }
@@ -9,6 +9,25 @@ const twelve = up_local
 
 fn reported(shift: Shift, train: Train) -> List<Text> {
   shift.delays().filter(delay => delay.train == train).map(describe_delay)
+}
+
+test "being kept out, told to stop and backed up are each a delay with its own reason" {
+  var shift = Shift([up_local])
+  give_route(edit shift, 5, :south)
+  run_until(edit shift, 29)
+  give_route(edit shift, 5, :south)  // The second click puts it back to stop.
+  run_until(edit shift, 59)
+  shift.give(:halt(up_local))
+  run_until(edit shift, 89)
+  shift.give(:drive(up_local, :south))
+  run_until(edit shift, 105)
+  shift.give(:drive(up_local, :north))
+
+  // Backing two posts takes 16 ticks, and making them up takes 6. After that, it loses no more.
+  run_until(edit shift, each(106..112))
+  expect losses(shift.runs[0])
+    == [(:outside, 10, 96, 20, none), (:halted, 60, 86, 30, none), (:shunting, 90, 86, 22, none)]
+  expect shift.delays().map(reason_for) == ["Kept off the line", "Waited for orders", "Shunting"]
 }
 
 test "an oncoming train isn't blamed once it's tucked away in the siding" {
@@ -61,6 +80,31 @@ test "a wait with no long free stretch goes to the train that was in the way, ho
   run_until(edit shift, 300)
   expect reported(shift, eleven)
     == ["06:16, Birch: Passenger 11 lost 8 min. Waited for Passenger 12."]
+}
+
+test "a free stretch is a delay of its own if it lasts ten minutes, and not a tick less" {
+  // One waits at Birch from tick 163. The other is within 27 posts of that 57 ticks after it's due.
+  free = each(99, 100)
+  var shift = Shift([down_local, Train { ..up_local, length: 7, due: 106 + free }])
+  for switch in 0..3 { give_route(edit shift, switch, :south) }
+  give_route(edit shift, 5, :north)
+  run_until(edit shift, 300)
+  if free == 99 {
+    expect losses(shift.runs[0]) == [(:signal, 163, 50, 137, 12)]
+  } else {
+    expect losses(shift.runs[0]) == [(:signal, 163, 50, 100, none), (:signal, 263, 50, 37, 12)]
+  }
+}
+
+test "a wait in a tunnel is divided like one at a signal" {
+  // The passenger train has left Alder's north switch by tick 76.
+  var shift = Shift([down_local, down_freight])
+  give_route(edit shift, 0, :south)
+  while shift.now < 70 or shift.railroad.is_occupied(:switch(0)) { shift.tick() }
+  give_route(edit shift, 0, :north)
+  run_until(edit shift, 300)
+  expect losses(shift.runs[1]) == [(:outside, 10, -1, 66, 11), (:outside, 76, -1, 224, none)]
+  expect shift.runs[1].delays.map(reason_for) == ["Waited for Passenger 11", "Kept off the line"]
 }
 
 // At 06:10, 11 backs one post from Alder's home signal.
