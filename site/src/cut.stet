@@ -1,5 +1,5 @@
 // A cut is any string of coupled cars: a whole train, a piece of one, or pieces of several.
-import ./line { Block, Cell, Direction, is_in_tunnel, tunnel_post }
+import ./line { Block, Cell, Direction, is_in_tunnel, last_station, tunnel_post }
 import ./safety { is_clearing_a_switch, is_led_by_a_nose }
 import ./train { Car, Pace, Train, delivered_train, slow_pace }
 
@@ -56,6 +56,13 @@ pub fn Cut.has_engine(self) -> Bool { @cars.any(car => car.is_engine()) }
 
 // The train whose crew takes this cut's orders.
 pub fn Cut.driver(self) -> Train? { @cars.first_where(car => car.is_engine())?.train }
+
+// Once the cut has reached the last station before this end of the line, the train that has an
+// engine in it and is bound for that end.
+pub fn Cut.train_nearing(self, end: Direction) -> Train? {
+  engine = try @cars.first_where(car => car.is_engine() and car.train.direction == end)
+  if @cells.any(cell => last_station(end).spans(cell.post)) { engine.train } else { none }
+}
 
 pub fn Cut.may_leave(self, end: Direction) -> Bool {
   @is_leaving or delivered_train(@cars, end) is not none

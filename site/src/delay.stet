@@ -1,7 +1,7 @@
 // Why a train is losing time, and which other train is in its way.
 import ./crew
 import ./cut { Cut }
-import ./line { Cell, Track, is_in_tunnel, last_station }
+import ./line { Cell, Track, is_in_tunnel, last_station, switches_between }
 import ./railroad { Railroad }
 import ./run { Mark }
 import ./train { Train, ticks_per_minute }
@@ -63,37 +63,55 @@ pub fn cause_of(railroad: Railroad, cut: Cut, train: Train) -> Cause? {
   if crew.waiting_for(railroad, cut) is some(:signal(_)) { :signal } else { :shunting }
 }
 
-// The nearest train that's on the rails ahead of this cell, as the switches lie, or is coming
-// toward it on either track. One that's parked only counts if the next switch leads to it, or
-// if it keeps this train in its tunnel.
-pub fn blocker_of(railroad: Railroad, train: Train, from: Cell) -> Train? {
-  var cell = from, is_on_route = true, switches_passed = 0
-  for distance in 1..=posts_to_next_meet {
-    cell = railroad.interlocking.cell_after(cell, train.direction)
-    for track in Track.all {
-      cut = railroad.cut_at(Cell { ..cell, track }) else continue
-      if is_in_tunnel(from.post) and keeper_of(train, cut, cell) is some(keeper) { return keeper }
-      other = cut.cars.get(cell.post - cut.cell_of(0).post)?.train else continue
-      if is_parked(cut) and (track != cell.track or switches_passed > 1) { continue }
-      if other.direction != train.direction { return other }
-      if is_on_route and track == cell.track and other != train { return other }
-    }
+// A car that a train sees ahead of it. It's in line if the rails lead to it, as the switches lie.
+data Sighting { train: Train, post: Int, is_in_line: Bool, is_parked: Bool }
 
-    if cell.block() is :switch(_) {
-      switches_passed += 1
-      if distance > 1 { is_on_route = false }
+// The nearest train that's in the way of this one, whose engine is at `from`. There are three ways
+// to be: `keeper_of`, `takes_the_route_of` and `is_coming_toward`.
+pub fn blocker_of(railroad: Railroad, train: Train, from: Cell) -> Train? {
+  var ahead = from
+  for _ in 0..posts_to_next_meet {
+    ahead = railroad.interlocking.cell_after(ahead, train.direction)
+    for track in Track.all {
+      cut = railroad.cut_at(Cell { ..ahead, track }) else continue
+      if keeper_of(train, from, cut, ahead.post) is some(keeper) { return keeper }
+      car = cut.cars.get(ahead.post - cut.cell_of(0).post) else continue
+      seen = Sighting {
+        train: car.train,
+        post: ahead.post,
+        is_in_line: track == ahead.track,
+        is_parked: is_parked(cut),
+      }
+
+      if seen.takes_the_route_of(train, from) or seen.is_coming_toward(train, from) {
+        return seen.train
+      }
     }
   }
 
   none
 }
 
-// If the cut stands at this cell of the station by the train's tunnel, the train that's bound for
-// that tunnel and has its engine in the cut.
-fn keeper_of(train: Train, cut: Cut, cell: Cell) -> Train? {
+// A train that keeps this one in its tunnel by standing in the nearest station is in its way on
+// either track. It's only found at a post of that station, so any car that's nearer comes first.
+fn keeper_of(train: Train, from: Cell, cut: Cut, post: Int) -> Train? {
   end = train.direction.opposite()
-  if cut.is_rolling() or not last_station(end).spans(cell.post) { return none }
-  cut.cars.first_where(car => car.is_engine() and car.train.direction == end)?.train
+  if not is_in_tunnel(from.post) or cut.is_rolling() { return none }
+  if last_station(end).spans(post) { cut.train_nearing(end) } else { none }
+}
+
+// Any other train is in the way on the route ahead, or on the switch at that route's far end. A
+// switch that's right in front of the engine is where the route starts, so it isn't counted.
+fn Sighting.takes_the_route_of(self, train: Train, from: Cell) -> Bool {
+  start = from.post + train.direction.step
+  @train != train and @is_in_line and switches_between(start, @post) == 0
+}
+
+// One that's bound the other way is in the way on either track, unless it's parked. Then it only is
+// if the next switch leads to it, and not if it's in a station that's beyond another switch.
+fn Sighting.is_coming_toward(self, train: Train, from: Cell) -> Bool {
+  if @train.direction == train.direction { return false }
+  not @is_parked or (@is_in_line and switches_between(from.post, @post) <= 1)
 }
 
 // Whether the cut stands wholly between a station's switches.

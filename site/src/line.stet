@@ -66,6 +66,16 @@ pub table switch_post(switch: Switch) -> Int {
   else => 77
 }
 
+// How many switches are between the two posts, and not at either.
+pub fn switches_between(one: Int, other: Int) -> Int {
+  var count = 0
+  for switch in 0..switch_count {
+    if min(one, other) < switch_post(switch) < max(one, other) { count += 1 }
+  }
+
+  count
+}
+
 // The room that one car takes up. Outside the stations, the track is always the main.
 pub data Cell { post: Int, track: Track = :main }
 

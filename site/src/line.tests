@@ -22,3 +22,11 @@ test "a tunnel belongs to the section outside it" {
 test "the nearest station changes halfway between two" {
   expect [34, 35, 60, 61].map(nearest_station) == [:alder, :birch, :birch, :cedar]
 }
+
+test switches_between {
+  17, 18 => 0
+  18, 25 => 0
+  17, 19 => 1
+  45, 24 => 2
+  -1, 96 => 6
+}

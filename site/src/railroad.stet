@@ -183,11 +183,7 @@ pub fn Railroad.admit(edit self, train: Train) -> Bool {
     @is_occupied(cell.block()) or @interlocking.is_locked(cell.block())
   })
 
-  is_wanted = @cuts.any(cut => {
-    cut.cars.any(car => car.is_engine() and car.train.direction == end)
-      and cut.cells.any(cell => last_station(end).spans(cell.post))
-  })
-
+  is_wanted = @cuts.any(cut => cut.train_nearing(end) is not none)
   if is_taken or is_wanted or @is_occupied(:switch(last_station(end).exit(end))) { return false }
   @cuts.push(arrival)
   prove every car: Car {
