@@ -109,7 +109,7 @@ test "a train in the siding isn't blamed for a wait to enter the empty main" {
   run_until(edit shift, 99)
   shift.give(:throw(0))
   run_until(edit shift, 400)
-  expect shift.runs[1].delays.map(reason_for) == ["Signal left at stop"]
+  expect shift.runs[1].delays().map(reason_for) == ["Signal left at stop"]
 }
 
 test "an oncoming train is blamed even if there's another beside it" {
@@ -122,7 +122,7 @@ test "an oncoming train is blamed even if there's another beside it" {
   for switch in 0..2 { give_route(edit shift, switch, :south) }
   shift.give(:throw(2))
   run_until(edit shift, 600)
-  expect shift.runs[2].delays.map(reason_for) == ["Waited for Passenger 12"]
+  expect shift.runs[2].delays().map(reason_for) == ["Waited for Passenger 12"]
 }
 
 test "a train that's waiting to back up doesn't blame one that's in front of it" {
@@ -133,7 +133,7 @@ test "a train that's waiting to back up doesn't blame one that's in front of it"
   run_until(edit shift, 299)
   shift.give(:drive(freight, :north))
   run_until(edit shift, 600)
-  expect shift.runs[0].delays.map(reason_for) == ["Waited for Passenger 12", "Shunting"]
+  expect shift.runs[0].delays().map(reason_for) == ["Waited for Passenger 12", "Shunting"]
 }
 
 test "a train that can't get onto the line blames the one ahead" {
@@ -141,7 +141,7 @@ test "a train that can't get onto the line blames the one ahead" {
   run_until(edit shift, 110)
   expect shift.runs[1].progress == :held_outside
   expect losses(shift.runs[1]) == [(:outside, 10, -1, 100, 11)]
-  expect shift.runs[1].delays.map(reason_for) == ["Waited for Passenger 11"]
+  expect shift.runs[1].delays().map(reason_for) == ["Waited for Passenger 11"]
 }
 
 test "a train in Alder's siding is blamed by the one that it keeps in the tunnel" {

@@ -20,11 +20,21 @@ fn set_route(edit railroad: Railroad, route: Route) {
   railroad.clear(route.signal())
 }
 
-pub fn let_in(edit railroad: Railroad, station: Station, direction: Direction, track: Track = :main) {
+pub fn let_in(
+  edit railroad: Railroad,
+  station: Station,
+  direction: Direction,
+  track: Track = :main,
+) {
   set_route(edit railroad, Route { switch: station.exit(direction.opposite()), direction, track })
 }
 
-pub fn let_out(edit railroad: Railroad, station: Station, direction: Direction, track: Track = :main) {
+pub fn let_out(
+  edit railroad: Railroad,
+  station: Station,
+  direction: Direction,
+  track: Track = :main,
+) {
   set_route(edit railroad, Route { switch: station.exit(direction), direction, track })
 }
 
@@ -76,7 +86,7 @@ pub fn run_until_still(edit shift: Shift) {
 
 // Each delay's cause, first tick, post, ticks lost and the number of the train to blame.
 pub fn losses(run: Run) -> List<(Cause, Int, Int, Int, Int?)> {
-  run.delays.map(it => (it.cause, it.began.tick, it.began.post, it.lost, it.blocker()?.number))
+  run.delays().map(it => (it.cause, it.began.tick, it.began.post, it.lost, it.blocker()?.number))
 }
 
 pub fn random_order(edit rng: random.Rng, trains: [Train]) -> Order {

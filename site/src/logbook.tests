@@ -103,11 +103,11 @@ fn expect_true_delays(run: Run, trail: Trail) {
   for tick in train.due..trail.size {
     seen = trail[tick] else Sighting { post: start, pace: 0, is_whole: true, is_leaving: false }
     late = tick - train.due - (seen.post - start) * full_speed
-    begun = run.delays.first_where(delay => delay.began.tick == tick)
+    begun = run.delays().first_where(delay => delay.began.tick == tick)
 
     // The delays before this one account for just the time that had been lost by then.
     if seen.is_leaving or begun is not none or (tick == trail.size - 1 and seen.pace == 0) {
-      expect run.delays.filter(delay => delay.began.tick < tick).sum(delay => delay.lost) == late
+      expect run.delays().filter(delay => delay.began.tick < tick).sum(delay => delay.lost) == late
     }
 
     if seen.is_leaving { return }
@@ -123,7 +123,7 @@ test "however a shift is worked, each delay begins where the train slowed, and c
   (shift, trails) = play(each(1..=24))
   for index, run in shift.runs {
     expect_true_delays(run, trails[index])
-    expect run.delays.all(delay => delay.train == run.train and delay.lost >= 0)
+    expect run.delays().all(delay => delay.train == run.train and delay.lost >= 0)
   }
 }
 

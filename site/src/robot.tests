@@ -76,7 +76,7 @@ test "every train of a shift can be delivered before it ends" {
   for run in shift.runs {
     // The delays account for all of the time by which the train missed its plan.
     expect run.marks.last()?.tick == run.plan().1.tick + run.lateness()
-    expect run.delays.all(delay => delay.lost >= 0)
+    expect run.delays().all(delay => delay.lost >= 0)
   }
 }
 

@@ -20,5 +20,5 @@ test "any two overlong freights can saw by at any station, and both be delivered
   expect shift.runs.all(run => run.progress == :delivered)
   expect shift.meetings.all.map(meeting => (meeting.kind(), meeting.station))
     == [(:saw_by, station)]
-  expect shift.runs.map(run => run.delays.count(delay => delay.cause == :shunting)) == [1, 1]
+  expect shift.runs.map(run => run.delays().count(delay => delay.cause == :shunting)) == [1, 1]
 }

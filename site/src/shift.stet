@@ -75,11 +75,11 @@ pub fn Shift.score(self) -> Int { @runs.sum(run => run.points()) }
 pub fn Shift.delays(self) -> List<Delay> {
   claim is_permutation(
     result,
-    @runs.flat_map(run => run.delays).filter(delay => delay.lost >= ticks_per_minute),
+    @runs.flat_map(run => run.delays()).filter(delay => delay.lost >= ticks_per_minute),
   )
   claim every i in 1..result.size { result[i - 1].began.tick <= result[i].began.tick }
 
-  @runs.flat_map(run => run.delays).filter(it => it.minutes() > 0).sorted_by(it => it.began.tick)
+  @runs.flat_map(run => run.delays()).filter(it => it.minutes() > 0).sorted_by(it => it.began.tick)
 }
 
 pub fn Shift.give(edit self, order: Order) {

@@ -15,7 +15,7 @@ test "a train with green all the way keeps to its plan" {
   give_whole_line(edit shift, train)
   while not shift.is_over() { shift.tick() }
   run = shift.runs[0]
-  expect run.progress == :delivered and run.delays.is_empty()
+  expect run.progress == :delivered and run.delays().is_empty()
   expect run.marks == [run.plan().0, run.plan().1]
   expect shift.railroad.cuts.is_empty()
 }

@@ -119,7 +119,7 @@ fn in_the_way_of(train: Train, railroad: Railroad) -> List<Train> {
 }
 
 fn ticks_against(run: Run, blocker: Train) -> Int {
-  (run.delays + run.stand).sum(delay => delay.blockers.get(blocker) else 0)
+  (run.delays() + run.lost_time.stand()).sum(delay => delay.blockers.get(blocker) else 0)
 }
 
 test "each tick at a signal is blamed on a train that's in the way, or on nobody if there's none" {
@@ -128,7 +128,7 @@ test "each tick at a signal is blamed on a train that's in the way, or on nobody
     for tick in shunt(seed) {
       for index, run in tick.runs {
         is_standing = tick.after.cut_of(run.train)?.is_rolling() == false
-        if not is_standing or run.delays.last()?.cause != :signal { continue }
+        if not is_standing or run.delays().last()?.cause != :signal { continue }
         others = in_the_way_of(run.train, tick.after)
         was = tick.runs_before[index]
         if others.is_empty() {

@@ -104,7 +104,7 @@ test "a wait in a tunnel is divided like one at a signal" {
   give_route(edit shift, 0, :north)
   run_until(edit shift, 300)
   expect losses(shift.runs[1]) == [(:outside, 10, -1, 66, 11), (:outside, 76, -1, 224, none)]
-  expect shift.runs[1].delays.map(reason_for) == ["Waited for Passenger 11", "Kept off the line"]
+  expect shift.runs[1].delays().map(reason_for) == ["Waited for Passenger 11", "Kept off the line"]
 }
 
 // At 06:10, 11 backs one post from Alder's home signal.
@@ -150,7 +150,8 @@ test "a stand ends the shunting if it lasts ten minutes, even if it's half at a 
   run_until(edit shift, 102 + stood)
   give_route(edit shift, 0, :south)
   run_until(edit shift, 210)
-  losses = shift.runs[0].delays[1..].map(delay => (delay.began.tick, delay.lost, reason_for(delay)))
+  losses =
+    shift.runs[0].delays()[1..].map(delay => (delay.began.tick, delay.lost, reason_for(delay)))
   if stood == 99 {
     expect losses == [(101, 101, "Shunting")]
   } else {

@@ -106,11 +106,11 @@ fn delays_in(log: [Entry]) -> List<(Mark, Text)> {
 }
 
 fn expect_as_logged(run: Run, log: [Entry]) {
-  expect run.delays.map(delay => (delay.began, reason_for(delay))) == delays_in(log)
+  expect run.delays().map(delay => (delay.began, reason_for(delay))) == delays_in(log)
 
   // Each delay holds just the time that was lost between its start and the next one's.
   var counted = 0
-  for delay in run.delays {
+  for delay in run.delays() {
     expect delay.lost >= 0 and log[delay.began.tick - run.train.due].late == counted
     counted += delay.lost
   }
