@@ -1,9 +1,10 @@
-// The shift that's on the screen, and the clock that drives it.
+// The shift that's on the screen, and the clock that drives it. answers.stet words what it says.
 import router
 import widgets/dialog
 import widgets/toasts
+import ./answers { Answer }
 import ./attempt { Attempt }
-import ./interlocking { Locked, Signal }
+import ./interlocking { Locked }
 import ./leftovers
 import ./lesson
 import ./orders { Order }
@@ -12,7 +13,6 @@ import ./saves
 import ./scores
 import ./timetable { Duty, timetable }
 import ./train { Train, ticks_per_minute }
-import ./words
 
 const milliseconds_per_tick = 150.0
 const lesson_speed = 4
@@ -20,15 +20,10 @@ const lesson_speed = 4
 // Behind the welcome screen, the lesson plays by itself.
 pub type Mode = welcome | lesson | shift(Duty)
 
-// A `paused` answer says that the shift is paused, so it only lasts until the clock is started.
-pub type Answer = hint(Text) | paused(Text) | refusal(Text) | signal(Signal)
-
-const greeting = Answer.hint("Click a signal to clear it, or a round lever to throw its switch.")
-
 pub var mode = Mode.welcome
 pub var attempt = lesson.opening()
 pub var steps_done = 0
-pub var answer = greeting
+pub var answer = answers.greeting
 pub var speed = lesson_speed
 pub var is_paused = false
 
@@ -40,14 +35,7 @@ var is_asking = false
 var has_warned = false
 
 pub live shift = @attempt.history.shift
-
-// A signal is put into words afresh as the trains move, so the words can't contradict its lamp. Any
-// other order is answered once, as the cars stand when it's given.
-pub live answer_text = match @answer {
-  :hint(text) | :paused(text) | :refusal(text) => text
-  :signal(signal) => words.confirmation(@shift.railroad, :signal(signal))
-}
-
+pub live answer_text = @answer.text(@shift.railroad)
 pub live is_over = @attempt.is_over()
 
 // The lesson has no going back.
@@ -147,7 +135,7 @@ pub fn go_on() {
   saves.look()
   :shift(duty, saved) = saves.found else return
   sit_down(:shift(duty), saved)
-  pause_with(:paused("Here's your shift as it was at {words.clock_time(@shift.now)}. It's paused."))
+  pause_with(answers.resumed(@shift.now))
 }
 
 fn sit_down(next: Mode, take work: Attempt) {
@@ -158,7 +146,7 @@ fn sit_down(next: Mode, take work: Attempt) {
 
   @attempt = work
   @mode = next
-  @answer = if next == :lesson { :hint("Click inside the blue ring.") } else { greeting }
+  @answer = if next == :lesson { answers.lesson_greeting } else { answers.greeting }
   @steps_done = 0
   set_speed(if next is :shift(_) { 1 } else { lesson_speed })
 }
@@ -180,34 +168,28 @@ pub fn set_speed(times: Int) {
 
 fn start_clock() {
   @is_paused = false
-  if @answer is :paused(_) { @answer = greeting }
+  @answer = @answer.once_unpaused()
 }
 
 pub fn give(order: Order) {
   if @next_step is not none and @wanted != order {
-    refuse("In the lesson, wait for the blue ring, and click what's inside it.")
+    @answer = answers.outside_the_ring
     return
   }
 
   @attempt.give(order) catch error {
-    refuse(match error {
-      Refusal(refusal) => words.why_refused(refusal)
-      Locked(locked) => words.why_locked(locked)
-    })
+    @answer = match error {
+      Refusal(refusal) => answers.refused(refusal)
+      Locked(locked) => answers.locked_out(locked)
+    }
 
     return
   }
 
   if @next_step is not none { @steps_done += 1 }
-  @answer = match order {
-    :signal(signal) => :signal(signal)
-    else => :hint(words.confirmation(@shift.railroad, order))
-  }
-
+  @answer = answers.carried_out(@shift.railroad, order)
   save()
 }
-
-fn refuse(reason: Str) { @answer = :refusal(reason) }
 
 pub fn write_off(train: Train) {
   var detail = "It leaves with the cars that it has now, and doesn't count as delivered. "
@@ -229,7 +211,7 @@ pub action take_back() {
 
   if not @can_take_back or not await agrees_to_practice() { return }
   move = @attempt.take_back()
-  pause_with(:hint(words.taken_back(@shift.railroad, move)))
+  pause_with(answers.taken_back(@shift.railroad, move))
   save()
 }
 
@@ -239,8 +221,7 @@ pub action work_from(minute: Int) {
   if not await agrees_to_practice() { return }
   @attempt.work_from(minute)
   @shows_rewind = false
-  time = words.clock_time(@shift.now)
-  pause_with(:paused("Back at {time}, and paused. Later orders are forgotten."))
+  pause_with(answers.rewound(@shift.now))
   save()
 }
 

@@ -1,5 +1,6 @@
 // Shunts at random around one station, and checks each tick for the harms that must never happen.
 import random
+import ./answers
 import ./helpers {
   down_freight, down_local, give_route, run_until, run_until_still, up_freight, up_local,
 }
@@ -10,7 +11,6 @@ import ./railroad { Railroad }
 import ./run { Run }
 import ./shift { Shift }
 import ./train { Car, Train }
-import ./words
 
 const seeds = 600
 
@@ -203,7 +203,7 @@ test "the answer to Back or Ahead promises a stop at a switch exactly when the m
       for direction in Direction.all {
         var railroad = copy last.after
         railroad.drive(run.train, direction) catch _ { continue }
-        answer = words.confirmation(railroad, :drive(run.train, direction))
+        answer = answers.carried_out(railroad, :drive(run.train, direction)).text(railroad)
         stops = stops_at_a_switch(railroad, run.train, direction) else continue
         expect answer.contains("stop when it's clear of a switch") == stops
         _ = seen.add((direction == run.train.direction, stops))
