@@ -129,6 +129,8 @@ pub fn locked_out(locked: Locked) -> Answer { :refusal(why_locked(locked)) }
 
 table why_locked(locked: Locked) -> Str {
   :switch_in_route    => "That switch is locked in a route. Put its signal back to stop first."
-  :switch_set_against => "The switch is set for the other track. Throw it first."
   :opposing_route     => "Another signal has that track locked. Put it back to stop first."
+  // No click meets this, since an exit signal sets its own switch. It's what rejects a damaged save
+  // that names a home signal beside a siding.
+  :switch_set_against => "The switch is set for the other track."
 }
