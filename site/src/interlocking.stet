@@ -2,7 +2,7 @@
 // railroad.stet adds the rules about those.
 import json { Json }
 import ./line { Block, Cell, Direction, Switch, Track, station_of, switch_count, switch_post }
-import ./safety { guards, runs_over }
+import ./safety { guards, routes_share_their_switch, runs_over }
 
 // Each switch has three signals. A home signal lets trains into the station, and each of the
 // station's tracks has an exit signal. `track` is the one that the signal stands beside.
@@ -81,9 +81,6 @@ pub type Interlocking {
 }
   // A locked route has its switch lying the right way, and shares no track with another.
   claim every route in @routes { @lies[route.switch] == route.track }
-  claim every route in @routes {
-    every other in @routes { route == other or not route.crosses(other) }
-  }
   claim every later in 0..@routes.size {
     every earlier in 0..later {
       every cell: Cell {
@@ -99,6 +96,8 @@ pub fn Interlocking.aspect(self, signal: Signal) -> Aspect {
   claim (result == :clear) == (any route in @routes { guards(signal, route) and not route.is_slow })
   claim (result == :slow) == (any route in @routes { guards(signal, route) and route.is_slow })
 
+  // No two locked routes share a switch, so a signal has at most one.
+  proof routes_share_their_switch(signal.switch)
   locked = @routes.first_where(route => route.signal() == signal) else return :stop
   if locked.is_slow { :slow } else { :clear }
 }

@@ -1,10 +1,11 @@
 // The things that a dispatcher can ask for with one click.
 import json { Json }
 import ./interlocking { Route, Signal }
-import ./line { Cell, Direction, Switch, switch_post }
+import ./line { Direction, Switch }
 import ./railroad { Railroad, is_open }
 import ./safety {
-  guards, has_car_on, has_nose_at, is_exit_signal, is_on_route, moves_no_car, runs_over,
+  guards, has_car_on, has_nose_at, is_exit_signal, is_on_route, moves_no_car,
+  routes_share_their_switch,
 }
 import ./train { Car, Train }
 
@@ -152,11 +153,4 @@ fn set_and_clear(edit railroad: Railroad, signal: Signal) {
   trial.throw(signal.switch)
   trial.clear(signal)
   railroad = trial
-}
-
-// All the routes over a switch have its post in common, so none is open while one is locked.
-proof fn routes_share_their_switch(switch: Switch) {
-  claim every route: Route {
-    if route.switch == switch { runs_over(route, Cell { post: switch_post(switch) }) }
-  }
 }

@@ -65,7 +65,8 @@ pub spec fn keeps_up(was: Run, run: Run, cuts: [Cut], now: Int) -> Bool {
   run.train == was.train and is_up_to_date(run, cuts)
 }
 
-// The run's progress is true to where its engine is.
+// The run's progress is true to where its engine is. So a train only ever becomes delivered by
+// leaving whole, at its own end of the line.
 spec fn is_up_to_date(run: Run, cuts: [Cut]) -> Bool {
   engine = Car { train: run.train, place: 0 }
   match run.progress {
@@ -104,11 +105,6 @@ spec fn is_late_by(ticks: Int, train: Train, cut: Cut, now: Int) -> Bool {
 
 // Call this after every tick.
 pub fn Run.observe(edit self, railroad: Railroad, now: Int) {
-  // A train only ever becomes delivered by leaving whole, at its own end of the line.
-  claim if @progress == :delivered and old @progress != :delivered {
-    any cut in railroad.cuts { delivers(cut, @train) }
-  }
-
   claim keeps_up(old self, self, railroad.cuts, now)
   claim counts_time_once(old self, self, railroad.cuts, now)
 

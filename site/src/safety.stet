@@ -51,6 +51,13 @@ pub spec fn runs_over(route: Route, cell: Cell) -> Bool {
       and (cell.track == route.track or not is_double_track(cell.post)))
 }
 
+// All the routes over a switch have its post in common, so none is open while one is locked.
+pub proof fn routes_share_their_switch(switch: Switch) {
+  claim every route: Route {
+    if route.switch == switch { runs_over(route, Cell { post: switch_post(switch) }) }
+  }
+}
+
 // The signal stands just short of the route's switch, beside the track that leads onto it.
 pub spec fn guards(signal: Signal, route: Route) -> Bool {
   post = switch_post(route.switch) + (if route.direction == :north { 1 } else { -1 })
