@@ -1,4 +1,5 @@
 @import "stet/look";
+@import "./src/phones.css";
 
 @palette { color: #1f5c4a; gray: warm }
 
@@ -21,8 +22,3 @@
 }
 
 h2, h3 { font-family: var(--font-heading) }
-
-/* On an upright phone, the lesson's advice covers the foot of the screen. */
-@media (max-width: 640px) and (orientation: portrait) {
-  html:has([aria-label="Lesson"]) { scroll-padding-block: 3rem 12rem }
-}

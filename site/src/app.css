@@ -15,22 +15,7 @@ h1 { margin: 0 auto 0 0; font-size: 1.45rem; font-style: italic }
   h1 { font-size: min(1.15rem, 4.6vw) }
   button { padding-inline: 0.45rem }
   .standing { font-size: 0.78rem }
-  .badge { display: inline; vertical-align: baseline; padding-block: 0; border: 0; font-size: inherit; line-height: inherit }
 
   /* Beside the clock, the tally takes a second line, so that it doesn't push the map down. */
   .beside-clock { flex: 1 1 7.5rem; align-content: center; min-height: 2lh; line-height: 0.8125rem; text-align: right }
-}
-
-/* On a phone that's on its side, a shift's header is one low row, to leave the screen to the map. */
-@media (max-width: 999px) and (max-height: 640px) and (orientation: landscape) {
-  .at-work { flex-wrap: nowrap; height: 2.75rem; min-height: 0; padding: 0; white-space: nowrap; --gap: 0.35rem }
-  .at-work h1 { font-size: 1.1rem }
-  .at-work :global(button) { min-width: 0; min-height: 2rem; padding: 0 0.55rem; font-size: 0.85rem }
-  .beside-clock { flex: 1; font-size: 0.78rem; line-height: 0.8125rem; text-align: right; white-space: normal }
-  .badge { display: inline; vertical-align: baseline; padding-block: 0; border: 0; font-size: inherit; line-height: inherit }
-
-  @media (max-width: 759px) {
-    .at-work h1 { position: absolute; clip-path: inset(50%) }
-    .beside-clock { text-align: left }
-  }
 }

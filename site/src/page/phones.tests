@@ -130,6 +130,19 @@ test "the trees stand up again whenever a phone is turned" {
   }
 }
 
+test "the map and the style sheet agree on which windows are upright phones" {
+  set_time_limit(120s)
+  tab = start_paused(busy_7)
+  for (width, height, is_upright) in [
+    (640, 640, true), (640, 639, false), (640, 900, true), (641, 900, false),
+  ] {
+    tab.resize(width, height)
+    wait(250ms)
+    (line, frame) = (tab.bounding_box(css(".answer")), tab.bounding_box(css(".frame")))
+    expect (frame.height > frame.width) == is_upright and (line.y < frame.y) == is_upright
+  }
+}
+
 const sideways = [(844, 390), (800, 390), (667, 375), (960, 540)]
 
 // The first screen of a phone of this size, and its window.

@@ -9,7 +9,7 @@ pub view Coach() {
     if desk.wanted is not none { Window.scroll_into_view("marker") }
   }
 
-  <section class="card stack" aria-label="Lesson">
+  <section class="card stack coach" aria-label="Lesson">
     <h2>"The double saw-by"</h2>
     <progress aria-label="Steps done" value={desk.steps_done} max={lesson.steps.size}></progress>
     <p class="advice" aria-live="polite">

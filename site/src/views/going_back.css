@@ -7,10 +7,10 @@
   button:has(.word) { padding-inline: 0.45rem }
 }
 
-/* On a short screen it's narrower, so that the whole map is in view. */
-.rewind { width: min(56rem, 200dvh - 15.5rem) }
+/* On a short screen it's narrower, so that the whole map is in view. The map is about twice as wide
+   as it's high, and has the height that's left by the controls, the dialog's padding and a margin. */
+.rewind {
+  --around-replay: calc(3.5rem + 3.125rem + 1.125rem);
 
-/* On an upright phone the replay takes the desk's place, so that its map is just as large. */
-@media (max-width: 640px) and (orientation: portrait) {
-  .rewind { width: 100%; max-width: none; height: 100%; max-height: none; padding: 0.5rem 0.75rem; border: 0; border-radius: 0 }
+  width: min(56rem, 2 * (100dvh - var(--around-replay)));
 }

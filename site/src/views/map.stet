@@ -6,6 +6,7 @@ import ./levers { Levers }
 import ./rails { Rails, Signs }
 import ./scenery { Landscape, Tunnels }
 
+// This is the test that phones.css lays an upright phone out by. Change them together.
 const upright_phone = "(max-width: 640px) and (orientation: portrait)"
 
 var is_upright_phone = Window.matches_media(upright_phone)
@@ -26,7 +27,13 @@ pub view LineMap(
   // On a phone that's held upright, the map is turned on its side to keep it big enough to tap.
   is_turned = (is_playable or may_turn) and @is_upright_phone
 
-  <div class="frame" class.turned={is_turned} inert={not is_playable}>
+  <div
+    class="frame"
+    class.turned={is_turned}
+    inert={not is_playable}
+    style.--map-length={map_width}
+    style.--map-breadth={map_height}
+  >
     <svg
       viewBox="{-map_width / 2.0} {-map_height / 2.0} {map_width} {map_height}"
       role="group"

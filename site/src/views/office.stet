@@ -7,7 +7,7 @@ import ./map { LineMap }
 import ./roster { Roster }
 
 pub view Office() {
-  <main class.lesson={desk.mode == :lesson}>
+  <main class="office" class.lesson={desk.mode == :lesson}>
     <LineMap railroad={desk.shift.railroad} phase={desk.phase} is_playable={true}/>
     <p class="answer" role="status" class.refusal={desk.answer is :refusal(_)}>
       {desk.answer_text}
