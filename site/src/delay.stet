@@ -64,7 +64,7 @@ pub fn cause_of(railroad: Railroad, cut: Cut, train: Train) -> Cause? {
 }
 
 // A car that a train sees ahead of it. It's in line if the rails lead to it, as the switches lie.
-data Sighting { train: Train, post: Int, is_in_line: Bool, is_parked: Bool }
+data Sighting { train: Train, post: Int, is_in_line: Bool, cut: read Cut }
 
 // The nearest train that's in the way of this one, whose engine is at `from`. There are three ways
 // to be: `keeper_of`, `takes_the_route_of` and `is_coming_toward`.
@@ -76,13 +76,7 @@ pub fn blocker_of(railroad: Railroad, train: Train, from: Cell) -> Train? {
       cut = railroad.cut_at(Cell { ..ahead, track }) else continue
       if keeper_of(train, from, cut, ahead.post) is some(keeper) { return keeper }
       car = cut.cars.get(ahead.post - cut.cell_of(0).post) else continue
-      seen = Sighting {
-        train: car.train,
-        post: ahead.post,
-        is_in_line: track == ahead.track,
-        is_parked: is_parked(cut),
-      }
-
+      seen = Sighting { train: car.train, post: ahead.post, is_in_line: track == ahead.track, cut }
       if seen.takes_the_route_of(train, from) or seen.is_coming_toward(train, from) {
         return seen.train
       }
@@ -104,14 +98,14 @@ fn keeper_of(train: Train, from: Cell, cut: Cut, post: Int) -> Train? {
 // switch that's right in front of the engine is where the route starts, so it isn't counted.
 fn Sighting.takes_the_route_of(self, train: Train, from: Cell) -> Bool {
   start = from.post + train.direction.step
-  @train != train and @is_in_line and switches_between(start, @post) == 0
+  @is_in_line and @train != train and switches_between(start, @post) == 0
 }
 
 // One that's bound the other way is in the way on either track, unless it's parked. Then it only is
 // if the next switch leads to it, and not if it's in a station that's beyond another switch.
 fn Sighting.is_coming_toward(self, train: Train, from: Cell) -> Bool {
   if @train.direction == train.direction { return false }
-  not @is_parked or (@is_in_line and switches_between(from.post, @post) <= 1)
+  not is_parked(@cut) or (@is_in_line and switches_between(from.post, @post) <= 1)
 }
 
 // Whether the cut stands wholly between a station's switches.
