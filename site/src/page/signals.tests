@@ -1,9 +1,10 @@
 // Signals and switches.
 import test_tabs { BrowserTab, css, wait }
 import ./playing {
-  answer, arrange_a_meeting, busy_7, clear_through, doing, expect_deliveries_after_the_meeting,
-  into_alder, is_paused_at, north_into_birch, north_out_of_birch, out_of_birch_siding, quiet_1,
-  run_to, saved_text, set_for_siding, setting, start_paused, start_running, status,
+  answer, arrange_a_meeting, busy_7, clear_through, doing, end_shift,
+  expect_deliveries_after_the_meeting, into_alder, is_paused_at, north_into_birch,
+  north_out_of_birch, out_of_birch_siding, quiet_1, rows, run_to, saved_text, set_for_siding,
+  setting, start_paused, start_running, status,
 }
 
 with test_tabs
@@ -109,6 +110,7 @@ fn expect_both_let_out(tab: BrowserTab) {
   expect set_for_siding(tab) == ["Birch south switch"]
 }
 
+// This is the example in README.md.
 test "after a meeting, each train is let out with one click and no lever" {
   set_time_limit(180s)
   tab = after_a_meeting()
@@ -116,6 +118,8 @@ test "after a meeting, each train is let out with one click and no lever" {
   clear_through(tab, "southbound", ["Cedar"])
   clear_through(tab, "northbound", ["Alder"])
   expect_deliveries_after_the_meeting(tab)
+  end_shift(tab)
+  expect rows(tab, "Meetings") == ["Passenger 11 and Freight 42 | 06:35 | Birch | Meet"]
 }
 
 test "a click that sets a switch and clears a signal is saved, and taken back, as one order" {
