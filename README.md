@@ -87,7 +87,6 @@ All the rules in the next section are only tested. So are these, which the proof
 - A train's length counts its engine. Each train of a shift has a color of its own.
 - A click or tap that begins on a moving train stops it, wherever it ends, and gives no other order. A mouse stops it as the button goes down, and a finger as it lifts. A finger that scrolls gives no order, and nor does the right button.
 - A move that isn't led by an engine's nose is slow, whether its order was "Back" or "Ahead", and the roster calls it "Backing up". It's the kind that stops once it's clear of a switch. A train that another engine hauls back runs on.
-- Uncoupling a train can cancel its order.
 - A train creeps up to cars that it's going to couple to. If its signal turns yellow too late for that, it stops first, and then couples.
 - A train that can't be put right stops at the tunnel, and you may write it off for no points. Cars that it leaves block the line until another engine moves them. The question before a write-off says how many and where, for every train whose engine is going.
 
@@ -138,6 +137,17 @@ All the rules in the next section are only tested. So are these, which the proof
 - In any window from 320 to 2,560 pixels wide, the words in the report's tables wrap, and none is cut short. Under 1,200, "Take back" and "Rewind" show only their icons.
 - On an upright phone, the map is turned to fill the screen, with its lettering and trees upright, and the answer line above it. The rewind's replay fills the screen too.
 - On a phone on its side, or in any window that's wider than it's high, under 1,000 pixels wide and at most 640 high, a shift shows the header's controls, the whole line, the answer line and the lesson's advice at once. No answer moves the map. The roster and the diagram are below, and under 760 pixels the title is left out.
+
+## Known limits
+
+- A click on a standing car, unless it's on the very middle, uncouples it. Uncoupling can also cancel a train's order, and the answer line doesn't say so.
+- An old tab's save replaces a newer shift without asking, as soon as its clock runs or it goes back.
+- If saving fails, a reload can return to a save from before the shift became practice.
+- Holding Z takes back order after order, and nothing brings them back. Holding Enter on a signal clears it and puts it back, over and over.
+- While a signal stays yellow, the answer line says "There are cars ahead", even once they've gone.
+- A whole train that's told to back into its tunnel is offered for writing off, though it only needs "Ahead". One that's written off in a pause is reported as "Left on the line" if the shift ends before the clock runs.
+- A saw-by can be avoided by keeping one freight in its tunnel, which may score better.
+- Some things cover others. One engine's arrows can hide another's, though the roster's buttons still work. On a phone, a delivery's toast can cover signals or the answer line for five seconds, and one delay's mark can hide another's.
 
 ## The code
 
