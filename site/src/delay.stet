@@ -66,8 +66,8 @@ pub fn cause_of(railroad: Railroad, cut: Cut, train: Train) -> Cause? {
 // A car that a train sees ahead of it. It's in line if the rails lead to it, as the switches lie.
 data Sighting { train: Train, post: Int, is_in_line: Bool, cut: read Cut }
 
-// The nearest train that's in the way of this one, whose engine is at `from`. There are three ways
-// to be: `keeper_of`, `takes_the_route_of` and `is_coming_toward`.
+// The nearest train that's in the way of this one, whose engine is at `from`. Each of the next
+// three functions is one reason for being in the way.
 pub fn blocker_of(railroad: Railroad, train: Train, from: Cell) -> Train? {
   var ahead = from
   for _ in 0..posts_to_next_meet {
